@@ -1,0 +1,86 @@
+// The skills and the people that questions and sessions refer to.
+import unicode
+import ./ids { CandidateId, InterviewerId, SkillId }
+import ./refusal { Refusal }
+
+// How many families of questions a skill should have in each band.
+pub type Target = Int where 0 <= it <= 99, "Enter a number from 0 to 99."
+
+pub data Skill { name: Text, target: Target }
+pub data Person { name: Text, email: Text = "" }
+
+pub type Directory {
+  pub readonly skills: Map<SkillId, Skill> = Map(),
+  pub readonly candidates: Map<CandidateId, Person> = Map(),
+  pub readonly interviewers: Map<InterviewerId, Person> = Map(),
+  last_id: Int = 0,
+}
+
+pub fn Directory.new() -> Directory { Directory {} }
+
+// What's in use can't be removed, so only a backup that was edited by hand can lack a name.
+const unknown = "Unknown"
+
+pub fn Directory.skill_name(self, id: SkillId) -> Text { @skills.get(id)?.name else unknown }
+
+pub fn Directory.candidate_name(self, id: CandidateId) -> Text {
+  @candidates.get(id)?.name else unknown
+}
+
+pub fn Directory.interviewer_name(self, id: InterviewerId) -> Text {
+  @interviewers.get(id)?.name else unknown
+}
+
+// Each of the three `save` methods adds a record if it's given no id.
+pub fn Directory.save_skill(edit self, id: SkillId?, skill: Skill) -> SkillId {
+  if id is some(known) and not @skills.has(known) { fail Refusal.gone }
+  if unicode.trim(skill.name).is_empty() { fail Refusal.no_name }
+  for other_id, other in @skills {
+    if other_id != id and is_same_name(other.name, skill.name) {
+      fail Refusal.name_taken(other.name)
+    }
+  }
+
+  saved = id else SkillId(@next_id())
+  @skills[saved] = skill
+  saved
+}
+
+pub fn Directory.save_candidate(edit self, id: CandidateId?, person: Person) -> CandidateId {
+  check_person(@candidates, id, person)
+  saved = id else CandidateId(@next_id())
+  @candidates[saved] = person
+  saved
+}
+
+pub fn Directory.save_interviewer(edit self, id: InterviewerId?, person: Person) -> InterviewerId {
+  check_person(@interviewers, id, person)
+  saved = id else InterviewerId(@next_id())
+  @interviewers[saved] = person
+  saved
+}
+
+fn Directory.next_id(edit self) -> Int {
+  @last_id += 1
+  @last_id
+}
+
+fn check_person<Id: Key + Copy + Owned>(people: Map<Id, Person>, id: Id?, person: Person) {
+  if id is some(known) and not people.has(known) { fail Refusal.gone }
+  if unicode.trim(person.name).is_empty() { fail Refusal.no_name }
+  for other_id, other in people {
+    if other_id != id and may_be_same(other, person) { fail Refusal.same_person(other.name) }
+  }
+}
+
+// A returning candidate who was entered twice would be offered what they've already seen. So two
+// people may share a name only if their addresses tell them apart.
+fn may_be_same(a: Person, b: Person) -> Bool {
+  if a.email.is_empty() or b.email.is_empty() { return is_same_name(a.name, b.name) }
+  unicode.lower(a.email) == unicode.lower(b.email)
+}
+
+// Capitals and extra spaces don't make a different name.
+pub fn is_same_name(a: Str, b: Str) -> Bool {
+  unicode.name_key(a).words().list() == unicode.name_key(b).words().list()
+}
