@@ -4,3 +4,8 @@ pub type Refusal =
   | no_name
   | name_taken(Text)
   | same_person(Text)
+  | no_family
+  | no_title
+  | no_wording
+  | no_skills
+  | family_changed

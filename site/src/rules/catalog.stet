@@ -1,0 +1,96 @@
+// The questions in their families, with each one's earlier wordings, training and retirement.
+import unicode
+import ./directory { is_same_name }
+import ./ids { FamilyId, InterviewerId, QuestionId }
+import ./question { Question }
+import ./refusal { Refusal }
+
+pub table Reason | label: Str {
+  leaked         | "Leaked"
+  overused       | "Overused"
+  flawed         | "Flawed"
+  outdated       | "Outdated"
+}
+
+pub data Retirement { reason: Reason, at: Moment, note: Text = "" }
+pub data EarlierWording { wording: Text, replaced_at: Moment }
+
+pub data Entry {
+  question: Question,
+  trained: List<InterviewerId> = [],
+  earlier: List<EarlierWording> = [],  // The oldest comes first.
+  retirement: Retirement? = none,
+}
+
+pub fn Entry.is_active(self) -> Bool { @retirement is none }
+
+pub fn Entry.can_be_asked_by(self, interviewer: InterviewerId) -> Bool {
+  @is_active() and @trained.has(interviewer)
+}
+
+// Returns the question with the wording that it had at that moment.
+pub fn Entry.as_worded_at(self, moment: Moment) -> Question {
+  then = @earlier.first_where(earlier => moment < earlier.replaced_at) else return @question
+  Question { ..@question, wording: then.wording }
+}
+
+pub type Catalog {
+  pub readonly families: Map<FamilyId, Text> = Map(),
+  pub readonly entries: Map<QuestionId, Entry> = Map(),
+}
+  claim every id, entry in @entries { entry.question.id == id }
+  claim every _, entry in @entries { @families.has(entry.question.family) }
+
+pub fn Catalog.new() -> Catalog { Catalog {} }
+
+// Nothing is ever removed from a catalog, so counting gives an id that's free.
+pub fn Catalog.next_id(self) -> QuestionId { QuestionId(@entries.size + 1) }
+
+pub fn Catalog.family_name(self, id: FamilyId) -> Text { @families.get(id) else "Unknown" }
+
+pub fn Catalog.variants(self, family: FamilyId) -> List<Entry> {
+  @entries.values().filter(entry => entry.question.family == family)
+}
+
+// Returns the family that has this name, and starts one if there's none.
+pub fn Catalog.family_named(edit self, name: Str) -> FamilyId {
+  claim identical(@entries, old @entries)
+
+  if unicode.trim(name).is_empty() { fail Refusal.no_family }
+  for id, other in @families {
+    if is_same_name(other, name) { return id }
+  }
+
+  id = FamilyId(@families.size + 1)
+  @families[id] = name
+  id
+}
+
+// Adds a question, or revises the one that has its id.
+pub fn Catalog.save(edit self, question: Question, trained: [InterviewerId], now: Moment) {
+  if not @families.has(question.family) { fail Refusal.no_family }
+  if unicode.trim(question.title).is_empty() { fail Refusal.no_title }
+  if unicode.trim(question.wording).is_empty() { fail Refusal.no_wording }
+  if question.skills.is_empty() { fail Refusal.no_skills }
+
+  var entry = copy @entries.get(question.id) else Entry { question }
+
+  // In another family, a question would look new to the candidates who have seen it.
+  if entry.question.family != question.family { fail Refusal.family_changed }
+  if entry.question.wording != question.wording {
+    entry.earlier.push(EarlierWording { wording: entry.question.wording, replaced_at: now })
+  }
+
+  @entries[question.id] = Entry { ..entry, question, trained }
+}
+
+pub fn Catalog.set_training(edit self, id: QuestionId, who: InterviewerId, is_trained: Bool) {
+  edit entry = @entries.get(id) else fail Refusal.gone
+  entry.trained.retain(other => other != who)
+  if is_trained { entry.trained.push(who) }
+}
+
+pub fn Catalog.set_retirement(edit self, id: QuestionId, retirement: Retirement?) {
+  edit entry = @entries.get(id) else fail Refusal.gone
+  entry.retirement = retirement
+}

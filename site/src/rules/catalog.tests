@@ -1,0 +1,46 @@
+import ./helpers { graphs, ines, jon, march, variant }
+
+const maze = variant(1, 1, [graphs])
+
+fn with_maze() -> Catalog {
+  var catalog = Catalog()
+  _ = catalog.family_named("Mazes")
+  catalog.save(maze, [ines], march(1))
+  catalog
+}
+
+test "a family is found by its name, however that's typed" {
+  var catalog = with_maze()
+  expect catalog.family_named(" mazes") == FamilyId(1)
+  expect catalog.family_named("Joins") == FamilyId(2)
+  expect catalog.family_named(" ") fails :no_family
+}
+
+test "each wording is kept with the time until which it was used" {
+  var catalog = with_maze()
+  catalog.save(Question { ..maze, wording: "Second" }, [ines], march(5))
+  catalog.save(Question { ..maze, wording: "Second", minutes: 25 }, [ines], march(7))
+  catalog.save(Question { ..maze, wording: "Third" }, [ines], march(9))
+  entry = catalog.entries[maze.id]
+  expect entry.earlier.size == 2
+  wordings = [4, 5, 8, 9].map(day => entry.as_worded_at(march(day)).wording)
+  expect wordings == ["Wording 1", "Second", "Second", "Third"]
+}
+
+test "a question has to be complete, and stays in its family" {
+  var catalog = with_maze()
+  family = catalog.family_named("Joins")
+  expect catalog.save(Question { ..maze, title: " " }, [], march(2)) fails :no_title
+  expect catalog.save(Question { ..maze, wording: "" }, [], march(2)) fails :no_wording
+  expect catalog.save(Question { ..maze, skills: [] }, [], march(2)) fails :no_skills
+  expect catalog.save(Question { ..maze, family }, [], march(2)) fails :family_changed
+}
+
+test "a question can be asked by those who are trained on it, until it's retired" {
+  var catalog = with_maze()
+  catalog.set_training(maze.id, jon, true)
+  catalog.set_training(maze.id, ines, false)
+  expect [ines, jon].filter(who => catalog.entries[maze.id].can_be_asked_by(who)) == [jon]
+  catalog.set_retirement(maze.id, Retirement { reason: :leaked, at: march(2) })
+  expect not catalog.entries[maze.id].can_be_asked_by(jon)
+}

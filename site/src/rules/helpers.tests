@@ -1,0 +1,33 @@
+import time
+import ./ids { CandidateId, FamilyId, InterviewerId, QuestionId, SkillId }
+import ./question { Difficulty, Minutes, Question }
+
+pub const graphs = SkillId(1)
+pub const sql = SkillId(2)
+pub const design = SkillId(3)
+pub const ada = CandidateId(4)
+pub const bo = CandidateId(5)
+pub const ines = InterviewerId(6)
+pub const jon = InterviewerId(7)
+
+pub fn march(day: Int) -> Moment {
+  (time.Date.of(2027, 3, day) else panic("not a day in March")).start_of_day()
+}
+
+pub fn variant(
+  id: Int,
+  family: Int,
+  skills: [SkillId],
+  minutes: Minutes = 20,
+  difficulty: Difficulty = 5,
+) -> Question {
+  Question {
+    id: QuestionId(id),
+    family: FamilyId(family),
+    title: "Question {id}",
+    wording: "Wording {id}",
+    skills,
+    difficulty,
+    minutes,
+  }
+}
