@@ -1,6 +1,7 @@
 import time
 import ./ids { CandidateId, FamilyId, InterviewerId, QuestionId, SkillId }
 import ./question { Difficulty, Minutes, Question }
+import ./session { Brief }
 
 pub const graphs = SkillId(1)
 pub const sql = SkillId(2)
@@ -30,4 +31,8 @@ pub fn variant(
     difficulty,
     minutes,
   }
+}
+
+pub fn brief_for(candidate: CandidateId, skills: [SkillId], minutes: Minutes = 60) -> Brief {
+  Brief { candidate, interviewer: ines, skills, band: :medium, minutes }
 }

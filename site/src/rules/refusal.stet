@@ -1,3 +1,5 @@
+import ./ids { SessionId }
+
 // Why a change to the bank wasn't made.
 pub type Refusal =
   | gone  // The record was removed, perhaps in another tab.
@@ -9,3 +11,7 @@ pub type Refusal =
   | no_wording
   | no_skills
   | family_changed
+  | does_not_fit            // The questions are in another band, take too long, or share a family.
+  | already_met(SessionId)  // That session has the same family, for the same candidate.
+  | booked(SessionId)       // The change would spoil that upcoming session.
+  | not_booked

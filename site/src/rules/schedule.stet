@@ -1,0 +1,126 @@
+// Every session, past and booked. This is where the bank knows who has seen what.
+import ./ids { CandidateId, FamilyId, SessionId }
+import ./question { Question }
+import ./refusal { Refusal }
+import ./session { Brief, Session }
+
+pub type Schedule { pub readonly sessions: List<Session> = [] }
+  claim every at, session in @sessions { Int(session.id) == at + 1 }
+  claim every session in @sessions {
+    session.status != :booked or session.brief.allows(session.questions)
+  }
+  // Nobody is booked for a family that they've seen, or that another of their bookings has.
+  claim every booked in @sessions {
+    every other in @sessions { booked.status != :booked or not repeats(booked, other) }
+  }
+  claim every method { keeps_history(old self, self) }
+  // Only calling a session off can make the bank forget that its candidate saw it.
+  claim every method except [call_off] {
+    every at, was in old @sessions { was.status != :held or @sessions.get(at) == was }
+  }
+
+fn repeats(a: Session, b: Session) -> Bool {
+  a.id != b.id
+    and a.brief.candidate == b.brief.candidate
+    and b.counts()
+    and a.questions.any(question => b.has_family(question.family))
+}
+
+// Once a session is no longer booked, its people, its time and every word of its questions stay.
+pub spec fn keeps_history(before: Schedule, after: Schedule) -> Bool {
+  before.sessions.size <= after.sessions.size and every at, was in before.sessions {
+    now = after.sessions[at]
+    was.status == :booked
+      or (now.status != :booked
+        and now.questions == was.questions
+        and now.brief == was.brief
+        and now.starts == was.starts)
+  }
+}
+
+pub fn Schedule.new() -> Schedule { Schedule {} }
+
+pub fn Schedule.get(self, id: SessionId) -> read Session? {
+  if Int(id) < 1 { return none }
+  @sessions.get(Int(id) - 1)
+}
+
+// The booked sessions, soonest first.
+pub fn Schedule.upcoming(self) -> List<Session> {
+  @sessions.filter(session => session.status == :booked).sorted_by(session => session.starts)
+}
+
+// Whether the candidate has seen a question of this family, or is booked to.
+pub fn Schedule.has_met(self, candidate: CandidateId, family: FamilyId) -> Bool {
+  @sessions.any(session => {
+    session.brief.candidate == candidate and session.counts() and session.has_family(family)
+  })
+}
+
+pub fn Schedule.book(edit self, starts: Moment, brief: Brief, questions: [Question]) -> SessionId {
+  spec are_new = every it in questions { not (old self).has_met(brief.candidate, it.family) }
+  claim succeeds == (brief.allows(questions) and are_new)
+  claim if succeeds {
+    @get(result) == Session { id: result, starts, brief, questions, status: :booked }
+  }
+
+  session = Session { id: @next_id(), starts, brief, questions, status: :booked }
+  @check_booking(session)
+  @sessions.push(session)
+  session.id
+}
+
+// Changes a session that hasn't started.
+pub fn Schedule.amend(edit self, session: Session) {
+  claim if succeeds { @get(session.id) == session }
+
+  was = @get(session.id) else fail Refusal.gone
+  if was.status != :booked or session.status != :booked { fail Refusal.not_booked }
+  @check_booking(session)
+  @sessions[Int(session.id) - 1] = session
+}
+
+// Adds a session that was held without being booked here. What happened is a fact, so it may repeat
+// an earlier session. But a booking that it spoils has to be changed first.
+pub fn Schedule.record(
+  edit self,
+  starts: Moment,
+  brief: Brief,
+  questions: [Question],
+) -> SessionId {
+  session = Session { id: @next_id(), starts, brief, questions, status: :held }
+  for other in @sessions {
+    if other.status == :booked and repeats(other, session) { fail Refusal.booked(other.id) }
+  }
+
+  @sessions.push(session)
+  session.id
+}
+
+// A session counts as held from the moment that it starts, whether or not anyone says so.
+pub fn Schedule.catch_up(edit self, now: Moment) {
+  claim every session in @sessions { session.status != :booked or session.starts > now }
+  claim every at, was in old @sessions { @sessions.get(at)?.questions == was.questions }
+
+  for edit session in @sessions {
+    if session.is_due(now) { session.status = :held }
+  }
+}
+
+// The candidate didn't see this session's questions, and won't, so its families are free again.
+pub fn Schedule.call_off(edit self, id: SessionId) {
+  was = @get(id)?.status else fail Refusal.gone
+  @sessions[Int(id) - 1].status = match was {
+    :booked | :canceled => :canceled
+    :held | :missed => :missed
+  }
+}
+
+fn Schedule.next_id(self) -> SessionId { SessionId(@sessions.size + 1) }
+
+fn Schedule.check_booking(self, session: Session) {
+  if not session.brief.allows(session.questions) { fail Refusal.does_not_fit }
+  for other in @sessions {
+    if repeats(session, other) { fail Refusal.already_met(other.id) }
+  }
+}
