@@ -52,6 +52,16 @@ pub fn Catalog.variants(self, family: FamilyId) -> List<Entry> {
   @entries.values().filter(entry => entry.question.family == family)
 }
 
+// Whether the interviewer may ask each of these questions, just as it's worded.
+pub fn Catalog.allows(self, interviewer: InterviewerId, questions: [Question]) -> Bool {
+  questions.all(question => {
+    @entries.get(question.id) is some(entry)
+      and entry.question == question
+      and entry.retirement is none
+      and entry.trained.has(interviewer)
+  })
+}
+
 // Returns the family that has this name, and starts one if there's none.
 pub fn Catalog.family_named(edit self, name: Str) -> FamilyId {
   claim identical(@entries, old @entries)

@@ -1,4 +1,6 @@
 import time
+import ./bank { Bank }
+import ./directory { Person, Skill }
 import ./ids { CandidateId, FamilyId, InterviewerId, QuestionId, SkillId }
 import ./question { Difficulty, Minutes, Question }
 import ./session { Brief }
@@ -35,4 +37,21 @@ pub fn variant(
 
 pub fn brief_for(candidate: CandidateId, skills: [SkillId], minutes: Minutes = 60) -> Brief {
   Brief { candidate, interviewer: ines, skills, band: :medium, minutes }
+}
+
+// Returns a bank in which Ines is trained on every question, and Jon on none. Families are numbered
+// in the order that they first appear.
+pub fn bank_of(questions: [Question]) -> Bank {
+  var bank = Bank()
+  for name in ["Graphs", "SQL", "Design"] {
+    _ = bank.directory.save_skill(none, Skill { name, target: 2 })
+  }
+
+  for name in ["Ada", "Bo"] { _ = bank.directory.save_candidate(none, Person { name }) }
+  for name in ["Ines", "Jon"] { _ = bank.directory.save_interviewer(none, Person { name }) }
+  for question in questions {
+    bank.save_question(question, "Family {Int(question.family)}", [ines], march(1))
+  }
+
+  bank
 }

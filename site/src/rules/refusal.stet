@@ -15,3 +15,7 @@ pub type Refusal =
   | already_met(SessionId)  // That session has the same family, for the same candidate.
   | booked(SessionId)       // The change would spoil that upcoming session.
   | not_booked
+  | not_covered
+  | not_askable
+  | in_the_past
+  | in_the_future

@@ -35,6 +35,13 @@ pub fn Session.asks(self, id: QuestionId) -> Bool { @questions.any(question => q
 // The required skills that have no question, which happens when one is retired with no replacement.
 pub fn Session.gaps(self) -> List<SkillId> { uncovered(@brief.skills, @questions) }
 
+pub fn Session.with_revised(self, revised: Question) -> Session {
+  Session {
+    ..self,
+    questions: @questions.map(it => if it.id == revised.id { revised } else { it }),
+  }
+}
+
 // Whether the questions are in the brief's band, fit in its time, and are of different families.
 pub fn Brief.allows(self, questions: [Question]) -> Bool {
   questions.all(question => question.band() == @band)

@@ -1,0 +1,131 @@
+// The whole bank, and the rules that tie its sessions to its catalog.
+import ./catalog { Catalog }
+import ./directory { Directory }
+import ./ids { InterviewerId, QuestionId, SessionId }
+import ./question { Question, uncovered }
+import ./refusal { Refusal }
+import ./schedule { Schedule, keeps_history }
+import ./session { Brief, Session }
+
+pub type Bank {
+  pub directory: Directory,
+  pub readonly catalog: Catalog,
+  pub readonly schedule: Schedule,
+}
+  // A booked question is never retired or out of date, and its interviewer is trained on it.
+  claim every session in @schedule.sessions {
+    session.status != :booked or @catalog.allows(session.brief.interviewer, session.questions)
+  }
+  claim every method { keeps_history(old @schedule, @schedule) }
+
+pub fn Bank.new() -> Bank {
+  Bank { directory: Directory(), catalog: Catalog(), schedule: Schedule() }
+}
+
+pub fn Bank.catch_up(edit self, now: Moment) { @schedule.catch_up(now) }
+
+pub fn Bank.book(
+  edit self,
+  starts: Moment,
+  brief: Brief,
+  questions: [Question],
+  now: Moment,
+) -> SessionId {
+  claim if succeeds {
+    every skill in brief.skills {
+      any question in questions { question.skills.has(skill) }
+    }
+  }
+
+  @check_names(brief)
+  if starts < now { fail Refusal.in_the_past }
+  if brief.skills.is_empty() { fail Refusal.no_skills }
+  if not uncovered(brief.skills, questions).is_empty() { fail Refusal.not_covered }
+  if not @catalog.allows(brief.interviewer, questions) { fail Refusal.not_askable }
+  @schedule.book(starts, brief, questions)
+}
+
+// Adds a past session, with each question as it was worded then.
+pub fn Bank.record(
+  edit self,
+  starts: Moment,
+  brief: Brief,
+  asked: [QuestionId],
+  now: Moment,
+) -> SessionId {
+  @check_names(brief)
+  if starts > now { fail Refusal.in_the_future }
+  var questions = List<Question>()
+  for id in asked {
+    entry = @catalog.entries.get(id) else fail Refusal.gone
+    questions.push(entry.as_worded_at(starts))
+  }
+
+  @schedule.record(starts, brief, questions)
+}
+
+pub fn Bank.amend(edit self, session: Session, now: Moment) {
+  @check_names(session.brief)
+  if @schedule.get(session.id)?.status != :booked { fail Refusal.not_booked }
+  if session.starts < now { fail Refusal.in_the_past }
+  if not @catalog.allows(session.brief.interviewer, session.questions) { fail Refusal.not_askable }
+  @schedule.amend(session)
+}
+
+pub fn Bank.call_off(edit self, id: SessionId) { @schedule.call_off(id) }
+
+// Adds or revises a question. Booked sessions get the new version, so it has to suit each of them
+// as well as the old one did.
+pub fn Bank.save_question(
+  edit self,
+  draft: Question,
+  family: Str,
+  trained: [InterviewerId],
+  now: Moment,
+) {
+  if not draft.skills.all(skill => @directory.skills.has(skill)) { fail Refusal.gone }
+  if not trained.all(who => @directory.interviewers.has(who)) { fail Refusal.gone }
+  var catalog = @catalog, schedule = @schedule
+  question = Question { ..draft, family: catalog.family_named(family) }
+  catalog.save(question, trained, now)
+  for session in @schedule.sessions {
+    if session.status != :booked or not session.asks(question.id) { continue }
+    revised = session.with_revised(question)
+    if not revised.gaps().all(skill => session.gaps().has(skill)) {
+      fail Refusal.booked(session.id)
+    }
+
+    schedule.amend(revised) catch :does_not_fit { fail Refusal.booked(session.id) }
+  }
+
+  @adopt(catalog, schedule)
+}
+
+pub fn Bank.set_training(edit self, ids: [QuestionId], who: InterviewerId, is_trained: Bool) {
+  if not @directory.interviewers.has(who) { fail Refusal.gone }
+  var catalog = @catalog
+  for id in ids { catalog.set_training(id, who, is_trained) }
+  @adopt(catalog, @schedule)
+}
+
+// Takes on a changed catalog and schedule together, or refuses both.
+fn Bank.adopt(edit self, take catalog: Catalog, take schedule: Schedule) {
+  proved require keeps_history(@schedule, schedule)
+
+  for session in schedule.sessions {
+    if session.status != :booked { continue }
+    if not catalog.allows(session.brief.interviewer, session.questions) {
+      fail Refusal.booked(session.id)
+    }
+  }
+
+  @catalog = catalog
+  @schedule = schedule
+}
+
+fn Bank.check_names(self, brief: Brief) {
+  is_known = @directory.candidates.has(brief.candidate)
+    and @directory.interviewers.has(brief.interviewer)
+    and brief.skills.all(skill => @directory.skills.has(skill))
+  if not is_known { fail Refusal.gone }
+}

@@ -1,0 +1,41 @@
+import ./helpers { ada, bank_of, bo, brief_for, graphs, ines, jon, march, sql, variant }
+
+const maze = variant(1, 1, [graphs])
+const joins = variant(2, 2, [sql])
+const for_ada = brief_for(ada, [graphs])
+
+test "a new wording reaches booked sessions, and not past ones" {
+  var bank = bank_of([maze])
+  _ = bank.book(march(2), for_ada, [maze], march(1))
+  _ = bank.book(march(9), brief_for(bo, [graphs]), [maze], march(1))
+  bank.catch_up(march(5))
+  bank.save_question(Question { ..maze, wording: "New" }, "Family 1", [ines], march(5))
+  _ = bank.record(march(3), for_ada, [maze.id], march(6))
+  wordings = bank.schedule.sessions.map(session => session.questions[0].wording)
+  expect wordings == ["Wording 1", "New", "Wording 1"]
+}
+
+test "a change that would spoil a booking is refused whole" {
+  var bank = bank_of([maze])
+  _ = bank.book(march(9), for_ada, [maze], march(1))
+  before = copy bank
+  spoiled = each(
+    Question { ..maze, difficulty: 7 },
+    Question { ..maze, minutes: 61 },
+    Question { ..maze, skills: [sql] },
+  )
+  expect bank.save_question(spoiled, "Family 1", [ines], march(2)) fails :booked(_)
+  expect bank.save_question(maze, "Family 1", [jon], march(2)) fails :booked(_)
+  expect bank.set_training([maze.id], ines, false) fails :booked(_)
+  expect bank == before
+}
+
+test "a booking needs its skills covered, a trained interviewer and current questions" {
+  var bank = bank_of([maze, joins])
+  (now, later) = (march(2), march(9))
+  expect bank.book(later, for_ada, [joins], now) fails :not_covered
+  expect bank.book(later, Brief { ..for_ada, interviewer: jon }, [maze], now) fails :not_askable
+  expect bank.book(later, for_ada, [Question { ..maze, wording: "Old" }], now) fails :not_askable
+  expect bank.book(march(1), for_ada, [maze], now) fails :in_the_past
+  expect bank.record(later, for_ada, [maze.id], now) fails :in_the_future
+}
