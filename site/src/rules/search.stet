@@ -1,0 +1,88 @@
+// Finds questions of different families that together test some skills within a time.
+import ./ids { SkillId }
+import ./question { Question, max_minutes, total_minutes }
+import ./session { are_unrelated }
+
+// This is a set cover, so a contrived bank could keep the page busy for hours. Past this many steps
+// the search says that it gave up, which isn't the same as saying that there's no set.
+const max_steps = 20_000
+
+pub data GaveUp {}
+
+type Search { whole_pool: [Question], steps_left: Int, quickest: Map<List<SkillId>, Int> = Map() }
+
+// Returns none if there's no such set. Questions that come earlier in the pool are tried first.
+pub fn find_set(
+  pool: [Question],
+  skills: [SkillId],
+  minutes: Int,
+  steps: Int = max_steps,
+) -> List<Question>? {
+  claim if succeeds and result is some(set) { is_answer(set, pool, skills, minutes) }
+
+  var search = Search { whole_pool: pool, steps_left: steps }
+  search.cover(pool, skills, minutes)
+}
+
+pub spec fn is_answer(set: [Question], pool: [Question], skills: [SkillId], minutes: Int) -> Bool {
+  (every question in set { pool.has(question) })
+    and (every skill in skills {
+      any question in set { question.skills.has(skill) }
+    })
+    and set.sum(question => question.minutes) <= minutes
+    and are_unrelated(set)
+}
+
+// Returns the length of the shortest set, or none if there's no set however long the session is.
+pub fn least_minutes(pool: [Question], skills: [SkillId]) -> Int? {
+  shortest_first = pool.sorted_by(question => question.minutes)
+  var search = Search { whole_pool: pool, steps_left: max_steps }
+  var least = total_minutes(try search.cover(shortest_first, skills, max_minutes))
+  while search.cover(shortest_first, skills, least - 1) is some(set) { least = total_minutes(set) }
+  least
+}
+
+fn Search.cover(edit self, pool: [Question], skills: [SkillId], minutes: Int) -> List<Question>?
+    fails GaveUp {
+  claim if succeeds and result is some(set) { is_answer(set, pool, skills, minutes) }
+
+  if minutes < 0 { return none }
+
+  // Starting with the scarcest skill finds a dead end soonest.
+  scarcest = skills.min_by(skill => pool.count(it => it.skills.has(skill))) else return []
+  @take_step()
+  for first in pool {
+    if not first.skills.has(scarcest) { continue }
+    skills_left = skills.filter(skill => not first.skills.has(skill))
+    if first.minutes + @lower_bound(skills_left) > minutes { continue }
+    unrelated = pool.filter(other => other.family != first.family)
+    if @cover(unrelated, skills_left, minutes - first.minutes) is some(rest) {
+      return rest + [first]
+    }
+  }
+
+  none
+}
+
+// Returns the least time that the skills would take if a family could be used twice. No real set is
+// shorter, so this rules out most choices without trying them.
+fn Search.lower_bound(edit self, skills: List<SkillId>) -> Int fails GaveUp {
+  next = skills.first() else return 0
+  if @quickest.get(skills) is some(known) { return known }
+  @take_step()
+  var least = max_minutes + 1
+  pool = @whole_pool
+  for question in pool {
+    if not question.skills.has(next) or question.minutes >= least { continue }
+    skills_left = skills.filter(skill => not question.skills.has(skill))
+    least = min(least, question.minutes + @lower_bound(skills_left))
+  }
+
+  @quickest[skills] = least
+  least
+}
+
+fn Search.take_step(edit self) {
+  if @steps_left <= 0 { fail GaveUp {} }
+  @steps_left -= 1
+}
