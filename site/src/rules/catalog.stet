@@ -52,6 +52,15 @@ pub fn Catalog.variants(self, family: FamilyId) -> List<Entry> {
   @entries.values().filter(entry => entry.question.family == family)
 }
 
+pub fn Catalog.leaked_families(self) -> Set<FamilyId> {
+  var leaked = Set<FamilyId>()
+  for _, entry in @entries {
+    if entry.retirement?.reason == :leaked { _ = leaked.add(entry.question.family) }
+  }
+
+  leaked
+}
+
 // Whether the interviewer may ask each of these questions, just as it's worded.
 pub fn Catalog.allows(self, interviewer: InterviewerId, questions: [Question]) -> Bool {
   questions.all(question => {

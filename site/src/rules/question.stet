@@ -35,6 +35,8 @@ pub data Question {
 
 pub fn Question.band(self) -> Band { band_of(@difficulty) }
 
+pub fn Question.distance(self, difficulty: Difficulty) -> Int { (@difficulty - difficulty).abs() }
+
 pub fn total_minutes(questions: [Question]) -> Int { questions.sum(question => question.minutes) }
 
 // Returns the skills that none of the questions tests.

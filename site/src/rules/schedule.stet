@@ -57,6 +57,17 @@ pub fn Schedule.has_met(self, candidate: CandidateId, family: FamilyId) -> Bool 
   })
 }
 
+// How many sessions have asked each family, or are booked to.
+pub fn Schedule.uses_by_family(self) -> Map<FamilyId, Int> {
+  var uses = Map<FamilyId, Int>()
+  for session in @sessions {
+    if not session.counts() { continue }
+    for question in session.questions { uses.get_or_insert(question.family, 0) += 1 }
+  }
+
+  uses
+}
+
 pub fn Schedule.book(edit self, starts: Moment, brief: Brief, questions: [Question]) -> SessionId {
   spec are_new = every it in questions { not (old self).has_met(brief.candidate, it.family) }
   claim succeeds == (brief.allows(questions) and are_new)

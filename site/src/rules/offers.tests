@@ -1,0 +1,51 @@
+import ./helpers { ada, bank_of, bo, brief_for, design, graphs, jon, march, sql, variant }
+
+const maze = variant(1, 1, [graphs])
+const labyrinth = variant(2, 1, [graphs])
+const routes = variant(3, 2, [graphs], difficulty: 6)
+const joins = variant(4, 3, [sql], minutes: 30)
+const schema = variant(5, 3, [design])
+const tree_query = variant(6, 4, [graphs, sql], minutes: 50, difficulty: 4)
+const flows = variant(7, 5, [graphs], difficulty: 7)
+const questions = [maze, labyrinth, routes, joins, schema, tree_query, flows]
+
+test "a returning candidate isn't offered another variant of what they saw" {
+  var bank = bank_of(questions)
+  brief = brief_for(ada, [graphs])
+  expect offer(bank, brief) == :set([maze])
+  _ = bank.record(march(2), brief, [maze.id], march(3))
+  expect fresh_questions(bank, brief) == [joins, schema, routes, tree_query]
+}
+
+test "the least used family is offered first" {
+  var bank = bank_of(questions)
+  _ = bank.record(march(2), brief_for(bo, [graphs]), [maze.id], march(3))
+  expect offer(bank, brief_for(ada, [graphs])) == :set([routes])
+}
+
+test "when there's no set, the offer says why" {
+  bank = bank_of(questions[..5])
+  untrained = Brief { ..brief_for(ada, [sql]), interviewer: jon }
+  expect offer(bank, untrained) == :no_set(:nothing_tests([sql]))
+  expect offer(bank, brief_for(ada, [graphs, sql], minutes: 49)) == :no_set(:needs_minutes(50))
+  expect offer(bank, brief_for(ada, [sql, design])) == :no_set(:too_few_families)
+}
+
+test "a replacement is of another family and the same band, and fits the time" {
+  bank = bank_of(questions)
+  brief = brief_for(ada, [graphs, sql])
+  expect replacements(bank, brief, [maze, joins], maze) == [[routes]]
+  longer = Brief { ..brief, minutes: 80 }
+  expect replacements(bank, longer, [routes, joins], routes) == [[maze], [labyrinth], [tree_query]]
+}
+
+test "two questions replace one that tested two skills" {
+  bank = bank_of(questions)
+  brief = brief_for(ada, [graphs, sql], minutes: 50)
+  expect replacements(bank, brief, [tree_query], tree_query) == [[maze, joins]]
+}
+
+test "additions fit the spare time, and those that fill a gap come first" {
+  bank = bank_of(questions)
+  expect additions(bank, brief_for(ada, [graphs, design], minutes: 45), [maze]) == [schema, routes]
+}
