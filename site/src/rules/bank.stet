@@ -1,5 +1,5 @@
 // The whole bank, and the rules that tie its sessions to its catalog.
-import ./catalog { Catalog }
+import ./catalog { Catalog, Retirement }
 import ./directory { Directory }
 import ./ids { InterviewerId, QuestionId, SessionId }
 import ./question { Question, uncovered }
@@ -90,7 +90,7 @@ pub fn Bank.save_question(
   catalog.save(question, trained, now)
   for session in @schedule.sessions {
     if session.status != :booked or not session.asks(question.id) { continue }
-    revised = session.with_revised(question)
+    revised = session.with_swap(question.id, [question])
     if not revised.gaps().all(skill => session.gaps().has(skill)) {
       fail Refusal.booked(session.id)
     }
@@ -107,6 +107,32 @@ pub fn Bank.set_training(edit self, ids: [QuestionId], who: InterviewerId, is_tr
   for id in ids { catalog.set_training(id, who, is_trained) }
   @adopt(catalog, @schedule)
 }
+
+// Retires questions, and gives each session that's booked for one the replacement that was chosen
+// for it, which may be nothing. If no choice was made for some session, nothing is retired.
+pub fn Bank.retire(
+  edit self,
+  ids: [QuestionId],
+  retirement: Retirement,
+  replacements: Map<SessionId, List<Question>>,
+) {
+  claim if fails { identical(self, old self) }
+  claim if succeeds {
+    every id in ids { @catalog.entries.get(id)?.retirement == retirement }
+  }
+
+  var catalog = @catalog, schedule = @schedule
+  for id in ids { catalog.set_retirement(id, retirement) }
+  for session in @schedule.upcoming() {
+    outgoing = session.questions.first_where(question => ids.has(question.id)) else continue
+    incoming = replacements.get(session.id) else fail Refusal.booked(session.id)
+    schedule.amend(session.with_swap(outgoing.id, incoming))
+  }
+
+  @adopt(catalog, schedule)
+}
+
+pub fn Bank.restore(edit self, id: QuestionId) { @catalog.set_retirement(id, none) }
 
 // Takes on a changed catalog and schedule together, or refuses both.
 fn Bank.adopt(edit self, take catalog: Catalog, take schedule: Schedule) {

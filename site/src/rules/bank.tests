@@ -39,3 +39,19 @@ test "a booking needs its skills covered, a trained interviewer and current ques
   expect bank.book(march(1), for_ada, [maze], now) fails :in_the_past
   expect bank.record(later, for_ada, [maze.id], now) fails :in_the_future
 }
+
+test "retiring replaces a question in booked sessions, and needs a choice for each" {
+  routes = variant(3, 3, [graphs])
+  var bank = bank_of([maze, joins, routes])
+  _ = bank.record(march(1), brief_for(bo, [graphs]), [maze.id], march(2))
+  booked = bank.book(march(9), for_ada, [maze, joins], march(2))
+  leak = Retirement { reason: :leaked, at: march(3) }
+  expect bank.retire([maze.id], leak, Map()) fails :booked(_)
+
+  var choices = Map<SessionId, List<Question>>()
+  choices[booked] = [routes]
+  bank.retire([maze.id], leak, choices)
+  expect bank.schedule.sessions.map(session => session.questions) == [[maze], [routes, joins]]
+  bank.restore(maze.id)
+  expect bank.catalog.entries[maze.id].is_active()
+}

@@ -1,10 +1,10 @@
 // What the bank offers for a session. Every suggestion on the page comes from here.
 import ./bank { Bank }
 import ./catalog { Entry }
-import ./ids { SkillId }
+import ./ids { QuestionId, SkillId }
 import ./question { Question, total_minutes, uncovered }
 import ./search
-import ./session { Brief, are_unrelated }
+import ./session { Brief, Session, are_unrelated }
 
 // Why a question can or can't be offered. It gets the first of these that applies.
 pub type Verdict = other_band | retired | already_met | untrained | fresh
@@ -127,6 +127,17 @@ pub fn replacements(
   if needed.is_empty() or not singles.is_empty() { return singles.map(question => [question]) }
   several = search.find_set(pool, needed, spare) catch _ { return [] }
   [several else return []]
+}
+
+// What retiring a question means for one upcoming session.
+pub data Impact { session: Session, outgoing: Question, options: List<List<Question>> }
+
+pub fn impacts(bank: Bank, retiring: [QuestionId]) -> List<Impact> {
+  bank.schedule.upcoming().filter_map(session => {
+    outgoing = try session.questions.first_where(question => retiring.has(question.id))
+    options = replacements(bank, session.brief, session.questions, outgoing)
+    Impact { session, outgoing, options }
+  })
 }
 
 // Even if the rest of the set covers every skill, a replacement has to test something in common.

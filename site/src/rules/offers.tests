@@ -49,3 +49,13 @@ test "additions fit the spare time, and those that fill a gap come first" {
   bank = bank_of(questions)
   expect additions(bank, brief_for(ada, [graphs, design], minutes: 45), [maze]) == [schema, routes]
 }
+
+test "a retirement's preview has just the booked sessions that ask the question" {
+  var bank = bank_of(questions)
+  first = bank.book(march(9), brief_for(ada, [graphs], minutes: 30), [maze], march(2))
+  second = bank.book(march(8), brief_for(bo, [graphs]), [labyrinth], march(2))
+  expect impacts(bank, [maze.id]).map(it => (it.session.id, it.options)) == [(first, [[routes]])]
+  expect impacts(bank, [maze.id, labyrinth.id]).map(it => it.session.id) == [second, first]
+  bank.catch_up(march(9))
+  expect impacts(bank, [maze.id]).is_empty()
+}

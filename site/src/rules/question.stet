@@ -43,3 +43,13 @@ pub fn total_minutes(questions: [Question]) -> Int { questions.sum(question => q
 pub fn uncovered(skills: [SkillId], questions: [Question]) -> List<SkillId> {
   skills.filter(skill => not questions.any(question => question.skills.has(skill)))
 }
+
+// Returns the questions with `incoming` in the place of `outgoing`.
+pub fn swapped(
+  questions: [Question],
+  outgoing: QuestionId,
+  incoming: [Question],
+) -> List<Question> {
+  at = questions.find_where(question => question.id == outgoing) else return questions
+  questions[..at] + incoming + questions[at + 1..]
+}

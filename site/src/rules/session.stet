@@ -1,5 +1,5 @@
 import ./ids { CandidateId, FamilyId, InterviewerId, QuestionId, SessionId, SkillId }
-import ./question { Band, Minutes, Question, total_minutes, uncovered }
+import ./question { Band, Minutes, Question, swapped, total_minutes, uncovered }
 
 // Who a session is for, and what it has to test.
 pub data Brief {
@@ -35,11 +35,8 @@ pub fn Session.asks(self, id: QuestionId) -> Bool { @questions.any(question => q
 // The required skills that have no question, which happens when one is retired with no replacement.
 pub fn Session.gaps(self) -> List<SkillId> { uncovered(@brief.skills, @questions) }
 
-pub fn Session.with_revised(self, revised: Question) -> Session {
-  Session {
-    ..self,
-    questions: @questions.map(it => if it.id == revised.id { revised } else { it }),
-  }
+pub fn Session.with_swap(self, outgoing: QuestionId, incoming: [Question]) -> Session {
+  Session { ..self, questions: swapped(@questions, outgoing, incoming) }
 }
 
 // Whether the questions are in the brief's band, fit in its time, and are of different families.

@@ -1,0 +1,39 @@
+// How many questions are left for each skill.
+import ./bank { Bank }
+import ./directory { Target }
+import ./ids { QuestionId, SkillId }
+import ./question { Band, Question }
+
+// Stock is counted in families, since a candidate can be asked only one variant of each.
+pub data Shelf { skill: SkillId, band: Band, families: Int, target: Target }
+
+pub fn Shelf.is_short(self) -> Bool { @families < @target }
+
+// The questions that aren't retired, and that somebody is trained to ask.
+pub fn in_stock(bank: Bank) -> List<Question> {
+  bank.catalog.entries.values()
+    .filter(entry => entry.is_active() and not entry.trained.is_empty())
+    .map(entry => entry.question)
+}
+
+// Sorts the questions onto a shelf for each skill in each band.
+pub fn shelves(bank: Bank, questions: [Question]) -> List<Shelf> {
+  var all = List<Shelf>()
+  for id, skill in bank.directory.skills {
+    for band in Band.all {
+      stocked = questions.filter(question => question.band() == band and question.skills.has(id))
+      families = Set.of(stocked.map(question => question.family)).size
+      all.push(Shelf { skill: id, band, families, target: skill.target })
+    }
+  }
+
+  all
+}
+
+// Returns the shelves that would lose a family if these questions went, as they'd then be.
+pub fn thinned_by(bank: Bank, retiring: [QuestionId]) -> List<Shelf> {
+  questions = in_stock(bank)
+  before = shelves(bank, questions)
+  after = shelves(bank, questions.filter(question => not retiring.has(question.id)))
+  after.filter(shelf => not before.has(shelf))
+}
