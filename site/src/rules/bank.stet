@@ -90,7 +90,7 @@ pub fn Bank.save_question(
   catalog.save(question, trained, now)
   for session in @schedule.sessions {
     if session.status != :booked or not session.asks(question.id) { continue }
-    revised = session.with_swap(question.id, [question])
+    revised = session.with_swap(question.id, [copy question])
     if not revised.gaps().all(skill => session.gaps().has(skill)) {
       fail Refusal.booked(session.id)
     }
