@@ -1,4 +1,5 @@
 // The whole bank, and the rules that tie its sessions to its catalog.
+import json { Json }
 import ./catalog { Catalog, Retirement }
 import ./directory { Directory }
 import ./ids { InterviewerId, QuestionId, SessionId }
@@ -17,6 +18,9 @@ pub type Bank {
     session.status != :booked or @catalog.allows(session.brief.interviewer, session.questions)
   }
   claim every method { keeps_history(old @schedule, @schedule) }
+
+// A bank that's read from storage or a backup is tested against the claims on its types.
+pub Bank is Json
 
 pub fn Bank.new() -> Bank {
   Bank { directory: Directory(), catalog: Catalog(), schedule: Schedule() }

@@ -1,4 +1,5 @@
 // The questions in their families, with each one's earlier wordings, training and retirement.
+import json { Json }
 import unicode
 import ./directory { is_same_name }
 import ./ids { FamilyId, InterviewerId, QuestionId }
@@ -40,6 +41,8 @@ pub type Catalog {
 }
   claim every id, entry in @entries { entry.question.id == id }
   claim every _, entry in @entries { @families.has(entry.question.family) }
+
+pub Catalog is Json
 
 pub fn Catalog.new() -> Catalog { Catalog {} }
 

@@ -1,4 +1,5 @@
 // The skills and the people that questions and sessions refer to.
+import json { Json }
 import unicode
 import ./ids { CandidateId, InterviewerId, SkillId }
 import ./refusal { Refusal }
@@ -15,6 +16,8 @@ pub type Directory {
   pub readonly interviewers: Map<InterviewerId, Person> = Map(),
   last_id: Int = 0,
 }
+
+pub Directory is Json
 
 pub fn Directory.new() -> Directory { Directory {} }
 

@@ -1,4 +1,5 @@
 // Every session, past and booked. This is where the bank knows who has seen what.
+import json { Json }
 import ./ids { CandidateId, FamilyId, SessionId }
 import ./question { Question }
 import ./refusal { Refusal }
@@ -10,8 +11,9 @@ pub type Schedule { pub readonly sessions: List<Session> = [] }
     session.status != :booked or session.brief.allows(session.questions)
   }
   // Nobody is booked for a family that they've seen, or that another of their bookings has.
+  // allow(slow-guard): Only the few sessions that are still booked reach the inner loop.
   claim every booked in @sessions {
-    every other in @sessions { booked.status != :booked or not repeats(booked, other) }
+    booked.status != :booked or every other in @sessions { not repeats(booked, other) }
   }
   claim every method { keeps_history(old self, self) }
   // Only calling a session off can make the bank forget that its candidate saw it.
@@ -37,6 +39,8 @@ pub spec fn keeps_history(before: Schedule, after: Schedule) -> Bool {
         and now.starts == was.starts)
   }
 }
+
+pub Schedule is Json
 
 pub fn Schedule.new() -> Schedule { Schedule {} }
 

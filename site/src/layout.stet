@@ -1,0 +1,35 @@
+// The frame around every screen.
+import icons { Icon }
+import router
+import ./store
+
+pub view Layout(children: view()) {
+  <div class="shell side">
+    <header>
+      <a class="brand" href="/"><Icon name={icons.eye_off}/>"Unseen"</a>
+      <nav>
+        <a href="/" aria-current={current("")}><Icon name={icons.gauge}/>"Overview"</a>
+        <a href="/sessions" aria-current={current("sessions")}>
+          <Icon name={icons.calendar_days}/>"Sessions"
+        </a>
+      </nav>
+    </header>
+    <main class="flow">
+      if store.has_save_failed {
+        <p class="alert danger" role="alert">
+          "This browser couldn't save your latest changes. Download a backup before you leave."
+        </p>
+      }
+      if store.is_unreadable {
+        <p class="alert danger" role="alert">
+          "The bank that's saved in this browser can't be read. Restore a backup, or start again."
+        </p>
+      }
+      children()
+    </main>
+  </div>
+}
+
+fn current(section: Str) -> Literal? {
+  if (router.segments().first() else "") == section { "page" } else { none }
+}

@@ -1,0 +1,7 @@
+pub view NotFound(what: Str) {
+  <title>"Not found · Unseen"</title>
+  <div class="empty">
+    <h1>"There's no such {what}"</h1>
+    <a href="/">"Go to the overview"</a>
+  </div>
+}
