@@ -31,3 +31,9 @@ main { overflow-wrap: anywhere }
   line-height: 1.5;
   white-space: pre-wrap;
 }
+
+dialog.roomy { width: min(44rem, 100vw - 2rem); max-width: none }
+
+@media print {
+  .no-print { display: none }
+}

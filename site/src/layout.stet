@@ -1,6 +1,8 @@
 // The frame around every screen.
 import icons { Icon }
 import router
+import widgets/dialog
+import widgets/toasts
 import ./store
 
 pub view Layout(children: view()) {
@@ -27,6 +29,8 @@ pub view Layout(children: view()) {
       }
       children()
     </main>
+    <dialog.ConfirmDialog/>
+    <toasts.ToastList/>
   </div>
 }
 

@@ -1,7 +1,9 @@
-// The bank as it's saved in this browser.
+// The bank as it's saved in this browser. Every change that a person makes goes through `change`.
 import storage
+import widgets/toasts
 import ./example/example
 import ./rules/bank { Bank }
+import ./rules/refusal { Refusal }
 import ./dates
 
 live saved = storage.slot("bank", Bank(), area: :unsent, shows_notice: false)
@@ -29,3 +31,40 @@ task keep_time {
 }
 
 pub fn example_bank() -> Bank { example.build(dates.midnight_before(Clock.now())) }
+
+// Makes a change to the newest saved bank, and then shows `notice` with an Undo. The timer above
+// stops while a laptop sleeps, so sessions that have started are marked as held here too.
+pub fn change<R: Owned + Copy>(
+  notice: Str,
+  make_change: pure fn(edit Bank, Moment) -> R fails Refusal,
+) -> R fails Refusal {
+  moment = Clock.now()
+  (before, outcome) = @saved.change(it => {
+    it.catch_up(moment)
+    was = copy it
+    (was, make_change(edit it, moment))
+  })
+
+  offer_undo(notice, before, @bank)
+  outcome
+}
+
+action offer_undo(notice: Text, before: Bank, after: Bank) {
+  restart if running
+
+  if not await toasts.show_with_button(notice, "Undo", kind: :success) { return }
+
+  // Going back mustn't erase another tab's work, or reword a session that has started since.
+  moment = Clock.now()
+  is_undone = @saved.change(it => {
+    it.catch_up(moment)
+    if it != after { return false }
+    it = copy before
+    it.catch_up(moment)
+    true
+  })
+
+  if not is_undone {
+    toasts.show("That can't be undone, because the bank has changed since.", kind: :warning)
+  }
+}

@@ -1,7 +1,8 @@
 // The names and phrases that several screens show.
 import locale
-import ./rules/ids { SkillId }
+import ./rules/ids { SessionId, SkillId }
 import ./rules/question { Question }
+import ./rules/refusal { Refusal }
 import ./rules/session { Session }
 import ./store
 
@@ -18,3 +19,32 @@ pub fn skills(ids: [SkillId]) -> Text {
 }
 
 pub fn titles(questions: [Question]) -> Text { questions.map(it => it.title).join(" + ") }
+
+pub fn session_name(id: SessionId) -> Text {
+  session = store.bank.schedule.get(id) else return "another session"
+  "{candidate_of(session)}'s session on {locale.moment_date(session.starts)}"
+}
+
+pub fn explain(refusal: Refusal) -> Text {
+  match refusal {
+    :gone => "Something that this refers to is no longer in the bank."
+    :no_name => "Enter a name."
+    :name_taken(name) => "There's already one called {name}."
+    :same_person(name) =>
+      "{name} is already here. If this is someone else, give each their own email address."
+    :no_family => "Choose a family, or name a new one."
+    :no_title => "Give the question a title."
+    :no_wording => "Write the question's wording."
+    :no_skills => "Choose at least one skill."
+    :family_changed => "A question can't move to another family."
+    :does_not_fit => "The questions wouldn't fit the session."
+    :already_met(id) => "One of those families is already in {session_name(id)}."
+    :booked(id) => "That would spoil {session_name(id)}. Swap the question there first."
+    :not_booked => "This session has started or been canceled, so it can't be changed."
+    :not_covered => "The questions don't cover every required skill."
+    :not_askable =>
+      "A question has been retired or changed, or the interviewer isn't trained on it."
+    :in_the_past => "That time has passed. Choose a later one."
+    :in_the_future => "That time hasn't come yet. Choose an earlier one."
+  }
+}

@@ -1,8 +1,10 @@
 import locale
+import widgets/toasts
 import ../layout { Layout }
 import ../parts/badges { BandBadge, StandingBadge, standing_of }
 import ../parts/notices { NotFound }
 import ../parts/question_set { QuestionSet }
+import ../parts/set_editor { SetEditor }
 import ../parts/wording_diff { WordingDiff }
 import ../rules/ids { SessionId }
 import ../rules/question { Question }
@@ -19,6 +21,16 @@ view SessionScreen(id: Int) at "/sessions/{id}" in Layout {
 }
 
 view SessionDetail(session: Session) {
+  fn set_questions(questions: [Question]) {
+    changed = Session { ..session, questions }
+    store.change(
+      "The questions were changed.",
+      (edit bank, now) => bank.amend(changed, now),
+    ) catch refusal {
+      toasts.show(words.explain(refusal), kind: :error)
+    }
+  }
+
   <title>"Session with {words.candidate_of(session)} · Unseen"</title>
   <header>
     <hgroup>
@@ -43,9 +55,17 @@ view SessionDetail(session: Session) {
         :canceled | :missed => "What was planned"
       }
     </h2>
-    <QuestionSet brief={session.brief} questions={session.questions}>
-      view footer(question) { <ChangesSince asked={question}/> }
-    </QuestionSet>
+    if session.status == :booked {
+      <SetEditor
+        brief={session.brief}
+        questions={session.questions}
+        on.change={set_questions(value)}
+      />
+    } else {
+      <QuestionSet brief={session.brief} questions={session.questions}>
+        view footer(question) { <ChangesSince asked={question}/> }
+      </QuestionSet>
+    }
   </section>
 }
 

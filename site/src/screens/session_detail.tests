@@ -1,4 +1,4 @@
-import test_tabs { css, open_tab }
+import test_tabs { css, open_tab, wait }
 
 with test_tabs
 
@@ -18,4 +18,60 @@ test "the time bar gives each question its share of the session" {
     == ["Concurrency", "System design", "SQL", "50 of 60 minutes"]
   expect tab.texts(css(".time-bar small")) == ["20 min", "30 min"]
   expect (tab.attribute(css(".time-bar div:last-child"), "style") else "").contains("50")
+}
+
+test "a swap offers only what fits, and can be undone" {
+  tab = open_tab("/sessions/9")
+  tab.click("Swap Warehouse robot")
+
+  // Count the islands is left out, since Noah is booked for its family.
+  expect tab.texts(css(".option b")) == [
+    "Total downtime",
+    "Build order",
+    "Merge busy times",
+    "Meeting rooms needed",
+    "Course planner",
+  ]
+  tab.click("Choose Build order")
+  expect tab.texts(css("h3")) == ["Build order", "Top earners by team", "Fails only at midnight"]
+  expect tab.is_visible("55 of 60 minutes")
+  tab.click("Undo")
+  tab.reload()
+  expect tab.texts(css("h3"))[0] == "Warehouse robot"
+}
+
+test "removing a question shows the gap, and what fills it is listed first" {
+  tab = open_tab("/sessions/9")
+  tab.click("Remove Top earners by team")
+  expect tab.is_visible("SQL isn't covered") and tab.is_visible("Needs a question")
+  tab.click("Add a question")
+  expect tab.texts(css(".option b"))[..2] == ["Top earners by team", "Balance after each payment"]
+  tab.click("Choose Balance after each payment")
+  expect tab.is_visible("Booked") and not tab.is_visible("SQL isn't covered")
+}
+
+test "a swap that's left open goes when the session starts" {
+  tab = open_tab("/sessions/8")
+  tab.click("Swap Balance after each payment")
+  expect tab.is_visible(css("dialog"))
+  wait(25h)
+  expect tab.is_visible("What was asked") and not tab.is_visible(css("dialog"))
+}
+
+test "Undo doesn't change a session that has started since" {
+  tab = open_tab("/sessions/8")
+  wait(25h - 5s)
+  tab.click("Remove Balance after each payment")
+  wait(6s)
+  tab.click("Undo")
+  expect tab.texts(css("h3")) == ["API rate limiter"]
+}
+
+test "Undo doesn't erase another tab's work" {
+  (tab, other) = (open_tab("/sessions/8"), open_tab("/sessions/9"))
+  tab.click("Remove Balance after each payment")
+  other.click("Remove Warehouse robot")
+  tab.click("Undo")
+  expect tab.is_visible("That can't be undone, because the bank has changed since.")
+  expect other.count(css("h3")) == 2
 }

@@ -1,0 +1,11 @@
+.option {
+  display: grid;
+  gap: 0.4rem;
+  justify-content: stretch;
+  padding: 0.75rem;
+  border: 1px solid var(--border);
+  border-radius: var(--radius);
+  text-align: start;
+}
+
+.option:hover { border-color: var(--ring); background: var(--selected) }

@@ -1,0 +1,111 @@
+import icons { Icon }
+import widgets/dialog
+import ../rules/ids { QuestionId }
+import ../rules/offers
+import ../rules/question { Question, swapped }
+import ../rules/session { Brief }
+import ../store
+import ../words
+import ./question_set { Facts, QuestionSet }
+
+// A set whose questions can be swapped, removed and added to, from what the bank offers.
+pub view SetEditor(brief: Brief, questions: [Question], on.change: List<Question>) {
+  var swapping: QuestionId? = none
+  var is_adding = false
+
+  <QuestionSet brief={brief} questions={questions}>
+    view footer(question) {
+      <div class="row no-print">
+        <button
+          type="button"
+          class="small"
+          aria-label="Swap {question.title}"
+          on.click={@swapping = question.id}
+        >
+          <Icon name={icons.arrow_left_right}/>"Swap"
+        </button>
+        <button
+          type="button"
+          class="small ghost"
+          aria-label="Remove {question.title}"
+          on.click={on.change(swapped(questions, question.id, []))}
+        >
+          "Remove"
+        </button>
+        <LeakWarning question={question}/>
+      </div>
+    }
+  </QuestionSet>
+  <div class="no-print">
+    <button type="button" class="ghost" on.click={@is_adding = true}>
+      <Icon name={icons.plus}/>"Add a question"
+    </button>
+  </div>
+  if questions.first_where(question => question.id == @swapping) is some(outgoing) {
+    <Picker
+      title="Instead of “{outgoing.title}”"
+      brief={brief}
+      options={offers.replacements(store.bank, brief, questions, outgoing)}
+      on.pick={on.change(swapped(questions, outgoing.id, value))}
+      on.close={@swapping = none}
+    />
+  }
+  if @is_adding {
+    <Picker
+      title="One more question"
+      brief={brief}
+      options={offers.additions(store.bank, brief, questions).map(question => [question])}
+      on.pick={on.change(questions + value)}
+      on.close={@is_adding = false}
+    />
+  }
+}
+
+view Picker(
+  title: Str,
+  brief: Brief,
+  options: List<List<Question>>,
+  on.pick: List<Question>,
+  on.close,
+) {
+  live candidate = store.bank.directory.candidate_name(brief.candidate)
+  live interviewer = store.bank.directory.interviewer_name(brief.interviewer)
+
+  <dialog.Dialog class="roomy" aria-label={title} on.close={on.close()}>
+    <div class="stack">
+      <h2>{title}</h2>
+      <p class="muted">
+        "It has to be in the {brief.band.label} band, new to {@candidate}, within {@interviewer}'s training, and short enough to fit."
+      </p>
+      if options.is_empty() {
+        <p class="empty">"No question in the bank is all of those."</p>
+      }
+      for at, option in options key at {
+        <button
+          type="button"
+          class="plain option"
+          aria-label="Choose {words.titles(option)}"
+          on.click={
+            on.pick(option)
+            on.close()
+          }
+        >
+          for question in option {
+            <span class="row">
+              <b>{question.title}</b><span class="end"><Facts question={question}/></span>
+            </span>
+            <span class="muted">{question.wording}</span>
+            <LeakWarning question={question}/>
+          }
+        </button>
+      }
+      <footer><button type="button" on.click={on.close()}>"Close"</button></footer>
+    </div>
+  </dialog.Dialog>
+}
+
+pub view LeakWarning(question: Question) {
+  if store.bank.catalog.leaked_families().has(question.family) {
+    <small class="warning">"A close variant of this has leaked."</small>
+  }
+}
