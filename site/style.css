@@ -37,3 +37,20 @@ dialog.roomy { width: min(44rem, 100vw - 2rem); max-width: none }
 @media print {
   .no-print { display: none }
 }
+
+/* A label over a widget that can't go inside it, and two fields side by side. */
+.field { display: grid; gap: 0.375rem }
+.pair { display: grid; grid-template-columns: repeat(2, minmax(0, 1fr)); gap: 0.75rem }
+.pair input, .pair select, .field > input { width: 100%; min-width: 0 }
+
+/* Checkboxes that are drawn as a row of pills. */
+.toggles { display: flex; flex-flow: row wrap; gap: 0.4rem }
+
+.toggles label {
+  padding: 0.3rem 0.7rem 0.3rem 0.55rem;
+  border: 1px solid var(--border);
+  border-radius: 1rem;
+  cursor: pointer;
+}
+
+.toggles label:has(:checked) { border-color: var(--ring); background: var(--selected) }

@@ -2,6 +2,7 @@
 import ./layout { Layout }
 import ./parts/notices { NotFound }
 import ./screens/overview
+import ./screens/planner
 import ./screens/session_detail
 import ./screens/sessions
 

@@ -1,7 +1,16 @@
+import ../rules/refusal { Refusal }
+import ../words
+
 pub view NotFound(what: Str) {
   <title>"Not found · Unseen"</title>
   <div class="empty">
     <h1>"There's no such {what}"</h1>
     <a href="/">"Go to the overview"</a>
   </div>
+}
+
+pub view Problem(refusal: Refusal?) {
+  if refusal is some(reason) {
+    <p class="alert danger" role="alert">{words.explain(reason)}</p>
+  }
 }

@@ -77,6 +77,20 @@ pub fn offer(bank: Bank, brief: Brief) -> Offer {
   if found is some(questions) { :set(questions) } else { :no_set(shortfall(pool, brief.skills)) }
 }
 
+// Keeps a set that someone has changed by hand, for as long as all of it may still be offered.
+pub fn keep_or_offer(bank: Bank, brief: Brief, hand_picked: List<Question>?) -> Offer {
+  claim if result is :set(questions) {
+    every question in questions { may_offer(bank, brief, question) }
+  }
+
+  if hand_picked is some(set) and brief.allows(set) {
+    fresh = fresh_questions(bank, brief)
+    if set.all(question => fresh.has(question)) { return :set(set) }
+  }
+
+  offer(bank, brief)
+}
+
 fn shortfall(pool: [Question], skills: [SkillId]) -> Shortfall {
   untested = uncovered(skills, pool)
   if not untested.is_empty() { return :nothing_tests(untested) }

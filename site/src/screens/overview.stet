@@ -20,6 +20,7 @@ view Overview() at "/" in Layout {
       <h1>"A fresh question for every interview"</h1>
       <p>{locale.moment_date(store.now, :full)}</p>
     </hgroup>
+    <a class="button primary" href="/sessions/new">"Open a session"</a>
   </header>
   <dl class="stats">
     <div>

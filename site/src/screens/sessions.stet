@@ -52,6 +52,7 @@ view Sessions() at "/sessions" in Layout {
       <h1>"Sessions"</h1>
       <p>"Every interview that's booked or has been held."</p>
     </hgroup>
+    <a class="button primary" href="/sessions/new">"Open a session"</a>
   </header>
   <DataTable table={@table} label="Sessions" empty="There are no sessions yet.">
     view cell(row, field) {

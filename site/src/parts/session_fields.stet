@@ -1,0 +1,113 @@
+// The fields that say who a session is with, and when.
+import locale
+import text_search
+import time { Date, TimeOfDay }
+import unicode
+import widgets/combobox
+import widgets/toasts
+import ../dates
+import ../rules/directory { Person, is_same_name }
+import ../rules/ids { CandidateId, InterviewerId }
+import ../store
+import ../words
+
+type Choice = known(CandidateId, Person) | newcomer(Text)
+
+const max_matches = 30
+
+// Finds a returning candidate by name or address, or adds a new one.
+pub view CandidateField(edit chosen: CandidateId?) {
+  var typed = @chosen.map(id => store.bank.directory.candidate_name(id)) else ""
+
+  fn type_name(text: Str) {
+    @typed = text
+    matches = named(text)
+    @chosen = if matches.size == 1 { matches[0] } else { none }
+  }
+
+  fn pick(choice: Choice) {
+    match choice {
+      :known(id, person) => (@chosen, @typed) = (id, person.name)
+      :newcomer(name) => (@chosen, @typed) = (add_candidate(name), name)
+    }
+  }
+
+  <div class="field">
+    <label for="candidate">"Candidate"</label>
+    <combobox.Combobox
+      id="candidate"
+      placeholder="Type a name"
+      text={@typed}
+      options={choices(unicode.trim(@typed))}
+      on.input={type_name(value)}
+      on.pick={pick(value)}
+    >
+      view row(choice) {
+        match choice {
+          :known(_, person) => <span>
+            "{person.name} " <small class="muted">{person.email}</small>
+          </span>
+          :newcomer(name) => "Add “{name}” as a new candidate"
+        }
+      }
+    </combobox.Combobox>
+  </div>
+}
+
+fn named(name: Str) -> List<CandidateId> {
+  people = store.bank.directory.candidates
+  people.keys().filter(id => is_same_name(people[id].name, name))
+}
+
+fn choices(typed: Str) -> List<Choice> {
+  var people = store.bank.directory.candidates.map((id, person) => (id, person))
+  people.retain(((_, person)) => {
+    is_same_name(person.name, typed) or text_search.contains("{person.name} {person.email}", typed)
+  })
+
+  locale.sort_by(edit people, ((_, person)) => person.name)
+  people.truncate(max_matches)
+  var found = people.map(((id, person)) => Choice.known(id, person))
+  if not typed.is_empty() and named(typed).is_empty() { found.push(:newcomer(typed)) }
+  found
+}
+
+fn add_candidate(name: Str) -> CandidateId? {
+  store.change("{name} was added.", (edit bank, _) => bank.directory.save_candidate(none, Person {
+    name,
+  })) catch refusal {
+    toasts.show(words.explain(refusal), kind: :error)
+    return none
+  }
+}
+
+pub view InterviewerField(edit chosen: InterviewerId?) {
+  <label>
+    "Interviewer"
+    <select required value={edit @chosen}>
+      <option value="">"Choose…"</option>
+      for id, person in store.bank.directory.interviewers {
+        <option value="{Int(id)}">{person.name}</option>
+      }
+    </select>
+  </label>
+}
+
+// `starts` is none while the date or the time is blank.
+pub view StartFields(edit starts: Moment?) {
+  var day: Date? = @starts.map(moment => dates.day_of(moment))
+  var clock: TimeOfDay? = @starts.map(moment => dates.clock_of(moment))
+
+  fn combine() {
+    @starts = if @day is some(day) and @clock is some(clock) {
+      dates.moment_at(day, clock)
+    } else {
+      none
+    }
+  }
+
+  <div class="pair">
+    <label>"Date" <input type="date" required value={edit @day} on.input={combine()}/></label>
+    <label>"Time" <input type="time" required value={edit @clock} on.input={combine()}/></label>
+  </div>
+}

@@ -1,0 +1,70 @@
+import test_tabs { BrowserTab, css, open_tab, role }
+
+with test_tabs
+
+fn plan(candidate: Str, skills: [Str]) -> BrowserTab {
+  tab = open_tab("/sessions/new")
+  tab.type("Candidate", candidate)
+  tab.press("escape")
+  for skill in skills { tab.click(role(:checkbox, skill)) }
+  tab
+}
+
+test "a set is offered and booked, and its families aren't offered again" {
+  tab = plan("Yuki Tanaka", ["System design"])
+  expect tab.texts(css("h3")) == ["Price alerts"]
+  tab.click("Book this session")
+  expect tab.address() == "/sessions/14" and tab.texts(css("h3")) == ["Price alerts"]
+  expect tab.has_text(css("hgroup"), "March 2, 2027 at 10:00")
+
+  second = plan("Yuki Tanaka", ["System design"])
+  expect second.texts(css("h3")) == ["API rate limiter"]
+  second.click("Book this session")
+
+  third = plan("Yuki Tanaka", ["System design"])
+  expect third.has_text(css(".no-set"), "No fresh question is left for System design.")
+  expect third.is_disabled("Book this session")
+}
+
+test "a session that's too short is told how long it has to be" {
+  tab = plan("Yuki Tanaka", ["System design", "SQL"])
+  tab.type("Minutes", "39")
+  tab.click("Make it 40 minutes")
+  expect tab.is_visible("40 of 40 minutes") and tab.value("Minutes") == "40"
+}
+
+test "a swap lasts while it still suits the brief, and no longer" {
+  tab = plan("Yuki Tanaka", ["System design"])
+  tab.click("Swap Price alerts")
+  tab.click("Choose Login throttle")
+  tab.type("Minutes", "45")
+  expect tab.texts(css("h3")) == ["Login throttle"]
+
+  // Priya has seen another variant of it.
+  tab.type("Candidate", "Priya Nair")
+  expect tab.texts(css("h3")) == ["Price alerts"]
+}
+
+test "an open offer follows a booking that's made in another tab" {
+  (tab, other) = (plan("Yuki Tanaka", ["System design"]), plan("Yuki Tanaka", ["System design"]))
+  other.click("Book this session")
+  expect tab.texts(css("h3")) == ["API rate limiter"]
+}
+
+test "a set with a gap, or a time in the past, isn't booked" {
+  tab = plan("Yuki Tanaka", ["System design"])
+  tab.type("Date", "2027-02-28")
+  tab.click("Book this session")
+  expect tab.is_visible("That time has passed. Choose a later one.")
+  tab.click("Remove Price alerts")
+  expect tab.is_disabled("Book this session")
+}
+
+test "a new candidate can be added on the way" {
+  tab = plan("", ["SQL"])
+  tab.type("Candidate", "Zoe Adams")
+  expect tab.is_disabled("Book this session")
+  tab.click("Add “Zoe Adams” as a new candidate")
+  tab.click("Book this session")
+  expect tab.texts(css("h1")) == ["Session with Zoe Adams"]
+}
