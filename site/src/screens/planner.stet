@@ -2,6 +2,7 @@
 import router
 import ../dates
 import ../layout { Layout }
+import ../parts/funnel { Funnel }
 import ../parts/notices { Problem }
 import ../parts/session_fields { CandidateField, InterviewerField, StartFields }
 import ../parts/set_editor { SetEditor }
@@ -96,6 +97,7 @@ view Planner(returning: Int? = none) at "/sessions/new" in Layout {
             on.lengthen={@minutes = Minutes.of(value)}
           />
         }
+        <Funnel brief={brief}/>
       } else {
         <p class="empty">
           "Choose a candidate, an interviewer, a length and at least one skill, and a set appears here."

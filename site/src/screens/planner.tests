@@ -68,3 +68,15 @@ test "a new candidate can be added on the way" {
   tab.click("Book this session")
   expect tab.texts(css("h1")) == ["Session with Zoe Adams"]
 }
+
+test "every question in the band is accounted for" {
+  tab = plan("Luis Herrera", ["SQL"])
+  tab.type("Interviewer", "Theo Park")
+  expect tab.texts(css(".funnel summary")) == [
+    "15 fresh and ready to ask",
+    "7 in families that Luis Herrera has seen or is booked for",
+    "2 outside Theo Park's training",
+    "1 retired",
+  ]
+  expect tab.count(css(".funnel [data-verdict=already_met] i")) == 7
+}
