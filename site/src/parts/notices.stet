@@ -1,3 +1,4 @@
+import widgets/toasts
 import ../rules/refusal { Refusal }
 import ../words
 
@@ -14,3 +15,6 @@ pub view Problem(refusal: Refusal?) {
     <p class="alert danger" role="alert">{words.explain(reason)}</p>
   }
 }
+
+// For a change that has no form in which to show a Problem.
+pub fn show_refusal(refusal: Refusal) { toasts.show(words.explain(refusal), kind: :error) }

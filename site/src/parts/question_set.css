@@ -31,6 +31,7 @@
 .coverage, .facts { --gap: 0.35rem }
 
 .question { --gap: 0.7rem; break-inside: avoid }
+.question > * { margin: 0 }
 .question header { display: flex; flex-wrap: wrap; gap: 0.4rem 0.7rem; align-items: center }
 .question header div { flex: 1 1 11rem }
 .question h3 { margin: 0 }

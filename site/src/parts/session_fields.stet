@@ -4,12 +4,13 @@ import text_search
 import time { Date, TimeOfDay }
 import unicode
 import widgets/combobox
-import widgets/toasts
 import ../dates
 import ../rules/directory { Person, is_same_name }
-import ../rules/ids { CandidateId, InterviewerId }
+import ../rules/ids { CandidateId, InterviewerId, SessionId }
+import ../rules/session { Brief }
 import ../store
 import ../words
+import ./notices { show_refusal }
 
 type Choice = known(CandidateId, Person) | newcomer(Text)
 
@@ -76,7 +77,7 @@ fn add_candidate(name: Str) -> CandidateId? {
   store.change("{name} was added.", (edit bank, _) => bank.directory.save_candidate(none, Person {
     name,
   })) catch refusal {
-    toasts.show(words.explain(refusal), kind: :error)
+    show_refusal(refusal)
     return none
   }
 }
@@ -110,4 +111,11 @@ pub view StartFields(edit starts: Moment?) {
     <label>"Date" <input type="date" required value={edit @day} on.input={combine()}/></label>
     <label>"Time" <input type="time" required value={edit @clock} on.input={combine()}/></label>
   </div>
+}
+
+pub view ClashWarning(starts: Moment, brief: Brief, moving: SessionId? = none) {
+  for other in store.bank.schedule.sessions
+      if other.id != moving and other.clashes_with(starts, brief) {
+    <p class="alert warning clash">"This overlaps {words.session_name(other.id)}."</p>
+  }
 }

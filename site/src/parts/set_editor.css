@@ -1,6 +1,7 @@
 .option {
   display: grid;
   gap: 0.4rem;
+  width: 100%;
   justify-content: stretch;
   padding: 0.75rem;
   border: 1px solid var(--border);

@@ -6,7 +6,7 @@ import ./ids { InterviewerId, QuestionId, SessionId }
 import ./question { Question, uncovered }
 import ./refusal { Refusal }
 import ./schedule { Schedule, keeps_history }
-import ./session { Brief, Session }
+import ./session { Brief, Session, Status }
 
 pub type Bank {
   pub directory: Directory,
@@ -76,7 +76,19 @@ pub fn Bank.amend(edit self, session: Session, now: Moment) {
   @schedule.amend(session)
 }
 
-pub fn Bank.call_off(edit self, id: SessionId) { @schedule.call_off(id) }
+// Starts a session ahead of its time.
+pub fn Bank.start(edit self, id: SessionId, now: Moment) {
+  session = @schedule.get(id) else fail Refusal.gone
+  @amend(Session { ..session, starts: now }, now)
+  @catch_up(now)
+}
+
+// `seen` is the status that the person was looking at. If the session has started since then, they
+// meant to cancel a booking, and not to say that nothing was asked.
+pub fn Bank.call_off(edit self, id: SessionId, seen: Status) {
+  if @schedule.get(id)?.status != seen { fail Refusal.not_booked }
+  @schedule.call_off(id)
+}
 
 // Adds or revises a question. Booked sessions get the new version, so it has to suit each of them
 // as well as the old one did.

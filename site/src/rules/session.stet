@@ -26,6 +26,14 @@ pub fn Session.counts(self) -> Bool { @status == :booked or @status == :held }
 
 pub fn Session.is_due(self, now: Moment) -> Bool { @status == :booked and @starts <= now }
 
+// Whether a session that began at `starts` would need one of this one's people at the same time.
+pub fn Session.clashes_with(self, starts: Moment, brief: Brief) -> Bool {
+  (@brief.candidate == brief.candidate or @brief.interviewer == brief.interviewer)
+    and @counts()
+    and starts < @starts + 1m * @brief.minutes
+    and @starts < starts + 1m * brief.minutes
+}
+
 pub fn Session.has_family(self, family: FamilyId) -> Bool {
   @questions.any(question => question.family == family)
 }

@@ -4,7 +4,7 @@ import ../dates
 import ../layout { Layout }
 import ../parts/funnel { Funnel }
 import ../parts/notices { Problem }
-import ../parts/session_fields { CandidateField, InterviewerField, StartFields }
+import ../parts/session_fields { CandidateField, ClashWarning, InterviewerField, StartFields }
 import ../parts/set_editor { SetEditor }
 import ../rules/ids { CandidateId, InterviewerId, SkillId }
 import ../rules/offers { Shortfall }
@@ -81,6 +81,9 @@ view Planner(returning: Int? = none) at "/sessions/new" in Layout {
           </label>
         }
       </fieldset>
+      if @starts is some(starts) and @brief is some(brief) {
+        <ClashWarning starts={starts} brief={brief}/>
+      }
       <Problem refusal={@problem}/>
       <button class="primary" disabled={not @is_ready}>"Book this session"</button>
     </form>

@@ -1,9 +1,9 @@
 import locale
-import widgets/toasts
 import ../layout { Layout }
 import ../parts/badges { BandBadge, StandingBadge, standing_of }
-import ../parts/notices { NotFound }
+import ../parts/notices { NotFound, show_refusal }
 import ../parts/question_set { QuestionSet }
+import ../parts/session_actions { SessionActions }
 import ../parts/set_editor { SetEditor }
 import ../parts/wording_diff { WordingDiff }
 import ../rules/ids { SessionId }
@@ -14,7 +14,7 @@ import ../words
 
 view SessionScreen(id: Int) at "/sessions/{id}" in Layout {
   if store.bank.schedule.get(SessionId(id)) is some(session) {
-    <SessionDetail session={session}/>
+    <SessionDetail key={id} session={session}/>
   } else {
     <NotFound what="session"/>
   }
@@ -27,7 +27,7 @@ view SessionDetail(session: Session) {
       "The questions were changed.",
       (edit bank, now) => bank.amend(changed, now),
     ) catch refusal {
-      toasts.show(words.explain(refusal), kind: :error)
+      show_refusal(refusal)
     }
   }
 
@@ -46,6 +46,7 @@ view SessionDetail(session: Session) {
         <StandingBadge standing={standing_of(session)}/>
       </p>
     </hgroup>
+    <SessionActions session={session}/>
   </header>
   <section class="stack">
     <h2>
