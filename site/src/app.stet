@@ -3,6 +3,8 @@ import ./layout { Layout }
 import ./parts/notices { NotFound }
 import ./screens/overview
 import ./screens/planner
+import ./screens/question_detail
+import ./screens/questions
 import ./screens/session_detail
 import ./screens/sessions
 

@@ -14,6 +14,9 @@ pub view Layout(children: view()) {
         <a href="/sessions" aria-current={current("sessions")}>
           <Icon name={icons.calendar_days}/>"Sessions"
         </a>
+        <a href="/questions" aria-current={current("questions")}>
+          <Icon name={icons.library_big}/>"Questions"
+        </a>
       </nav>
     </header>
     <main class="flow">

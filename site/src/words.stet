@@ -1,5 +1,6 @@
 // The names and phrases that several screens show.
 import locale
+import ./rules/catalog { Retirement }
 import ./rules/ids { SessionId, SkillId }
 import ./rules/question { Question }
 import ./rules/refusal { Refusal }
@@ -23,6 +24,10 @@ pub fn titles(questions: [Question]) -> Text { questions.map(it => it.title).joi
 pub fn session_name(id: SessionId) -> Text {
   session = store.bank.schedule.get(id) else return "another session"
   "{candidate_of(session)}'s session on {locale.moment_date(session.starts)}"
+}
+
+pub fn retired(retirement: Retirement) -> Text {
+  "Retired on {locale.moment_date(retirement.at)}: {retirement.reason.label}"
 }
 
 pub fn explain(refusal: Refusal) -> Text {

@@ -1,3 +1,4 @@
+import ../rules/catalog { Entry }
 import ../rules/ids { SkillId }
 import ../rules/question { Band, Difficulty, band_of }
 import ../rules/session { Session }
@@ -34,4 +35,24 @@ pub view SkillBadges(skills: [SkillId]) {
   for skill in skills {
     <span class="badge">{store.bank.directory.skill_name(skill)}</span>
   }
+}
+
+pub table Readiness | label: Str       | tone: Literal {
+  ready             | "Ready"          | "status success"
+  untrained         | "Nobody trained" | "status warning"
+  retired           | "Retired"        | "status danger"
+}
+
+pub fn readiness_of(entry: Entry) -> Readiness {
+  if not entry.is_active() {
+    :retired
+  } else if entry.trained.is_empty() {
+    :untrained
+  } else {
+    :ready
+  }
+}
+
+pub view ReadinessBadge(readiness: Readiness) {
+  <span class={readiness.tone}>{readiness.label}</span>
 }

@@ -80,8 +80,6 @@ view ChangesSince(asked: Question) {
     </details>
   }
   if entry.retirement is some(retirement) {
-    <small class="warning">
-      "Retired on {locale.moment_date(retirement.at)}: {retirement.reason.label}"
-    </small>
+    <small class="warning">{words.retired(retirement)}</small>
   }
 }
