@@ -3,6 +3,7 @@ import ./ids { SessionId }
 // Why a change to the bank wasn't made.
 pub type Refusal =
   | gone  // The record was removed, perhaps in another tab.
+  | changed_elsewhere
   | no_name
   | name_taken(Text)
   | same_person(Text)

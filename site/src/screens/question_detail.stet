@@ -3,6 +3,7 @@ import locale
 import ../layout { Layout }
 import ../parts/badges { DifficultyBadge, ReadinessBadge, readiness_of }
 import ../parts/notices { NotFound }
+import ../parts/question_form { Purpose, QuestionForm }
 import ../parts/question_set { Facts }
 import ../parts/session_list { SessionList }
 import ../parts/wording_diff { WordingDiff }
@@ -21,6 +22,8 @@ view QuestionScreen(id: Int) at "/questions/{id}" in Layout {
 }
 
 view QuestionDetail(entry: Entry) {
+  var writing: Purpose? = none
+
   live question = entry.question
   live sessions = store.bank.schedule.sessions
     .filter(it => it.counts() and it.asks(@question.id))
@@ -33,7 +36,14 @@ view QuestionDetail(entry: Entry) {
       <h1>{@question.title}</h1>
       <p><Facts question={@question}/></p>
     </hgroup>
+    <div class="row">
+      <button class="ghost" on.click={@writing = :new_variant}>"Add a variant"</button>
+      <button on.click={@writing = :revision}>"Edit"</button>
+    </div>
   </header>
+  if @writing is some(purpose) {
+    <QuestionForm key={purpose} purpose={purpose} source={entry} on.close={@writing = none}/>
+  }
   if entry.retirement is some(retirement) {
     <p class="alert warning">"{words.retired(retirement)}. {retirement.note}"</p>
   }

@@ -2,6 +2,7 @@ import fields
 import extra/data_table { DataTable, FilterOption, Query, column }
 import ../layout { Layout }
 import ../parts/badges { DifficultyBadge, Readiness, ReadinessBadge, readiness_of }
+import ../parts/question_form { QuestionForm, blank }
 import ../rules/catalog { Entry }
 import ../rules/question { Band, Difficulty }
 import ../store
@@ -44,6 +45,8 @@ view Questions(
   edit page: Int = 1,
   edit page_size: Int = 25,
 ) at "/questions" in Layout {
+  var is_writing = false
+
   live columns = [
     column("title", "Question", also_shows: ["wording"]),
     column("family", "Family"),
@@ -83,7 +86,11 @@ view Questions(
       <h1>"Questions"</h1>
       <p>"Close variants share a family. A candidate who has seen one has seen them all."</p>
     </hgroup>
+    <button class="primary" on.click={@is_writing = true}>"New question"</button>
   </header>
+  if @is_writing {
+    <QuestionForm purpose={:new_question} source={blank} on.close={@is_writing = false}/>
+  }
   <DataTable table={@table} label="Questions" empty="There are no questions yet.">
     view cell(row, field) {
       match field {

@@ -1,0 +1,138 @@
+import router
+import text_search
+import unicode
+import widgets/combobox
+import ../rules/catalog { Entry }
+import ../rules/ids { FamilyId, QuestionId }
+import ../rules/question { Difficulty, Minutes, Question, band_of }
+import ../rules/refusal { Refusal }
+import ../store
+import ./form_dialog { FormDialog }
+import ./many_field { ManyField }
+
+pub table Purpose | title: Str {
+  new_question    | "Write a question"
+  new_variant     | "Write a variant"
+  revision        | "Edit this question"
+}
+
+// Its id and its family are filled in when it's saved.
+pub const blank = Entry {
+  question: Question {
+    id: QuestionId(0),
+    family: FamilyId(0),
+    title: "",
+    wording: "",
+    skills: [],
+    difficulty: 5,
+    minutes: 20,
+  },
+}
+
+// `source` is the question to revise, or the one that a new question starts as a copy of.
+pub view QuestionForm(purpose: Purpose, source: Entry, on.close) {
+  var opened = source
+  var family = store.bank.catalog.families.get(source.question.family) else ""
+  var title = if purpose == :revision { source.question.title } else { "" }
+  var wording = source.question.wording
+  var skills = source.question.skills
+  var difficulty: Difficulty = source.question.difficulty
+  var minutes: Minutes? = source.question.minutes
+  var trained = if purpose == :revision { source.trained } else { [] }
+  var problem: Refusal? = none
+
+  fn save() {
+    question = Question {
+      ..@opened.question,
+      title: unicode.trim(@title),
+      wording: unicode.trim(@wording),
+      skills: @skills,
+      difficulty: @difficulty,
+      minutes: @minutes else return,
+    }
+
+    revised = if purpose == :revision { some(@opened) } else { none }
+    id = save_question(Entry { question, trained: @trained }, @family, revised) catch refusal {
+      @problem = refusal
+      return
+    }
+
+    on.close()
+    if purpose != :revision { router.push("/questions/{Int(id)}") }
+  }
+
+  <FormDialog
+    title={purpose.title}
+    accept="Save"
+    problem={@problem}
+    on.accept={save()}
+    on.close={on.close()}
+  >
+    <div class="pair">
+      <label>"Title" <input autofocus value={edit @title}/></label>
+      <FamilyField name={edit @family} is_fixed={purpose != :new_question}/>
+    </div>
+    <label>
+      "Wording"
+      <textarea class="wording" value={edit @wording}></textarea>
+    </label>
+    if purpose == :revision {
+      <small class="muted">
+        "Upcoming sessions get the new wording. Past ones keep what was asked."
+      </small>
+    }
+    <div class="pair">
+      <label>
+        "Difficulty"
+        <select value={edit @difficulty}>
+          for level in 1..=9 {
+            <option value="{level}">"{band_of(level).label} {level}"</option>
+          }
+        </select>
+      </label>
+      <label>"Minutes to answer" <input inputmode="numeric" required value={edit @minutes}/></label>
+    </div>
+    <ManyField
+      id="skills"
+      label="Skills that it tests"
+      choices={store.bank.directory.skills.map((id, skill) => (id, skill.name))}
+      chosen={edit @skills}
+    />
+    <ManyField
+      id="trained"
+      label="Trained interviewers"
+      choices={store.bank.directory.interviewers.map((id, person) => (id, person.name))}
+      chosen={edit @trained}
+    />
+  </FormDialog>
+}
+
+// A revision is refused if another tab has changed the question since the form was opened.
+fn save_question(draft: Entry, family: Str, revised: Entry?) -> QuestionId {
+  store.change("“{draft.question.title}” was saved.", (edit bank, now) => {
+    id = revised?.question.id else bank.catalog.next_id()
+    if bank.catalog.entries.get(id) != revised { fail Refusal.changed_elsewhere }
+    bank.save_question(Question { ..draft.question, id }, family, draft.trained, now)
+    id
+  })
+}
+
+view FamilyField(edit name: Text, is_fixed: Bool) {
+  live matches =
+    store.bank.catalog.families.values().filter(it => text_search.contains(it, @name)).sorted()
+
+  <div class="field">
+    <label for="family">"Family of variants"</label>
+    <combobox.Combobox
+      id="family"
+      placeholder="Choose one, or name a new one"
+      readonly={is_fixed}
+      text={@name}
+      options={if is_fixed { [] } else { @matches }}
+      on.input={@name = value}
+      on.pick={@name = value}
+    >
+      view row(family) { {family} }
+    </combobox.Combobox>
+  </div>
+}

@@ -1,0 +1,63 @@
+import test_tabs { css, open_tab, role, wait }
+
+with test_tabs
+
+test "a new question joins the family that it names, once it's complete" {
+  tab = open_tab("/questions")
+  tab.click("New question")
+  tab.type("Title", "Token bucket")
+  tab.type("Family of variants", "rate LIMITING")
+  tab.type("Wording", "Build one.")
+  tab.click("Save")
+  expect tab.is_visible("Choose at least one skill.")
+  tab.type("Skills that it tests", "conc")
+  tab.click(role(:option, "Concurrency"))
+  tab.type("Difficulty", "Hard 7")
+  tab.click("Save")
+  expect tab.texts(css(".variants div")) == ["API rate limiter", "Login throttle", "Token bucket"]
+  expect tab.texts(css("hgroup .badge")) == ["Concurrency", "Hard 7", "20 min"]
+  expect tab.is_visible("Nobody is, so it won't be offered.")
+}
+
+test "a variant starts as a copy, and leaves the original alone" {
+  tab = open_tab("/questions/1")
+  tab.click("Add a variant")
+  tab.type("Title", "Nested quotes")
+  tab.type("Trained interviewers", "theo")
+  tab.click(role(:option, "Theo Park"))
+  tab.press_in("Title", "enter")
+  expect tab.texts(css(".variants div")) == ["Balanced brackets", "Unclosed tags", "Nested quotes"]
+  expect tab.texts(css(".trained a")) == ["Theo Park"]
+}
+
+test "a rewording misses a session that started while the form was open" {
+  tab = open_tab("/sessions/8")
+  tab.click(role(:link, "API rate limiter"))
+  tab.click("Edit")
+  tab.type("Wording", "Limit it.")
+  wait(25h)
+  tab.click("Save")
+  tab.visit("/sessions/8")
+  expect tab.texts(css(".wording"))[1].starts_with("Limit each API key")
+  tab.visit("/sessions/12")
+  expect tab.texts(css(".wording"))[1] == "Limit it."
+}
+
+test "a booked question can't leave its session's band" {
+  tab = open_tab("/questions/17")
+  tab.click("Edit")
+  tab.type("Difficulty", "Hard 7")
+  tab.click("Save")
+  expect tab.has_text(role(:alert), "That would spoil Omar Haddad's session on Mar 4, 2027.")
+}
+
+test "an edit doesn't overwrite one that another tab made meanwhile" {
+  (tab, other) = (open_tab("/questions/1"), open_tab("/questions/1"))
+  tab.click("Edit")
+  other.click("Edit")
+  other.type("Title", "Brackets")
+  other.click("Save")
+  tab.click("Save")
+  expect tab.has_text(role(:alert), "changed in another tab")
+  expect other.texts(css("h1")) == ["Brackets"]
+}
