@@ -5,6 +5,7 @@ import ./screens/overview
 import ./screens/planner
 import ./screens/question_detail
 import ./screens/questions
+import ./screens/retire
 import ./screens/session_detail
 import ./screens/sessions
 

@@ -146,7 +146,25 @@ pub fn replacements(
 // What retiring a question means for one upcoming session.
 pub data Impact { session: Session, outgoing: Question, options: List<List<Question>> }
 
+// Returns what someone picked if that's still on offer, and otherwise the best option. To pick
+// nothing is to leave the question unreplaced.
+pub fn Impact.choice(self, picked: List<Question>?) -> List<Question> {
+  claim result.is_empty() or @options.has(result)
+
+  if picked is some(option) and (option.is_empty() or @options.has(option)) { return option }
+  @options.first() else []
+}
+
 pub fn impacts(bank: Bank, retiring: [QuestionId]) -> List<Impact> {
+  claim every impact in result {
+    every option in impact.options {
+      every question in option {
+        may_offer(bank, impact.session.brief, question)
+          and question.band() == impact.outgoing.band()
+      }
+    }
+  }
+
   bank.schedule.upcoming().filter_map(session => {
     outgoing = try session.questions.first_where(question => retiring.has(question.id))
     options = replacements(bank, session.brief, session.questions, outgoing)

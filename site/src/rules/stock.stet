@@ -30,10 +30,12 @@ pub fn shelves(bank: Bank, questions: [Question]) -> List<Shelf> {
   all
 }
 
+pub fn shelves_without(bank: Bank, retiring: [QuestionId]) -> List<Shelf> {
+  shelves(bank, in_stock(bank).filter(question => not retiring.has(question.id)))
+}
+
 // Returns the shelves that would lose a family if these questions went, as they'd then be.
 pub fn thinned_by(bank: Bank, retiring: [QuestionId]) -> List<Shelf> {
-  questions = in_stock(bank)
-  before = shelves(bank, questions)
-  after = shelves(bank, questions.filter(question => not retiring.has(question.id)))
-  after.filter(shelf => not before.has(shelf))
+  before = shelves(bank, in_stock(bank))
+  shelves_without(bank, retiring).filter(shelf => not before.has(shelf))
 }

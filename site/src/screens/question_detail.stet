@@ -2,7 +2,7 @@ import avatar { Avatar }
 import locale
 import ../layout { Layout }
 import ../parts/badges { DifficultyBadge, ReadinessBadge, readiness_of }
-import ../parts/notices { NotFound }
+import ../parts/notices { NotFound, show_refusal }
 import ../parts/question_form { Purpose, QuestionForm }
 import ../parts/question_set { Facts }
 import ../parts/session_list { SessionList }
@@ -39,6 +39,11 @@ view QuestionDetail(entry: Entry) {
     <div class="row">
       <button class="ghost" on.click={@writing = :new_variant}>"Add a variant"</button>
       <button on.click={@writing = :revision}>"Edit"</button>
+      if entry.is_active() {
+        <a class="button danger" href="/questions/{Int(@question.id)}/retire">"Retire…"</a>
+      } else {
+        <button on.click={restore(@question.id)}>"Bring it back"</button>
+      }
     </div>
   </header>
   if @writing is some(purpose) {
@@ -70,6 +75,12 @@ view QuestionDetail(entry: Entry) {
     </section>
     <Rewordings entry={entry}/>
   </div>
+}
+
+fn restore(id: QuestionId) {
+  store.change("The question is back in use.", (edit bank, _) => bank.restore(id)) catch refusal {
+    show_refusal(refusal)
+  }
 }
 
 view Variants(question: Question) {

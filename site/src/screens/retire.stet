@@ -1,0 +1,176 @@
+// Previews a retirement. Nothing changes until it's confirmed.
+import locale
+import router
+import unicode
+import ../layout { Layout }
+import ../parts/notices { NotFound, Problem }
+import ../parts/question_set { Facts }
+import ../parts/set_editor { LeakWarning }
+import ../parts/stock_table { StockTable }
+import ../rules/catalog { Reason, Retirement }
+import ../rules/ids { QuestionId, SessionId }
+import ../rules/offers { Impact }
+import ../rules/question { Question }
+import ../rules/refusal { Refusal }
+import ../rules/stock
+import ../store
+import ../words
+
+view RetireScreen(id: Int) at "/questions/{id}/retire" in Layout {
+  if store.bank.catalog.entries.get(QuestionId(id)) is some(entry) and entry.is_active() {
+    <Preview key={id} question={entry.question}/>
+  } else {
+    <NotFound what="question to retire"/>
+  }
+}
+
+view Preview(question: Question) {
+  var reason = Reason.leaked
+  var note = ""
+  var is_whole_family = false
+  var picks = Map<SessionId, List<Question>>()
+  var problem: Refusal? = none
+
+  live siblings = store.bank.catalog.variants(question.family)
+    .filter(it => it.is_active() and it.question.id != question.id)
+    .map(it => it.question)
+  live retiring: List<QuestionId> = if @is_whole_family {
+    @siblings.map(it => it.id) + [question.id]
+  } else {
+    [question.id]
+  }
+
+  live impacts = offers.impacts(store.bank, @retiring)
+
+  fn retire() {
+    (ids, why, remark) = (copy @retiring, @reason, Text(unicode.trim(@note)))
+    chosen = Map.of(@impacts, it => (it.session.id, it.choice(@picks.get(it.session.id))))
+    store.change("Retired {ids.size.with_noun("question", "questions")}.", (edit bank, now) => {
+      bank.retire(ids, Retirement { reason: why, at: now, note: remark }, chosen)
+    }) catch refusal {
+      @problem = refusal
+      return
+    }
+
+    router.replace("/questions/{Int(question.id)}")
+  }
+
+  <title>"Retire {question.title} · Unseen"</title>
+  <header>
+    <hgroup>
+      <h1>"Retire “{question.title}”"</h1>
+      <p>
+        "This is a preview. Nothing changes until you confirm it, and past sessions keep what they asked."
+      </p>
+    </hgroup>
+    <div class="row">
+      <a class="button ghost" href="/questions/{Int(question.id)}">"Keep it"</a>
+      <button class="primary danger" on.click={retire()}>
+        "Retire {@retiring.size.with_noun("question", "questions")}"
+      </button>
+    </div>
+  </header>
+  <Problem refusal={@problem}/>
+  <div class="card stack">
+    <div class="pair">
+      <label>
+        "Reason"
+        <select value={edit @reason}>
+          for choice in Reason.all { <option value={choice.name}>{choice.label}</option> }
+        </select>
+      </label>
+      <label>"Note" <input placeholder="Optional" value={edit @note}/></label>
+    </div>
+    if not @siblings.is_empty() {
+      <label>
+        <input type="checkbox" checked={edit @is_whole_family}/>
+        "Retire the rest of its family too: {locale.list(@siblings.map(it => it.title))}"
+      </label>
+    }
+  </div>
+  <div class="columns">
+    <section class="stack">
+      <h2>"Upcoming sessions"</h2>
+      if @impacts.is_empty() {
+        <p class="empty">"No upcoming session is affected."</p>
+      } else {
+        <p class="muted">
+          "A replacement is from another family, new to the candidate, in the same band and within the interviewer's training."
+        </p>
+      }
+      for impact in @impacts key impact.session.id {
+        <ImpactCard
+          impact={impact}
+          chosen={impact.choice(@picks.get(impact.session.id))}
+          on.pick={@picks[impact.session.id] = value}
+        />
+      }
+    </section>
+    <StockAfter retiring={@retiring}/>
+  </div>
+}
+
+view ImpactCard(impact: Impact, chosen: List<Question>, on.pick: List<Question>) {
+  live session = impact.session
+  live gaps = @session.with_swap(impact.outgoing.id, chosen).gaps()
+
+  <article class="card stack impact">
+    <div>
+      <h3>{words.candidate_of(@session)}</h3>
+      <small class="muted">
+        "{locale.date_time(@session.starts)} with {words.interviewer_of(@session)} · "
+        <del>{impact.outgoing.title}</del>
+      </small>
+    </div>
+    for option in impact.options key option.map(it => it.id) {
+      <label>
+        <input
+          type="radio"
+          name="session-{Int(@session.id)}"
+          aria-label={words.titles(option)}
+          checked={option == chosen}
+          on.change={on.pick(option)}
+        />
+        <span class="stack">
+          for question in option {
+            <span class="row">
+              <b>{question.title}</b><Facts question={question}/><LeakWarning question={question}/>
+            </span>
+          }
+        </span>
+      </label>
+    }
+    if impact.options.is_empty() {
+      <p>"No replacement fits this session."</p>
+    } else {
+      <label>
+        <input
+          type="radio"
+          name="session-{Int(@session.id)}"
+          checked={chosen.is_empty()}
+          on.change={on.pick([])}
+        />
+        "Don't replace it"
+      </label>
+    }
+    if not @gaps.is_empty() {
+      <p class="alert danger">"{words.skills(@gaps)} won't be covered."</p>
+    }
+  </article>
+}
+
+view StockAfter(retiring: [QuestionId]) {
+  live thinned = stock.thinned_by(store.bank, retiring)
+
+  <section class="stack">
+    <h2>"Stock afterward"</h2>
+    if @thinned.is_empty() { <p class="muted">"No skill loses a family."</p> }
+    for shelf in @thinned key (shelf.skill, shelf.band) {
+      <p class="alert thinned" class.warning={shelf.is_short()}>
+        "{store.bank.directory.skill_name(shelf.skill)} drops to {shelf.families.with_noun("family", "families")} in the {shelf.band.label} band"
+        if shelf.is_short() { ", short of its target of {shelf.target}." } else { "." }
+      </p>
+    }
+    <StockTable shelves={stock.shelves_without(store.bank, retiring)} label="Stock afterward"/>
+  </section>
+}
