@@ -54,3 +54,5 @@ dialog.roomy { width: min(44rem, 100vw - 2rem); max-width: none }
 }
 
 .toggles label:has(:checked) { border-color: var(--ring); background: var(--selected) }
+
+.person { display: inline-flex; gap: 0.6rem; align-items: center }

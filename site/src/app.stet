@@ -1,6 +1,8 @@
 // Unseen is a bank of interview questions. Each file in screens/ gives its own address.
 import ./layout { Layout }
 import ./parts/notices { NotFound }
+import ./screens/candidate_detail
+import ./screens/candidates
 import ./screens/overview
 import ./screens/planner
 import ./screens/question_detail

@@ -17,6 +17,9 @@ pub view Layout(children: view()) {
         <a href="/questions" aria-current={current("questions")}>
           <Icon name={icons.library_big}/>"Questions"
         </a>
+        <a href="/candidates" aria-current={current("candidates")}>
+          <Icon name={icons.users}/>"Candidates"
+        </a>
       </nav>
     </header>
     <main class="flow">

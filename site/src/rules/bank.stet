@@ -2,7 +2,7 @@
 import json { Json }
 import ./catalog { Catalog, Retirement }
 import ./directory { Directory }
-import ./ids { InterviewerId, QuestionId, SessionId }
+import ./ids { CandidateId, InterviewerId, QuestionId, SessionId }
 import ./question { Question, uncovered }
 import ./refusal { Refusal }
 import ./schedule { Schedule, keeps_history }
@@ -149,6 +149,11 @@ pub fn Bank.retire(
 }
 
 pub fn Bank.restore(edit self, id: QuestionId) { @catalog.set_retirement(id, none) }
+
+pub fn Bank.remove_candidate(edit self, id: CandidateId) {
+  if @schedule.sessions.any(session => session.brief.candidate == id) { fail Refusal.in_use }
+  @directory.remove_candidate(id)
+}
 
 // Takes on a changed catalog and schedule together, or refuses both.
 fn Bank.adopt(edit self, take catalog: Catalog, take schedule: Schedule) {

@@ -63,6 +63,11 @@ pub fn Directory.save_interviewer(edit self, id: InterviewerId?, person: Person)
   saved
 }
 
+// Remove things through the Bank, which knows whether they're in use.
+pub fn Directory.remove_candidate(edit self, id: CandidateId) {
+  @candidates.retain((other, _) => other != id)
+}
+
 fn Directory.next_id(edit self) -> Int {
   @last_id += 1
   @last_id

@@ -4,6 +4,7 @@ import ./ids { SessionId }
 pub type Refusal =
   | gone  // The record was removed, perhaps in another tab.
   | changed_elsewhere
+  | in_use
   | no_name
   | name_taken(Text)
   | same_person(Text)

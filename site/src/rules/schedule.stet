@@ -54,6 +54,10 @@ pub fn Schedule.upcoming(self) -> List<Session> {
   @sessions.filter(session => session.status == :booked).sorted_by(session => session.starts)
 }
 
+pub fn Schedule.latest_first(self, is_wanted: fn(Session) -> Bool) -> List<Session> {
+  @sessions.filter(is_wanted).sorted_by(session => session.starts).reversed()
+}
+
 // Whether the candidate has seen a question of this family, or is booked to.
 pub fn Schedule.has_met(self, candidate: CandidateId, family: FamilyId) -> Bool {
   @sessions.any(session => {

@@ -1,7 +1,7 @@
 // How many questions are left for each skill.
 import ./bank { Bank }
 import ./directory { Target }
-import ./ids { QuestionId, SkillId }
+import ./ids { CandidateId, QuestionId, SkillId }
 import ./question { Band, Question }
 
 // Stock is counted in families, since a candidate can be asked only one variant of each.
@@ -38,4 +38,10 @@ pub fn shelves_without(bank: Bank, retiring: [QuestionId]) -> List<Shelf> {
 pub fn thinned_by(bank: Bank, retiring: [QuestionId]) -> List<Shelf> {
   before = shelves(bank, in_stock(bank))
   shelves_without(bank, retiring).filter(shelf => not before.has(shelf))
+}
+
+// What's still new to one candidate. A single family is enough for their next session.
+pub fn left_for(bank: Bank, candidate: CandidateId) -> List<Shelf> {
+  fresh = in_stock(bank).filter(question => not bank.schedule.has_met(candidate, question.family))
+  shelves(bank, fresh).map(shelf => Shelf { ..shelf, target: 1 })
 }

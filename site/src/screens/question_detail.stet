@@ -25,10 +25,7 @@ view QuestionDetail(entry: Entry) {
   var writing: Purpose? = none
 
   live question = entry.question
-  live sessions = store.bank.schedule.sessions
-    .filter(it => it.counts() and it.asks(@question.id))
-    .sorted_by(it => it.starts)
-    .reversed()
+  live sessions = store.bank.schedule.latest_first(it => it.counts() and it.asks(@question.id))
 
   <title>"{@question.title} · Unseen"</title>
   <header>

@@ -1,0 +1,45 @@
+import unicode
+import ../rules/directory { Person }
+import ../rules/ids { CandidateId, InterviewerId }
+import ../rules/refusal { Refusal }
+import ../store
+import ./form_dialog { FormDialog }
+
+// Someone with no id is new.
+pub type Who = candidate(CandidateId?) | interviewer(InterviewerId?)
+
+pub view PersonForm(title: Str, who: Who, person: Person = Person { name: "" }, on.close) {
+  var name = person.name
+  var email = person.email
+  var problem: Refusal? = none
+
+  fn save() {
+    save_person(who, Person {
+      name: unicode.trim(@name),
+      email: unicode.trim(@email),
+    }) catch refusal {
+      @problem = refusal
+      return
+    }
+
+    on.close()
+  }
+
+  <FormDialog
+    title={title}
+    accept="Save"
+    problem={@problem}
+    on.accept={save()}
+    on.close={on.close()}
+  >
+    <label>"Full name" <input autofocus value={edit @name}/></label>
+    <label>"Email address" <input type="email" placeholder="Optional" value={edit @email}/></label>
+  </FormDialog>
+}
+
+fn save_person(who: Who, person: Person) {
+  store.change("{person.name} was saved.", (edit bank, _) => match who {
+    :candidate(id) => _ = bank.directory.save_candidate(id, person)
+    :interviewer(id) => _ = bank.directory.save_interviewer(id, person)
+  })
+}
