@@ -3,6 +3,8 @@ import ./layout { Layout }
 import ./parts/notices { NotFound }
 import ./screens/candidate_detail
 import ./screens/candidates
+import ./screens/interviewer_detail
+import ./screens/interviewers
 import ./screens/overview
 import ./screens/planner
 import ./screens/question_detail

@@ -20,6 +20,9 @@ pub view Layout(children: view()) {
         <a href="/candidates" aria-current={current("candidates")}>
           <Icon name={icons.users}/>"Candidates"
         </a>
+        <a href="/interviewers" aria-current={current("interviewers")}>
+          <Icon name={icons.graduation_cap}/>"Interviewers"
+        </a>
       </nav>
     </header>
     <main class="flow">

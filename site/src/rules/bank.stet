@@ -155,6 +155,12 @@ pub fn Bank.remove_candidate(edit self, id: CandidateId) {
   @directory.remove_candidate(id)
 }
 
+pub fn Bank.remove_interviewer(edit self, id: InterviewerId) {
+  if @schedule.sessions.any(session => session.brief.interviewer == id) { fail Refusal.in_use }
+  @set_training(@catalog.entries.keys(), id, false)
+  @directory.remove_interviewer(id)
+}
+
 // Takes on a changed catalog and schedule together, or refuses both.
 fn Bank.adopt(edit self, take catalog: Catalog, take schedule: Schedule) {
   proved require keeps_history(@schedule, schedule)

@@ -68,6 +68,10 @@ pub fn Directory.remove_candidate(edit self, id: CandidateId) {
   @candidates.retain((other, _) => other != id)
 }
 
+pub fn Directory.remove_interviewer(edit self, id: InterviewerId) {
+  @interviewers.retain((other, _) => other != id)
+}
+
 fn Directory.next_id(edit self) -> Int {
   @last_id += 1
   @last_id
