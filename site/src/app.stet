@@ -12,5 +12,6 @@ import ./screens/questions
 import ./screens/retire
 import ./screens/session_detail
 import ./screens/sessions
+import ./screens/skills
 
 view UnknownAddress() at else in Layout { <NotFound what="page"/> }

@@ -23,6 +23,7 @@ pub view Layout(children: view()) {
         <a href="/interviewers" aria-current={current("interviewers")}>
           <Icon name={icons.graduation_cap}/>"Interviewers"
         </a>
+        <a href="/skills" aria-current={current("skills")}><Icon name={icons.target}/>"Skills"</a>
       </nav>
     </header>
     <main class="flow">

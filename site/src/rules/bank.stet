@@ -2,7 +2,7 @@
 import json { Json }
 import ./catalog { Catalog, Retirement }
 import ./directory { Directory }
-import ./ids { CandidateId, InterviewerId, QuestionId, SessionId }
+import ./ids { CandidateId, InterviewerId, QuestionId, SessionId, SkillId }
 import ./question { Question, uncovered }
 import ./refusal { Refusal }
 import ./schedule { Schedule, keeps_history }
@@ -159,6 +159,16 @@ pub fn Bank.remove_interviewer(edit self, id: InterviewerId) {
   if @schedule.sessions.any(session => session.brief.interviewer == id) { fail Refusal.in_use }
   @set_training(@catalog.entries.keys(), id, false)
   @directory.remove_interviewer(id)
+}
+
+pub fn Bank.remove_skill(edit self, id: SkillId) {
+  is_in_use = @catalog.entries.any((_, entry) => entry.question.skills.has(id))
+    or @schedule.sessions.any(session => {
+      session.brief.skills.has(id) or session.questions.any(question => question.skills.has(id))
+    })
+
+  if is_in_use { fail Refusal.in_use }
+  @directory.remove_skill(id)
 }
 
 // Takes on a changed catalog and schedule together, or refuses both.

@@ -72,6 +72,8 @@ pub fn Directory.remove_interviewer(edit self, id: InterviewerId) {
   @interviewers.retain((other, _) => other != id)
 }
 
+pub fn Directory.remove_skill(edit self, id: SkillId) { @skills.retain((other, _) => other != id) }
+
 fn Directory.next_id(edit self) -> Int {
   @last_id += 1
   @last_id
