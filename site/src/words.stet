@@ -43,6 +43,8 @@ pub fn explain(refusal: Refusal) -> Text {
     :no_title => "Give the question a title."
     :no_wording => "Write the question's wording."
     :no_skills => "Choose at least one skill."
+    :no_candidate => "Choose a candidate from the list."
+    :no_questions => "Choose at least one question."
     :family_changed => "A question can't move to another family."
     :does_not_fit => "The questions wouldn't fit the session."
     :already_met(id) => "One of those families is already in {session_name(id)}."

@@ -12,6 +12,8 @@ pub type Refusal =
   | no_title
   | no_wording
   | no_skills
+  | no_candidate
+  | no_questions
   | family_changed
   | does_not_fit            // The questions are in another band, take too long, or share a family.
   | already_met(SessionId)  // That session has the same family, for the same candidate.

@@ -1,5 +1,5 @@
 import ./ids { CandidateId, FamilyId, InterviewerId, QuestionId, SessionId, SkillId }
-import ./question { Band, Minutes, Question, swapped, total_minutes, uncovered }
+import ./question { Band, Minutes, Question, max_minutes, swapped, total_minutes, uncovered }
 
 // Who a session is for, and what it has to test.
 pub data Brief {
@@ -8,6 +8,22 @@ pub data Brief {
   skills: List<SkillId>,
   band: Band,
   minutes: Minutes,
+}
+
+// Works out a brief from what a session asked, or returns none if it asked nothing.
+pub fn brief_in_hindsight(
+  candidate: CandidateId,
+  interviewer: InterviewerId,
+  asked: [Question],
+) -> Brief? {
+  hardest = try asked.max_by(question => question.difficulty)
+  Brief {
+    candidate,
+    interviewer,
+    skills: Set.of(asked.flat_map(question => question.skills)).keys(),
+    band: hardest.band(),
+    minutes: min(total_minutes(asked), max_minutes),
+  }
 }
 
 // A session is `missed` if its time came but it didn't take place.

@@ -3,6 +3,7 @@ import locale
 import extra/data_table { DataTable, FilterOption, column }
 import ../layout { Layout }
 import ../parts/badges { BandBadge, Standing, StandingBadge, standing_of }
+import ../parts/record_form { RecordForm }
 import ../rules/question { Band }
 import ../store
 import ../words
@@ -20,6 +21,8 @@ data Row {
 Row is fields.Fields
 
 view Sessions() at "/sessions" in Layout {
+  var is_recording = false
+
   live columns = [
     column("candidate", "Candidate"),
     column("starts", "Starts"),
@@ -52,8 +55,12 @@ view Sessions() at "/sessions" in Layout {
       <h1>"Sessions"</h1>
       <p>"Every interview that's booked or has been held."</p>
     </hgroup>
-    <a class="button primary" href="/sessions/new">"Open a session"</a>
+    <div class="row">
+      <button class="ghost" on.click={@is_recording = true}>"Record a past session"</button>
+      <a class="button primary" href="/sessions/new">"Open a session"</a>
+    </div>
   </header>
+  if @is_recording { <RecordForm on.close={@is_recording = false}/> }
   <DataTable table={@table} label="Sessions" empty="There are no sessions yet.">
     view cell(row, field) {
       match field {
