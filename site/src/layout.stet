@@ -25,6 +25,11 @@ pub view Layout(children: view()) {
         </a>
         <a href="/skills" aria-current={current("skills")}><Icon name={icons.target}/>"Skills"</a>
       </nav>
+      <div class="row">
+        <a class="button ghost small" href="/backup">
+          <Icon name={icons.database_backup}/>"Backup"
+        </a>
+      </div>
     </header>
     <main class="flow">
       if store.has_save_failed {

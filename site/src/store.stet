@@ -1,4 +1,4 @@
-// The bank as it's saved in this browser. Every change that a person makes goes through `change`.
+// The bank as it's saved in this browser.
 import storage
 import widgets/toasts
 import ./example/example
@@ -7,14 +7,19 @@ import ./rules/refusal { Refusal }
 import ./dates
 
 live saved = storage.slot("bank", Bank(), area: :unsent, shows_notice: false)
+live tour = storage.slot("tour", false)
 
 pub var now = Clock.now()
 pub live bank = @saved.value
+pub live shows_tour = @tour.value
 pub live is_unreadable = @saved.is_unreadable
 pub live has_save_failed = @saved.has_failed
 
 task start_with_example {
-  if @saved.found is none and not @saved.is_unreadable { @saved.set(example_bank()) }
+  if @saved.found is none and not @saved.is_unreadable {
+    @saved.set(example_bank())
+    @tour.set(true)
+  }
 }
 
 // Sessions start on the minute, so that's when to look for any that have.
@@ -31,6 +36,16 @@ task keep_time {
 }
 
 pub fn example_bank() -> Bank { example.build(dates.midnight_before(Clock.now())) }
+
+pub fn end_tour() { @tour.set(false) }
+
+pub fn replace_bank(take other: Bank, is_example: Bool) {
+  other.catch_up(Clock.now())
+  before = copy @bank
+  @saved.set(other)
+  @tour.set(is_example)
+  offer_undo("The bank was replaced.", before, other)
+}
 
 // Makes a change to the newest saved bank, and then shows `notice` with an Undo. The timer above
 // stops while a laptop sleeps, so sessions that have started are marked as held here too.

@@ -2,6 +2,7 @@ import locale
 import ../layout { Layout }
 import ../parts/session_list { SessionList }
 import ../parts/stock_table { StockTable }
+import ../parts/welcome { Welcome }
 import ../rules/stock
 import ../store
 
@@ -22,6 +23,7 @@ view Overview() at "/" in Layout {
     </hgroup>
     <a class="button primary" href="/sessions/new">"Open a session"</a>
   </header>
+  <Welcome/>
   <dl class="stats">
     <div>
       <dt>"Upcoming sessions"</dt>

@@ -1,0 +1,55 @@
+import test_tabs { BrowserTab, css, open_tab, role }
+
+with test_tabs
+
+fn download_backup(tab: BrowserTab) -> Text {
+  tab.click("Download a backup")
+  tab.downloads()[0].text()
+}
+
+fn drop_backup(tab: BrowserTab, text: Str) {
+  tab.add_file("backup.json", "application/json", text.bytes)
+  tab.drop_files(css(".drop-zone"), ["backup.json"])
+}
+
+test "a backup brings back a bank that was erased" {
+  tab = open_tab("/backup")
+  backup = download_backup(tab)
+  tab.click("Start an empty bank")
+  tab.click("Replace it")
+  tab.reload()
+  expect tab.is_visible("First, add the skills that your interviews test.")
+  tab.visit("/backup")
+  drop_backup(tab, backup)
+  tab.click("Replace it")
+  expect tab.count(css(".sessions li")) == 6 and tab.stored(:unsent, "bank") == backup
+}
+
+test "a file that isn't a backup, or that books a family twice, is turned down" {
+  tab = open_tab("/backup")
+  backup = download_backup(tab)
+
+  // Priya (13) has seen the family that Luis (12) is booked for.
+  drop_backup(tab, each(Text(`{}`), backup.replace(`"candidate":12`, `"candidate":13`)))
+  expect tab.is_visible("That file isn't a backup, or it breaks the bank's rules.")
+}
+
+test "the tour leads to a booked question, and stays hidden once it's closed" {
+  tab = open_tab("/")
+  tab.click("retiring a question")
+  expect tab.texts(css(".impact h3")) == ["Omar Haddad"]
+  tab.back()
+  tab.click("Hide this")
+  tab.reload()
+  expect not tab.is_visible(css(".welcome"))
+}
+
+test "a change that can't be saved is reported, and is in the backup" {
+  tab = open_tab("/sessions/8")
+  tab.set_storage_full(true)
+  tab.click("Cancel session")
+  tab.click("Cancel it")
+  expect tab.has_text(role(:alert), "couldn't save")
+  tab.click("Backup")
+  expect download_backup(tab).contains(`"canceled"`)
+}
