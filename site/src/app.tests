@@ -14,3 +14,11 @@ test "a saved bank that can't be read is reported, and isn't replaced by the exa
   expect tab.has_text(role(:alert), "can't be read")
   expect tab.stored(:unsent, "bank") == "nonsense"
 }
+
+test "Ctrl+K goes to a question by its name" {
+  tab = open_tab("/backup")
+  tab.press("ctrl+k")
+  tab.type(css("dialog input"), "retry storm")
+  tab.press("enter")
+  expect tab.texts(css("h1")) == ["The retry storm"]
+}

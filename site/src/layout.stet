@@ -2,11 +2,18 @@
 import icons { Icon }
 import router
 import widgets/dialog
+import widgets/shortcuts
 import widgets/toasts
+import ./parts/finder { Finder }
 import ./store
 
+const find = shortcuts.Command { id: true, label: "Find", keys: "mod+k" }
+
 pub view Layout(children: view()) {
-  <div class="shell side">
+  var keys = shortcuts.Listener()
+  var is_finding = false
+
+  <div class="shell side" on.keydown={if @keys.press(event, [find]) is not none { @is_finding = true }}>
     <header>
       <a class="brand" href="/"><Icon name={icons.eye_off}/>"Unseen"</a>
       <nav>
@@ -25,7 +32,8 @@ pub view Layout(children: view()) {
         </a>
         <a href="/skills" aria-current={current("skills")}><Icon name={icons.target}/>"Skills"</a>
       </nav>
-      <div class="row">
+      <div class="row no-print">
+        <button class="ghost small" on.click={@is_finding = true}><Icon name={icons.search}/>"Find"</button>
         <a class="button ghost small" href="/backup">
           <Icon name={icons.database_backup}/>"Backup"
         </a>
@@ -44,6 +52,7 @@ pub view Layout(children: view()) {
       }
       children()
     </main>
+    if @is_finding { <Finder on.close={@is_finding = false}/> }
     <dialog.ConfirmDialog/>
     <toasts.ToastList/>
   </div>
