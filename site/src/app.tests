@@ -22,3 +22,19 @@ test "Ctrl+K goes to a question by its name" {
   tab.press("enter")
   expect tab.texts(css("h1")) == ["The retry storm"]
 }
+
+test "every screen fits a phone" {
+  set_time_limit(120s)
+  tab = open_tab("/")
+  tab.resize(360, 740)
+  for address in [
+    "/", "/sessions", "/sessions/new", "/sessions/9", "/questions", "/questions/17",
+    "/questions/17/retire", "/candidates", "/candidates/12", "/interviewers", "/interviewers/8",
+    "/skills", "/backup",
+  ] {
+    tab.visit(address)
+    expect not tab.overflows_horizontally(css("html"))
+  }
+
+  expect not tab.overflows_horizontally(css(".shell > header nav"))
+}

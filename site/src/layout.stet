@@ -13,7 +13,10 @@ pub view Layout(children: view()) {
   var keys = shortcuts.Listener()
   var is_finding = false
 
-  <div class="shell side" on.keydown={if @keys.press(event, [find]) is not none { @is_finding = true }}>
+  <div
+    class="shell side"
+    on.keydown={if @keys.press(event, [find]) is not none { @is_finding = true }}
+  >
     <header>
       <a class="brand" href="/"><Icon name={icons.eye_off}/>"Unseen"</a>
       <nav>
@@ -33,7 +36,9 @@ pub view Layout(children: view()) {
         <a href="/skills" aria-current={current("skills")}><Icon name={icons.target}/>"Skills"</a>
       </nav>
       <div class="row no-print">
-        <button class="ghost small" on.click={@is_finding = true}><Icon name={icons.search}/>"Find"</button>
+        <button class="ghost small" on.click={@is_finding = true}>
+          <Icon name={icons.search}/>"Find"
+        </button>
         <a class="button ghost small" href="/backup">
           <Icon name={icons.database_backup}/>"Backup"
         </a>

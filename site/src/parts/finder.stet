@@ -14,9 +14,11 @@ fn places() -> List<Command<Place>> {
   for id, person in store.bank.directory.candidates {
     all.push(Command { id: :candidate(Int(id)), label: "{person.name} · Candidate" })
   }
+
   for id, person in store.bank.directory.interviewers {
     all.push(Command { id: :interviewer(Int(id)), label: "{person.name} · Interviewer" })
   }
+
   for id, entry in store.bank.catalog.entries {
     family = store.bank.catalog.family_name(entry.question.family)
     all.push(Command { id: :question(Int(id)), label: "{entry.question.title} · {family}" })

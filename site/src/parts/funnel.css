@@ -10,3 +10,5 @@ summary > span { flex: 1 }
 [data-verdict="fresh"] .tiles i { background: var(--primary-text) }
 [data-verdict="already_met"] .tiles i { background: var(--warning-mark) }
 [data-verdict="retired"] .tiles i { background: var(--destructive) }
+
+.funnel details { margin: 0 }

@@ -1,7 +1,7 @@
 .time-bar {
   display: flex;
   min-height: 3.3rem;
-  padding: 2px;
+  overflow: hidden;
   border: 1px solid var(--border);
   border-radius: calc(var(--radius) + 2px);
   background: repeating-linear-gradient(-45deg, var(--card) 0 6px, var(--secondary) 6px 12px);
@@ -12,8 +12,7 @@
   align-content: center;
   min-width: 0;
   padding: 0 0.6rem;
-  border: 2px solid var(--card);
-  border-radius: var(--radius);
+  border-inline-end: 2px solid var(--card);
   background: var(--band-tint);
   color: var(--band-ink);
   line-height: 1.25;
@@ -28,12 +27,13 @@
   white-space: nowrap;
 }
 
-.coverage, .facts { --gap: 0.35rem }
+.coverage, .facts { --gap: 0.35rem; flex-wrap: wrap }
 
 .question { --gap: 0.7rem; break-inside: avoid }
 .question > * { margin: 0 }
 .question header { display: flex; flex-wrap: wrap; gap: 0.4rem 0.7rem; align-items: center }
 .question header div { flex: 1 1 11rem }
+.question :global(details) { border: 0 }
 .question h3 { margin: 0 }
 .question h3 a { color: inherit; text-decoration: none }
 .question h3 a:hover { text-decoration: underline }

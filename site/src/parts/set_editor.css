@@ -10,3 +10,4 @@
 }
 
 .option:hover { border-color: var(--ring); background: var(--selected) }
+.option .row { flex-wrap: wrap }

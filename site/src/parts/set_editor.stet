@@ -44,6 +44,7 @@ pub view SetEditor(brief: Brief, questions: [Question], on.change: List<Question
   if questions.first_where(question => question.id == @swapping) is some(outgoing) {
     <Picker
       title="Instead of “{outgoing.title}”"
+      demand="from another family, test the same skills, and fit the time"
       brief={brief}
       options={offers.replacements(store.bank, brief, questions, outgoing)}
       on.pick={on.change(swapped(questions, outgoing.id, value))}
@@ -53,6 +54,7 @@ pub view SetEditor(brief: Brief, questions: [Question], on.change: List<Question
   if @is_adding {
     <Picker
       title="One more question"
+      demand="from another family, and fit the time that's left"
       brief={brief}
       options={offers.additions(store.bank, brief, questions).map(question => [question])}
       on.pick={on.change(questions + value)}
@@ -63,6 +65,7 @@ pub view SetEditor(brief: Brief, questions: [Question], on.change: List<Question
 
 view Picker(
   title: Str,
+  demand: Str,
   brief: Brief,
   options: List<List<Question>>,
   on.pick: List<Question>,
@@ -75,7 +78,8 @@ view Picker(
     <div class="stack">
       <h2>{title}</h2>
       <p class="muted">
-        "It has to be in the {brief.band.label} band, new to {@candidate}, within {@interviewer}'s training, and short enough to fit."
+        "It has to be in the {brief.band.label} band, new to {@candidate} and within {@interviewer}'s training. "
+        "It must also be {demand}."
       </p>
       if options.is_empty() {
         <p class="empty">"No question in the bank is all of those."</p>

@@ -4,6 +4,7 @@
   gap: 0.5rem;
   align-items: center;
   max-width: none;
+  margin-bottom: 1.5rem;
   padding: 0.75rem 1rem;
   border-radius: var(--radius);
   background: var(--selected);

@@ -9,7 +9,7 @@ pub view Welcome() {
       <p>
         <b>"This is an example bank. "</b>
         "Try "
-        <a href="/sessions/new">"opening a session"</a>
+        <a href="/sessions/new?returning=11">"opening a session"</a>
         " for Amara Okafor, who has been here twice, or "
         <a href="/questions/17/retire">"retiring a question"</a> " that's already booked."
       </p>

@@ -34,10 +34,13 @@ test "a file that isn't a backup, or that books a family twice, is turned down" 
   expect tab.is_visible("That file isn't a backup, or it breaks the bank's rules.")
 }
 
-test "the tour leads to a booked question, and stays hidden once it's closed" {
+test "the tour leads where it says, and stays hidden once it's closed" {
   tab = open_tab("/")
   tab.click("retiring a question")
   expect tab.texts(css(".impact h3")) == ["Omar Haddad"]
+  tab.back()
+  tab.click("opening a session")
+  expect tab.value("Candidate") == "Amara Okafor"
   tab.back()
   tab.click("Hide this")
   tab.reload()

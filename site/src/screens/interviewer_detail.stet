@@ -32,7 +32,7 @@ view InterviewerDetail(id: InterviewerId, person: Person) {
     </div>
   </header>
   <div class="columns">
-    <section class="wide">
+    <section>
       <h2>"Trained to ask"</h2>
       if store.bank.catalog.entries.is_empty() {
         <p class="empty">"There are no questions yet."</p>
@@ -72,7 +72,7 @@ view FamilyTraining(who: InterviewerId, name: Str, variants: [Entry]) {
         indeterminate={0 < @known < variants.size}
         on.change={train(who, variants.map(entry => entry.question.id), checked)}
       />
-      <b>{name}</b>
+      <span><b>{name}</b></span>
     </label>
     for entry in variants key entry.question.id {
       <label class="variant">

@@ -37,7 +37,7 @@ view QuestionDetail(entry: Entry) {
       <button class="ghost" on.click={@writing = :new_variant}>"Add a variant"</button>
       <button on.click={@writing = :revision}>"Edit"</button>
       if entry.is_active() {
-        <a class="button danger" href="/questions/{Int(@question.id)}/retire">"Retire…"</a>
+        <a class="button" href="/questions/{Int(@question.id)}/retire">"Retire…"</a>
       } else {
         <button on.click={restore(@question.id)}>"Bring it back"</button>
       }

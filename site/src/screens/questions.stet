@@ -55,8 +55,8 @@ view Questions(
       value: it.name,
       label: it.label,
     })),
-    column("minutes", "Minutes"),
-    column("uses", "Sessions"),
+    column("minutes", "Minutes", cell_class: "wide-only"),
+    column("uses", "Sessions", cell_class: "wide-only"),
     column("readiness", "Status", options: Readiness.all.map(it => FilterOption {
       value: it.name,
       label: it.label,

@@ -6,3 +6,5 @@ section { align-content: start }
 
 .impact label { padding: 0.45rem 0.6rem; border-radius: var(--radius); cursor: pointer; width: 100% }
 .impact label:has(:checked) { background: var(--selected) }
+.impact label b { flex-basis: 100% }
+.impact label .row { flex-wrap: wrap }

@@ -16,6 +16,9 @@ import ../rules/stock
 import ../store
 import ../words
 
+// The rest can be reached afterward, by a swap on the session's own screen.
+const options_shown = 4
+
 view RetireScreen(id: Int) at "/questions/{id}/retire" in Layout {
   if store.bank.catalog.entries.get(QuestionId(id)) is some(entry) and entry.is_active() {
     <Preview key={id} question={entry.question}/>
@@ -122,7 +125,8 @@ view ImpactCard(impact: Impact, chosen: List<Question>, on.pick: List<Question>)
         <del>{impact.outgoing.title}</del>
       </small>
     </div>
-    for option in impact.options key option.map(it => it.id) {
+    for rank, option in impact.options key option.map(it => it.id) {
+      if rank >= options_shown and option != chosen { continue }
       <label>
         <input
           type="radio"
