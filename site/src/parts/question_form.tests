@@ -61,3 +61,17 @@ test "an edit doesn't overwrite one that another tab made meanwhile" {
   expect tab.has_text(role(:alert), "changed in another tab")
   expect other.texts(css("h1")) == ["Brackets"]
 }
+
+test "a variant stays in a family that's renamed while it's being written" {
+  (tab, other) = (open_tab("/questions/1"), open_tab("/questions/1"))
+  tab.click("Add a variant")
+  other.click("Rename")
+  other.type("Name", "pair sums")
+  other.click("Save")
+  expect other.is_visible("There's already one called Pair sums.")
+  other.type("Name", "Stacks")
+  other.click("Save")
+  tab.type("Title", "Nested quotes")
+  tab.click("Save")
+  expect tab.is_visible("Family: Stacks") and tab.count(css(".variants li")) == 3
+}

@@ -2,7 +2,7 @@
 import json { Json }
 import ./catalog { Catalog, Retirement }
 import ./directory { Directory }
-import ./ids { CandidateId, InterviewerId, QuestionId, SessionId, SkillId }
+import ./ids { CandidateId, FamilyId, InterviewerId, QuestionId, SessionId, SkillId }
 import ./question { Question, uncovered }
 import ./refusal { Refusal }
 import ./schedule { Schedule, keeps_history }
@@ -116,6 +116,8 @@ pub fn Bank.save_question(
 
   @adopt(catalog, schedule)
 }
+
+pub fn Bank.rename_family(edit self, id: FamilyId, name: Str) { @catalog.rename_family(id, name) }
 
 pub fn Bank.set_training(edit self, ids: [QuestionId], who: InterviewerId, is_trained: Bool) {
   if not @directory.interviewers.has(who) { fail Refusal.gone }

@@ -88,6 +88,18 @@ pub fn Catalog.family_named(edit self, name: Str) -> FamilyId {
   id
 }
 
+pub fn Catalog.rename_family(edit self, id: FamilyId, name: Str) {
+  claim identical(@entries, old @entries)
+
+  if not @families.has(id) { fail Refusal.gone }
+  if unicode.trim(name).is_empty() { fail Refusal.no_name }
+  for other_id, other in @families {
+    if other_id != id and is_same_name(other, name) { fail Refusal.name_taken(other) }
+  }
+
+  @families[id] = name
+}
+
 // Adds a question, or revises the one that has its id.
 pub fn Catalog.save(edit self, question: Question, trained: [InterviewerId], now: Moment) {
   if not @families.has(question.family) { fail Refusal.no_family }

@@ -5,6 +5,7 @@ import ../parts/badges { DifficultyBadge, ReadinessBadge, readiness_of }
 import ../parts/notices { NotFound, show_refusal }
 import ../parts/question_form { Purpose, QuestionForm }
 import ../parts/question_set { Facts }
+import ../parts/rename_form { RenameForm }
 import ../parts/session_list { SessionList }
 import ../parts/wording_diff { WordingDiff }
 import ../rules/catalog { Entry }
@@ -81,8 +82,16 @@ fn restore(id: QuestionId) {
 }
 
 view Variants(question: Question) {
+  var is_renaming = false
+
   <section>
-    <h2>"Family: {store.bank.catalog.family_name(question.family)}"</h2>
+    <header>
+      <h2>"Family: {store.bank.catalog.family_name(question.family)}"</h2>
+      <button class="ghost small" on.click={@is_renaming = true}>"Rename"</button>
+    </header>
+    if @is_renaming {
+      <RenameForm family={question.family} on.close={@is_renaming = false}/>
+    }
     <ul class="list variants">
       for entry in store.bank.catalog.variants(question.family) key entry.question.id {
         variant = entry.question
