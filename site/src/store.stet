@@ -41,10 +41,10 @@ pub fn end_tour() { @tour.set(false) }
 
 pub fn replace_bank(take other: Bank, is_example: Bool) {
   other.catch_up(Clock.now())
-  before = copy @bank
+  (before, had_tour) = (copy @bank, @shows_tour)
   @saved.set(other)
   @tour.set(is_example)
-  offer_undo("The bank was replaced.", before, other)
+  offer_undo("The bank was replaced.", before, other, ends_tour: not had_tour)
 }
 
 // Makes a change to the newest saved bank, and then shows `notice` with an Undo. The timer above
@@ -64,7 +64,7 @@ pub fn change<R: Owned + Copy>(
   outcome
 }
 
-action offer_undo(notice: Text, before: Bank, after: Bank) {
+action offer_undo(notice: Text, before: Bank, after: Bank, ends_tour: Bool = false) {
   restart if running
 
   if not await toasts.show_with_button(notice, "Undo", kind: :success) { return }
@@ -79,6 +79,7 @@ action offer_undo(notice: Text, before: Bank, after: Bank) {
     true
   })
 
+  if is_undone and ends_tour { end_tour() }
   if not is_undone {
     toasts.show("That can't be undone, because the bank has changed since.", kind: :warning)
   }

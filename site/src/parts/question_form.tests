@@ -75,3 +75,15 @@ test "a variant stays in a family that's renamed while it's being written" {
   tab.click("Save")
   expect tab.is_visible("Family: Stacks") and tab.count(css(".variants li")) == 3
 }
+
+test "Escape asks before it throws away a half-written question" {
+  tab = open_tab("/questions/1")
+  tab.click("Edit")
+  tab.type("Wording", "Half a thought")
+  tab.press("escape")
+  tab.click("Keep editing")
+  expect tab.value("Wording") == "Half a thought"
+  tab.press("escape")
+  tab.click("Discard")
+  expect not tab.is_visible(css("dialog")) and tab.is_visible("It still has its first wording.")
+}

@@ -56,3 +56,15 @@ test "a change that can't be saved is reported, and is in the backup" {
   tab.click("Backup")
   expect download_backup(tab).contains(`"canceled"`)
 }
+
+test "a bank that Undo brings back isn't called an example" {
+  tab = open_tab("/backup")
+  for button in ["Start an empty bank", "Load the example"] {
+    tab.click(role(:link, "Backup"))
+    tab.click(button)
+    tab.click("Replace it")
+  }
+
+  tab.click("Undo")
+  expect tab.texts(css(".welcome")) == ["First, add the skills that your interviews test."]
+}

@@ -117,7 +117,7 @@ fn brief_of(
   band: Band,
   minutes: Minutes?,
 ) -> Brief? {
-  if skills.is_empty() { return none }
+  if skills.is_empty() or not store.bank.directory.candidates.has(try candidate) { return none }
   Brief {
     candidate: try candidate,
     interviewer: try interviewer,

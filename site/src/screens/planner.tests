@@ -80,3 +80,12 @@ test "every question in the band is accounted for" {
   ]
   expect tab.count(css(".funnel [data-verdict=already_met] i")) == 7
 }
+
+test "nothing is offered to a candidate whose adding was undone" {
+  tab = plan("", ["SQL"])
+  tab.type("Candidate", "Zoe Adams")
+  tab.click("Add “Zoe Adams” as a new candidate")
+  expect tab.count(css("h3")) == 1
+  tab.click("Undo")
+  expect tab.count(css("h3")) == 0 and tab.is_disabled("Book this session")
+}
