@@ -38,3 +38,19 @@ test "every screen fits a phone" {
 
   expect not tab.overflows_horizontally(css(".shell > header nav"))
 }
+
+test "clicking and typing at random breaks nothing" {
+  set_time_limit(120s)
+  tab = open_tab(each("/sessions/new?returning=11", "/sessions/9", "/questions/17/retire"))
+  tab.run_random_steps(40)
+}
+
+test "an empty bank says so on each screen" {
+  tab = open_tab("/backup")
+  tab.click("Start an empty bank")
+  tab.click("Replace it")
+  for name in ["sessions", "questions", "candidates", "interviewers", "skills"] {
+    tab.visit("/{name}")
+    expect tab.is_visible("There are no {name} yet.")
+  }
+}

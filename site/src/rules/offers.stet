@@ -130,6 +130,14 @@ pub fn replacements(
       <= brief.minutes
   }
 
+  claim every option in result {
+    every skill in brief.skills {
+      not outgoing.skills.has(skill)
+        or (any question in option { question.skills.has(skill) })
+        or (any other in set { other.id != outgoing.id and other.skills.has(skill) })
+    }
+  }
+
   kept = set.filter(question => question.id != outgoing.id)
   needed = uncovered(brief.skills, kept).filter(skill => outgoing.skills.has(skill))
   spare = brief.minutes - total_minutes(kept)

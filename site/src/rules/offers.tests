@@ -1,3 +1,5 @@
+import json
+import ./catalog { Retirement }
 import ./helpers { ada, bank_of, bo, brief_for, design, graphs, jon, march, sql, variant }
 
 const maze = variant(1, 1, [graphs])
@@ -58,4 +60,51 @@ test "a retirement's preview has just the booked sessions that ask the question"
   expect impacts(bank, [maze.id, labyrinth.id]).map(it => it.session.id) == [second, first]
   bank.catch_up(march(9))
   expect impacts(bank, [maze.id]).is_empty()
+}
+
+type Pick = Int where 0 <= it < 7
+
+type Step =
+  | open(is_ada: Bool, like: Pick, and_like: Pick)
+  | retire(Pick)
+  | restore(Pick)
+  | wait_a_day
+
+// The claims say that nothing wrong is offered. This checks that nothing that's offered is refused.
+test "whatever is offered or previewed is accepted, just as it was shown" (steps: List<Step>) {
+  var bank = bank_of(questions), now = march(2)
+  for step in steps {
+    match step {
+      :open(is_ada, like, and_like) => {
+        skills = questions[like].skills + questions[and_like].skills
+        brief = brief_for(if is_ada { ada } else { bo }, skills)
+        if offer(bank, brief) is :set(set) { _ = bank.book(now + 36h, brief, set, now) }
+      }
+      :retire(at) => retire_as_previewed(edit bank, questions[at].id, now)
+      :restore(at) => bank.restore(questions[at].id)
+      :wait_a_day => {
+        now += 24h
+        bank.catch_up(now)
+      }
+    }
+  }
+
+  expect json.try_decode<Bank>(json.encode(bank)) == bank
+}
+
+fn retire_as_previewed(edit bank: Bank, id: QuestionId, now: Moment) {
+  chosen = Map.of(impacts(bank, [id]), it => (it.session.id, it.choice(none)))
+  before = copy bank.schedule.sessions
+  bank.retire([id], Retirement { reason: :leaked, at: now }, chosen)
+  for at, was in before {
+    kept = was.questions.filter(it => it.id != id or was.status != :booked)
+    expected = kept + (chosen.get(was.id) else [])
+    expect Set.of(bank.schedule.sessions[at].questions) == Set.of(expected)
+  }
+}
+
+test "what's left of a family that has leaked is offered last" {
+  var bank = bank_of(questions[..3])
+  bank.retire([maze.id], Retirement { reason: :leaked, at: march(2) }, Map())
+  expect fresh_questions(bank, brief_for(ada, [graphs])) == [routes, labyrinth]
 }
