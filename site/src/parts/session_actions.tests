@@ -52,3 +52,13 @@ test "times are in the reader's zone, and an overlap is pointed out" {
   tab.click("Save")
   expect tab.has_text(css("hgroup"), "March 4, 2027 at 4:00")
 }
+
+test "a canceled session counts neither for its candidate nor for its questions" {
+  tab = open_tab("/sessions/8")
+  tab.click("Cancel session")
+  tab.click("Cancel it")
+  tab.click(role(:link, "Luis Herrera"))
+  expect tab.texts(css(".families b")) == ["Interval merging", "Cache eviction"]
+  tab.visit("/questions?search=limiter")
+  expect tab.texts(css("tbody td"))[5] == "3"
+}

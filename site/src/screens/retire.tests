@@ -80,3 +80,13 @@ test "a retired question can be brought back" {
   tab.click("Bring it back")
   expect tab.texts(css(".variants .status")) == ["Ready", "Ready"]
 }
+
+test "the reason and the note are kept, and only a leak counts as one" {
+  tab = preview(11, "Total downtime")
+  tab.type("Reason", "Flawed")
+  tab.type("Note", "It has two answers.")
+  tab.click("Retire 1 question")
+  expect tab.texts(css(".alert")) == ["Retired on Mar 1, 2027: Flawed. It has two answers."]
+  tab.visit("/")
+  expect tab.texts(css(".stats dd"))[4..6] == ["2", "1 leaked"]
+}

@@ -75,3 +75,12 @@ test "Undo doesn't erase another tab's work" {
   expect tab.is_visible("That can't be undone, because the bank has changed since.")
   expect other.count(css("h3")) == 2
 }
+
+test "a change can't reach a session that started before the page's timer noticed" {
+  tab = open_tab("/sessions/8")
+  saved = tab.stored(:unsent, "bank") else panic("nothing was saved")
+  tab.store(:unsent, "bank", saved.replace("2027-03-02T10:00:00", "2027-03-01T09:00:30"))
+  wait(40s)
+  tab.click("Remove Balance after each payment")
+  expect tab.has_text(css(".toast"), "This session has started") and tab.count(css("h3")) == 2
+}
