@@ -194,3 +194,30 @@ fn Bank.check_names(self, brief: Brief) {
     and brief.skills.all(skill => @directory.skills.has(skill))
   if not is_known { fail Refusal.gone }
 }
+
+// The claims on Bank and Schedule share helpers with the code, so a slip in one of those would
+// change both. This spells out what they mean for any booked question, without those helpers.
+pub proof fn no_booking_does_harm(bank: Bank, at: Size, slot: Size) {
+  require at < bank.schedule.sessions.size and bank.schedule.sessions[at].status == :booked
+  require slot < bank.schedule.sessions[at].questions.size
+
+  spec booked = bank.schedule.sessions[at]
+  spec question = booked.questions[slot]
+
+  // The candidate meets its family nowhere else, in this session or any other.
+  claim every other_at, other in bank.schedule.sessions {
+    other.brief.candidate != booked.brief.candidate
+      or other.status == :canceled
+      or other.status == :missed
+      or every other_slot, asked in other.questions {
+        asked.family != question.family or (other_at == at and other_slot == slot)
+      }
+  }
+
+  claim (question.difficulty - booked.brief.band.middle).abs() <= 1
+  claim booked.questions.sum(it => it.minutes) <= booked.brief.minutes
+  claim bank.catalog.entries.get(question.id) is some(entry)
+    and entry.question.wording == question.wording
+    and entry.retirement is none
+    and entry.trained.has(booked.brief.interviewer)
+}
