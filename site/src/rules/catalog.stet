@@ -41,13 +41,19 @@ pub type Catalog {
 }
   claim every id, entry in @entries { entry.question.id == id }
   claim every _, entry in @entries { @families.has(entry.question.family) }
+  // Nothing is ever removed from a catalog, so counting gives an id that's free.
+  claim every id, _ in @entries { Int(id) <= @entries.size }
+  claim every id, _ in @families { Int(id) <= @families.size }
 
 pub Catalog is Json
 
 pub fn Catalog.new() -> Catalog { Catalog {} }
 
-// Nothing is ever removed from a catalog, so counting gives an id that's free.
-pub fn Catalog.next_id(self) -> QuestionId { QuestionId(@entries.size + 1) }
+pub fn Catalog.next_id(self) -> QuestionId {
+  claim not @entries.has(result)
+
+  QuestionId(@entries.size + 1)
+}
 
 pub fn Catalog.family_name(self, id: FamilyId) -> Text { @families.get(id) else "Unknown" }
 
@@ -77,6 +83,7 @@ pub fn Catalog.allows(self, interviewer: InterviewerId, questions: [Question]) -
 // Returns the family that has this name, and starts one if there's none.
 pub fn Catalog.family_named(edit self, name: Str) -> FamilyId {
   claim identical(@entries, old @entries)
+  claim every id, was in old @families { @families.get(id) == was }
 
   if unicode.trim(name).is_empty() { fail Refusal.no_family }
   for id, other in @families {
@@ -102,6 +109,7 @@ pub fn Catalog.rename_family(edit self, id: FamilyId, name: Str) {
 
 // Adds a question, or revises the one that has its id.
 pub fn Catalog.save(edit self, question: Question, trained: [InterviewerId], now: Moment) {
+  if not @entries.has(question.id) and question.id != @next_id() { fail Refusal.gone }
   if not @families.has(question.family) { fail Refusal.no_family }
   if unicode.trim(question.title).is_empty() { fail Refusal.no_title }
   if unicode.trim(question.wording).is_empty() { fail Refusal.no_wording }

@@ -1,3 +1,4 @@
+import json
 import ./helpers { graphs, ines, jon, march, variant }
 
 const maze = variant(1, 1, [graphs])
@@ -43,4 +44,20 @@ test "a question can be asked by those who are trained on it, until it's retired
   expect [ines, jon].filter(who => catalog.entries[maze.id].can_be_asked_by(who)) == [jon]
   catalog.set_retirement(maze.id, Retirement { reason: :leaked, at: march(2) })
   expect not catalog.entries[maze.id].can_be_asked_by(jon)
+}
+
+test "a saved catalog isn't read if the next question's or family's id is taken" {
+  saved = json.encode(with_maze())
+  expect json.try_decode<Catalog>(saved) == with_maze()
+  edited = each(
+    saved.replace(`"entries":[[1,`, `"entries":[[2,`).replace(`"id":1`, `"id":2`),
+    saved.replace(`"families":[[1,`, `"families":[[2,`).replace(`"family":1`, `"family":2`),
+  )
+  expect json.try_decode<Catalog>(edited) is none
+}
+
+test "a new question has to take the next id" {
+  var catalog = with_maze()
+  expect catalog.save(variant(each(0, 3), 1, [graphs]), [], march(2)) fails :gone
+  expect catalog.save(variant(2, 1, [graphs]), [], march(2)) succeeds
 }

@@ -16,6 +16,10 @@ pub type Directory {
   pub readonly interviewers: Map<InterviewerId, Person> = Map(),
   last_id: Int = 0,
 }
+  // The next id is free, so a new record never takes the place of an old one.
+  claim every id, _ in @skills { Int(id) <= @last_id }
+  claim every id, _ in @candidates { Int(id) <= @last_id }
+  claim every id, _ in @interviewers { Int(id) <= @last_id }
 
 pub Directory is Json
 
@@ -34,8 +38,24 @@ pub fn Directory.interviewer_name(self, id: InterviewerId) -> Text {
   @interviewers.get(id)?.name else unknown
 }
 
+// `record` went under `id`, or if that's none, under an id that was free. The rest are as they
+// were.
+pub spec fn is_saved<Id: Key + Copy + Owned, Record: Equal + Copy + Owned>(
+  before: Map<Id, Record>,
+  after: Map<Id, Record>,
+  id: Id?,
+  record: Record,
+  saved: Id,
+) -> Bool {
+  (if id is some(known) { saved == known } else { not before.has(saved) })
+    and after.get(saved) == record
+    and every other, was in before { other == saved or after.get(other) == was }
+}
+
 // Each of the three `save` methods adds a record if it's given no id.
 pub fn Directory.save_skill(edit self, id: SkillId?, skill: Skill) -> SkillId {
+  claim if succeeds { is_saved(old @skills, @skills, id, skill, result) }
+
   if id is some(known) and not @skills.has(known) { fail Refusal.gone }
   if unicode.trim(skill.name).is_empty() { fail Refusal.no_name }
   for other_id, other in @skills {
@@ -50,6 +70,8 @@ pub fn Directory.save_skill(edit self, id: SkillId?, skill: Skill) -> SkillId {
 }
 
 pub fn Directory.save_candidate(edit self, id: CandidateId?, person: Person) -> CandidateId {
+  claim if succeeds { is_saved(old @candidates, @candidates, id, person, result) }
+
   check_person(@candidates, id, person)
   saved = id else CandidateId(@next_id())
   @candidates[saved] = person
@@ -57,6 +79,10 @@ pub fn Directory.save_candidate(edit self, id: CandidateId?, person: Person) -> 
 }
 
 pub fn Directory.save_interviewer(edit self, id: InterviewerId?, person: Person) -> InterviewerId {
+  claim if succeeds {
+    is_saved(old @interviewers, @interviewers, id, person, result)
+  }
+
   check_person(@interviewers, id, person)
   saved = id else InterviewerId(@next_id())
   @interviewers[saved] = person

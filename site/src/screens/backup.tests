@@ -34,6 +34,14 @@ test "a file that isn't a backup, or that books a family twice, is turned down" 
   expect tab.is_visible("That file isn't a backup, or it breaks the bank's rules.")
 }
 
+test "a backup whose next id is already taken is turned down" {
+  tab = open_tab("/backup")
+
+  // The next new candidate would take the place of Amara (11).
+  drop_backup(tab, download_backup(tab).replace(`"last_id":18`, `"last_id":10`))
+  expect tab.is_visible("That file isn't a backup, or it breaks the bank's rules.")
+}
+
 test "the tour leads where it says, and stays hidden once it's closed" {
   tab = open_tab("/")
   tab.click("retiring a question")
