@@ -1,11 +1,11 @@
 // The whole bank, and the rules that tie its sessions to its catalog.
 import json { Json }
-import ./catalog { Catalog, Retirement }
+import ./catalog { Catalog, Retirement, only_retires }
 import ./directory { Directory }
 import ./ids { CandidateId, FamilyId, InterviewerId, QuestionId, SessionId, SkillId }
 import ./question { Question, uncovered }
 import ./refusal { Refusal }
-import ./schedule { Schedule, keeps_history }
+import ./schedule { Schedule, keeps_history, only_swaps }
 import ./session { Brief, Session, Status }
 
 pub type Bank {
@@ -104,16 +104,7 @@ pub fn Bank.save_question(
   var catalog = @catalog, schedule = @schedule
   question = Question { ..draft, family: catalog.family_named(family) }
   catalog.save(question, trained, now)
-  for session in @schedule.sessions {
-    if session.status != :booked or not session.asks(question.id) { continue }
-    revised = session.with_swap(question.id, [copy question])
-    if not revised.gaps().all(skill => session.gaps().has(skill)) {
-      fail Refusal.booked(session.id)
-    }
-
-    schedule.amend(revised) catch :does_not_fit { fail Refusal.booked(session.id) }
-  }
-
+  schedule.revise(question)
   @adopt(catalog, schedule)
 }
 
@@ -122,7 +113,7 @@ pub fn Bank.rename_family(edit self, id: FamilyId, name: Str) { @catalog.rename_
 pub fn Bank.set_training(edit self, ids: [QuestionId], who: InterviewerId, is_trained: Bool) {
   if not @directory.interviewers.has(who) { fail Refusal.gone }
   var catalog = @catalog
-  for id in ids { catalog.set_training(id, who, is_trained) }
+  catalog.set_training(ids, who, is_trained)
   @adopt(catalog, @schedule)
 }
 
@@ -139,18 +130,23 @@ pub fn Bank.retire(
     every id in ids { @catalog.entries.get(id)?.retirement == retirement }
   }
 
-  var catalog = @catalog, schedule = @schedule
-  for id in ids { catalog.set_retirement(id, retirement) }
-  for session in @schedule.upcoming() {
-    outgoing = session.questions.first_where(question => ids.has(question.id)) else continue
-    incoming = replacements.get(session.id) else fail Refusal.booked(session.id)
-    schedule.amend(session.with_swap(outgoing.id, incoming))
+  // Just the chosen replacements go in, and all else is left alone.
+  claim identical(@directory, old @directory)
+  claim @schedule.sessions.size == old @schedule.sessions.size
+  claim if succeeds {
+    only_retires(old @catalog, @catalog, ids, retirement)
+      and every at, was in old @schedule.sessions {
+        only_swaps(was, @schedule.sessions[at], ids, replacements.get(was.id))
+      }
   }
 
+  var catalog = @catalog, schedule = @schedule
+  catalog.set_retirement(ids, retirement)
+  schedule.replace(ids, replacements)
   @adopt(catalog, schedule)
 }
 
-pub fn Bank.restore(edit self, id: QuestionId) { @catalog.set_retirement(id, none) }
+pub fn Bank.restore(edit self, id: QuestionId) { @catalog.set_retirement([id], none) }
 
 pub fn Bank.remove_candidate(edit self, id: CandidateId) {
   if @schedule.sessions.any(session => session.brief.candidate == id) { fail Refusal.in_use }

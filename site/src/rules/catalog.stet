@@ -126,13 +126,50 @@ pub fn Catalog.save(edit self, question: Question, trained: [InterviewerId], now
   @entries[question.id] = Entry { ..entry, question, trained }
 }
 
-pub fn Catalog.set_training(edit self, id: QuestionId, who: InterviewerId, is_trained: Bool) {
-  edit entry = @entries.get(id) else fail Refusal.gone
-  entry.trained.retain(other => other != who)
-  if is_trained { entry.trained.push(who) }
+pub fn Catalog.set_training(edit self, ids: [QuestionId], who: InterviewerId, is_trained: Bool) {
+  claim succeeds == every id in ids { (old @entries).has(id) }
+  claim every id, _ in old @entries { @entries.has(id) }
+  claim if succeeds {
+    every id, now in @entries {
+      (old @entries).get(id) is some(was)
+        and now == Entry { ..was, trained: now.trained }
+        and every other: InterviewerId {
+          now.trained.has(other)
+            == if other == who and ids.has(id) { is_trained } else { was.trained.has(other) }
+        }
+    }
+  }
+
+  if not ids.all(id => @entries.has(id)) { fail Refusal.gone }
+  for id in ids {
+    edit entry = @entries[id]
+    entry.trained.retain(other => other != who)
+    if is_trained { entry.trained.push(who) }
+  }
 }
 
-pub fn Catalog.set_retirement(edit self, id: QuestionId, retirement: Retirement?) {
-  edit entry = @entries.get(id) else fail Refusal.gone
-  entry.retirement = retirement
+pub fn Catalog.set_retirement(edit self, ids: [QuestionId], retirement: Retirement?) {
+  claim succeeds == every id in ids { (old @entries).has(id) }
+  claim if succeeds {
+    only_retires(old self, self, ids, retirement)
+  } else {
+    identical(self, old self)
+  }
+
+  if not ids.all(id => @entries.has(id)) { fail Refusal.gone }
+  for id in ids { @entries[id].retirement = retirement }
+}
+
+// These questions have that retirement, and nothing else has changed.
+pub spec fn only_retires(
+  before: Catalog,
+  after: Catalog,
+  ids: [QuestionId],
+  retirement: Retirement?,
+) -> Bool {
+  identical(after.families, before.families)
+    and (every id, _ in after.entries { before.entries.has(id) })
+    and every id, was in before.entries {
+      after.entries.get(id) == if ids.has(id) { Entry { ..was, retirement } } else { was }
+    }
 }

@@ -39,10 +39,10 @@ test "a question has to be complete, and stays in its family" {
 
 test "a question can be asked by those who are trained on it, until it's retired" {
   var catalog = with_maze()
-  catalog.set_training(maze.id, jon, true)
-  catalog.set_training(maze.id, ines, false)
+  catalog.set_training([maze.id], jon, true)
+  catalog.set_training([maze.id], ines, false)
   expect [ines, jon].filter(who => catalog.entries[maze.id].can_be_asked_by(who)) == [jon]
-  catalog.set_retirement(maze.id, Retirement { reason: :leaked, at: march(2) })
+  catalog.set_retirement([maze.id], Retirement { reason: :leaked, at: march(2) })
   expect not catalog.entries[maze.id].can_be_asked_by(jon)
 }
 

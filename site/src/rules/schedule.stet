@@ -1,6 +1,6 @@
 // Every session, past and booked. This is where the bank knows who has seen what.
 import json { Json }
-import ./ids { CandidateId, FamilyId, SessionId }
+import ./ids { CandidateId, FamilyId, QuestionId, SessionId }
 import ./question { Question }
 import ./refusal { Refusal }
 import ./session { Brief, Session }
@@ -92,11 +92,93 @@ pub fn Schedule.book(edit self, starts: Moment, brief: Brief, questions: [Questi
 // Changes a session that hasn't started.
 pub fn Schedule.amend(edit self, session: Session) {
   claim if succeeds { @get(session.id) == session }
+  claim @sessions.size == old @sessions.size
+  claim every at, was in old @sessions {
+    @sessions[at] == if succeeds and was.id == session.id { session } else { was }
+  }
 
   was = @get(session.id) else fail Refusal.gone
   if was.status != :booked or session.status != :booked { fail Refusal.not_booked }
   @check_booking(session)
   @sessions[Int(session.id) - 1] = session
+}
+
+// Puts each booked session's replacement in the place of its outgoing question.
+pub fn Schedule.replace(
+  edit self,
+  outgoing: [QuestionId],
+  replacements: Map<SessionId, List<Question>>,
+) {
+  claim @sessions.size == old @sessions.size
+  claim if succeeds {
+    every at, was in old @sessions {
+      only_swaps(was, @sessions[at], outgoing, replacements.get(was.id))
+    }
+  }
+
+  for at in 0..@sessions.size {
+    invariant @sessions.size == old @sessions.size
+    invariant every other, was in old @sessions {
+      if other < at {
+        only_swaps(was, @sessions[other], outgoing, replacements.get(was.id))
+      } else {
+        @sessions[other] == was
+      }
+    }
+
+    session = @sessions[at]
+    if session.status != :booked { continue }
+    question = session.questions.first_where(it => outgoing.has(it.id)) else continue
+    incoming = replacements.get(session.id) else fail Refusal.booked(session.id)
+    @amend(session.with_swap(question.id, incoming))
+  }
+}
+
+// Gives booked sessions a question's new version, which has to suit each as well as the old one
+// did.
+pub fn Schedule.revise(edit self, question: Question) {
+  claim @sessions.size == old @sessions.size
+  claim if succeeds {
+    every at, was in old @sessions { only_swaps(was, @sessions[at], [question.id], [question]) }
+  }
+
+  for at in 0..@sessions.size {
+    invariant @sessions.size == old @sessions.size
+    invariant every other, was in old @sessions {
+      if other < at {
+        only_swaps(was, @sessions[other], [question.id], [question])
+      } else {
+        @sessions[other] == was
+      }
+    }
+
+    session = @sessions[at]
+    if session.status != :booked or not session.asks(question.id) { continue }
+    revised = session.with_swap(question.id, [copy question])
+    if not revised.gaps().all(skill => session.gaps().has(skill)) {
+      fail Refusal.booked(revised.id)
+    }
+
+    @amend(revised) catch :does_not_fit { fail Refusal.booked(revised.id) }
+  }
+}
+
+// If the session was booked for one of `outgoing`, then `incoming` has taken that question's place.
+// Nothing else has changed.
+pub spec fn only_swaps(
+  was: Session,
+  now: Session,
+  outgoing: [QuestionId],
+  incoming: List<Question>?,
+) -> Bool {
+  if was.status != :booked or every it in was.questions { not outgoing.has(it.id) } {
+    return now == was
+  }
+
+  chosen = incoming else return false
+  now == Session { ..was, questions: now.questions } and any at, it in was.questions {
+    outgoing.has(it.id) and now.questions == was.questions[..at] + chosen + was.questions[at + 1..]
+  }
 }
 
 // Adds a session that was held without being booked here. What happened is a fact, so it may repeat
