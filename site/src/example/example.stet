@@ -65,12 +65,10 @@ pub fn build(today: Moment) -> Bank {
 fn fill(edit bank: Bank, today: Moment) {
   long_ago = today - 24h * 90
   for topic in Topic.all {
-    _ = bank.directory.save_skill(none, Skill { name: topic.label, target: topic.target })
+    _ = bank.save_skill(none, Skill { name: topic.label, target: topic.target })
   }
 
-  for member in Staff.all {
-    _ = bank.directory.save_interviewer(none, person(member.label))
-  }
+  for member in Staff.all { _ = bank.save_interviewer(none, person(member.label)) }
 
   for family in json.decode<List<Family>>(families) {
     for variant in family.variants { add_question(edit bank, family.name, variant, long_ago) }
@@ -112,7 +110,7 @@ fn book(edit bank: Bank, visit: Visit, today: Moment) {
   people = bank.directory.candidates
   known = people.keys().first_where(id => people[id].name == visit.candidate)
   brief = Brief {
-    candidate: bank.directory.save_candidate(known, person(visit.candidate)),
+    candidate: bank.save_candidate(known, person(visit.candidate)),
     interviewer: id_of(bank, visit.host),
     skills: visit.topics.map(topic => skill_named(bank, topic.label)),
     band: visit.band,

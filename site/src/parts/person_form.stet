@@ -39,7 +39,7 @@ pub view PersonForm(title: Str, who: Who, person: Person = Person { name: "" }, 
 
 fn save_person(who: Who, person: Person) {
   store.change("{person.name} was saved.", (edit bank, _) => match who {
-    :candidate(id) => _ = bank.directory.save_candidate(id, person)
-    :interviewer(id) => _ = bank.directory.save_interviewer(id, person)
+    :candidate(id) => _ = bank.save_candidate(id, person)
+    :interviewer(id) => _ = bank.save_interviewer(id, person)
   })
 }

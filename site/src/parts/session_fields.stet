@@ -74,7 +74,7 @@ fn choices(typed: Str) -> List<Choice> {
 }
 
 fn add_candidate(name: Str) -> CandidateId? {
-  store.change("{name} was added.", (edit bank, _) => bank.directory.save_candidate(none, Person {
+  store.change("{name} was added.", (edit bank, _) => bank.save_candidate(none, Person {
     name,
   })) catch refusal {
     show_refusal(refusal)

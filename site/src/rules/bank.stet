@@ -1,7 +1,7 @@
 // The whole bank, and the rules that tie its sessions to its catalog.
 import json { Json }
 import ./catalog { Catalog, Retirement, only_retires }
-import ./directory { Directory }
+import ./directory { Directory, Person, Skill }
 import ./ids { CandidateId, FamilyId, InterviewerId, QuestionId, SessionId, SkillId }
 import ./question { Question, uncovered }
 import ./refusal { Refusal }
@@ -9,15 +9,36 @@ import ./schedule { Schedule, keeps_history, only_swaps }
 import ./session { Brief, Session, Status }
 
 pub type Bank {
-  pub directory: Directory,
+  pub readonly directory: Directory,
   pub readonly catalog: Catalog,
   pub readonly schedule: Schedule,
 }
-  // A booked question is never retired or out of date, and its interviewer is trained on it.
-  claim every session in @schedule.sessions {
-    session.status != :booked or @catalog.allows(session.brief.interviewer, session.questions)
-  }
+  claim allows_bookings(@catalog, @schedule)
+  claim has_all_it_mentions(@directory, @catalog, @schedule)
   claim every method { keeps_history(old @schedule, @schedule) }
+
+// A booked question is never retired or out of date, and its interviewer is trained on it.
+pub spec fn allows_bookings(catalog: Catalog, schedule: Schedule) -> Bool {
+  every session in schedule.sessions {
+    session.status != :booked or catalog.allows(session.brief.interviewer, session.questions)
+  }
+}
+
+// Every person and skill is in the directory. What a session asked is in the catalog, and in the
+// same family there, or else it could be offered to that candidate again.
+pub spec fn has_all_it_mentions(
+  directory: Directory,
+  catalog: Catalog,
+  schedule: Schedule,
+) -> Bool {
+  (every session in schedule.sessions { directory.knows(session.brief) })
+    and (every _, entry in catalog.entries {
+      directory.has_skills(entry.question.skills) and directory.has_interviewers(entry.trained)
+    })
+    and every session in schedule.sessions {
+      every asked in session.questions { catalog.family_of(asked.id) == asked.family }
+    }
+}
 
 // A bank that's read from storage or a backup is tested against the claims on its types.
 pub Bank is Json
@@ -41,7 +62,7 @@ pub fn Bank.book(
     }
   }
 
-  @check_names(brief)
+  if not @directory.knows(brief) { fail Refusal.gone }
   if starts < now { fail Refusal.in_the_past }
   if brief.skills.is_empty() { fail Refusal.no_skills }
   if not uncovered(brief.skills, questions).is_empty() { fail Refusal.not_covered }
@@ -57,7 +78,7 @@ pub fn Bank.record(
   asked: [QuestionId],
   now: Moment,
 ) -> SessionId {
-  @check_names(brief)
+  if not @directory.knows(brief) { fail Refusal.gone }
   if starts > now { fail Refusal.in_the_future }
   var questions = List<Question>()
   for id in asked {
@@ -69,7 +90,7 @@ pub fn Bank.record(
 }
 
 pub fn Bank.amend(edit self, session: Session, now: Moment) {
-  @check_names(session.brief)
+  if not @directory.knows(session.brief) { fail Refusal.gone }
   if @schedule.get(session.id)?.status != :booked { fail Refusal.not_booked }
   if session.starts < now { fail Refusal.in_the_past }
   if not @catalog.allows(session.brief.interviewer, session.questions) { fail Refusal.not_askable }
@@ -99,8 +120,8 @@ pub fn Bank.save_question(
   trained: [InterviewerId],
   now: Moment,
 ) {
-  if not draft.skills.all(skill => @directory.skills.has(skill)) { fail Refusal.gone }
-  if not trained.all(who => @directory.interviewers.has(who)) { fail Refusal.gone }
+  if not @directory.has_skills(draft.skills) { fail Refusal.gone }
+  if not @directory.has_interviewers(trained) { fail Refusal.gone }
   var catalog = @catalog, schedule = @schedule
   question = Question { ..draft, family: catalog.family_named(family) }
   catalog.save(question, trained, now)
@@ -111,6 +132,13 @@ pub fn Bank.save_question(
 pub fn Bank.rename_family(edit self, id: FamilyId, name: Str) { @catalog.rename_family(id, name) }
 
 pub fn Bank.set_training(edit self, ids: [QuestionId], who: InterviewerId, is_trained: Bool) {
+  claim identical(@directory, old @directory) and identical(@schedule, old @schedule)
+  claim if succeeds {
+    every id, entry in @catalog.entries { not ids.has(id) or entry.trained.has(who) == is_trained }
+  }
+
+  claim every id, _ in @catalog.entries { (old @catalog).entries.has(id) }
+
   if not @directory.interviewers.has(who) { fail Refusal.gone }
   var catalog = @catalog
   catalog.set_training(ids, who, is_trained)
@@ -148,6 +176,18 @@ pub fn Bank.retire(
 
 pub fn Bank.restore(edit self, id: QuestionId) { @catalog.set_retirement([id], none) }
 
+pub fn Bank.save_skill(edit self, id: SkillId?, skill: Skill) -> SkillId {
+  @directory.save_skill(id, skill)
+}
+
+pub fn Bank.save_candidate(edit self, id: CandidateId?, person: Person) -> CandidateId {
+  @directory.save_candidate(id, person)
+}
+
+pub fn Bank.save_interviewer(edit self, id: InterviewerId?, person: Person) -> InterviewerId {
+  @directory.save_interviewer(id, person)
+}
+
 pub fn Bank.remove_candidate(edit self, id: CandidateId) {
   if @schedule.sessions.any(session => session.brief.candidate == id) { fail Refusal.in_use }
   @directory.remove_candidate(id)
@@ -172,6 +212,9 @@ pub fn Bank.remove_skill(edit self, id: SkillId) {
 // Takes on a changed catalog and schedule together, or refuses both.
 fn Bank.adopt(edit self, take catalog: Catalog, take schedule: Schedule) {
   proved require keeps_history(@schedule, schedule)
+  proved require if allows_bookings(catalog, schedule) {
+    has_all_it_mentions(@directory, catalog, schedule)
+  }
 
   for session in schedule.sessions {
     if session.status != :booked { continue }
@@ -182,13 +225,6 @@ fn Bank.adopt(edit self, take catalog: Catalog, take schedule: Schedule) {
 
   @catalog = catalog
   @schedule = schedule
-}
-
-fn Bank.check_names(self, brief: Brief) {
-  is_known = @directory.candidates.has(brief.candidate)
-    and @directory.interviewers.has(brief.interviewer)
-    and brief.skills.all(skill => @directory.skills.has(skill))
-  if not is_known { fail Refusal.gone }
 }
 
 // The claims on Bank and Schedule share helpers with the code, so a slip in one of those would

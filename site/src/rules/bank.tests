@@ -1,4 +1,4 @@
-import ./helpers { ada, bank_of, bo, brief_for, graphs, ines, jon, march, sql, variant }
+import ./helpers { ada, bank_of, bo, brief_for, design, graphs, ines, jon, march, sql, variant }
 
 const maze = variant(1, 1, [graphs])
 const joins = variant(2, 2, [sql])
@@ -54,4 +54,40 @@ test "retiring replaces a question in booked sessions, and needs a choice for ea
   expect bank.schedule.sessions.map(session => session.questions) == [[maze], [routes, joins]]
   bank.restore(maze.id)
   expect bank.catalog.entries[maze.id].is_active()
+}
+
+test "a person or a skill can be removed unless it's in use" {
+  var bank = bank_of([maze, joins])
+  bank.set_training([maze.id], jon, true)
+  bank.call_off(bank.book(march(9), for_ada, [maze], march(1)), :booked)
+  expect bank.remove_candidate(ada) fails :in_use
+  expect bank.remove_interviewer(ines) fails :in_use
+  expect bank.remove_skill(sql) fails :in_use
+  bank.remove_candidate(bo)
+  bank.remove_interviewer(jon)
+  bank.remove_skill(design)
+  expect bank.catalog.entries[maze.id].trained == [ines]
+  expect bank.book(march(9), brief_for(bo, [graphs]), [maze], march(1)) fails :gone
+}
+
+// The first release wrote this, after a rewording, a retirement, a cancellation and three removals.
+const first_release: Str = embed "first_release.json"
+
+test "a bank that the first release saved is still read" {
+  bank = json.decode<Bank>(first_release)
+  expect bank.schedule.sessions.map(it => it.status) == [:held, :canceled, :booked]
+  expect bank.schedule.sessions[0].questions == [maze]
+}
+
+test "a saved bank isn't read if it mentions something that it lacks" {
+  (was, edited) = each(
+    (`,[5,{"name":"Bo","email":""}]`, ""),
+    (`"candidate":4,"interviewer":6`, `"candidate":4,"interviewer":7`),
+    (`"skills":[1],"band"`, `"skills":[3],"band"`),
+    (`,[2,{"name":"SQL","target":2}]`, ""),
+    (`"trained":[6]`, `"trained":[6,7]`),
+    (`"questions":[{"id":1,"family":1`, `"questions":[{"id":4,"family":1`),
+    (`"questions":[{"id":1,"family":1`, `"questions":[{"id":1,"family":2`),
+  )
+  expect json.try_decode<Bank>(first_release.replace(was, edited)) is none
 }

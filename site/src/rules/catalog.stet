@@ -57,6 +57,8 @@ pub fn Catalog.next_id(self) -> QuestionId {
 
 pub fn Catalog.family_name(self, id: FamilyId) -> Text { @families.get(id) else "Unknown" }
 
+pub fn Catalog.family_of(self, id: QuestionId) -> FamilyId? { @entries.get(id)?.question.family }
+
 pub fn Catalog.variants(self, family: FamilyId) -> List<Entry> {
   @entries.values().filter(entry => entry.question.family == family)
 }

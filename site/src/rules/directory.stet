@@ -3,6 +3,7 @@ import json { Json }
 import unicode
 import ./ids { CandidateId, InterviewerId, SkillId }
 import ./refusal { Refusal }
+import ./session { Brief }
 
 // How many families of questions a skill should have in each band.
 pub type Target = Int where 0 <= it <= 99, "Enter a number from 0 to 99."
@@ -25,7 +26,19 @@ pub Directory is Json
 
 pub fn Directory.new() -> Directory { Directory {} }
 
-// What's in use can't be removed, so only a backup that was edited by hand can lack a name.
+pub fn Directory.knows(self, brief: Brief) -> Bool {
+  @candidates.has(brief.candidate)
+    and @interviewers.has(brief.interviewer)
+    and @has_skills(brief.skills)
+}
+
+pub fn Directory.has_skills(self, ids: [SkillId]) -> Bool { ids.all(id => @skills.has(id)) }
+
+pub fn Directory.has_interviewers(self, ids: [InterviewerId]) -> Bool {
+  ids.all(id => @interviewers.has(id))
+}
+
+// The bank has a name for all that it mentions, but an open form may hold an id that has just gone.
 const unknown = "Unknown"
 
 pub fn Directory.skill_name(self, id: SkillId) -> Text { @skills.get(id)?.name else unknown }

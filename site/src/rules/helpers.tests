@@ -43,12 +43,10 @@ pub fn brief_for(candidate: CandidateId, skills: [SkillId], minutes: Minutes = 6
 // in the order that they first appear.
 pub fn bank_of(questions: [Question]) -> Bank {
   var bank = Bank()
-  for name in ["Graphs", "SQL", "Design"] {
-    _ = bank.directory.save_skill(none, Skill { name, target: 2 })
-  }
+  for name in ["Graphs", "SQL", "Design"] { _ = bank.save_skill(none, Skill { name, target: 2 }) }
 
-  for name in ["Ada", "Bo"] { _ = bank.directory.save_candidate(none, Person { name }) }
-  for name in ["Ines", "Jon"] { _ = bank.directory.save_interviewer(none, Person { name }) }
+  for name in ["Ada", "Bo"] { _ = bank.save_candidate(none, Person { name }) }
+  for name in ["Ines", "Jon"] { _ = bank.save_interviewer(none, Person { name }) }
   for question in questions {
     bank.save_question(question, "Family {Int(question.family)}", [ines], march(1))
   }

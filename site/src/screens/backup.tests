@@ -42,6 +42,13 @@ test "a backup whose next id is already taken is turned down" {
   expect tab.is_visible("That file isn't a backup, or it breaks the bank's rules.")
 }
 
+test "a backup that lacks a booked candidate is turned down" {
+  tab = open_tab("/backup")
+  noah = `[17,{"name":"Noah Fischer","email":"fischer@example.com"}],`
+  drop_backup(tab, download_backup(tab).replace(noah, ""))
+  expect tab.is_visible("That file isn't a backup, or it breaks the bank's rules.")
+}
+
 test "the tour leads where it says, and stays hidden once it's closed" {
   tab = open_tab("/")
   tab.click("retiring a question")

@@ -87,10 +87,7 @@ view SkillForm(id: SkillId?, skill: Skill, on.close) {
 }
 
 fn save_skill(id: SkillId?, skill: Skill) {
-  _ = store.change(
-    "{skill.name} was saved.",
-    (edit bank, _) => bank.directory.save_skill(id, skill),
-  )
+  _ = store.change("{skill.name} was saved.", (edit bank, _) => bank.save_skill(id, skill))
 }
 
 fn remove(id: SkillId) {
