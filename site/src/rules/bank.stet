@@ -5,7 +5,7 @@ import ./directory { Directory, Person, Skill }
 import ./ids { CandidateId, FamilyId, InterviewerId, QuestionId, SessionId, SkillId }
 import ./question { Question, uncovered }
 import ./refusal { Refusal }
-import ./schedule { Schedule, keeps_history, only_swaps }
+import ./schedule { Schedule, forgets_nothing, keeps_history, only_swaps }
 import ./session { Brief, Session, Status }
 
 pub type Bank {
@@ -16,6 +16,11 @@ pub type Bank {
   claim allows_bookings(@catalog, @schedule)
   claim has_all_it_mentions(@directory, @catalog, @schedule)
   claim every method { keeps_history(old @schedule, @schedule) }
+  // Only calling a session off can make the bank forget it.
+  claim every method except [call_off] { forgets_nothing(old @schedule, @schedule) }
+  claim every method {
+    if fails { identical(self, old self) }
+  }
 
 // A booked question is never retired or out of date, and its interviewer is trained on it.
 pub spec fn allows_bookings(catalog: Catalog, schedule: Schedule) -> Bool {
@@ -62,12 +67,52 @@ pub fn Bank.book(
     }
   }
 
+  claim if succeeds {
+    only_adds(old self, self, Session { id: result, starts, brief, questions, status: :booked })
+  }
+
+  claim if succeeds {
+    every question in questions { @schedule.has_met(brief.candidate, question.family) }
+  }
+
+  claim succeeds == (starts >= now and can_book(old self, brief, questions))
+
   if not @directory.knows(brief) { fail Refusal.gone }
   if starts < now { fail Refusal.in_the_past }
   if brief.skills.is_empty() { fail Refusal.no_skills }
   if not uncovered(brief.skills, questions).is_empty() { fail Refusal.not_covered }
   if not @catalog.allows(brief.interviewer, questions) { fail Refusal.not_askable }
   @schedule.book(starts, brief, questions)
+}
+
+pub spec fn can_book(bank: Bank, brief: Brief, questions: [Question]) -> Bool {
+  bank.directory.knows(brief)
+    and not brief.skills.is_empty()
+    and (every skill in brief.skills {
+      any question in questions { question.skills.has(skill) }
+    })
+    and brief.allows(questions)
+    and bank.catalog.allows(brief.interviewer, questions)
+    and every question in questions { not bank.schedule.has_met(brief.candidate, question.family) }
+}
+
+// The bank has one more session, and nothing else has changed.
+pub spec fn only_adds(before: Bank, after: Bank, session: Session) -> Bool {
+  after.schedule.sessions == before.schedule.sessions + [session] and only_schedules(before, after)
+}
+
+pub spec fn only_schedules(before: Bank, after: Bank) -> Bool {
+  identical(after.directory, before.directory) and identical(after.catalog, before.catalog)
+}
+
+// This has taken the place of the session that had its id, and nothing else has changed.
+pub spec fn only_amends(before: Bank, after: Bank, session: Session) -> Bool {
+  only_schedules(before, after)
+    and after.schedule.sessions.size == before.schedule.sessions.size
+    and after.schedule.get(session.id) == session
+    and every at, was in before.schedule.sessions {
+      was.id == session.id or after.schedule.sessions[at] == was
+    }
 }
 
 // Adds a past session, with each question as it was worded then.
@@ -78,6 +123,25 @@ pub fn Bank.record(
   asked: [QuestionId],
   now: Moment,
 ) -> SessionId {
+  claim if succeeds {
+    @schedule.get(result)?.questions is some(stored)
+      and only_adds(old self, self, Session {
+        id: result,
+        starts,
+        brief,
+        questions: stored,
+        status: :held,
+      })
+      and stored.size == asked.size
+      and every at, id in asked { @catalog.entries.get(id)?.as_worded_at(starts) == stored[at] }
+  }
+
+  claim if succeeds {
+    every id in asked {
+      @catalog.family_of(id) is some(family) and @schedule.has_met(brief.candidate, family)
+    }
+  }
+
   if not @directory.knows(brief) { fail Refusal.gone }
   if starts > now { fail Refusal.in_the_future }
   var questions = List<Question>()
@@ -90,6 +154,8 @@ pub fn Bank.record(
 }
 
 pub fn Bank.amend(edit self, session: Session, now: Moment) {
+  claim if succeeds { only_amends(old self, self, session) }
+
   if not @directory.knows(session.brief) { fail Refusal.gone }
   if @schedule.get(session.id)?.status != :booked { fail Refusal.not_booked }
   if session.starts < now { fail Refusal.in_the_past }
@@ -99,6 +165,11 @@ pub fn Bank.amend(edit self, session: Session, now: Moment) {
 
 // Starts a session ahead of its time.
 pub fn Bank.start(edit self, id: SessionId, now: Moment) {
+  claim succeeds == ((old @schedule).get(id)?.status == :booked)
+  claim if succeeds and (old @schedule).get(id) is some(was) {
+    @schedule.get(id) == Session { ..was, starts: now, status: :held }
+  }
+
   session = @schedule.get(id) else fail Refusal.gone
   @amend(Session { ..session, starts: now }, now)
   @catch_up(now)
@@ -107,6 +178,14 @@ pub fn Bank.start(edit self, id: SessionId, now: Moment) {
 // `seen` is the status that the person was looking at. If the session has started since then, they
 // meant to cancel a booking, and not to say that nothing was asked.
 pub fn Bank.call_off(edit self, id: SessionId, seen: Status) {
+  claim succeeds == ((old @schedule).get(id)?.status == seen)
+  claim if succeeds and (old @schedule).get(id) is some(was) {
+    only_amends(old self, self, Session {
+      ..was,
+      status: if seen is :booked | :canceled { :canceled } else { :missed },
+    })
+  }
+
   if @schedule.get(id)?.status != seen { fail Refusal.not_booked }
   @schedule.call_off(id)
 }
@@ -211,7 +290,7 @@ pub fn Bank.remove_skill(edit self, id: SkillId) {
 
 // Takes on a changed catalog and schedule together, or refuses both.
 fn Bank.adopt(edit self, take catalog: Catalog, take schedule: Schedule) {
-  proved require keeps_history(@schedule, schedule)
+  proved require forgets_nothing(@schedule, schedule)
   proved require if allows_bookings(catalog, schedule) {
     has_all_it_mentions(@directory, catalog, schedule)
   }

@@ -16,10 +16,7 @@ pub type Schedule { pub readonly sessions: List<Session> = [] }
     booked.status != :booked or every other in @sessions { not repeats(booked, other) }
   }
   claim every method { keeps_history(old self, self) }
-  // Only calling a session off can make the bank forget that its candidate saw it.
-  claim every method except [call_off] {
-    every at, was in old @sessions { was.status != :held or @sessions.get(at) == was }
-  }
+  claim every method except [call_off] { forgets_nothing(old self, self) }
 
 fn repeats(a: Session, b: Session) -> Bool {
   a.id != b.id
@@ -37,6 +34,20 @@ pub spec fn keeps_history(before: Schedule, after: Schedule) -> Bool {
         and now.questions == was.questions
         and now.brief == was.brief
         and now.starts == was.starts)
+  }
+}
+
+// A booking stays its candidate's until it's held, with the questions that it had. Every other
+// session stays just as it is, so one that counts goes on counting.
+pub spec fn forgets_nothing(before: Schedule, after: Schedule) -> Bool {
+  before.sessions.size <= after.sessions.size and every at, was in before.sessions {
+    now = after.sessions[at]
+    if was.status == :booked {
+      now.brief.candidate == was.brief.candidate
+        and (now.status == :booked or (now.status == :held and now.questions == was.questions))
+    } else {
+      now == was
+    }
   }
 }
 
@@ -99,6 +110,7 @@ pub fn Schedule.amend(edit self, session: Session) {
 
   was = @get(session.id) else fail Refusal.gone
   if was.status != :booked or session.status != :booked { fail Refusal.not_booked }
+  if session.brief.candidate != was.brief.candidate { fail Refusal.changed_elsewhere }
   @check_booking(session)
   @sessions[Int(session.id) - 1] = session
 }
@@ -201,7 +213,15 @@ pub fn Schedule.record(
 // A session counts as held from the moment that it starts, whether or not anyone says so.
 pub fn Schedule.catch_up(edit self, now: Moment) {
   claim every session in @sessions { session.status != :booked or session.starts > now }
-  claim every at, was in old @sessions { @sessions.get(at)?.questions == was.questions }
+  claim @sessions.size == old @sessions.size
+  claim every at, was in old @sessions {
+    @sessions[at]
+      == if was.status == :booked and was.starts <= now {
+        Session { ..was, status: :held }
+      } else {
+        was
+      }
+  }
 
   for edit session in @sessions {
     if session.is_due(now) { session.status = :held }

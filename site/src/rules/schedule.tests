@@ -44,3 +44,10 @@ test "a recorded session may repeat the past, but may not spoil a booking" {
   _ = schedule.book(march(9), for_ada, [joins])
   expect schedule.record(march(3), for_ada, [joins]) fails :booked(_)
 }
+
+test "a booking can't be handed to another candidate" {
+  var schedule = Schedule()
+  _ = schedule.book(march(2), for_ada, [maze])
+  for_bo = Session { ..schedule.sessions[0], brief: brief_for(bo, [graphs]) }
+  expect schedule.amend(for_bo) fails :changed_elsewhere
+}
