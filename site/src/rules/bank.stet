@@ -1,6 +1,6 @@
 // The whole bank, and the rules that tie its sessions to its catalog.
 import json { Json }
-import ./catalog { Catalog, Retirement, only_retires }
+import ./catalog { Catalog, Retirement, keeps_wordings, only_retires, rewords_from }
 import ./directory { Directory, Person, Skill }
 import ./ids { CandidateId, FamilyId, InterviewerId, QuestionId, SessionId, SkillId }
 import ./question { Question, uncovered }
@@ -18,6 +18,7 @@ pub type Bank {
   claim every method { keeps_history(old @schedule, @schedule) }
   // Only calling a session off can make the bank forget it.
   claim every method except [call_off] { forgets_nothing(old @schedule, @schedule) }
+  claim every pub method except [save_question] { keeps_wordings(old @catalog, @catalog) }
   claim every method {
     if fails { identical(self, old self) }
   }
@@ -199,6 +200,16 @@ pub fn Bank.save_question(
   trained: [InterviewerId],
   now: Moment,
 ) {
+  claim rewords_from(now, old @catalog, @catalog)
+  claim @schedule.sessions.size == old @schedule.sessions.size
+  claim if succeeds {
+    @catalog.entries.get(draft.id)?.question is some(saved)
+      and saved == Question { ..draft, family: saved.family }
+      and every at, was in old @schedule.sessions {
+        only_swaps(was, @schedule.sessions[at], [draft.id], [saved])
+      }
+  }
+
   if not @directory.has_skills(draft.skills) { fail Refusal.gone }
   if not @directory.has_interviewers(trained) { fail Refusal.gone }
   var catalog = @catalog, schedule = @schedule

@@ -29,8 +29,16 @@ pub fn Entry.can_be_asked_by(self, interviewer: InterviewerId) -> Bool {
   @is_active() and @trained.has(interviewer)
 }
 
+// Whether every rewording had been made by then.
+pub spec fn Entry.is_settled_by(self, moment: Moment) -> Bool {
+  every earlier in @earlier { earlier.replaced_at <= moment }
+}
+
 // Returns the question with the wording that it had at that moment.
 pub fn Entry.as_worded_at(self, moment: Moment) -> Question {
+  claim result == Question { ..@question, wording: result.wording }
+  claim if @is_settled_by(moment) { result == @question }
+
   then = @earlier.first_where(earlier => moment < earlier.replaced_at) else return @question
   Question { ..@question, wording: then.wording }
 }
@@ -109,8 +117,39 @@ pub fn Catalog.rename_family(edit self, id: FamilyId, name: Str) {
   @families[id] = name
 }
 
+// Every question is still there, with the same wordings.
+pub spec fn keeps_wordings(before: Catalog, after: Catalog) -> Bool {
+  every id, was in before.entries {
+    after.entries.get(id) is some(entry)
+      and entry.question == was.question
+      and entry.earlier == was.earlier
+  }
+}
+
+// A rewording that's made `now` doesn't reach back to any earlier moment. And unless the clock has
+// gone back past another rewording, it applies from `now` on.
+pub spec fn rewords_from(now: Moment, before: Catalog, after: Catalog) -> Bool {
+  every id, was in before.entries {
+    after.entries.get(id) is some(entry)
+      and (entry.is_settled_by(now) or not was.is_settled_by(now))
+      and every moment: Moment {
+        moment >= now or entry.as_worded_at(moment).wording == was.as_worded_at(moment).wording
+      }
+  }
+}
+
 // Adds a question, or revises the one that has its id.
 pub fn Catalog.save(edit self, question: Question, trained: [InterviewerId], now: Moment) {
+  claim rewords_from(now, old self, self)
+  claim if succeeds {
+    @entries.get(question.id) is some(entry)
+      and entry.question == question
+      and entry.trained == trained
+      and entry.retirement == (old @entries).get(question.id)?.retirement
+  }
+
+  claim every id, was in old @entries { id == question.id or @entries.get(id) == was }
+
   if not @entries.has(question.id) and question.id != @next_id() { fail Refusal.gone }
   if not @families.has(question.family) { fail Refusal.no_family }
   if unicode.trim(question.title).is_empty() { fail Refusal.no_title }

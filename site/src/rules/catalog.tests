@@ -61,3 +61,11 @@ test "a new question has to take the next id" {
   expect catalog.save(variant(each(0, 3), 1, [graphs]), [], march(2)) fails :gone
   expect catalog.save(variant(2, 1, [graphs]), [], march(2)) succeeds
 }
+
+test "a rewording on a clock that has gone back doesn't change the wording of earlier days" {
+  var catalog = with_maze()
+  catalog.save(Question { ..maze, wording: "Second" }, [ines], march(9))
+  catalog.save(Question { ..maze, wording: "Third" }, [ines], march(5))
+  wordings = [4, 8, 9].map(day => catalog.entries[maze.id].as_worded_at(march(day)).wording)
+  expect wordings == ["Wording 1", "Wording 1", "Third"]
+}
