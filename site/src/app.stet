@@ -2,6 +2,7 @@
 import widgets/dialog
 import ./layout { Layout }
 import ./parts/notices { NotFound }
+import ./rules/bank { Bank, change_at }
 import ./screens/backup
 import ./screens/candidate_detail
 import ./screens/candidates
@@ -18,5 +19,19 @@ import ./screens/skills
 import ./store
 
 claim before store.replace_bank(_, _) { dialog.confirm returned true }
+claim before Bank.call_off(_, _, _) { dialog.confirm returned true }
+
+claim before change_at(_, now, _) {
+  any Clock.now returned time { time == now }
+}
+
+// A screen can edit the saved bank only through `store.change`.
+claim never uses Storage.set except [
+  store.change,
+  store.replace_bank,
+  store.end_tour,
+  store.start_with_example,
+  store.keep_time,
+]
 
 view UnknownAddress() at else in Layout { <NotFound what="page"/> }

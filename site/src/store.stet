@@ -2,7 +2,7 @@
 import storage
 import widgets/toasts
 import ./example/example
-import ./rules/bank { Bank }
+import ./rules/bank { Bank, change_at }
 import ./rules/refusal { Refusal }
 import ./dates
 
@@ -47,19 +47,15 @@ pub fn replace_bank(take other: Bank, is_example: Bool) {
   offer_undo("The bank was replaced.", before, other, ends_tour: not had_tour)
 }
 
-// Makes a change to the newest saved bank, and then shows `notice` with an Undo. The timer above
-// stops while a laptop sleeps, so sessions that have started are marked as held here too.
+// Makes a change to the newest saved bank, and then shows `notice` with an Undo.
 pub fn change<R: Owned + Copy>(
   notice: Str,
   make_change: pure fn(edit Bank, Moment) -> R fails Refusal,
 ) -> R fails Refusal {
-  moment = Clock.now()
-  (before, outcome) = @saved.change(it => {
-    it.catch_up(moment)
-    was = copy it
-    (was, make_change(edit it, moment))
-  })
+  claim if succeeds { change_at returned _ }
 
+  moment = Clock.now()
+  (before, outcome) = @saved.change(it => change_at(edit it, moment, make_change))
   offer_undo(notice, before, @bank)
   outcome
 }

@@ -5,7 +5,7 @@ import ./directory { Directory, Person, Skill }
 import ./ids { CandidateId, FamilyId, InterviewerId, QuestionId, SessionId, SkillId }
 import ./question { Question, uncovered }
 import ./refusal { Refusal }
-import ./schedule { Schedule, forgets_nothing, keeps_history, only_swaps }
+import ./schedule { Schedule, forgets_nothing, keeps_history, keeps_what_was_asked, only_swaps }
 import ./session { Brief, Session, Status }
 
 pub type Bank {
@@ -54,6 +54,21 @@ pub fn Bank.new() -> Bank {
 }
 
 pub fn Bank.catch_up(edit self, now: Moment) { @schedule.catch_up(now) }
+
+// Makes a change, and returns the bank as it was just before, with the change's result. The page's
+// timer stops while a laptop sleeps, so sessions that have started are first marked as held. The
+// claim is proved for each change that the page passes, including any that's added later.
+pub fn change_at<R: Owned + Copy>(
+  edit bank: Bank,
+  now: Moment,
+  make_change: pure fn(edit Bank, Moment) -> R fails Refusal,
+) -> (Bank, R) fails Refusal {
+  claim keeps_what_was_asked(old bank.schedule, bank.schedule, now)
+
+  bank.catch_up(now)
+  was = copy bank
+  (was, make_change(edit bank, now))
+}
 
 pub fn Bank.book(
   edit self,

@@ -51,6 +51,16 @@ pub spec fn forgets_nothing(before: Schedule, after: Schedule) -> Bool {
   }
 }
 
+// Each session that had started by `now` is past, and has its people, its time and its wording.
+pub spec fn keeps_what_was_asked(before: Schedule, after: Schedule, now: Moment) -> Bool {
+  every at, was in before.sessions {
+    (was.status == :booked and was.starts > now)
+      or (after.sessions.get(at) is some(kept)
+        and kept.status != :booked
+        and kept == Session { ..was, status: kept.status })
+  }
+}
+
 pub Schedule is Json
 
 pub fn Schedule.new() -> Schedule { Schedule {} }
