@@ -2,7 +2,7 @@
 import storage
 import widgets/toasts
 import ./example/example
-import ./rules/bank { Bank, change_at }
+import ./rules/bank { Bank, change_at, undo_at }
 import ./rules/refusal { Refusal }
 import ./dates
 
@@ -64,17 +64,8 @@ action offer_undo(notice: Text, before: Bank, after: Bank, ends_tour: Bool = fal
   restart if running
 
   if not await toasts.show_with_button(notice, "Undo", kind: :success) { return }
-
-  // Going back mustn't erase another tab's work, or reword a session that has started since.
   moment = Clock.now()
-  is_undone = @saved.change(it => {
-    it.catch_up(moment)
-    if it != after { return false }
-    it = copy before
-    it.catch_up(moment)
-    true
-  })
-
+  is_undone = @saved.change(it => undo_at(edit it, moment, before, after))
   if is_undone and ends_tour { end_tour() }
   if not is_undone {
     toasts.show("That can't be undone, because the bank has changed since.", kind: :warning)

@@ -70,6 +70,29 @@ pub fn change_at<R: Owned + Copy>(
   (was, make_change(edit bank, now))
 }
 
+// Takes back the change that turned `before` into `after`. Returns false if that would erase
+// another tab's work, or reword a session that has started since.
+pub fn undo_at(edit bank: Bank, now: Moment, before: Bank, after: Bank) -> Bool {
+  claim result or keeps_what_was_asked(old bank.schedule, bank.schedule, now)
+  claim if result {
+    every at, was in old bank.schedule.sessions {
+      after.schedule.sessions.get(at) is some(then)
+        and then == Session { ..was, status: then.status }
+        and (then.status != :booked or (was.status == :booked and was.starts > now))
+    }
+  }
+
+  // A form may still hold the id of someone whose adding is undone, so nobody else may get it.
+  claim bank.directory.last_id >= old bank.directory.last_id
+
+  bank.catch_up(now)
+  if bank != after { return false }
+  bank = copy before
+  bank.directory.skip_ids_to(after.directory.last_id)
+  bank.catch_up(now)
+  true
+}
+
 pub fn Bank.book(
   edit self,
   starts: Moment,

@@ -15,7 +15,7 @@ pub type Directory {
   pub readonly skills: Map<SkillId, Skill> = Map(),
   pub readonly candidates: Map<CandidateId, Person> = Map(),
   pub readonly interviewers: Map<InterviewerId, Person> = Map(),
-  last_id: Int = 0,
+  pub readonly last_id: Int = 0,
 }
   // The next id is free, so a new record never takes the place of an old one.
   claim every id, _ in @skills { Int(id) <= @last_id }
@@ -112,6 +112,8 @@ pub fn Directory.remove_interviewer(edit self, id: InterviewerId) {
 }
 
 pub fn Directory.remove_skill(edit self, id: SkillId) { @skills.retain((other, _) => other != id) }
+
+pub fn Directory.skip_ids_to(edit self, last_id: Int) { @last_id = max(@last_id, last_id) }
 
 fn Directory.next_id(edit self) -> Int {
   @last_id += 1

@@ -89,3 +89,14 @@ test "nothing is offered to a candidate whose adding was undone" {
   tab.click("Undo")
   expect tab.count(css("h3")) == 0 and tab.is_disabled("Book this session")
 }
+
+test "the id of a candidate whose adding was undone doesn't go to the next one" {
+  tab = plan("", ["SQL"])
+  tab.type("Candidate", "Zoe Adams")
+  tab.click("Add “Zoe Adams” as a new candidate")
+  tab.click("Undo")
+  other = plan("", [])
+  other.type("Candidate", "Max Weber")
+  other.click("Add “Max Weber” as a new candidate")
+  expect tab.value("Candidate") == "Zoe Adams" and tab.is_disabled("Book this session")
+}
