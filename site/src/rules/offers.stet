@@ -1,10 +1,10 @@
 // What the bank offers for a session. Every suggestion on the page comes from here.
-import ./bank { Bank }
+import ./bank { Bank, can_book }
 import ./catalog { Entry }
 import ./ids { QuestionId, SkillId }
 import ./question { Question, total_minutes, uncovered }
 import ./search
-import ./session { Brief, Session, are_unrelated }
+import ./session { Brief, Session }
 
 // Why a question can or can't be offered. It gets the first of these that applies.
 pub type Verdict = other_band | retired | already_met | untrained | fresh
@@ -62,14 +62,31 @@ pub type Shortfall =
   | too_few_families  // Each skill has a question, but only by using some family twice.
   | gave_up
 
+// Each question may be offered, no two are of one family, and together they fit the time.
+pub spec fn may_offer_set(bank: Bank, brief: Brief, set: [Question]) -> Bool {
+  (every question in set { may_offer(bank, brief, question) })
+    and set.sum(question => question.minutes) <= brief.minutes
+    and every at, question in set {
+      every other_at, other in set { other_at == at or other.family != question.family }
+    }
+}
+
+pub spec fn covers(set: [Question], skills: [SkillId]) -> Bool {
+  every skill in skills {
+    any question in set { question.skills.has(skill) }
+  }
+}
+
+pub spec fn has_no_set(bank: Bank, brief: Brief) -> Bool {
+  every set: List<Question> {
+    not (may_offer_set(bank, brief, set) and covers(set, brief.skills))
+  }
+}
+
 pub fn offer(bank: Bank, brief: Brief) -> Offer {
-  claim if result is :set(questions) {
-    (every question in questions { may_offer(bank, brief, question) })
-      and (every skill in brief.skills {
-        any question in questions { question.skills.has(skill) }
-      })
-      and questions.sum(question => question.minutes) <= brief.minutes
-      and are_unrelated(questions)
+  claim match result {
+    :set(set) => may_offer_set(bank, brief, set) and covers(set, brief.skills)
+    :no_set(why) => why == :gave_up or has_no_set(bank, brief)
   }
 
   pool = fresh_questions(bank, brief)
@@ -77,11 +94,16 @@ pub fn offer(bank: Bank, brief: Brief) -> Offer {
   if found is some(questions) { :set(questions) } else { :no_set(shortfall(pool, brief.skills)) }
 }
 
-// Keeps a set that someone has changed by hand, for as long as all of it may still be offered.
+// Keeps a set that someone has changed by hand, for as long as all of it may still be offered. They
+// may have removed a question to make room for another, so that set alone may leave a skill out.
 pub fn keep_or_offer(bank: Bank, brief: Brief, hand_picked: List<Question>?) -> Offer {
-  claim if result is :set(questions) {
-    every question in questions { may_offer(bank, brief, question) }
+  claim match result {
+    :set(set) =>
+      may_offer_set(bank, brief, set) and (covers(set, brief.skills) or hand_picked == set)
+    :no_set(why) => why == :gave_up or has_no_set(bank, brief)
   }
+
+  claim if hand_picked is some(set) and may_offer_set(bank, brief, set) { result == :set(set) }
 
   if hand_picked is some(set) and brief.allows(set) {
     fresh = fresh_questions(bank, brief)
@@ -91,6 +113,12 @@ pub fn keep_or_offer(bank: Bank, brief: Brief, hand_picked: List<Question>?) -> 
   offer(bank, brief)
 }
 
+pub proof fn an_offered_set_can_be_booked(bank: Bank, brief: Brief, set: List<Question>) {
+  require may_offer_set(bank, brief, set) and covers(set, brief.skills)
+  require bank.directory.knows(brief) and not brief.skills.is_empty()
+  claim can_book(bank, brief, set)
+}
+
 fn shortfall(pool: [Question], skills: [SkillId]) -> Shortfall {
   untested = uncovered(skills, pool)
   if not untested.is_empty() { return :nothing_tests(untested) }
@@ -98,10 +126,17 @@ fn shortfall(pool: [Question], skills: [SkillId]) -> Shortfall {
   if least is some(minutes) { :needs_minutes(minutes) } else { :too_few_families }
 }
 
+pub spec fn may_add(bank: Bank, brief: Brief, set: [Question], question: Question) -> Bool {
+  may_offer(bank, brief, question)
+    and set.sum(it => it.minutes) + question.minutes <= brief.minutes
+    and every other in set { other.family != question.family }
+}
+
 // Returns the questions that could join a set, with those that fill the most gaps first.
 pub fn additions(bank: Bank, brief: Brief, set: [Question]) -> List<Question> {
-  claim every question in result {
-    may_offer(bank, brief, question) and every other in set { other.family != question.family }
+  claim every question in result { may_add(bank, brief, set, question) }
+  claim every question: Question {
+    if may_add(bank, brief, set, question) { result.has(question) }
   }
 
   gaps = uncovered(brief.skills, set)
@@ -109,6 +144,37 @@ pub fn additions(bank: Bank, brief: Brief, set: [Question]) -> List<Question> {
   var found = unrelated_to(set, fresh_questions(bank, brief)).filter(it => it.minutes <= spare)
   found.sort_by(question => gaps.count(skill => not question.skills.has(skill)))
   found
+}
+
+// The required skills that no question of the set tests, other than `outgoing`.
+pub spec fn resting_on(outgoing: Question, brief: Brief, set: [Question]) -> [SkillId] {
+  brief.skills.filter(skill => {
+    outgoing.skills.has(skill)
+      and not set.any(other => other.id != outgoing.id and other.skills.has(skill))
+  })
+}
+
+pub spec fn may_replace(
+  bank: Bank,
+  brief: Brief,
+  set: [Question],
+  outgoing: Question,
+  option: [Question],
+) -> Bool {
+  kept = set.filter(it => it.id != outgoing.id)
+  may_offer_set(bank, brief, option)
+    and (every question in option {
+      every other in set { other.family != question.family }
+    })
+    and option.sum(it => it.minutes) + kept.sum(it => it.minutes) <= brief.minutes
+    and covers(option, resting_on(outgoing, brief, set))
+    and shares_a_skill(option, outgoing)
+}
+
+pub spec fn shares_a_skill(option: [Question], outgoing: Question) -> Bool {
+  any question in option {
+    any skill in question.skills { outgoing.skills.has(skill) }
+  }
 }
 
 // Returns the ways to replace one question of a set, nearest to it in difficulty first. Each is a
@@ -119,36 +185,84 @@ pub fn replacements(
   set: [Question],
   outgoing: Question,
 ) -> List<List<Question>> {
-  claim every option in result {
-    every question in option {
-      may_offer(bank, brief, question) and every other in set { other.family != question.family }
-    }
+  claim every option in result { may_replace(bank, brief, set, outgoing, option) }
+  claim every question: Question {
+    if may_replace(bank, brief, set, outgoing, [question]) { result.has([question]) }
   }
 
-  claim every option in result {
-    option.sum(it => it.minutes) + set.filter(it => it.id != outgoing.id).sum(it => it.minutes)
-      <= brief.minutes
-  }
-
-  claim every option in result {
-    every skill in brief.skills {
-      not outgoing.skills.has(skill)
-        or (any question in option { question.skills.has(skill) })
-        or (any other in set { other.id != outgoing.id and other.skills.has(skill) })
-    }
+  claim if result.is_empty() and search.find_set never failed {
+    every option: List<Question> { not may_replace(bank, brief, set, outgoing, option) }
   }
 
   kept = set.filter(question => question.id != outgoing.id)
   needed = uncovered(brief.skills, kept).filter(skill => outgoing.skills.has(skill))
   spare = brief.minutes - total_minutes(kept)
+  pool = nearest_first(bank, brief, set, outgoing)
+
+  prove every skill: SkillId {
+    needed.has(skill) == resting_on(outgoing, brief, set).has(skill)
+  }
+
+  prove every option: List<Question> {
+    may_replace(bank, brief, set, outgoing, option)
+      == stands_in(option, pool, outgoing, needed, spare)
+  } by {
+    replacing_is_standing_in(bank, brief, set, outgoing, option, pool, needed)
+  }
+
+  stand_ins(pool, outgoing, needed, spare) catch _ { [] }
+}
+
+fn nearest_first(bank: Bank, brief: Brief, set: [Question], outgoing: Question) -> List<Question> {
+  claim is_pool_for(result, bank, brief, set)
+
   leaked = bank.catalog.leaked_families()
   var pool = unrelated_to(set, fresh_questions(bank, brief))
   pool.sort_by(it => (leaked.has(it.family), it.distance(outgoing.difficulty)))
+  pool
+}
+
+spec fn is_pool_for(pool: [Question], bank: Bank, brief: Brief, set: [Question]) -> Bool {
+  every question: Question {
+    pool.has(question)
+      == (may_offer(bank, brief, question)
+        and every other in set { other.family != question.family })
+  }
+}
+
+spec fn stands_in(
+  option: [Question],
+  pool: [Question],
+  outgoing: Question,
+  needed: [SkillId],
+  spare: Int,
+) -> Bool {
+  search.is_answer(option, pool, needed, spare) and shares_a_skill(option, outgoing)
+}
+
+// Fails if the search gives up.
+fn stand_ins(
+  pool: [Question],
+  outgoing: Question,
+  needed: [SkillId],
+  spare: Int,
+) -> List<List<Question>> {
+  proved require every skill in needed { outgoing.skills.has(skill) }
+  claim if succeeds {
+    every option in result { stands_in(option, pool, outgoing, needed, spare) }
+  }
+
+  claim every question in pool {
+    if stands_in([question], pool, outgoing, needed, spare) { succeeds and result.has([question]) }
+  }
+
+  claim if succeeds and result.is_empty() {
+    every option: List<Question> { not stands_in(option, pool, outgoing, needed, spare) }
+  }
 
   singles = pool.filter(it => it.minutes <= spare and can_stand_in(it, outgoing, needed))
   if needed.is_empty() or not singles.is_empty() { return singles.map(question => [question]) }
-  several = search.find_set(pool, needed, spare) catch _ { return [] }
-  [several else return []]
+  [search.find_set(pool, needed, spare) else return []]
 }
 
 // What retiring a question means for one upcoming session.
@@ -158,6 +272,11 @@ pub data Impact { session: Session, outgoing: Question, options: List<List<Quest
 // nothing is to leave the question unreplaced.
 pub fn Impact.choice(self, picked: List<Question>?) -> List<Question> {
   claim result.is_empty() or @options.has(result)
+  claim if picked is some(option) and (option.is_empty() or @options.has(option)) {
+    result == option
+  } else {
+    @options.is_empty() or result == @options[0]
+  }
 
   if picked is some(option) and (option.is_empty() or @options.has(option)) { return option }
   @options.first() else []
@@ -170,6 +289,21 @@ pub fn impacts(bank: Bank, retiring: [QuestionId]) -> List<Impact> {
         may_offer(bank, impact.session.brief, question)
           and question.band() == impact.outgoing.band()
       }
+    }
+  }
+
+  claim every impact in result {
+    bank.schedule.sessions.has(impact.session)
+      and impact.session.status == :booked
+      and impact.session.questions.has(impact.outgoing)
+      and retiring.has(impact.outgoing.id)
+      and impact.options
+        == replacements(bank, impact.session.brief, impact.session.questions, impact.outgoing)
+  }
+
+  claim every session in bank.schedule.sessions {
+    if session.status == :booked and session.questions.any(it => retiring.has(it.id)) {
+      any impact in result { impact.session == session }
     }
   }
 
@@ -188,4 +322,25 @@ fn can_stand_in(question: Question, outgoing: Question, needed: [SkillId]) -> Bo
 
 fn unrelated_to(set: [Question], pool: [Question]) -> List<Question> {
   pool.filter(question => set.all(other => other.family != question.family))
+}
+
+proof fn replacing_is_standing_in(
+  bank: Bank,
+  brief: Brief,
+  set: [Question],
+  outgoing: Question,
+  option: [Question],
+  pool: [Question],
+  needed: [SkillId],
+) {
+  require is_pool_for(pool, bank, brief, set)
+  require every skill in needed { resting_on(outgoing, brief, set).has(skill) }
+  require every skill in resting_on(outgoing, brief, set) { needed.has(skill) }
+
+  spec spare = brief.minutes - set.filter(it => it.id != outgoing.id).sum(it => it.minutes)
+  claim may_replace(bank, brief, set, outgoing, option)
+    == stands_in(option, pool, outgoing, needed, spare)
+
+  prove spare <= brief.minutes
+  prove covers(option, resting_on(outgoing, brief, set)) == covers(option, needed)
 }

@@ -1,4 +1,5 @@
 import json
+import random
 import ./catalog { Retirement }
 import ./helpers { ada, bank_of, bo, brief_for, design, graphs, jon, march, sql, variant }
 
@@ -107,4 +108,66 @@ test "what's left of a family that has leaked is offered last" {
   var bank = bank_of(questions[..3])
   bank.retire([maze.id], Retirement { reason: :leaked, at: march(2) }, Map())
   expect fresh_questions(bank, brief_for(ada, [graphs])) == [routes, labyrinth]
+  expect replacements(bank, brief_for(ada, [graphs]), [tree_query], tree_query)
+    == [[routes], [labyrinth]]
+}
+
+test "a set that was changed by hand may have a gap, but has to fit the time and its families" {
+  bank = bank_of(questions)
+  brief = brief_for(ada, [graphs, sql])
+  expect keep_or_offer(bank, brief, [routes]) == :set([routes])
+  expect keep_or_offer(bank, brief, [maze, each(labyrinth, tree_query)]) == offer(bank, brief)
+}
+
+// Eight questions in four families, of which a few are outside the Medium band.
+fn random_questions(seed: u32) -> List<Question> {
+  var rng = random.new(seed)
+  List.filled_by(8, at => {
+    skills = [SkillId(1 + rng.below(3)), SkillId(1 + rng.below(3))]
+    variant(
+      at + 1,
+      at / 2 + 1,
+      skills,
+      minutes: 10 + 5 * rng.below(4),
+      difficulty: 4 + rng.below(7) / 2,
+    )
+  })
+}
+
+// Tries every subset of the questions, for a candidate who has seen none.
+fn slow_replacements(
+  all: [Question],
+  brief: Brief,
+  kept: Question,
+  outgoing: Question,
+) -> List<List<Question>> {
+  var subsets: List<List<Question>> = [[]]
+  for question in all.filter(it => it.difficulty <= 6) {
+    subsets += subsets.map(subset => subset + [question])
+  }
+
+  subsets.filter(option => {
+    tested = (option + [kept]).flat_map(it => it.skills)
+    Set.of((option + [kept, outgoing]).map(it => it.family)).size == option.size + 2
+      and option.sum(it => it.minutes) + kept.minutes <= brief.minutes
+      and outgoing.skills.all(skill => tested.has(skill) or not brief.skills.has(skill))
+      and option.flat_map(it => it.skills).any(skill => outgoing.skills.has(skill))
+  })
+}
+
+test "the replacements are every single one, nearest first, or else one of several" (seed: u32) {
+  all = random_questions(seed)
+  bank = bank_of(all)
+  (kept, outgoing) = (all[0], all[2])
+  for minutes in [30, 45, 60] {
+    brief = brief_for(ada, [graphs, sql], minutes: minutes)
+    possible = slow_replacements(all, brief, kept, outgoing)
+    singles = possible.filter(option => option.size == 1)
+    listed = replacements(bank, brief, [kept, outgoing], outgoing)
+    expect listed.all(option => possible.has(option.sorted_by(it => Int(it.id))))
+    expect listed.size == if singles.is_empty() { min(possible.size, 1) } else { singles.size }
+    expect singles.all(option => listed.has(option))
+    distances = listed.map(option => (option[0].difficulty - outgoing.difficulty).abs())
+    expect distances == distances.sorted()
+  }
 }
