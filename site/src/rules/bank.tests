@@ -91,3 +91,117 @@ test "a saved bank isn't read if it mentions something that it lacks" {
   )
   expect json.try_decode<Bank>(first_release.replace(was, edited)) is none
 }
+
+type Pick = Int where 0 <= it < 4
+
+type Step =
+  | book(is_ada: Bool, question: Pick, days_ahead: Pick)
+  | record(is_ada: Bool, question: Pick, days_ago: Pick)
+  | reword(question: Pick)
+  | call_off(session: Pick)
+  | wait_a_day
+
+data Visit {
+  candidate: CandidateId,
+  family: FamilyId,
+  question: Pick,
+  starts: Moment,
+  is_off: Bool = false,
+}
+
+data Rewording { question: Pick, at: Moment, wording: Text }
+
+const two_families = [
+  maze,
+  variant(2, 1, [graphs]),
+  variant(3, 2, [graphs]),
+  variant(4, 2, [graphs]),
+]
+
+// Makes a change as the page does, and returns false if it's refused.
+fn is_accepted(
+  edit bank: Bank,
+  now: Moment,
+  make_change: pure fn(edit Bank, Moment) fails Refusal,
+) -> Bool {
+  _ = change_at(edit bank, now, make_change) catch _ { return false }
+  true
+}
+
+// No timer runs here, so it's left to each change to notice the sessions that have started.
+test "the bank agrees with a plain diary on who has seen what, and in which words" (
+  steps: List<Step>,
+) {
+  var bank = bank_of(two_families), now = march(9)
+  var visits = List<Visit>(), rewordings = List<Rewording>()
+  for step in steps {
+    now += 1m
+    match step {
+      :book(is_ada, question, days) | :record(is_ada, question, days) => {
+        brief = brief_for(if is_ada { ada } else { bo }, [graphs])
+        asked = copy bank.catalog.entries[two_families[question].id].question
+        is_booking = step is :book(..)
+        starts = if is_booking { now + 24h * days } else { now - 24h * days }
+        is_free = visits.all(it => {
+          it.is_off
+            or it.candidate != brief.candidate
+            or it.family != asked.family
+            or (not is_booking and it.starts <= now)
+        })
+
+        is_added = is_accepted(edit bank, now, (edit it, moment) => {
+          _ = if is_booking {
+            it.book(starts, brief, [copy asked], moment)
+          } else {
+            it.record(starts, brief, [asked.id], moment)
+          }
+        })
+
+        expect is_added == is_free
+        if is_added {
+          visits.push(Visit { candidate: brief.candidate, family: asked.family, question, starts })
+        }
+      }
+      :reword(question) => {
+        draft = Question { ..two_families[question], wording: "Written at {now}" }
+        expect is_accepted(
+          edit bank,
+          now,
+          (edit it, moment) => it.save_question(
+            draft,
+            "Family {Int(draft.family)}",
+            [ines],
+            moment,
+          ),
+        )
+        rewordings.push(Rewording { question, at: now, wording: draft.wording })
+      }
+      :call_off(at) => if edit visits.get(at) is some(visit) and not visit.is_off {
+        seen = if visit.starts <= now { Status.held } else { Status.booked }
+        expect is_accepted(edit bank, now, (edit it, _) => it.call_off(SessionId(at + 1), seen))
+        visit.is_off = true
+      }
+      :wait_a_day => now += 24h
+    }
+
+    expect_agreement(bank, visits, rewordings)
+  }
+}
+
+fn expect_agreement(bank: Bank, visits: [Visit], rewordings: [Rewording]) {
+  for at, visit in visits {
+    if visit.is_off { continue }
+    latest = rewordings.last_where(it => it.question == visit.question and it.at <= visit.starts)
+    expected = latest?.wording else two_families[visit.question].wording
+    expect bank.schedule.sessions[at].questions[0].wording == expected
+  }
+
+  for candidate in [ada, bo] {
+    for question in two_families {
+      has_met = visits.any(
+        it => not it.is_off and it.candidate == candidate and it.family == question.family
+      )
+      expect bank.schedule.has_met(candidate, question.family) == has_met
+    }
+  }
+}
