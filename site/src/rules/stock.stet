@@ -11,6 +11,12 @@ pub fn Shelf.is_short(self) -> Bool { @families < @target }
 
 // The questions that aren't retired, and that somebody is trained to ask.
 pub fn in_stock(bank: Bank) -> List<Question> {
+  claim every question: Question {
+    result.has(question) == any _, entry in bank.catalog.entries {
+      entry.question == question and entry.retirement is none and entry.trained.size > 0
+    }
+  }
+
   bank.catalog.entries.values()
     .filter(entry => entry.is_active() and not entry.trained.is_empty())
     .map(entry => entry.question)

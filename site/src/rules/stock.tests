@@ -1,5 +1,5 @@
 import ./catalog { Retirement }
-import ./helpers { bank_of, graphs, ines, march, sql, variant }
+import ./helpers { ada, bank_of, bo, brief_for, graphs, ines, march, sql, variant }
 
 const questions = [
   variant(1, 1, [graphs]),
@@ -26,4 +26,11 @@ test "a shelf thins only when a family's last variant on it goes" {
   expect thinned_by(bank, [QuestionId(2)]) == [no_sql]
   expect thinned_by(bank, [QuestionId(1), QuestionId(2)]) == [one_graphs, no_sql]
   expect one_graphs.is_short() and not Shelf { ..one_graphs, families: 2 }.is_short()
+}
+
+test "what's left for a candidate leaves out the families that they've met, and nobody else's" {
+  var bank = bank_of(questions)
+  _ = bank.record(march(2), brief_for(ada, [graphs]), [QuestionId(1)], march(3))
+  expect left_for(bank, ada).map(shelf => shelf.families) == [1, 1, 0, 0, 0, 0, 0, 0, 0]
+  expect left_for(bank, bo).map(shelf => shelf.families) == [1, 2, 0, 0, 1, 0, 0, 0, 0]
 }
