@@ -1,7 +1,7 @@
 // The whole bank, and the rules that tie its sessions to its catalog.
 import json { Json }
 import ./catalog { Catalog, Retirement, keeps_wordings, only_retires, rewords_from }
-import ./directory { Directory, Person, Skill }
+import ./directory { Directory, Person, Skill, is_saved }
 import ./ids { CandidateId, FamilyId, InterviewerId, QuestionId, SessionId, SkillId }
 import ./question { Question, uncovered }
 import ./refusal { Refusal }
@@ -305,14 +305,26 @@ pub fn Bank.retire(
 pub fn Bank.restore(edit self, id: QuestionId) { @catalog.set_retirement([id], none) }
 
 pub fn Bank.save_skill(edit self, id: SkillId?, skill: Skill) -> SkillId {
+  claim if succeeds {
+    is_saved(old @directory.skills, @directory.skills, id, skill, result)
+  }
+
   @directory.save_skill(id, skill)
 }
 
 pub fn Bank.save_candidate(edit self, id: CandidateId?, person: Person) -> CandidateId {
+  claim if succeeds {
+    is_saved(old @directory.candidates, @directory.candidates, id, person, result)
+  }
+
   @directory.save_candidate(id, person)
 }
 
 pub fn Bank.save_interviewer(edit self, id: InterviewerId?, person: Person) -> InterviewerId {
+  claim if succeeds {
+    is_saved(old @directory.interviewers, @directory.interviewers, id, person, result)
+  }
+
   @directory.save_interviewer(id, person)
 }
 
