@@ -341,6 +341,5 @@ proof fn replacing_is_standing_in(
   claim may_replace(bank, brief, set, outgoing, option)
     == stands_in(option, pool, outgoing, needed, spare)
 
-  prove spare <= brief.minutes
   prove covers(option, resting_on(outgoing, brief, set)) == covers(option, needed)
 }

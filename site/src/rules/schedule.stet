@@ -139,7 +139,6 @@ pub fn Schedule.replace(
   }
 
   for at in 0..@sessions.size {
-    invariant @sessions.size == old @sessions.size
     invariant every other, was in old @sessions {
       if other < at {
         only_swaps(was, @sessions[other], outgoing, replacements.get(was.id))

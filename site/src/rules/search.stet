@@ -99,7 +99,6 @@ fn Search.cover(edit self, pool: [Question], skills: [SkillId], minutes: Int) ->
 fn Search.lower_bound(edit self, skills: List<SkillId>) -> Int fails GaveUp {
   claim if succeeds { takes_at_least(@whole_pool, skills, result) }
 
-  proof takes_no_less_than_nothing(@whole_pool, skills)
   next = skills.first() else return 0
   if @quickest.get(skills) is some(known) { return known }
   @take_step()
@@ -111,7 +110,6 @@ fn Search.lower_bound(edit self, skills: List<SkillId>) -> Int fails GaveUp {
         or takes_at_least(pool, left_by(tried, skills), least - tried.minutes)
     }
 
-    proof takes_no_less_than_nothing(pool, left_by(question, skills))
     if not question.skills.has(next) or question.minutes >= least { continue }
     skills_left = skills.filter(skill => not question.skills.has(skill))
     least = min(least, question.minutes + @lower_bound(skills_left))

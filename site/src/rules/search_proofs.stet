@@ -53,6 +53,8 @@ proof fn all_are_dead_ends(skill: SkillId, pool: [Question], skills: [SkillId], 
     if is_answer(set, pool, skills, minutes)
         and set.find_where(it => it.skills.has(skill)) is some(at) {
       take_out(at, set, pool, skills)
+
+      // Then that question wasn't a dead end after all.
       prove is_answer(
         set[..at] + set[at + 1..],
         unrelated_to(set[at], pool),
