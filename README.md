@@ -30,30 +30,67 @@ The first visit opens an example bank.
 
 ## The rules, and how they're checked
 
-These are proved, in site/src/rules:
+The claims are in site/src/rules, apart from those on what the page calls, which are in app.stet and
+store.stet. None says that the code never panics, or what a screen draws.
+
+### Proved of what's offered
 
 - A candidate is never offered a question from a family that they've seen or are booked to see,
-  whether in a set, as an addition or as a replacement. Every question that's new to them, in the
-  band, unretired and within the interviewer's training is in the pool that offers are drawn from.
-- An offered set covers the required skills within the time. A set that doesn't can't be booked.
-- A replacement is in the same band and the interviewer's training, fits the time, and leaves covered
-  each required skill that the old question tested.
+  whether in a set, as an addition or as a replacement. Each one that's offered is also in the band,
+  unretired and within the interviewer's training.
+- The planner's set fits the time, and has no two variants of one family. It covers the required
+  skills unless someone has changed it by hand. It can be booked just when it does cover them, given
+  known people and skills, and a time that hasn't passed.
+- The planner says that there's no set only if there's none, or else it says that it gave up.
+- The additions are all the questions that may be offered, are of another family, and fit the time.
+- A replacement is of another family, fits the time, shares a skill with the old question, and leaves
+  covered each required skill that it tested. Every single question that would do is listed. If it
+  takes several, one such group is listed, unless the search gives up.
+- A retirement's preview has just the booked sessions that ask a retiring question, each with those
+  replacements.
+
+### Proved of what's stored
+
+- Booking or recording a session adds just that session, and its families then count as met.
+- Only calling a session off makes the bank forget it. That changes just its status, and the page
+  asks first. A booking's questions can be changed until it starts, but not its candidate.
 - Whatever is edited later, a booked question stays new to its candidate, in its band, in its latest
   wording, unretired and within its interviewer's training, and its session stays within its time.
-  Each change that could break this is checked, and refused if it would.
-- Once a session is held, no edit changes its wording. Undo and restoring a backup put a whole other
-  bank in place, and are outside that proof. Replacing the bank from the Backup screen is proved to
-  ask first.
-- A retirement that's refused changes nothing.
+  This holds because each change that could break it is checked at run time, and refused if it would.
+- A retirement retires just the chosen questions, puts the chosen replacements in their places, and
+  changes nothing else. Any edit that's refused changes nothing.
+- Once a session's start time has come, no edit on the page changes its wording, its people or its
+  time, even if the page's timer hasn't noticed yet.
+- A session that's recorded afterward gets the wording that the bank had at its start time. Its
+  titles, skills and difficulties are the present ones.
+- A new person or skill gets an id that's free, and the next id of a question or a family is free too.
+  Every person and required skill of a session is in the directory, and each question that it asked is
+  in the catalog, in the same family.
 
-These are only tested:
+### Where those proofs stop
 
-- A set is found whenever there is one, by comparison with trying every subset. After 20,000 steps
-  the search gives up. The planner then says so, and a swap or a retirement lists no replacement.
-- What's offered or previewed is accepted as it was shown, and the order of the offers.
-- The page marks sessions that have started as held before it makes any change.
-- The stock counts, spotting a person who's entered twice, finding the wording for a session that's
-  recorded afterward, Undo, saving, and all that the screens show.
+- Undo and the Backup screen put a whole other bank in place, so they can remove a session or bring
+  back its old questions. Replacing the bank is proved to ask first. Undo is proved to be refused if
+  a session has been added, has started or has had its questions changed since.
+- The device's clock is trusted. If it's wrong, sessions start and rewordings are dated at the wrong
+  time.
+- The search gives up after 20,000 steps, and a swap or a retirement then lists no replacement. That
+  it doesn't give up on an ordinary bank is only tested.
+
+### Checked at run time
+
+A backup, or the bank that's saved in the browser, is checked as it's read. It's turned down whole if
+a booking breaks the rules above, if the next id isn't free, or if it mentions something that it
+lacks. A backup can still be edited in ways that keep those rules, such as a past session's wording.
+
+### Only tested
+
+- A valid record, edit or removal is accepted, and so is a retirement as it was previewed. Booking,
+  recording, rewording and calling off are compared with a plain diary, on generated steps.
+- Editing a question can't take a required skill from a booked session.
+- The order of the offers, and the reason that's given when there's no set.
+- Counting the stock, spotting a person who's entered twice, what Undo brings back, and saving.
+- All that the screens show, and that they pass the rules what was chosen.
 
 ## Choices that the spec left open
 
