@@ -87,3 +87,14 @@ test "Escape asks before it throws away a half-written question" {
   tab.click("Discard")
   expect not tab.is_visible(css("dialog")) and tab.is_visible("It still has its first wording.")
 }
+
+test "a variant stays with its source, even if an earlier family has the same name" {
+  tab = open_tab("/questions/3")
+  saved = tab.stored(:unsent, "bank") else panic("nothing was saved")
+  tab.store(:unsent, "bank", saved.replace(`"Pair sums"`, `"Matching pairs"`))
+  variants = tab.texts(css(".variants div"))
+  tab.click("Add a variant")
+  tab.type("Title", "Three prices")
+  tab.click("Save")
+  expect tab.texts(css(".variants div")) == variants + ["Three prices"]
+}
