@@ -1,6 +1,8 @@
 // The whole bank, and the rules that tie its sessions to its catalog.
 import json { Json }
-import ./catalog { Catalog, Retirement, keeps_wordings, only_retires, rewords_from }
+import ./catalog {
+  Catalog, Retirement, is_family_named, keeps_wordings, only_retires, rewords_from,
+}
 import ./directory { Directory, Person, Skill, is_saved }
 import ./ids { CandidateId, FamilyId, InterviewerId, QuestionId, SessionId, SkillId }
 import ./question { Question, uncovered }
@@ -240,6 +242,16 @@ pub fn Bank.save_question(
 ) {
   claim rewords_from(now, old @catalog, @catalog)
   claim @schedule.sessions.size == old @schedule.sessions.size
+
+  // In the wrong family, a variant would look new to those who have seen its source.
+  claim if succeeds and @catalog.family_of(draft.id) is some(joined) {
+    if (old @catalog).families.has(draft.family) {
+      joined == draft.family
+    } else {
+      is_family_named(old @catalog, family, joined)
+    }
+  }
+
   claim if succeeds {
     @catalog.entries.get(draft.id)?.question is some(saved)
       and saved == Question { ..draft, family: saved.family }

@@ -90,8 +90,15 @@ pub fn Catalog.allows(self, interviewer: InterviewerId, questions: [Question]) -
   })
 }
 
+// The family has this name, or it's a new one because none has.
+pub spec fn is_family_named(catalog: Catalog, name: Str, id: FamilyId) -> Bool {
+  if catalog.families.get(id) is some(known) { return is_same_name(known, name) }
+  every _, other in catalog.families { not is_same_name(other, name) }
+}
+
 // Returns the family that has this name, and starts one if there's none.
 pub fn Catalog.family_named(edit self, name: Str) -> FamilyId {
+  claim if succeeds { is_family_named(old self, name, result) }
   claim identical(@entries, old @entries)
   claim every id, was in old @families { @families.get(id) == was }
 
