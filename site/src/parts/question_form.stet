@@ -52,9 +52,7 @@ pub view QuestionForm(purpose: Purpose, source: Entry, on.close) {
     }
 
     revised = if purpose == :revision { some(@opened) } else { none }
-
-    // A variant stays with its source, even if another tab has renamed their family.
-    family_name = store.bank.catalog.families.get(question.family) else unicode.trim(@family)
+    family_name = unicode.trim(@family)
     id = save_question(Entry { question, trained: @trained }, family_name, revised) catch refusal {
       @problem = refusal
       return

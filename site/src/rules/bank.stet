@@ -232,7 +232,7 @@ pub fn Bank.call_off(edit self, id: SessionId, seen: Status) {
 }
 
 // Adds or revises a question. Booked sessions get the new version, so it has to suit each of them
-// as well as the old one did.
+// as well as the old one did. A draft that has no family yet joins the one that's named.
 pub fn Bank.save_question(
   edit self,
   draft: Question,
@@ -263,7 +263,8 @@ pub fn Bank.save_question(
   if not @directory.has_skills(draft.skills) { fail Refusal.gone }
   if not @directory.has_interviewers(trained) { fail Refusal.gone }
   var catalog = @catalog, schedule = @schedule
-  question = Question { ..draft, family: catalog.family_named(family) }
+  var question = copy draft
+  if not catalog.families.has(draft.family) { question.family = catalog.family_named(family) }
   catalog.save(question, trained, now)
   schedule.revise(question)
   @adopt(catalog, schedule)
