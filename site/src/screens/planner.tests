@@ -100,3 +100,9 @@ test "the id of a candidate whose adding was undone doesn't go to the next one" 
   other.click("Add “Max Weber” as a new candidate")
   expect tab.value("Candidate") == "Zoe Adams" and tab.is_disabled("Book this session")
 }
+
+test "a returning candidate is known by a name that's pasted with unseen characters" {
+  tab = plan(each("Amara\u{a0}Okafor", "\u{202a}Amara Okafor\u{202c}"), ["SQL"])
+  tab.click("Book this session")
+  expect tab.texts(css("h1")) == ["Session with Amara Okafor"]
+}
