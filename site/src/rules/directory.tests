@@ -7,6 +7,32 @@ test "a returning candidate can't be entered twice" {
   expect directory.save_candidate(none, again) fails :same_person("Ada King")
 }
 
+type Space = Int where 0 <= it < 5
+type Mark = Int where 0 <= it < 6
+
+const spaces: List<Text> = [" ", "\t", "\u{a0}", "\u{202f}", "\u{3000}"]
+
+const unseen_marks: List<Text> = [
+  "\u{ad}",
+  "\u{200b}",
+  "\u{200e}",
+  "\u{202a}",
+  "\u{2060}",
+  "\u{feff}",
+]
+
+test "names are the same if they read the same, and only then" (
+  space: Space,
+  more_spaces: List<Space>,
+  marks: List<Mark>,
+) {
+  gap = spaces[space] + more_spaces.map(it => spaces[it]).join("")
+  unseen = marks.map(it => unseen_marks[it]).join("")
+  pasted = "{unseen}ZOE{unseen}\u{308}{gap}{unseen}{gap}Ki{unseen}ng{gap}{unseen}"
+  expect is_same_name(pasted, "Zoë King")
+  expect not is_same_name(pasted, "Zoë Kin") and not is_same_name(pasted, "ZoëKing")
+}
+
 test "namesakes are told apart by their addresses" {
   var directory = Directory()
   first = directory.save_candidate(none, Person { name: "Wei Li", email: "wei@example.com" })
