@@ -135,7 +135,10 @@ fn may_be_same(a: Person, b: Person) -> Bool {
   unicode.lower(a.email) == unicode.lower(b.email)
 }
 
-// Capitals and extra spaces don't make a different name.
-pub fn is_same_name(a: Str, b: Str) -> Bool {
-  unicode.name_key(a).words().list() == unicode.name_key(b).words().list()
+// Capitals, kinds of space and the unseen marks in pasted text don't make a different name.
+pub fn is_same_name(a: Str, b: Str) -> Bool { name_key(a) == name_key(b) }
+
+pub fn name_key(name: Str) -> Text {
+  seen = unicode.split_where(name, unicode.is_default_ignorable).join("")
+  unicode.words(unicode.name_key(seen)).join(" ")
 }
