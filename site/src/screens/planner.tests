@@ -106,3 +106,15 @@ test "a returning candidate is known by a name that's pasted with unseen charact
   tab.click("Book this session")
   expect tab.texts(css("h1")) == ["Session with Amara Okafor"]
 }
+
+test "the id of a candidate who went with a restored backup doesn't book the next one" {
+  other = plan("", [])
+  backup = other.stored(:unsent, "bank") else panic("nothing was saved")
+  tab = plan("", ["SQL"])
+  tab.type("Candidate", "Zoe Adams")
+  tab.click("Add “Zoe Adams” as a new candidate")
+  other.store(:unsent, "bank", backup)
+  other.type("Candidate", "Max Weber")
+  other.click("Add “Max Weber” as a new candidate")
+  expect tab.value("Candidate") == "Zoe Adams" and tab.is_disabled("Book this session")
+}
