@@ -118,3 +118,27 @@ test "the id of a candidate who went with a restored backup doesn't book the nex
   other.click("Add “Max Weber” as a new candidate")
   expect tab.value("Candidate") == "Zoe Adams" and tab.is_disabled("Book this session")
 }
+
+type Visitor = Int where 11 <= it <= 18
+
+// The other bank has two people's ids the other way round. They may be the same id.
+test "whatever bank comes in, the planner books the person it names or nobody" (
+  a: Visitor,
+  b: Visitor,
+) {
+  tab = open_tab("/sessions/new?returning={a}")
+  tab.click(role(:checkbox, "Debugging"))
+  name = tab.value("Candidate")
+  saved = tab.stored(:unsent, "bank") else panic("nothing was saved")
+  swaps = [(a, 0), (b, a), (0, b)]
+  var swapped = saved
+  for (from, to) in swaps {
+    swapped = swapped.replace("[{from},\{\"name\"", "[{to},\{\"name\"")
+  }
+
+  tab.store(:unsent, "bank", swapped)
+  expect tab.value("Candidate") == name
+  if a != b and tab.is_disabled("Book this session") { return }
+  tab.click("Book this session")
+  expect tab.texts(css("h1")) == ["Session with {name}"]
+}
