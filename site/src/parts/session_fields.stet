@@ -20,6 +20,15 @@ const max_matches = 30
 pub view CandidateField(edit chosen: CandidateId?) {
   var typed = @chosen.map(id => store.bank.directory.candidate_name(id)) else ""
 
+  live chosen_name = @chosen.map(id => store.bank.directory.candidate_name(id))
+
+  // If another tab restores a backup, the same id may be someone else's.
+  task drop_stale_choice {
+    restart on @chosen_name
+
+    if @chosen_name is some(name) and not is_same_name(name, @typed) { @chosen = none }
+  }
+
   fn type_name(text: Str) {
     @typed = text
     matches = named(text)

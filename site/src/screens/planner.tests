@@ -119,13 +119,10 @@ test "the id of a candidate who went with a restored backup doesn't book the nex
   expect tab.value("Candidate") == "Zoe Adams" and tab.is_disabled("Book this session")
 }
 
-type Visitor = Int where 11 <= it <= 18
-
 // The other bank has two people's ids the other way round. They may be the same id.
-test "whatever bank comes in, the planner books the person it names or nobody" (
-  a: Visitor,
-  b: Visitor,
-) {
+test "whatever bank comes in, the planner books the person it names or nobody" {
+  set_time_limit(120s)
+  (a, b) = (each(11..=18), each(11..=18))
   tab = open_tab("/sessions/new?returning={a}")
   tab.click(role(:checkbox, "Debugging"))
   name = tab.value("Candidate")
