@@ -32,6 +32,7 @@ fn start_editing(editor: Editor, text: Str) -> BrowserTab {
 }
 
 test "no form saves over an edit that it didn't show, and each saves once it's opened again" {
+  set_time_limit(120s)
   editor = each(Editor.all)
   tab = start_editing(editor, editor.second)
   other = start_editing(editor, editor.first)

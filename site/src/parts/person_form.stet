@@ -1,7 +1,7 @@
 import unicode
 import ../rules/directory { Person }
 import ../rules/ids { CandidateId, InterviewerId }
-import ../rules/refusal { Refusal }
+import ../rules/refusal { Refusal, check_unchanged }
 import ../store
 import ./form_dialog { FormDialog }
 
@@ -9,12 +9,13 @@ import ./form_dialog { FormDialog }
 pub type Who = candidate(CandidateId?) | interviewer(InterviewerId?)
 
 pub view PersonForm(title: Str, who: Who, person: Person = Person { name: "" }, on.close) {
+  var opened = person
   var name = person.name
   var email = person.email
   var problem: Refusal? = none
 
   fn save() {
-    save_person(who, Person {
+    save_person(who, @opened, Person {
       name: unicode.trim(@name),
       email: unicode.trim(@email),
     }) catch refusal {
@@ -37,9 +38,15 @@ pub view PersonForm(title: Str, who: Who, person: Person = Person { name: "" }, 
   </FormDialog>
 }
 
-fn save_person(who: Who, person: Person) {
+fn save_person(who: Who, opened: Person, person: Person) {
   store.change("{person.name} was saved.", (edit bank, _) => match who {
-    :candidate(id) => _ = bank.save_candidate(id, person)
-    :interviewer(id) => _ = bank.save_interviewer(id, person)
+    :candidate(id) => {
+      if id is some(known) { check_unchanged(opened, bank.directory.candidates.get(known)) }
+      _ = bank.save_candidate(id, person)
+    }
+    :interviewer(id) => {
+      if id is some(known) { check_unchanged(opened, bank.directory.interviewers.get(known)) }
+      _ = bank.save_interviewer(id, person)
+    }
   })
 }

@@ -1,15 +1,16 @@
 import unicode
 import ../rules/ids { FamilyId }
-import ../rules/refusal { Refusal }
+import ../rules/refusal { Refusal, check_unchanged }
 import ../store
 import ./form_dialog { FormDialog }
 
 pub view RenameForm(family: FamilyId, on.close) {
-  var name = store.bank.catalog.family_name(family)
+  var opened = store.bank.catalog.family_name(family)
+  var name = @opened
   var problem: Refusal? = none
 
   fn save() {
-    rename(family, unicode.trim(@name)) catch refusal {
+    rename(family, @opened, unicode.trim(@name)) catch refusal {
       @problem = refusal
       return
     }
@@ -28,6 +29,9 @@ pub view RenameForm(family: FamilyId, on.close) {
   </FormDialog>
 }
 
-fn rename(family: FamilyId, name: Str) {
-  store.change("The family was renamed.", (edit bank, _) => bank.rename_family(family, name))
+fn rename(family: FamilyId, opened: Text, name: Str) {
+  store.change("The family was renamed.", (edit bank, _) => {
+    check_unchanged(opened, bank.catalog.families.get(family))
+    bank.rename_family(family, name)
+  })
 }

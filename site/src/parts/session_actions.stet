@@ -2,7 +2,7 @@ import icons { Icon }
 import widgets/dialog
 import ../rules/question { Minutes }
 import ../rules/ids { InterviewerId }
-import ../rules/refusal { Refusal }
+import ../rules/refusal { Refusal, check_unchanged }
 import ../rules/session { Brief, Session }
 import ../store
 import ../words
@@ -69,6 +69,7 @@ pub view SessionActions(session: Session) {
 }
 
 view RescheduleDialog(session: Session, on.close) {
+  var opened = (session.starts, session.brief)
   var starts: Moment? = session.starts
   var interviewer: InterviewerId? = session.brief.interviewer
   var minutes: Minutes? = session.brief.minutes
@@ -77,11 +78,11 @@ view RescheduleDialog(session: Session, on.close) {
   live moved = rescheduled(session, @starts, @interviewer, @minutes)
 
   fn save() {
-    changed = copy (@moved else return)
-    store.change(
-      "The session was rescheduled.",
-      (edit bank, now) => bank.amend(changed, now),
-    ) catch refusal {
+    (was, changed) = (copy @opened, copy (@moved else return))
+    store.change("The session was rescheduled.", (edit bank, now) => {
+      check_unchanged(was, bank.schedule.get(changed.id).map(it => (it.starts, it.brief)))
+      bank.amend(changed, now)
+    }) catch refusal {
       @problem = refusal
       return
     }

@@ -23,3 +23,8 @@ pub type Refusal =
   | not_askable
   | in_the_past
   | in_the_future
+
+// A form saves all of its fields, so it would put back whatever has changed since it was opened.
+pub fn check_unchanged<Record: Equal>(opened: Record, latest: Record?) {
+  if latest is some(record) and record != opened { fail Refusal.changed_elsewhere }
+}

@@ -8,7 +8,7 @@ import ../parts/stock_table { Gauge }
 import ../rules/directory { Skill, Target }
 import ../rules/ids { SkillId }
 import ../rules/question { Band }
-import ../rules/refusal { Refusal }
+import ../rules/refusal { Refusal, check_unchanged }
 import ../rules/stock
 import ../store
 
@@ -59,12 +59,14 @@ view Skills() at "/skills" in Layout {
 }
 
 view SkillForm(id: SkillId?, skill: Skill, on.close) {
+  var opened = skill
   var name = skill.name
   var target: Target? = skill.target
   var problem: Refusal? = none
 
   fn save() {
-    save_skill(id, Skill { name: unicode.trim(@name), target: @target else return }) catch refusal {
+    edited = Skill { name: unicode.trim(@name), target: @target else return }
+    save_skill(id, @opened, edited) catch refusal {
       @problem = refusal
       return
     }
@@ -86,8 +88,11 @@ view SkillForm(id: SkillId?, skill: Skill, on.close) {
   </FormDialog>
 }
 
-fn save_skill(id: SkillId?, skill: Skill) {
-  _ = store.change("{skill.name} was saved.", (edit bank, _) => bank.save_skill(id, skill))
+fn save_skill(id: SkillId?, opened: Skill, skill: Skill) {
+  store.change("{skill.name} was saved.", (edit bank, _) => {
+    if id is some(known) { check_unchanged(opened, bank.directory.skills.get(known)) }
+    _ = bank.save_skill(id, skill)
+  })
 }
 
 fn remove(id: SkillId) {
