@@ -98,3 +98,23 @@ test "a variant stays with its source, even if an earlier family has the same na
   tab.click("Save")
   expect tab.texts(css(".variants div")) == variants + ["Three prices"]
 }
+
+test "Back asks before it throws away a half-written question" {
+  tab = open_tab("/sessions/8")
+  tab.click(role(:link, "API rate limiter"))
+  tab.click("Edit")
+  tab.type("Wording", "Half a thought")
+  tab.back()
+  expect tab.value("Wording") == "Half a thought"
+  tab.set_allowed(:dialogs, true)
+  tab.back()
+  expect tab.address() == "/sessions/8"
+}
+
+test "Escape asks first when only a chip has changed" {
+  tab = open_tab("/questions/1")
+  tab.click("Edit")
+  tab.click(each("Remove: Theo Park", "Remove: Data structures"))
+  tab.press_in("Title", "escape")
+  expect tab.is_visible("Keep editing")
+}

@@ -139,3 +139,13 @@ test "whatever bank comes in, the planner books the person it names or nobody" {
   tab.click("Book this session")
   expect tab.texts(css("h1")) == ["Session with {name}"]
 }
+
+test "a link asks before it throws away a set that was changed by hand" {
+  tab = plan("Yuki Tanaka", ["System design"])
+  tab.click("Swap Price alerts")
+  tab.click("Choose Login throttle")
+  tab.click(role(:link, "Login throttle"))
+  expect tab.address() == "/sessions/new" and tab.texts(css("h3")) == ["Login throttle"]
+  tab.click("Book this session")
+  expect tab.address() == "/sessions/14" and tab.browser_messages().size == 1
+}
