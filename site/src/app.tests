@@ -54,3 +54,31 @@ test "an empty bank says so on each screen" {
     expect tab.is_visible("There are no {name} yet.")
   }
 }
+
+// Every place where something can be made and not yet saved.
+table Work    | address: Str                 | opens: Str?             | field: Str? | text: Str {
+  question    | "/questions"                 | "New question"          | "Wording"   | "Half"
+  training    | "/questions/1"               | "Edit"                  | none        | "Remove: Theo Park"
+  family      | "/questions/1"               | "Rename"                | "Name"      | "Half"
+  candidate   | "/candidates/12"             | "Edit"                  | "Full name" | "Half"
+  interviewer | "/interviewers/8"            | "Edit"                  | "Full name" | "Half"
+  skill       | "/skills"                    | "New skill"             | "Name"      | "Half"
+  record      | "/sessions"                  | "Record a past session" | "Time"      | "09:30"
+  reschedule  | "/sessions/8"                | "Reschedule"            | "Minutes"   | "70"
+  set         | "/sessions/new?returning=14" | "System design"         | none        | "Remove Price alerts"
+  note        | "/questions/17/retire"       | none                    | "Note"      | "Half"
+  replacement | "/questions/17/retire"       | none                    | none        | "Don't replace it"
+}
+
+test "a reload asks first just when there's unsaved work" {
+  set_time_limit(120s)
+  (work, is_begun) = (each(Work.all), each(false, true))
+  tab = open_tab(work.address)
+  if work.opens is some(control) { tab.click(control) }
+  if is_begun {
+    if work.field is some(field) { tab.type(field, work.text) } else { tab.click(work.text) }
+  }
+
+  tab.reload()
+  expect tab.browser_messages().has("Leave site?") == is_begun
+}
