@@ -1,18 +1,28 @@
+import router
 import widgets/dialog
 import ../rules/refusal { Refusal }
 import ./notices { Problem }
 
-// A click outside doesn't close this, and Escape asks first, so a slip can't lose what's been
-// typed.
+// A click outside doesn't close this, and Escape, Back and a reload ask first, so a slip can't lose
+// what's been entered. Chips send no input event, so a form that has them passes `has_new_chips`.
 pub view FormDialog(
   title: Str,
   accept: Str,
   problem: Refusal?,
+  has_new_chips: Bool = false,
   on.accept,
   on.close,
   children: view(),
 ) {
-  var is_touched = false
+  var has_typing = false
+
+  live is_touched = @has_typing or has_new_chips
+
+  task guard_work {
+    run while @is_touched
+
+    await router.ask_before_leaving("Discard what you've typed?")
+  }
 
   action escape() {
     skip if running
@@ -30,7 +40,7 @@ pub view FormDialog(
   }
 
   <dialog.AlertDialog class="roomy" aria-label={title} on.close={escape()}>
-    <form on.submit={on.accept()} on.input={@is_touched = true}>
+    <form on.submit={on.accept()} on.input={@has_typing = true}>
       <h2>{title}</h2>
       children()
       <Problem refusal={problem}/>

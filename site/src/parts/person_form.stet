@@ -41,11 +41,17 @@ pub view PersonForm(title: Str, who: Who, person: Person = Person { name: "" }, 
 fn save_person(who: Who, opened: Person, person: Person) {
   store.change("{person.name} was saved.", (edit bank, _) => match who {
     :candidate(id) => {
-      if id is some(known) { check_unchanged(opened, bank.directory.candidates.get(known)) }
+      if id is some(known) {
+        check_unchanged(opened, bank.directory.candidates.get(known))
+      }
+
       _ = bank.save_candidate(id, person)
     }
     :interviewer(id) => {
-      if id is some(known) { check_unchanged(opened, bank.directory.interviewers.get(known)) }
+      if id is some(known) {
+        check_unchanged(opened, bank.directory.interviewers.get(known))
+      }
+
       _ = bank.save_interviewer(id, person)
     }
   })

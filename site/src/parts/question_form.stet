@@ -39,6 +39,7 @@ pub view QuestionForm(purpose: Purpose, source: Entry, on.close) {
   var difficulty: Difficulty = source.question.difficulty
   var minutes: Minutes? = source.question.minutes
   var trained = if purpose == :revision { source.trained } else { [] }
+  var first_chips = (@skills, @trained)
   var problem: Refusal? = none
 
   fn save() {
@@ -66,6 +67,7 @@ pub view QuestionForm(purpose: Purpose, source: Entry, on.close) {
     title={purpose.title}
     accept="Save"
     problem={@problem}
+    has_new_chips={(@skills, @trained) != @first_chips}
     on.accept={save()}
     on.close={on.close()}
   >

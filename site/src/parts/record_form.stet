@@ -32,6 +32,7 @@ pub view RecordForm(on.close) {
     title="Record a session that's been held"
     accept="Record it"
     problem={@problem}
+    has_new_chips={not @asked.is_empty()}
     on.accept={record() catch refusal { @problem = refusal }}
     on.close={on.close()}
   >

@@ -28,6 +28,12 @@ view Planner(returning: Int? = none) at "/sessions/new" in Layout {
   live offer = @brief.map(brief => offers.keep_or_offer(store.bank, brief, @hand_picked))
   live is_ready = @offer is some(:set(questions)) and uncovered(@skills, questions).is_empty()
 
+  task guard_work {
+    run while @hand_picked is not none
+
+    await router.ask_before_leaving("Discard the set that you've picked?")
+  }
+
   fn require_skill(skill: SkillId, is_required: Bool) {
     @skills.retain(other => other != skill)
     if is_required { @skills.push(skill) }

@@ -45,6 +45,12 @@ view Preview(question: Question) {
 
   live impacts = offers.impacts(store.bank, @retiring)
 
+  task guard_work {
+    run while not @note.is_blank() or not @picks.is_empty()
+
+    await router.ask_before_leaving("Discard your note and your choice of replacements?")
+  }
+
   fn retire() {
     (ids, why, remark) = (copy @retiring, @reason, Text(unicode.trim(@note)))
     chosen = Map.of(@impacts, it => (it.session.id, it.choice(@picks.get(it.session.id))))
@@ -67,7 +73,9 @@ view Preview(question: Question) {
       </p>
     </hgroup>
     <div class="row">
-      <a class="button ghost" href="/questions/{Int(question.id)}">"Keep it"</a>
+      <button class="ghost" on.click={router.push("/questions/{Int(question.id)}")}>
+        "Keep it"
+      </button>
       <button class="primary danger" on.click={retire()}>
         "Retire {@retiring.size.with_noun("question", "questions")}"
       </button>
