@@ -83,3 +83,17 @@ test "a bank that Undo brings back isn't called an example" {
   tab.click("Undo")
   expect tab.texts(css(".welcome")) == ["First, add the skills that your interviews test."]
 }
+
+test "a change that can't be saved isn't announced as saved, and a reload asks first" {
+  tab = open_tab("/candidates/12")
+  is_full = each(true, false)
+  tab.set_storage_full(is_full)
+  tab.click("Edit")
+  tab.type("Full name", "Luis H")
+  tab.click("Save")
+  expect tab.is_visible("Luis H was saved.") == not is_full
+  tab.click("Backup")
+  expect tab.address() == "/backup" and tab.browser_messages().is_empty()
+  tab.reload()
+  expect tab.browser_messages().has("Leave site?") == is_full
+}
