@@ -97,3 +97,21 @@ test "a change that can't be saved isn't announced as saved, and a reload asks f
   tab.reload()
   expect tab.browser_messages().has("Leave site?") == is_full
 }
+
+// Replacing the bank and changing it are saved by different code.
+test "whenever storage is full, no toast tells of a success" {
+  (address, button, answer) = each(
+    ("/backup", "Start an empty bank", "Replace it"),
+    ("/backup", "Load the example", "Replace it"),
+    ("/sessions/8", "Cancel session", "Cancel it"),
+    ("/sessions/2", "It didn't take place", "None were asked"),
+  )
+  is_full = each(true, false)
+  tab = open_tab("/sessions/9")
+  tab.click("Start now")
+  tab.visit(address)
+  tab.set_storage_full(is_full)
+  tab.click(button)
+  tab.click(answer)
+  expect tab.attribute(css(".toast"), "data-kind") == if is_full { "error" } else { "success" }
+}
