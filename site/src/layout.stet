@@ -13,6 +13,16 @@ pub view Layout(children: view()) {
   var keys = shortcuts.Listener()
   var is_finding = false
 
+  // Changes that couldn't be saved go with the tab, so the browser asks before it's closed or
+  // reloaded. They outlast a link, which is let through.
+  live leaving = router.hold_before_leaving(store.has_save_failed, "Discard the unsaved changes?")
+
+  task follow_link {
+    run while @leaving.is_held
+
+    @leaving.go_on()
+  }
+
   <div
     class="shell side"
     on.keydown={if @keys.press(event, [find]) is not none { @is_finding = true }}

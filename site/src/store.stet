@@ -63,7 +63,13 @@ pub fn change<R: Owned + Copy>(
 action offer_undo(notice: Text, before: Bank, after: Bank, ends_tour: Bool = false) {
   restart if running
 
-  if not await toasts.show_with_button(notice, "Undo", kind: :success) { return }
+  (text, kind) = if @saved.has_failed {
+    ("That change couldn't be saved, and will go when this tab is closed.", toasts.Kind.error)
+  } else {
+    (notice, toasts.Kind.success)
+  }
+
+  if not await toasts.show_with_button(text, "Undo", kind: kind) { return }
   moment = Clock.now()
   is_undone = @saved.change(it => undo_at(edit it, moment, before, after))
   if is_undone and ends_tour { end_tour() }

@@ -115,3 +115,14 @@ test "whenever storage is full, no toast tells of a success" {
   tab.click(answer)
   expect tab.attribute(css(".toast"), "data-kind") == if is_full { "error" } else { "success" }
 }
+
+test "a half-written form still asks at Back while storage is full" {
+  tab = open_tab("/sessions/8")
+  tab.set_storage_full(true)
+  tab.click("Remove Balance after each payment")
+  tab.click(role(:link, "API rate limiter"))
+  tab.click("Edit")
+  tab.type("Wording", "Half a thought")
+  tab.back()
+  expect tab.value("Wording") == "Half a thought"
+}
