@@ -126,3 +126,13 @@ test "a half-written form still asks at Back while storage is full" {
   tab.back()
   expect tab.value("Wording") == "Half a thought"
 }
+
+test "a bank that can't be read isn't backed up as an empty one" {
+  tab = open_tab("/backup")
+  damaged = (tab.stored(:unsent, "bank") else "").replace(`"last_id":18`, `"last_id":10`)
+  tab.store(:unsent, "bank", damaged)
+  tab.reload()
+  expect tab.is_disabled("Download a backup")
+  tab.click("Download it as it is")
+  expect tab.downloads()[0].text() == damaged
+}
