@@ -136,3 +136,25 @@ test "a bank that can't be read isn't backed up as an empty one" {
   tab.click("Download it as it is")
   expect tab.downloads()[0].text() == damaged
 }
+
+test "a bank that can't be read can still be downloaded, whatever is saved after it" {
+  tab = open_tab("/backup")
+  backup = tab.stored(:unsent, "bank") else panic("nothing was saved")
+  expect not tab.is_visible("Download it as it is")
+  damaged = each(Text("nonsense"), backup.first_bytes(5000))
+  tab.store(:unsent, "bank", damaged)
+  next = each("New skill", "Start an empty bank", "Load the example")
+  if next == "New skill" {
+    tab.click(role(:link, "Skills"))
+    tab.click(next)
+    tab.type("Name", "Security")
+    tab.click("Save")
+  } else {
+    tab.click(next)
+    tab.click("Replace it")
+  }
+
+  tab.visit("/backup")
+  tab.click("Download it as it is")
+  expect tab.downloads()[0].text() == damaged
+}
