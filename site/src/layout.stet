@@ -62,7 +62,7 @@ pub view Layout(children: view()) {
       }
       if store.is_unreadable {
         <p class="alert danger" role="alert">
-          "The bank that's saved in this browser can't be read. Restore a backup, or start again."
+          "The bank that's saved in this browser can't be read. On the Backup screen, download it, and then restore a copy or start again."
         </p>
       }
       children()

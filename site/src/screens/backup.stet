@@ -10,6 +10,14 @@ import ../rules/bank { Bank }
 import ../store
 
 view Backup() at "/backup" in Layout {
+  var unread: Text? = none
+
+  task find_unread {
+    restart on store.is_unreadable
+
+    @unread = store.unread_text()
+  }
+
   <title>"Backup · Unseen"</title>
   <header>
     <hgroup>
@@ -21,8 +29,27 @@ view Backup() at "/backup" in Layout {
     <div class="card stack">
       <h2>"Keep a copy"</h2>
       <p>"One file holds everything. Keep it private, since it has every question."</p>
-      <div><button class="primary" on.click={download()}>"Download a backup"</button></div>
+      <div>
+        <button
+          class="primary"
+          disabled={store.is_unreadable and store.bank == Bank()}
+          on.click={download(json.encode(store.bank), "unseen")}
+        >
+          "Download a backup"
+        </button>
+      </div>
     </div>
+    if @unread is some(text) {
+      <div class="card stack">
+        <h2>"Rescue a bank"</h2>
+        <p>
+          "This browser holds a bank that can't be read. A copy can be mended, and then restored."
+        </p>
+        <div>
+          <button on.click={download(text, "unseen-unreadable")}>"Download it as it is"</button>
+        </div>
+      </div>
+    }
     <uploads.DropZone class="card stack" on.files={restore(value)}>
       <h2>"Restore a copy"</h2>
       <p>"Choose a backup, or drop one here. It takes the place of this bank."</p>
@@ -50,8 +77,8 @@ fn contents(bank: Bank) -> Text {
   "{questions} and {bank.schedule.sessions.size.with_noun("session", "sessions")}"
 }
 
-fn download() {
-  Files.download(File([json.encode(store.bank)], "unseen-{dates.day_of(Clock.now())}.json"))
+fn download(text: Str, name: Str) {
+  Files.download(File([text], "{name}-{dates.day_of(Clock.now())}.json"))
 }
 
 action restore(files: List<File>) {

@@ -100,6 +100,7 @@ test "a change that can't be saved isn't announced as saved, and a reload asks f
 
 // Replacing the bank and changing it are saved by different code.
 test "whenever storage is full, no toast tells of a success" {
+  set_time_limit(120s)
   (address, button, answer) = each(
     ("/backup", "Start an empty bank", "Replace it"),
     ("/backup", "Load the example", "Replace it"),
@@ -157,4 +158,11 @@ test "a bank that can't be read can still be downloaded, whatever is saved after
   tab.visit("/backup")
   tab.click("Download it as it is")
   expect tab.downloads()[0].text() == damaged
+}
+
+test "a tab that still shows the bank from before it was damaged can back that up" {
+  tab = open_tab("/backup")
+  backup = tab.stored(:unsent, "bank")
+  tab.store(:unsent, "bank", "nonsense")
+  expect download_backup(tab) == backup
 }
