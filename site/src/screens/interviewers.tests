@@ -1,4 +1,4 @@
-import test_tabs { css, open_tab, role }
+import test_tabs { BrowserTab, css, open_tab, role }
 
 with test_tabs
 
@@ -38,4 +38,20 @@ test "an interviewer who's removed takes their training with them" {
   tab.click("Remove")
   question.reload()
   expect question.count(css(".trained a")) == 4
+}
+
+fn with_second_theo() -> BrowserTab {
+  tab = open_tab("/interviewers")
+  tab.click("New interviewer")
+  tab.type("Full name", "Theo Park")
+  tab.type("Email address", "theo@example.com")
+  tab.click("Save")
+  tab
+}
+
+test "interviewers who share a name can be told apart in the planner" {
+  tab = with_second_theo()
+  tab.visit("/sessions/new")
+  expect tab.texts(css("option"))[3..6]
+    == ["Mara Lindqvist", "Theo Park (park@example.com)", "Theo Park (theo@example.com)"]
 }
