@@ -55,3 +55,40 @@ test "interviewers who share a name can be told apart in the planner" {
   expect tab.texts(css("option"))[3..6]
     == ["Mara Lindqvist", "Theo Park (park@example.com)", "Theo Park (theo@example.com)"]
 }
+
+// Every list from which a person or a question is picked by name.
+table Picker | address: Str   | opens: Str              | field: Str                  | typed: Str {
+  host       | "/sessions/9"  | "Reschedule"            | ""                          | "Theo"
+  past_host  | "/sessions"    | "Record a past session" | ""                          | "Theo"
+  trained    | "/questions/1" | "Add a variant"         | "Trained interviewers"      | "Theo"
+  asked      | "/sessions"    | "Record a past session" | "Questions that were asked" | "Unclosed tags"
+  candidate  | "/sessions"    | "Record a past session" | "#candidate"                | "Luis"
+  any_host   | "/backup"      | "Find"                  | "dialog input"              | "Theo Park"
+  any_guest  | "/backup"      | "Find"                  | "dialog input"              | "Luis Herrera"
+  any_title  | "/backup"      | "Find"                  | "dialog input"              | "Unclosed tags"
+}
+
+test "no list to pick from has two options that read the same" {
+  set_time_limit(120s)
+  picker = each(Picker.all)
+  tab = open_tab(picker.address)
+  saved = tab.stored(:unsent, "bank") else panic("nothing was saved")
+  tab.store(
+    :unsent,
+    "bank",
+    saved
+      .replace("Kofi Mensah", "Theo Park")
+      .replace("Priya Nair", "Luis Herrera")
+      .replace("Balanced brackets", "Unclosed tags")
+      .replace("Spend the gift card", "Unclosed tags"),
+  )
+  tab.click(picker.opens)
+  match picker {
+    :host | :past_host => {}
+    :trained | :asked => tab.type(picker.field, picker.typed)
+    else => tab.type(css(picker.field), picker.typed)
+  }
+
+  options = tab.texts(role(:option)).filter(it => it.contains(picker.typed))
+  expect options.size >= 2 and Set.of(options).size == options.size
+}
