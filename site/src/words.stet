@@ -1,7 +1,8 @@
 // The names and phrases that several screens show.
 import locale
 import ./rules/catalog { Retirement }
-import ./rules/ids { SessionId, SkillId }
+import ./rules/directory { Person, name_key }
+import ./rules/ids { QuestionId, SessionId, SkillId }
 import ./rules/question { Question }
 import ./rules/refusal { Refusal }
 import ./rules/session { Session }
@@ -20,6 +21,26 @@ pub fn skills(ids: [SkillId]) -> Text {
 }
 
 pub fn titles(questions: [Question]) -> Text { questions.map(it => it.title).join(" + ") }
+
+pub fn people_to_pick<Id: Key + Copy + Owned>(people: Map<Id, Person>) -> List<(Id, Text)> {
+  told_apart(people.map((id, person) => (id, person.name, person.email)))
+}
+
+pub fn questions_to_pick() -> List<(QuestionId, Text)> {
+  catalog = store.bank.catalog
+  told_apart(catalog.entries.map((id, entry) => {
+    (id, entry.question.title, "{catalog.family_name(entry.question.family)}, no. {Int(id)}")
+  }))
+}
+
+// Labels each record by its name, and adds its detail if another has that name too.
+fn told_apart<Id: Copy + Owned>(records: [(Id, Text, Text)]) -> List<(Id, Text)> {
+  var uses = Map<Text, Int>()
+  for (_, name, _) in records { uses.get_or_insert(name_key(name), 0) += 1 }
+  records.map(((id, name, detail)) => {
+    (id, if uses[name_key(name)] > 1 { "{name} ({detail})" } else { name })
+  })
+}
 
 pub fn session_name(id: SessionId) -> Text {
   session = store.bank.schedule.get(id) else return "another session"

@@ -1,6 +1,7 @@
 import router
 import widgets/shortcuts { Command }
 import ../store
+import ../words
 
 type Place = planner | question(Int) | candidate(Int) | interviewer(Int)
 
@@ -11,17 +12,18 @@ pub view Finder(on.close) {
 
 fn places() -> List<Command<Place>> {
   var all: List<Command<Place>> = [Command { id: :planner, label: "Open a session" }]
-  for id, person in store.bank.directory.candidates {
-    all.push(Command { id: :candidate(Int(id)), label: "{person.name} · Candidate" })
+  for (id, name) in words.people_to_pick(store.bank.directory.candidates) {
+    all.push(Command { id: :candidate(Int(id)), label: "{name} · Candidate" })
   }
 
-  for id, person in store.bank.directory.interviewers {
-    all.push(Command { id: :interviewer(Int(id)), label: "{person.name} · Interviewer" })
+  for (id, name) in words.people_to_pick(store.bank.directory.interviewers) {
+    all.push(Command { id: :interviewer(Int(id)), label: "{name} · Interviewer" })
   }
 
-  for id, entry in store.bank.catalog.entries {
-    family = store.bank.catalog.family_name(entry.question.family)
-    all.push(Command { id: :question(Int(id)), label: "{entry.question.title} · {family}" })
+  catalog = store.bank.catalog
+  for (id, title) in words.questions_to_pick() {
+    family = catalog.family_name(catalog.entries[id].question.family)
+    all.push(Command { id: :question(Int(id)), label: "{title} · {family}" })
   }
 
   all

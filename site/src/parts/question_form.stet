@@ -7,6 +7,7 @@ import ../rules/ids { FamilyId, QuestionId }
 import ../rules/question { Difficulty, Minutes, Question, band_of }
 import ../rules/refusal { Refusal }
 import ../store
+import ../words
 import ./form_dialog { FormDialog }
 import ./many_field { ManyField }
 
@@ -104,7 +105,7 @@ pub view QuestionForm(purpose: Purpose, source: Entry, on.close) {
     <ManyField
       id="trained"
       label="Trained interviewers"
-      choices={store.bank.directory.interviewers.map((id, person) => (id, person.name))}
+      choices={words.people_to_pick(store.bank.directory.interviewers)}
       chosen={edit @trained}
     />
   </FormDialog>

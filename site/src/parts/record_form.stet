@@ -3,6 +3,7 @@ import ../rules/ids { CandidateId, InterviewerId, QuestionId }
 import ../rules/refusal { Refusal }
 import ../rules/session { brief_in_hindsight }
 import ../store
+import ../words
 import ./form_dialog { FormDialog }
 import ./many_field { ManyField }
 import ./session_fields { CandidateField, InterviewerField, StartFields }
@@ -44,7 +45,7 @@ pub view RecordForm(on.close) {
     <ManyField
       id="asked"
       label="Questions that were asked"
-      choices={store.bank.catalog.entries.map((id, entry) => (id, entry.question.title))}
+      choices={words.questions_to_pick()}
       chosen={edit @asked}
     />
     <small class="muted">"Each is kept in the wording that it had at the time."</small>

@@ -96,8 +96,8 @@ pub view InterviewerField(edit chosen: InterviewerId?) {
     "Interviewer"
     <select required value={edit @chosen}>
       <option value="">"Choose…"</option>
-      for id, person in store.bank.directory.interviewers {
-        <option value="{Int(id)}">{person.name}</option>
+      for (id, label) in words.people_to_pick(store.bank.directory.interviewers) key id {
+        <option value="{Int(id)}">{label}</option>
       }
     </select>
   </label>

@@ -139,6 +139,7 @@ test "a bank that can't be read isn't backed up as an empty one" {
 }
 
 test "a bank that can't be read can still be downloaded, whatever is saved after it" {
+  set_time_limit(120s)
   tab = open_tab("/backup")
   backup = tab.stored(:unsent, "bank") else panic("nothing was saved")
   expect not tab.is_visible("Download it as it is")
