@@ -53,3 +53,25 @@ pub fn bank_of(questions: [Question]) -> Bank {
 
   bank
 }
+
+// Ada is booked for question 1, which tests ten skills. Nine other families each have a variant for
+// every skill. That's one family too few, but for the last question, which tests two. So there are
+// replacements, and the search gives up before it comes to one.
+pub fn tangled_bank() -> Bank {
+  var bank = bank_of([])
+  var skills: List<SkillId> = [graphs, sql, design]
+  for n in 4..=10 { skills.push(bank.save_skill(none, Skill { name: "Skill {n}", target: 2 })) }
+
+  var questions: List<Question> = [variant(1, 1, skills)]
+  for family in 2..=10 {
+    for skill in skills { questions.push(variant(questions.size + 1, family, [skill])) }
+  }
+
+  questions.push(variant(questions.size + 1, 2, [graphs, sql]))
+  for question in questions {
+    bank.save_question(question, "Family {Int(question.family)}", [ines], march(1))
+  }
+
+  _ = bank.book(march(9), brief_for(ada, skills, minutes: 200), questions[..1], march(1))
+  bank
+}

@@ -1,4 +1,6 @@
+import json
 import test_tabs { BrowserTab, css, open_tab, role, wait }
+import ../rules/helpers { tangled_bank }
 
 with test_tabs
 
@@ -89,4 +91,16 @@ test "the reason and the note are kept, and only a leak counts as one" {
   expect tab.texts(css(".alert")) == ["Retired on Mar 1, 2027: Flawed. It has two answers."]
   tab.visit("/")
   expect tab.texts(css(".stats dd"))[4..6] == ["2", "1 leaked"]
+}
+
+test "a preview or a swap whose search gives up doesn't say that nothing fits" {
+  set_time_limit(120s)
+  tab = open_tab("/backup")
+  tab.store(:unsent, "bank", json.encode(tangled_bank()))
+  gave_up = "No single question fits, and there were too many combinations of several to try."
+  tab.visit("/questions/1/retire")
+  expect tab.texts(css(".impact p"))[0] == gave_up
+  tab.visit("/sessions/1")
+  tab.click("Swap Question 1")
+  expect tab.texts(css("dialog .empty")) == [gave_up]
 }
