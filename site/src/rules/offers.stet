@@ -190,7 +190,7 @@ pub fn replacements(
     if may_replace(bank, brief, set, outgoing, [question]) { result.has([question]) }
   }
 
-  claim if result.is_empty() and search.find_set never failed {
+  claim if result.is_empty() {
     every option: List<Question> { not may_replace(bank, brief, set, outgoing, option) }
   }
 
