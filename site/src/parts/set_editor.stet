@@ -42,11 +42,13 @@ pub view SetEditor(brief: Brief, questions: [Question], on.change: List<Question
     </button>
   </div>
   if questions.first_where(question => question.id == @swapping) is some(outgoing) {
+    found = offers.replacements(store.bank, brief, questions, outgoing)
     <Picker
       title="Instead of “{outgoing.title}”"
       demand="from another family, test the same skills, and fit the time"
       brief={brief}
-      options={offers.replacements(store.bank, brief, questions, outgoing)}
+      options={found.options}
+      gave_up={found.gave_up}
       on.pick={on.change(swapped(questions, outgoing.id, value))}
       on.close={@swapping = none}
     />
@@ -68,6 +70,7 @@ view Picker(
   demand: Str,
   brief: Brief,
   options: List<List<Question>>,
+  gave_up: Bool = false,
   on.pick: List<Question>,
   on.close,
 ) {
@@ -81,7 +84,9 @@ view Picker(
         "It has to be in the {brief.band.label} band, new to {@candidate} and within {@interviewer}'s training. "
         "It must also be {demand}."
       </p>
-      if options.is_empty() {
+      if gave_up {
+        <p class="empty">{words.gave_up}</p>
+      } else if options.is_empty() {
         <p class="empty">"No question in the bank is all of those."</p>
       }
       for at, option in options key at {

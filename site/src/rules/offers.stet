@@ -177,20 +177,19 @@ pub spec fn shares_a_skill(option: [Question], outgoing: Question) -> Bool {
   }
 }
 
+// If the search gave up there are no options, though a group of several questions might have done.
+pub data Replacements { options: List<List<Question>>, gave_up: Bool = false }
+
 // Returns the ways to replace one question of a set, nearest to it in difficulty first. Each is a
 // single question, unless it takes several to test what that one did.
-pub fn replacements(
-  bank: Bank,
-  brief: Brief,
-  set: [Question],
-  outgoing: Question,
-) -> List<List<Question>> {
-  claim every option in result { may_replace(bank, brief, set, outgoing, option) }
+pub fn replacements(bank: Bank, brief: Brief, set: [Question], outgoing: Question) -> Replacements {
+  claim every option in result.options { may_replace(bank, brief, set, outgoing, option) }
   claim every question: Question {
-    if may_replace(bank, brief, set, outgoing, [question]) { result.has([question]) }
+    if may_replace(bank, brief, set, outgoing, [question]) { result.options.has([question]) }
   }
 
-  claim if result.is_empty() {
+  claim if search.find_set never failed { not result.gave_up }
+  claim if result.options.is_empty() and not result.gave_up {
     every option: List<Question> { not may_replace(bank, brief, set, outgoing, option) }
   }
 
@@ -210,7 +209,11 @@ pub fn replacements(
     replacing_is_standing_in(bank, brief, set, outgoing, option, pool, needed)
   }
 
-  stand_ins(pool, outgoing, needed, spare) catch _ { [] }
+  options = stand_ins(pool, outgoing, needed, spare) catch _ {
+    return Replacements { options: [], gave_up: true }
+  }
+
+  Replacements { options }
 }
 
 fn nearest_first(bank: Bank, brief: Brief, set: [Question], outgoing: Question) -> List<Question> {
@@ -266,25 +269,25 @@ fn stand_ins(
 }
 
 // What retiring a question means for one upcoming session.
-pub data Impact { session: Session, outgoing: Question, options: List<List<Question>> }
+pub data Impact { session: Session, outgoing: Question, found: Replacements }
 
 // Returns what someone picked if that's still on offer, and otherwise the best option. To pick
 // nothing is to leave the question unreplaced.
 pub fn Impact.choice(self, picked: List<Question>?) -> List<Question> {
-  claim result.is_empty() or @options.has(result)
-  claim if picked is some(option) and (option.is_empty() or @options.has(option)) {
+  claim result.is_empty() or @found.options.has(result)
+  claim if picked is some(option) and (option.is_empty() or @found.options.has(option)) {
     result == option
   } else {
-    @options.is_empty() or result == @options[0]
+    @found.options.is_empty() or result == @found.options[0]
   }
 
-  if picked is some(option) and (option.is_empty() or @options.has(option)) { return option }
-  @options.first() else []
+  if picked is some(option) and (option.is_empty() or @found.options.has(option)) { return option }
+  @found.options.first() else []
 }
 
 pub fn impacts(bank: Bank, retiring: [QuestionId]) -> List<Impact> {
   claim every impact in result {
-    every option in impact.options {
+    every option in impact.found.options {
       every question in option {
         may_offer(bank, impact.session.brief, question)
           and question.band() == impact.outgoing.band()
@@ -297,7 +300,7 @@ pub fn impacts(bank: Bank, retiring: [QuestionId]) -> List<Impact> {
       and impact.session.status == :booked
       and impact.session.questions.has(impact.outgoing)
       and retiring.has(impact.outgoing.id)
-      and impact.options
+      and impact.found
         == replacements(bank, impact.session.brief, impact.session.questions, impact.outgoing)
   }
 
@@ -309,8 +312,8 @@ pub fn impacts(bank: Bank, retiring: [QuestionId]) -> List<Impact> {
 
   bank.schedule.upcoming().filter_map(session => {
     outgoing = try session.questions.first_where(question => retiring.has(question.id))
-    options = replacements(bank, session.brief, session.questions, outgoing)
-    Impact { session, outgoing, options }
+    found = replacements(bank, session.brief, session.questions, outgoing)
+    Impact { session, outgoing, found }
   })
 }
 

@@ -1,7 +1,9 @@
 import json
 import random
 import ./catalog { Retirement }
-import ./helpers { ada, bank_of, bo, brief_for, design, graphs, jon, march, sql, variant }
+import ./helpers {
+  ada, bank_of, bo, brief_for, design, graphs, jon, march, sql, tangled_bank, variant,
+}
 
 const maze = variant(1, 1, [graphs])
 const labyrinth = variant(2, 1, [graphs])
@@ -37,15 +39,16 @@ test "when there's no set, the offer says why" {
 test "a replacement is of another family and the same band, and fits the time" {
   bank = bank_of(questions)
   brief = brief_for(ada, [graphs, sql])
-  expect replacements(bank, brief, [maze, joins], maze) == [[routes]]
+  expect replacements(bank, brief, [maze, joins], maze).options == [[routes]]
   longer = Brief { ..brief, minutes: 80 }
-  expect replacements(bank, longer, [routes, joins], routes) == [[maze], [labyrinth], [tree_query]]
+  expect replacements(bank, longer, [routes, joins], routes).options
+    == [[maze], [labyrinth], [tree_query]]
 }
 
 test "two questions replace one that tested two skills" {
   bank = bank_of(questions)
   brief = brief_for(ada, [graphs, sql], minutes: 50)
-  expect replacements(bank, brief, [tree_query], tree_query) == [[maze, joins]]
+  expect replacements(bank, brief, [tree_query], tree_query).options == [[maze, joins]]
 }
 
 test "additions fit the spare time, and those that fill a gap come first" {
@@ -57,7 +60,8 @@ test "a retirement's preview has just the booked sessions that ask the question"
   var bank = bank_of(questions)
   first = bank.book(march(9), brief_for(ada, [graphs], minutes: 30), [maze], march(2))
   second = bank.book(march(8), brief_for(bo, [graphs]), [labyrinth], march(2))
-  expect impacts(bank, [maze.id]).map(it => (it.session.id, it.options)) == [(first, [[routes]])]
+  expect impacts(bank, [maze.id]).map(it => (it.session.id, it.found.options))
+    == [(first, [[routes]])]
   expect impacts(bank, [maze.id, labyrinth.id]).map(it => it.session.id) == [second, first]
   bank.catch_up(march(9))
   expect impacts(bank, [maze.id]).is_empty()
@@ -108,7 +112,7 @@ test "what's left of a family that has leaked is offered last" {
   var bank = bank_of(questions[..3])
   bank.retire([maze.id], Retirement { reason: :leaked, at: march(2) }, Map())
   expect fresh_questions(bank, brief_for(ada, [graphs])) == [routes, labyrinth]
-  expect replacements(bank, brief_for(ada, [graphs]), [tree_query], tree_query)
+  expect replacements(bank, brief_for(ada, [graphs]), [tree_query], tree_query).options
     == [[routes], [labyrinth]]
 }
 
@@ -163,11 +167,24 @@ test "the replacements are every single one, nearest first, or else one of sever
     brief = brief_for(ada, [graphs, sql], minutes: minutes)
     possible = slow_replacements(all, brief, kept, outgoing)
     singles = possible.filter(option => option.size == 1)
-    listed = replacements(bank, brief, [kept, outgoing], outgoing)
+    listed = replacements(bank, brief, [kept, outgoing], outgoing).options
     expect listed.all(option => possible.has(option.sorted_by(it => Int(it.id))))
     expect listed.size == if singles.is_empty() { min(possible.size, 1) } else { singles.size }
     expect singles.all(option => listed.has(option))
     distances = listed.map(option => (option[0].difficulty - outgoing.difficulty).abs())
     expect distances == distances.sorted()
   }
+}
+
+test "a search for replacements says that it gave up, and only when it did" {
+  bank = tangled_bank()
+  (brief, set) = (bank.schedule.sessions[0].brief, bank.schedule.sessions[0].questions)
+  expect replacements(bank, brief, set, set[0]) == Replacements { options: [], gave_up: true }
+  expect replacements(bank, Brief { ..brief, minutes: 20 }, set, set[0])
+    == Replacements { options: [] }
+
+  // This group would have done: the last question, and a variant of each other family.
+  ids = [92] + List.filled_by(8, at => 14 + 11 * at)
+  group = ids.map(id => bank.catalog.entries[QuestionId(id)].question)
+  expect brief.allows(group) and uncovered(brief.skills, group).is_empty()
 }

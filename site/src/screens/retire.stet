@@ -133,7 +133,7 @@ view ImpactCard(impact: Impact, chosen: List<Question>, on.pick: List<Question>)
         <del>{impact.outgoing.title}</del>
       </small>
     </div>
-    for rank, option in impact.options key option.map(it => it.id) {
+    for rank, option in impact.found.options key option.map(it => it.id) {
       if rank >= options_shown and option != chosen { continue }
       <label>
         <input
@@ -152,7 +152,9 @@ view ImpactCard(impact: Impact, chosen: List<Question>, on.pick: List<Question>)
         </span>
       </label>
     }
-    if impact.options.is_empty() {
+    if impact.found.gave_up {
+      <p>{words.gave_up}</p>
+    } else if impact.found.options.is_empty() {
       <p>"No replacement fits this session."</p>
     } else {
       <label>
