@@ -1,4 +1,6 @@
+import json
 import test_tabs { BrowserTab, css, open_tab, role }
+import ../rules/helpers { bank_of, graphs, sql, variant }
 
 with test_tabs
 
@@ -148,4 +150,15 @@ test "a link asks before it throws away a set that was changed by hand" {
   expect tab.address() == "/sessions/new" and tab.texts(css("h3")) == ["Login throttle"]
   tab.click("Book this session")
   expect tab.address() == "/sessions/14" and tab.browser_messages().size == 1
+}
+
+test "a set that's longer than any session isn't blamed on its families" {
+  tab = open_tab("/backup")
+  bank = bank_of([variant(1, 1, [graphs], minutes: 800), variant(2, 2, [sql], minutes: 800)])
+  tab.store(:unsent, "bank", json.encode(bank))
+  tab.visit("/sessions/new?returning=4")
+  for skill in ["Graphs", "SQL"] { tab.click(role(:checkbox, skill)) }
+  expect tab.texts(css(".no-set p"))
+    == ["The shortest set that covers these skills takes 1600 minutes."]
+  expect tab.count(css(".no-set button")) == 0
 }
