@@ -56,3 +56,11 @@ test "ten skills among 300 questions are well within the limit on steps" {
   expect find_set(pool, skills, least, steps: max_steps / 10) is not none
   expect find_set(pool, skills, least - 1, steps: max_steps / 10) is none
 }
+
+test "the shortest set is found, however long its questions are" (seed: u32) {
+  var rng = random.new(seed)
+  pool =
+    random_pool(seed, 7, 4, 5).map(it => Question { ..it, minutes: 1 + rng.below(max_minutes) })
+  skills = List.filled_by(4, id => SkillId(id))
+  expect least_minutes(pool, skills) == slow_least_minutes(pool, skills)
+}
