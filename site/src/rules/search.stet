@@ -55,7 +55,7 @@ spec fn takes_at_least(pool: [Question], skills: [SkillId], minutes: Int) -> Boo
 pub fn least_minutes(pool: [Question], skills: [SkillId]) -> Int? {
   shortest_first = pool.sorted_by(question => question.minutes)
   var search = Search { whole_pool: pool, steps_left: max_steps }
-  var least = total_minutes(try search.cover(shortest_first, skills, max_minutes))
+  var least = total_minutes(try search.cover(shortest_first, skills, total_minutes(pool)))
   while search.cover(shortest_first, skills, least - 1) is some(set) { least = total_minutes(set) }
   least
 }

@@ -101,10 +101,7 @@ view Planner(returning: Int? = none) at "/sessions/new" in Layout {
             questions={questions}
             on.change={@hand_picked = value}
           />
-          :no_set(shortfall) => <NoSet
-            shortfall={shortfall}
-            on.lengthen={@minutes = Minutes.of(value)}
-          />
+          :no_set(shortfall) => <NoSet shortfall={shortfall} on.lengthen={@minutes = value}/>
         }
         <Funnel brief={brief}/>
       } else {
@@ -133,7 +130,7 @@ fn brief_of(
   }
 }
 
-view NoSet(shortfall: Shortfall, on.lengthen: Int) {
+view NoSet(shortfall: Shortfall, on.lengthen: Minutes) {
   <div class="card stack no-set" role="status">
     <h2>"No set was found"</h2>
     match shortfall {
@@ -142,7 +139,9 @@ view NoSet(shortfall: Shortfall, on.lengthen: Int) {
       </p>
       :needs_minutes(least) => {
         <p>"The shortest set that covers these skills takes {least} minutes."</p>
-        <div><button on.click={on.lengthen(least)}>"Make it {least} minutes"</button></div>
+        if Minutes.of(least) is some(length) {
+          <div><button on.click={on.lengthen(length)}>"Make it {least} minutes"</button></div>
+        }
       }
       :too_few_families => <p>
         "Covering these skills would take two variants of one family. Require fewer, or write a new family."
