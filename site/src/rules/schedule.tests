@@ -51,3 +51,15 @@ test "a booking can't be handed to another candidate" {
   for_bo = Session { ..schedule.sessions[0], brief: brief_for(bo, [graphs]) }
   expect schedule.amend(for_bo) fails :changed_elsewhere
 }
+
+test "a booking can't be moved to another band, or lose a required skill" {
+  var schedule = Schedule()
+  _ = schedule.book(march(2), for_ada, [maze])
+  booked = copy schedule.sessions[0]
+  harder = variant(4, 3, [graphs], difficulty: 8)
+  changed = each(
+    Session { ..booked, brief: Brief { ..for_ada, band: :hard }, questions: [harder] },
+    Session { ..booked, brief: Brief { ..for_ada, skills: [sql] }, questions: [joins] },
+  )
+  expect schedule.amend(changed) fails :changed_elsewhere
+}
