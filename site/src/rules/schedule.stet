@@ -37,13 +37,15 @@ pub spec fn keeps_history(before: Schedule, after: Schedule) -> Bool {
   }
 }
 
-// A booking stays its candidate's until it's held, with the questions that it had. Every other
-// session stays just as it is, so one that counts goes on counting.
+// A booking keeps its candidate, its band and its required skills, and is held with the questions
+// that it had. Every other session stays just as it is, so one that counts goes on counting.
 pub spec fn forgets_nothing(before: Schedule, after: Schedule) -> Bool {
   before.sessions.size <= after.sessions.size and every at, was in before.sessions {
     now = after.sessions[at]
     if was.status == :booked {
       now.brief.candidate == was.brief.candidate
+        and now.brief.band == was.brief.band
+        and now.brief.skills == was.brief.skills
         and (now.status == :booked or (now.status == :held and now.questions == was.questions))
     } else {
       now == was
