@@ -122,7 +122,15 @@ pub fn Schedule.amend(edit self, session: Session) {
 
   was = @get(session.id) else fail Refusal.gone
   if was.status != :booked or session.status != :booked { fail Refusal.not_booked }
-  if session.brief.candidate != was.brief.candidate { fail Refusal.changed_elsewhere }
+
+  // Of its brief, only the interviewer and the length may change.
+  allowed = Brief {
+    ..was.brief,
+    interviewer: session.brief.interviewer,
+    minutes: session.brief.minutes,
+  }
+
+  if session.brief != allowed { fail Refusal.changed_elsewhere }
   @check_booking(session)
   @sessions[Int(session.id) - 1] = session
 }
