@@ -5,7 +5,7 @@ import time { Date, TimeOfDay }
 import unicode
 import widgets/combobox
 import ../dates
-import ../rules/directory { Person, is_same_name }
+import ../rules/directory { Person, is_same_name, name_key }
 import ../rules/ids { CandidateId, InterviewerId, SessionId }
 import ../rules/session { Brief }
 import ../store
@@ -66,19 +66,21 @@ pub view CandidateField(edit chosen: CandidateId?) {
 
 fn named(name: Str) -> List<CandidateId> {
   people = store.bank.directory.candidates
-  people.keys().filter(id => is_same_name(people[id].name, name))
+  key = name_key(name)
+  people.keys().filter(id => name_key(people[id].name) == key)
 }
 
 fn choices(typed: Str) -> List<Choice> {
+  namesakes = named(typed)
   var people = store.bank.directory.candidates.map((id, person) => (id, person))
-  people.retain(((_, person)) => {
-    is_same_name(person.name, typed) or text_search.contains("{person.name} {person.email}", typed)
+  people.retain(((id, person)) => {
+    namesakes.has(id) or text_search.contains("{person.name} {person.email}", typed)
   })
 
   locale.sort_by(edit people, ((_, person)) => person.name)
   people.truncate(max_matches)
   var found = people.map(((id, person)) => Choice.known(id, person))
-  if not typed.is_empty() and named(typed).is_empty() { found.push(:newcomer(typed)) }
+  if not typed.is_empty() and namesakes.is_empty() { found.push(:newcomer(typed)) }
   found
 }
 
