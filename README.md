@@ -18,7 +18,8 @@ The first visit opens an example bank.
 - **Maintain** questions, variants, skills, candidates and training from their screens, and record
   sessions that were held without a booking. Ctrl+K finds any question or person.
 - **Backup** downloads the bank, restores one, or starts an empty one. The bank lives only in this
-  browser, which has room for about 5 MB. One with 600 questions and 2,000 sessions took 3 MB.
+  browser, which has room for about 5 MB. One with 600 questions and 2,000 sessions took 3 MB. A
+  saved bank that can't be read can be downloaded there as it is.
 
 ## Open questions about the spec
 
@@ -27,6 +28,15 @@ The first visit opens an example bank.
   and a variant can then be added by hand.
 - *Is training on a question or on a family?* Here it's on a question, which is the stricter
   reading. One tick trains someone on all of a family's present variants.
+- *Should unticking a family also end the training on its retired variants?* Here it doesn't, so a
+  variant that's brought back can be offered to that interviewer again.
+- *Should a session count as held with nobody saying so?* Here it does, from its start time. So if a
+  device's clock is set ahead, the bookings that it passes are held for good, and have to be called
+  off and booked again. The alternative is to ask for each, and treat it as seen meanwhile.
+- *Should restoring an older backup keep the sessions held since?* Here it doesn't, so their
+  families are offered to those candidates again. The alternative is to merge, or to refuse.
+- *Is a known name with a new email address the same candidate?* Here it can be added as someone
+  else, with no warning, and so can a name that differs by an accent. All is then new to them.
 
 ## The rules, and how they're checked
 
@@ -45,7 +55,7 @@ store.stet. None says that the code never panics, or what a screen draws.
 - The additions are all the questions that may be offered, are of another family, and fit the time.
 - A replacement is of another family, fits the time, shares a skill with the old question, and leaves
   covered each required skill that it tested. Every single question that would do is listed. If it
-  takes several, one such group is listed, unless the search gives up.
+  takes several, one such group is listed, or else the answer says that the search gave up.
 - A retirement's preview has just the booked sessions that ask a retiring question, each with those
   replacements.
 
@@ -53,7 +63,8 @@ store.stet. None says that the code never panics, or what a screen draws.
 
 - Booking or recording a session adds just that session, and its families then count as met.
 - Only calling a session off makes the bank forget it. That changes just its status, and the page
-  asks first. A booking's questions can be changed until it starts, but not its candidate.
+  asks first. A booking's questions can be changed until it starts, but not its candidate, its band
+  or its required skills.
 - Whatever is edited later, a booked question stays new to its candidate, in its band, in its latest
   wording, unretired and within its interviewer's training, and its session stays within its time.
   This holds because each change that could break it is checked at run time, and refused if it would.
@@ -63,6 +74,8 @@ store.stet. None says that the code never panics, or what a screen draws.
   time, even if the page's timer hasn't noticed yet.
 - A session that's recorded afterward gets the wording that the bank had at its start time. Its
   titles, skills and difficulties are the present ones.
+- A new variant joins its source's family. Any other new question joins the family that it names,
+  which is new only if none has that name. Which names count as the same is only tested.
 - A new person or skill gets an id that's free, and the next id of a question or a family is free too.
   Every person and required skill of a session is in the directory, and each question that it asked is
   in the catalog, in the same family.
@@ -74,14 +87,17 @@ store.stet. None says that the code never panics, or what a screen draws.
   a session has been added, has started or has had its questions changed since.
 - The device's clock is trusted. If it's wrong, sessions start and rewordings are dated at the wrong
   time.
-- The search gives up after 20,000 steps, and a swap or a retirement then lists no replacement. That
+- Only a change that goes through the bank's methods is proved to keep every booking. Of any other
+  that a screen might pass to `store.change`, what's proved is that it spares those that have started.
+- The search gives up after 20,000 steps, and the screen then says so and lists nothing. That
   it doesn't give up on an ordinary bank is only tested.
 
 ### Checked at run time
 
 A backup, or the bank that's saved in the browser, is checked as it's read. It's turned down whole if
-a booking breaks the rules above, if the next id isn't free, or if it mentions something that it
-lacks. A backup can still be edited in ways that keep those rules, such as a past session's wording.
+a booking breaks the rules above, if the next id isn't free, or if it lacks a person, a question or
+a skill that a session requires or the catalog mentions. A backup can still be edited in ways that
+keep those rules, such as a past session's wording or the skills of what it asked.
 
 ### Only tested
 
@@ -90,6 +106,8 @@ lacks. A backup can still be edited in ways that keep those rules, such as a pas
 - Editing a question can't take a required skill from a booked session.
 - The order of the offers, and the reason that's given when there's no set.
 - Counting the stock, spotting a person who's entered twice, what Undo brings back, and saving.
+- A form doesn't save over what another tab has changed since it was opened, and the planner books
+  the candidate whose name it shows.
 - All that the screens show, and that they pass the rules what was chosen.
 
 ## Choices that the spec left open
@@ -103,7 +121,11 @@ lacks. A backup can still be edited in ways that keep those rules, such as a pas
   marked "Needs a question".
 - A skill is short when a band has fewer families than the skill's target. A family counts if it has
   an unretired question there that someone is trained on.
-- Two people can share a name only if their email addresses differ.
+- Two people can share a name only if their email addresses differ, and lists then show those.
+  Capitals, kinds of space and invisible marks don't make a different name.
+- Leaving a changed form, a set that was picked by hand, or a retirement's note or choices asks
+  first. So does closing a tab that couldn't save. The planner's other fields go without a question,
+  and ticking a skill starts the set afresh.
 - A question can't change family or be deleted, and nothing that a session refers to can be removed.
 - Sessions that overlap get a warning, and can still be booked.
 - Tabs follow each other's changes, but if two save within a few milliseconds, one may be lost.

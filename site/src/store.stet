@@ -37,7 +37,8 @@ task keep_time {
 
 pub fn example_bank() -> Bank { example.build(dates.midnight_before(Clock.now())) }
 
-// Returns the text of a bank that can't be read. At the next save, the slot moves it to another key.
+// Returns the text of a bank that can't be read. At the next save, the slot moves it to another
+// key.
 pub fn unread_text() -> Text? {
   Storage.get(:unsent, if @is_unreadable { "bank" } else { "bank.unread" })
 }

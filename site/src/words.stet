@@ -8,7 +8,8 @@ import ./rules/refusal { Refusal }
 import ./rules/session { Session }
 import ./store
 
-pub const gave_up = "No single question fits, and there were too many combinations of several to try."
+pub const gave_up =
+  "No single question fits, and there were too many combinations of several to try."
 
 pub fn candidate_of(session: Session) -> Text {
   store.bank.directory.candidate_name(session.brief.candidate)

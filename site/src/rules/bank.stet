@@ -32,8 +32,8 @@ pub spec fn allows_bookings(catalog: Catalog, schedule: Schedule) -> Bool {
   }
 }
 
-// Every person and skill is in the directory. What a session asked is in the catalog, and in the
-// same family there, or else it could be offered to that candidate again.
+// The people and skills of every brief and entry are in the directory. What a session asked is in
+// the catalog, and in the same family there, or else it could be offered to that candidate again.
 pub spec fn has_all_it_mentions(
   directory: Directory,
   catalog: Catalog,

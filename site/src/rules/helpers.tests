@@ -60,7 +60,9 @@ pub fn bank_of(questions: [Question]) -> Bank {
 pub fn tangled_bank() -> Bank {
   var bank = bank_of([])
   var skills: List<SkillId> = [graphs, sql, design]
-  for n in 4..=10 { skills.push(bank.save_skill(none, Skill { name: "Skill {n}", target: 2 })) }
+  for n in 4..=10 {
+    skills.push(bank.save_skill(none, Skill { name: "Skill {n}", target: 2 }))
+  }
 
   var questions: List<Question> = [variant(1, 1, skills)]
   for family in 2..=10 {
