@@ -3,7 +3,7 @@ import json { Json }
 import ./catalog {
   Catalog, Retirement, is_family_named, keeps_wordings, only_retires, rewords_from,
 }
-import ./directory { Directory, Person, Skill, is_saved }
+import ./directory { Directory, Person, Skill, is_saved, look_alike }
 import ./ids { CandidateId, FamilyId, InterviewerId, QuestionId, SessionId, SkillId }
 import ./question { Question, uncovered }
 import ./refusal { Refusal }
@@ -20,6 +20,7 @@ pub type Bank {
   claim every method { keeps_history(old @schedule, @schedule) }
   // Only calling a session off can make the bank forget it.
   claim every method except [call_off] { forgets_nothing(old @schedule, @schedule) }
+  claim every method { adds_no_look_alike(old @directory, @directory) }
   claim every pub method except [save_question] { keeps_wordings(old @catalog, @catalog) }
   claim every method {
     if fails { identical(self, old self) }
@@ -46,6 +47,14 @@ pub spec fn has_all_it_mentions(
     and every session in schedule.sessions {
       every asked in session.questions { catalog.family_of(asked.id) == asked.family }
     }
+}
+
+// No new candidate's name looks like that of one who was already there.
+pub spec fn adds_no_look_alike(before: Directory, after: Directory) -> Bool {
+  every id, person in after.candidates {
+    before.candidates.has(id)
+      or every _, other in before.candidates { not look_alike(other.name, person.name) }
+  }
 }
 
 // A bank that's read from storage or a backup is tested against the claims on its types.

@@ -1,5 +1,6 @@
 // The skills and the people that questions and sessions refer to.
 import json { Json }
+import text_search
 import unicode
 import ./ids { CandidateId, InterviewerId, SkillId }
 import ./refusal { Refusal }
@@ -141,4 +142,21 @@ pub fn is_same_name(a: Str, b: Str) -> Bool { name_key(a) == name_key(b) }
 pub fn name_key(name: Str) -> Text {
   seen = unicode.split_where(name, unicode.is_default_ignorable).join("")
   unicode.words(unicode.name_key(seen)).join(" ")
+}
+
+// Whether two names have the same words in any order, ignoring capitals, accents and punctuation.
+pub fn look_alike(a: Str, b: Str) -> Bool {
+  others = readings(b)
+  readings(a).any(words => others.has(words))
+}
+
+// Punctuation parts the words of "Okafor,Amara", but not those of "O'Brien", and "Jean-Luc" is
+// written both ways. So this returns a name's words, sorted, for each way to read it.
+fn readings(name: Str) -> List<Text> {
+  plain = text_search.fold(name_key(name))
+  [(plain, ""), (plain, " "), (plain.replace("'", ""), " ")].map(((text, gap)) => {
+    unicode.words(unicode.split_where(text, unicode.is_punctuation_or_symbol).join(gap))
+      .sorted()
+      .join(" ")
+  })
 }

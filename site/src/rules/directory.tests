@@ -33,6 +33,44 @@ test "names are the same if they read the same, and only then" (
   expect not is_same_name(pasted, "Zoë Kin") and not is_same_name(pasted, "ZoëKing")
 }
 
+type Word = Int where 0 <= it < 6
+type Spelling = Int where 0 <= it < 4
+type Gap = Int where 0 <= it < 5
+
+// Each row has four ways to write one word.
+const spellings: List<List<Text>> = [
+  ["Sofia", "Sofía", "SOFI\u{301}A", "(sofia)"],
+  ["Sofie", "Sofié", "SOFIE", "“Sofie”"],
+  ["O'Brien", "O’Brien", "OBrien", "o\u{2bc}brien"],
+  ["Nguyen", "Nguyễn", "NGUYỄN", "Ngu\u{200b}yen"],
+  ["Lukasz", "Łukasz", "ŁUKASZ", "Lukasz."],
+  ["Ольга", "ОЛЬГА", "О\u{301}льга", "«ольга»"],
+]
+
+const gaps: List<Text> = [" ", ", ", ",", "-", "\u{a0}– "]
+
+fn write_name(parts: [(Word, Spelling, Gap)]) -> Text {
+  parts.map(((word, spelling, gap)) => spellings[word][spelling] + gaps[gap]).join("")
+}
+
+test "names look alike if they have the same words, and only then" (
+  parts: List<(Word, Spelling, Gap)>,
+  other: Word,
+) {
+  words = parts.map(part => part.0)
+  plain = words.sorted().map(word => spellings[word][0]).join(" ")
+  expect look_alike(write_name(parts), plain) and look_alike(plain, write_name(parts))
+  expect not look_alike(write_name(parts), "{plain} {spellings[other][0]}")
+  if words.first() is some(first) {
+    expect look_alike(write_name([(other, 0, 0)] + parts[1..]), plain) == (other == first)
+  }
+}
+
+test "punctuation inside a name can be left out, or written as a space" {
+  expect look_alike("Jean-Luc O'Brien", each("JeanLuc OBrien", "Jean Luc O Brien"))
+  expect not look_alike("Anna Maria", "Ann Amaria")
+}
+
 test "namesakes are told apart by their addresses" {
   var directory = Directory()
   first = directory.save_candidate(none, Person { name: "Wei Li", email: "wei@example.com" })
