@@ -21,6 +21,14 @@ The first visit opens an example bank.
   browser, which has room for about 5 MB. One with 600 questions and 2,000 sessions took 3 MB. A
   saved bank that can't be read can be downloaded there as it is.
 
+## Rules that the owner has settled
+
+- **No candidate is added beside a look-alike unless staff have said that it's someone else.** Two
+  names look alike if they have the same words in any order, ignoring capitals, accents and
+  punctuation. Staff are shown each look-alike first, and can choose one, add someone else, or
+  cancel. Names can't settle who someone is: a nickname, a misspelling, an initial, a middle name
+  or a changed surname isn't noticed, and all is then new to that person. Renaming asks nothing.
+
 ## Open questions about the spec
 
 - *May a question be replaced by another variant of its own family?* Here it may not, since the
@@ -35,8 +43,6 @@ The first visit opens an example bank.
   off and booked again. The alternative is to ask for each, and treat it as seen meanwhile.
 - *Should restoring an older backup keep the sessions held since?* Here it doesn't, so their
   families are offered to those candidates again. The alternative is to merge, or to refuse.
-- *Is a known name with a new email address the same candidate?* Here it can be added as someone
-  else, with no warning, and so can a name that differs by an accent. All is then new to them.
 
 ## The rules, and how they're checked
 
@@ -76,6 +82,9 @@ store.stet. None says that the code never panics, or what a screen draws.
   titles, skills and difficulties are the present ones.
 - A new variant joins its source's family. Any other new question joins the family that it names,
   which is new only if none has that name. Which names count as the same is only tested.
+- Only the question about look-alikes can add a candidate beside one, and only by ruling out each
+  that's in the bank by then. Which names look alike is only tested, and so is that the question
+  shows those that it rules out and waits for an answer.
 - A new person or skill gets an id that's free, and the next id of a question or a family is free too.
   Every person and required skill of a session is in the directory, and each question that it asked is
   in the catalog, in the same family.

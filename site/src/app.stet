@@ -1,6 +1,7 @@
 // Unseen is a bank of interview questions. Each file in screens/ gives its own address.
 import widgets/dialog
 import ./layout { Layout }
+import ./parts/look_alikes
 import ./parts/notices { NotFound }
 import ./rules/bank { Bank, change_at }
 import ./screens/backup
@@ -20,6 +21,9 @@ import ./store
 
 claim before store.replace_bank(_, _) { dialog.confirm returned true }
 claim before Bank.call_off(_, _, _) { dialog.confirm returned true }
+
+// Only the question that shows the look-alikes can add a candidate beside them.
+claim never uses Bank.add_someone_else except [look_alikes.LookAlikes]
 
 claim before change_at(_, now, _) {
   any Clock.now returned time { time == now }

@@ -63,6 +63,7 @@ pub fn explain(refusal: Refusal) -> Text {
     :name_taken(name) => "There's already one called {name}."
     :same_person(name) =>
       "{name} is already here. If this is someone else, give each their own email address."
+    :look_alike => "Someone else has a name like that. Check that it isn't them."
     :no_family => "Choose a family, or name a new one."
     :no_title => "Give the question a title."
     :no_wording => "Write the question's wording."

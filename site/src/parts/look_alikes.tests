@@ -1,4 +1,6 @@
+import json
 import test_tabs { BrowserTab, css, open_tab, role }
+import ../rules/bank { Bank }
 
 with test_tabs
 
@@ -16,25 +18,30 @@ fn shown(tab: BrowserTab) -> List<Text> { tab.texts(css(".look-alikes :is(b, sma
 
 fn answer(tab: BrowserTab, button: Str) { tab.click(css(".look-alikes button", text: button)) }
 
-fn count_candidates() -> Int { open_tab("/candidates").count(css(".row-link")) }
+fn count_candidates(tab: BrowserTab) -> Int {
+  saved = tab.stored(:unsent, "bank") else panic("nothing was saved")
+  json.decode<Bank>(saved).directory.candidates.size
+}
 
 const amara: List<Text> = ["Amara Okafor", "okafor@example.com · 2 sessions held"]
 
 test "a known name with a new address is added only as someone else" {
+  set_time_limit(120s)
   tab = add_candidate("Amara Okafor", "amara@new.example")
-  expect shown(tab) == amara and count_candidates() == 8
+  expect shown(tab) == amara and count_candidates(tab) == 8
   (button, count, address) = each(
     ("Cancel", 8, "/candidates"),
     ("Choose", 8, "/candidates/11"),
     ("This is someone else", 9, "/candidates"),
   )
   answer(tab, button)
-  expect shown(tab).is_empty() and count_candidates() == count and tab.address() == address
+  expect shown(tab).is_empty() and count_candidates(tab) == count and tab.address() == address
   expect tab.is_visible("Full name") == (button == "Cancel") and tab.browser_messages().is_empty()
 }
 
 test "a name that shares just one word is added with no question" {
-  expect shown(add_candidate("Amara Okoro", "")).is_empty() and count_candidates() == 9
+  tab = add_candidate("Amara Okoro", "")
+  expect shown(tab).is_empty() and tab.count(css(".row-link")) == 9
 }
 
 test "a returning candidate who's chosen in the planner isn't offered what she has seen" {
@@ -45,7 +52,7 @@ test "a returning candidate who's chosen in the planner isn't offered what she h
   answer(tab, "Choose")
   tab.type("Interviewer", "Inés Duarte")
   tab.click(role(:checkbox, "SQL"))
-  expect tab.value("Candidate") == "Amara Okafor" and count_candidates() == 8
+  expect tab.value("Candidate") == "Amara Okafor" and count_candidates(tab) == 8
   [offered] = tab.texts(css("h3")) else panic("one question should cover SQL")
   tab.click("Swap {offered}")
   titles = tab.texts(css(".option b")) + [offered]
@@ -54,6 +61,7 @@ test "a returning candidate who's chosen in the planner isn't offered what she h
 }
 
 test "a name that differs by an accent is asked about while a past session is recorded" {
+  set_time_limit(120s)
   tab = open_tab("/sessions")
   tab.click("Record a past session")
   tab.type(css("#candidate"), "Sofía Rossi")
@@ -65,7 +73,7 @@ test "a name that differs by an accent is asked about while a past session is re
     ("This is someone else", 9, "Sofía Rossi"),
   )
   answer(tab, button)
-  expect count_candidates() == count and tab.value(css("#candidate")) == name
+  expect count_candidates(tab) == count and tab.value(css("#candidate")) == name
   tab.type(css("dialog select"), "Theo Park")
   tab.type("Date", "2027-02-01")
   tab.type("Time", "09:30")
@@ -77,4 +85,27 @@ test "a name that differs by an accent is asked about while a past session is re
   } else {
     expect tab.texts(css("h1")) == ["Session with {name}"]
   }
+}
+
+test "Escape closes the question, and leaves the form that asked it" {
+  tab = open_tab("/sessions")
+  tab.click("Record a past session")
+  tab.type(css("#candidate"), "Rossi Sofia")
+  tab.click("Add “Rossi Sofia” as a new candidate")
+  tab.press("escape")
+  expect tab.count(role(:dialog)) == 1 and tab.value(css("#candidate")) == "Rossi Sofia"
+  expect count_candidates(tab) == 8
+}
+
+test "a look-alike that another tab has just added is shown before anyone else is added" {
+  tab = add_candidate("Amara Okafor", "amara@new.example")
+  saved = tab.stored(:unsent, "bank") else panic("nothing was saved")
+  with_another =
+    saved.replace(`"Noah Fischer","email":"fischer@example.com"`, `"Okafor, Amara","email":""`)
+  tab.store(:unsent, "bank", with_another, is_heard: false)
+  answer(tab, "This is someone else")
+  expect shown(tab) == amara + ["Okafor, Amara", "No email address · 0 sessions held"]
+  expect count_candidates(tab) == 8
+  answer(tab, "This is someone else")
+  expect count_candidates(tab) == 9
 }

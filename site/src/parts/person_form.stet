@@ -1,9 +1,11 @@
+import router
 import unicode
 import ../rules/directory { Person }
 import ../rules/ids { CandidateId, InterviewerId }
 import ../rules/refusal { Refusal, check_unchanged }
 import ../store
 import ./form_dialog { FormDialog }
+import ./look_alikes { LookAlikes }
 
 // Someone with no id is new.
 pub type Who = candidate(CandidateId?) | interviewer(InterviewerId?)
@@ -13,17 +15,22 @@ pub view PersonForm(title: Str, who: Who, person: Person = Person { name: "" }, 
   var name = person.name
   var email = person.email
   var problem: Refusal? = none
+  var in_doubt: Person? = none
 
   fn save() {
-    save_person(who, @opened, Person {
-      name: unicode.trim(@name),
-      email: unicode.trim(@email),
-    }) catch refusal {
-      @problem = refusal
+    entered = Person { name: unicode.trim(@name), email: unicode.trim(@email) }
+    @problem = none
+    save_person(who, @opened, entered) catch refusal {
+      if refusal == :look_alike { @in_doubt = entered } else { @problem = refusal }
       return
     }
 
     on.close()
+  }
+
+  fn show_candidate(id: CandidateId) {
+    on.close()
+    router.push("/candidates/{Int(id)}")
   }
 
   <FormDialog
@@ -36,6 +43,14 @@ pub view PersonForm(title: Str, who: Who, person: Person = Person { name: "" }, 
     <label>"Full name" <input autofocus value={edit @name}/></label>
     <label>"Email address" <input type="email" placeholder="Optional" value={edit @email}/></label>
   </FormDialog>
+  if @in_doubt is some(newcomer) {
+    <LookAlikes
+      person={newcomer}
+      on.choose={show_candidate(value)}
+      on.add={on.close()}
+      on.close={@in_doubt = none}
+    />
+  }
 }
 
 fn save_person(who: Who, opened: Person, person: Person) {

@@ -10,6 +10,7 @@ import ../rules/ids { CandidateId, InterviewerId, SessionId }
 import ../rules/session { Brief }
 import ../store
 import ../words
+import ./look_alikes { LookAlikes }
 import ./notices { show_refusal }
 
 type Choice = known(CandidateId, Person) | newcomer(Text)
@@ -19,6 +20,7 @@ const max_matches = 30
 // Finds a returning candidate by name or address, or adds a new one.
 pub view CandidateField(edit chosen: CandidateId?) {
   var typed = @chosen.map(id => store.bank.directory.candidate_name(id)) else ""
+  var in_doubt: Person? = none
 
   live chosen_name = @chosen.map(id => store.bank.directory.candidate_name(id))
 
@@ -37,9 +39,25 @@ pub view CandidateField(edit chosen: CandidateId?) {
 
   fn pick(choice: Choice) {
     match choice {
-      :known(id, person) => (@chosen, @typed) = (id, person.name)
-      :newcomer(name) => (@chosen, @typed) = (add_candidate(name), name)
+      :known(id, _) => choose(id)
+      :newcomer(name) => add_candidate(Person { name })
     }
+  }
+
+  fn choose(id: CandidateId) {
+    (@chosen, @typed) = (id, store.bank.directory.candidate_name(id))
+  }
+
+  fn add_candidate(person: Person) {
+    id = store.change(
+      "{person.name} was added.",
+      (edit bank, _) => bank.save_candidate(none, person),
+    ) catch refusal {
+      if refusal == :look_alike { @in_doubt = person } else { show_refusal(refusal) }
+      return
+    }
+
+    choose(id)
   }
 
   <div class="field">
@@ -62,6 +80,14 @@ pub view CandidateField(edit chosen: CandidateId?) {
       }
     </combobox.Combobox>
   </div>
+  if @in_doubt is some(newcomer) {
+    <LookAlikes
+      person={newcomer}
+      on.choose={choose(value)}
+      on.add={choose(value)}
+      on.close={@in_doubt = none}
+    />
+  }
 }
 
 fn named(name: Str) -> List<CandidateId> {
@@ -82,15 +108,6 @@ fn choices(typed: Str) -> List<Choice> {
   var found = people.map(((id, person)) => Choice.known(id, person))
   if not typed.is_empty() and namesakes.is_empty() { found.push(:newcomer(typed)) }
   found
-}
-
-fn add_candidate(name: Str) -> CandidateId? {
-  store.change("{name} was added.", (edit bank, _) => bank.save_candidate(none, Person {
-    name,
-  })) catch refusal {
-    show_refusal(refusal)
-    return none
-  }
 }
 
 pub view InterviewerField(edit chosen: InterviewerId?) {

@@ -20,7 +20,7 @@ pub type Bank {
   claim every method { keeps_history(old @schedule, @schedule) }
   // Only calling a session off can make the bank forget it.
   claim every method except [call_off] { forgets_nothing(old @schedule, @schedule) }
-  claim every method { adds_no_look_alike(old @directory, @directory) }
+  claim every method except [add_someone_else] { adds_no_look_alike(old @directory, @directory) }
   claim every pub method except [save_question] { keeps_wordings(old @catalog, @catalog) }
   claim every method {
     if fails { identical(self, old self) }
@@ -340,6 +340,18 @@ pub fn Bank.save_candidate(edit self, id: CandidateId?, person: Person) -> Candi
   }
 
   @directory.save_candidate(id, person)
+}
+
+// Adds a candidate who, staff have said, is none of those in `ruled_out`.
+pub fn Bank.add_someone_else(edit self, person: Person, ruled_out: [Person]) -> CandidateId {
+  claim if succeeds {
+    is_saved(old @directory.candidates, @directory.candidates, none, person, result)
+      and every _, other in old @directory.candidates {
+        not look_alike(other.name, person.name) or ruled_out.has(other)
+      }
+  }
+
+  @directory.save_candidate(none, person, ruled_out: ruled_out)
 }
 
 pub fn Bank.save_interviewer(edit self, id: InterviewerId?, person: Person) -> InterviewerId {

@@ -52,6 +52,10 @@ pub fn Directory.interviewer_name(self, id: InterviewerId) -> Text {
   @interviewers.get(id)?.name else unknown
 }
 
+pub fn Directory.look_alikes(self, name: Str) -> List<(CandidateId, Person)> {
+  @candidates.map((id, person) => (id, person)).filter(((_, it)) => look_alike(it.name, name))
+}
+
 // `record` went under `id`, or if that's none, under an id that was free. The rest are as they
 // were.
 pub spec fn is_saved<Id: Key + Copy + Owned, Record: Equal + Copy + Owned>(
@@ -83,10 +87,23 @@ pub fn Directory.save_skill(edit self, id: SkillId?, skill: Skill) -> SkillId {
   saved
 }
 
-pub fn Directory.save_candidate(edit self, id: CandidateId?, person: Person) -> CandidateId {
+// `ruled_out` has the candidates that staff have said a new one isn't.
+pub fn Directory.save_candidate(
+  edit self,
+  id: CandidateId?,
+  person: Person,
+  ruled_out: [Person] = [],
+) -> CandidateId {
   claim if succeeds { is_saved(old @candidates, @candidates, id, person, result) }
+  claim every other, _ in @candidates {
+    (old @candidates).has(other) or (succeeds and id is none and other == result)
+  }
 
   check_person(@candidates, id, person)
+  if id is none and not @look_alikes(person.name).all(((_, other)) => ruled_out.has(other)) {
+    fail Refusal.look_alike
+  }
+
   saved = id else CandidateId(@next_id())
   @candidates[saved] = person
   saved

@@ -73,9 +73,20 @@ test "punctuation inside a name can be left out, or written as a space" {
 
 test "namesakes are told apart by their addresses" {
   var directory = Directory()
-  first = directory.save_candidate(none, Person { name: "Wei Li", email: "wei@example.com" })
-  second = directory.save_candidate(none, Person { name: "Wei Li", email: "li@example.com" })
+  wei = Person { name: "Wei Li", email: "wei@example.com" }
+  namesake = Person { name: "Wei Li", email: "li@example.com" }
+  first = directory.save_candidate(none, wei)
+  expect directory.save_candidate(none, namesake) fails :look_alike
+  second = directory.save_candidate(none, namesake, ruled_out: [copy wei])
   expect first != second and directory.candidates.size == 2
+}
+
+test "ruling someone out doesn't get past a refusal" {
+  var directory = Directory()
+  ada = Person { name: "Ada King", email: "ada@example.com" }
+  _ = directory.save_candidate(none, ada)
+  again = each(Person { name: "Ada King" }, Person { name: "King, Ada", email: ada.email })
+  expect directory.save_candidate(none, again, ruled_out: [copy ada]) fails :same_person(_)
 }
 
 test "a skill keeps its id when it's renamed, and can't take another's name" {

@@ -8,6 +8,7 @@ pub type Refusal =
   | no_name
   | name_taken(Text)
   | same_person(Text)
+  | look_alike  // A new candidate may be one who's already here, so staff have to be asked.
   | no_family
   | no_title
   | no_wording
