@@ -1,4 +1,4 @@
-import test_tabs { BrowserTab, css, open_tab, role }
+import test_tabs { BrowserTab, css, open_tab, role, wait }
 
 with test_tabs
 
@@ -166,4 +166,48 @@ test "a tab that still shows the bank from before it was damaged can back that u
   backup = tab.stored(:unsent, "bank")
   tab.store(:unsent, "bank", "nonsense")
   expect download_backup(tab) == backup
+}
+
+// Returns what the question says about sessions, and then each one that it lists.
+fn losses(tab: BrowserTab) -> List<Text> { tab.texts(css(".losses :is(p, li)")) }
+
+fn count_sessions(text: Str?) -> Int {
+  json.decode<Bank>(text else panic("nothing was saved")).schedule.sessions.size
+}
+
+const no_loss = "No held or booked session would be lost."
+const one_loss = "1 session would be lost, and its questions may be offered again."
+
+test "restoring says which session would be lost, and offers a copy that has it" {
+  set_time_limit(120s)
+  tab = open_tab("/backup")
+  backup = download_backup(tab)
+  tab.visit("/sessions")
+  tab.click("Record a past session")
+  tab.type(css("#candidate"), "Yuki Tanaka")
+  tab.type(css("dialog select"), "Theo Park")
+  tab.type("Date", "2027-02-01")
+  tab.type("Time", "09:30")
+  tab.type("Questions that were asked", "Build order")
+  tab.click(role(:option, "Build order"))
+  tab.press_in("Time", "enter")
+  tab.visit("/backup")
+  drop_backup(tab, backup)
+  expect losses(tab) == [one_loss, "Yuki Tanaka, Feb 1, 2027, 9:30 AM"]
+  tab.click("Download this bank first")
+  expect count_sessions(tab.downloads().last()?.text()) == 14
+  (button, count) = each(("Cancel", 14), ("Replace it", 13))
+  tab.click(button)
+  expect count_sessions(tab.stored(:unsent, "bank")) == count and losses(tab).is_empty()
+}
+
+test "a booking that has started since the backup isn't said to be lost" {
+  set_time_limit(120s)
+  tab = open_tab("/backup")
+  backup = download_backup(tab)
+  wait(35h)
+  saved = json.decode<Bank>(tab.stored(:unsent, "bank") else panic("nothing was saved"))
+  expect saved.schedule.sessions[7].status == :held
+  drop_backup(tab, backup)
+  expect losses(tab) == [no_loss] and not tab.is_visible("Download this bank first")
 }
