@@ -211,3 +211,68 @@ test "a booking that has started since the backup isn't said to be lost" {
   drop_backup(tab, backup)
   expect losses(tab) == [no_loss] and not tab.is_visible("Download this bank first")
 }
+
+// Ways in which a backup can differ from the bank, and how many sessions each would lose.
+table Difference | was: Str                | edited: Str           | lost: Int {
+  start          | "2027-01-08T10:00"      | "2027-01-08T10:01"    | 1
+  name           | "Amara Okafor"          | "Amara Okoro"         | 2
+  person         | `"candidate":14`        | `"candidate":18`      | 1
+  title          | "The missing last page" | "The lost page"       | 1
+  not_held       | `"status":"held"`       | `"status":"missed"`   | 7
+  canceled       | `"status":"booked"`     | `"status":"canceled"` | 6
+  started        | `"status":"booked"`     | `"status":"held"`     | 0
+  capitals       | "Amara Okafor"          | "AMARA OKAFOR"        | 0
+  email          | "okafor@"               | "amara@"              | 0
+  wording        | "shows only ten pages"  | "has ten pages"       | 0
+  interviewer    | `"interviewer":10,"skills":[1,4,5],"band":"easy"` | `"interviewer":7,"skills":[1,4,5],"band":"easy"` | 0
+}
+
+test "however a backup differs, the question lists as many sessions as would be lost" {
+  set_time_limit(120s)
+  tab = open_tab("/backup")
+  backup = download_backup(tab)
+  for difference in Difference.all {
+    expect backup.contains(difference.was)
+    drop_backup(tab, backup.replace(difference.was, difference.edited))
+    expect losses(tab).size == difference.lost + 1
+    expect losses(tab)[0]
+      .starts_with(if difference.lost == 0 { no_loss } else { "{difference.lost} session" })
+    tab.click("Cancel")
+  }
+}
+
+test "all that would be lost are counted, and the ten latest are listed" {
+  tab = open_tab("/sessions/13")
+  tab.click("Cancel session")
+  tab.click("Cancel it")
+  tab.visit("/backup")
+  drop_backup(tab, json.encode(Bank()))
+  expect losses(tab) == [
+    "12 sessions would be lost, and their questions may be offered again. These are the 10 latest.",
+    "Elena Petrova, Mar 5, 2027, 9:00 AM",
+    "Omar Haddad, Mar 4, 2027, 3:00 PM",
+    "Priya Nair, Mar 3, 2027, 11:00 AM",
+    "Noah Fischer, Mar 2, 2027, 2:00 PM",
+    "Luis Herrera, Mar 2, 2027, 10:00 AM",
+    "Sofia Rossi, Feb 25, 2027, 4:00 PM",
+    "Omar Haddad, Feb 19, 2027, 1:00 PM",
+    "Yuki Tanaka, Feb 12, 2027, 9:00 AM",
+    "Amara Okafor, Feb 5, 2027, 3:00 PM",
+    "Priya Nair, Jan 29, 2027, 11:00 AM",
+  ]
+}
+
+test "a session that another tab saves while the question is open isn't lost unannounced" {
+  set_time_limit(120s)
+  tab = open_tab("/backup")
+  backup = download_backup(tab)
+  drop_backup(tab, backup)
+  newer = backup.replace("2027-01-08T10:00", "2027-01-09T10:00")
+  is_heard = each(true, false)
+  tab.store(:unsent, "bank", newer, is_heard: is_heard)
+  if not is_heard { tab.click("Replace it") }
+  expect tab.stored(:unsent, "bank") == newer
+  expect losses(tab) == [one_loss, "Amara Okafor, Jan 9, 2027, 10:00 AM"]
+  tab.click("Replace it")
+  expect tab.stored(:unsent, "bank") == backup
+}
