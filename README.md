@@ -28,6 +28,10 @@ The first visit opens an example bank.
   punctuation. Staff are shown each look-alike first, and can choose one, add someone else, or
   cancel. Names can't settle who someone is: a nickname, a misspelling, an initial, a middle name
   or a changed surname isn't noticed, and all is then new to that person. Renaming asks nothing.
+- **Restoring a backup never loses a held or booked session without saying so first.** It replaces
+  the bank, with no merging. A session is lost unless the backup has a held or booked one with the
+  same candidate's name, start time and question titles, in any order. The question counts those,
+  lists the ten latest, and offers a download of the present bank.
 
 ## Open questions about the spec
 
@@ -41,8 +45,6 @@ The first visit opens an example bank.
 - *Should a session count as held with nobody saying so?* Here it does, from its start time. So if a
   device's clock is set ahead, the bookings that it passes are held for good, and have to be called
   off and booked again. The alternative is to ask for each, and treat it as seen meanwhile.
-- *Should restoring an older backup keep the sessions held since?* Here it doesn't, so their
-  families are offered to those candidates again. The alternative is to merge, or to refuse.
 
 ## The rules, and how they're checked
 
@@ -85,6 +87,9 @@ store.stet. None says that the code never panics, or what a screen draws.
 - Only the question about look-alikes can add a candidate beside one, and only by ruling out each
   that's in the bank by then. Which names look alike is only tested, and so is that the question
   shows those that it rules out and waits for an answer.
+- Only the question about restoring can restore a backup. It's given just the sessions that would be
+  lost, and the restore is refused if the newest saved bank would lose any other. Comparing names and
+  titles is only tested, and so is that the question shows them and waits for an answer.
 - A new person or skill gets an id that's free, and the next id of a question or a family is free too.
   Every person and required skill of a session is in the directory, and each question that it asked is
   in the catalog, in the same family.
@@ -92,7 +97,7 @@ store.stet. None says that the code never panics, or what a screen draws.
 ### Where those proofs stop
 
 - Undo and the Backup screen put a whole other bank in place, so they can remove a session or bring
-  back its old questions. Replacing the bank is proved to ask first. Undo is proved to be refused if
+  back its old questions. Starting again is proved to ask first. Undo is proved to be refused if
   a session has been added, has started or has had its questions changed since.
 - The device's clock is trusted. If it's wrong, sessions start and rewordings are dated at the wrong
   time.

@@ -19,11 +19,14 @@ import ./screens/sessions
 import ./screens/skills
 import ./store
 
-claim before store.replace_bank(_, _) { dialog.confirm returned true }
+claim before store.start_again(_) { dialog.confirm returned true }
 claim before Bank.call_off(_, _, _) { dialog.confirm returned true }
 
 // Only the question that shows the look-alikes can add a candidate beside them.
 claim never uses Bank.add_someone_else except [look_alikes.LookAlikes]
+
+// Only the question that says what would be lost can restore a backup.
+claim never uses store.restore except [backup.RestoreQuestion]
 
 claim before change_at(_, now, _) {
   any Clock.now returned time { time == now }
@@ -32,7 +35,8 @@ claim before change_at(_, now, _) {
 // A screen can edit the saved bank only through `store.change`.
 claim never uses Storage.set except [
   store.change,
-  store.replace_bank,
+  store.start_again,
+  store.restore,
   store.end_tour,
   store.start_with_example,
   store.keep_time,

@@ -2,8 +2,10 @@
 import storage
 import widgets/toasts
 import ./example/example
+import ./rules/backups { restore_at }
 import ./rules/bank { Bank, change_at, undo_at }
 import ./rules/refusal { Refusal }
+import ./rules/session { Session }
 import ./dates
 
 live saved = storage.slot("bank", Bank(), area: :unsent, shows_notice: false)
@@ -17,7 +19,7 @@ pub live has_save_failed = @saved.has_failed
 
 task start_with_example {
   if @saved.found is none and not @saved.is_unreadable {
-    @saved.set(example_bank())
+    @saved.set(first_bank(true))
     @tour.set(true)
   }
 }
@@ -35,7 +37,9 @@ task keep_time {
   }
 }
 
-pub fn example_bank() -> Bank { example.build(dates.midnight_before(Clock.now())) }
+pub fn first_bank(is_example: Bool) -> Bank {
+  if is_example { example.build(dates.midnight_before(Clock.now())) } else { Bank() }
+}
 
 // Returns the text of a bank that can't be read. At the next save, the slot moves it to another
 // key.
@@ -45,12 +49,25 @@ pub fn unread_text() -> Text? {
 
 pub fn end_tour() { @tour.set(false) }
 
-pub fn replace_bank(take other: Bank, is_example: Bool) {
-  other.catch_up(Clock.now())
-  (before, had_tour) = (copy @bank, @shows_tour)
-  @saved.set(other)
+pub fn start_again(is_example: Bool) {
+  before = copy @bank
+  @saved.set(first_bank(is_example))
+  finish_replacing(before, is_example)
+}
+
+// `announced` has the sessions that staff were told would be lost.
+pub fn restore(backup: Bank, announced: [Session]) {
+  claim if succeeds { restore_at(announced: announced) returned _ }
+
+  moment = Clock.now()
+  before = @saved.change(it => restore_at(edit it, moment, backup, announced))
+  finish_replacing(before, false)
+}
+
+fn finish_replacing(before: Bank, is_example: Bool) {
+  had_tour = @shows_tour
   @tour.set(is_example)
-  offer_undo("The bank was replaced.", before, other, ends_tour: not had_tour)
+  offer_undo("The bank was replaced.", before, @bank, ends_tour: not had_tour)
 }
 
 // Makes a change to the newest saved bank, and then shows `notice` with an Undo.

@@ -1,21 +1,39 @@
 import browser
 import json
+import locale
 import router
 import uploads
 import widgets/dialog
 import widgets/toasts
 import ../dates
 import ../layout { Layout }
+import ../rules/backups { lost_sessions }
 import ../rules/bank { Bank }
+import ../rules/session { Session }
 import ../store
+import ../words
+
+const losses_shown = 10
 
 view Backup() at "/backup" in Layout {
   var unread: Text? = none
+  var to_restore: Bank? = none
 
   task find_unread {
     restart on store.is_unreadable
 
     @unread = store.unread_text()
+  }
+
+  action open_backup(files: List<File>) {
+    skip if running
+
+    file = files.first() else return
+    if await Files.read_text(file) is some(text) and json.try_decode<Bank>(text) is some(bank) {
+      @to_restore = bank
+    } else {
+      toasts.show("That file isn't a backup, or it breaks the bank's rules.", kind: :error)
+    }
   }
 
   <title>"Backup · Unseen"</title>
@@ -33,7 +51,7 @@ view Backup() at "/backup" in Layout {
         <button
           class="primary"
           disabled={store.is_unreadable and store.bank == Bank()}
-          on.click={download(json.encode(store.bank), "unseen")}
+          on.click={download_bank()}
         >
           "Download a backup"
         </button>
@@ -50,11 +68,11 @@ view Backup() at "/backup" in Layout {
         </div>
       </div>
     }
-    <uploads.DropZone class="card stack" on.files={restore(value)}>
+    <uploads.DropZone class="card stack" on.files={open_backup(value)}>
       <h2>"Restore a copy"</h2>
       <p>"Choose a backup, or drop one here. It takes the place of this bank."</p>
       <div>
-        <uploads.FileButton accept=".json" multiple={false} on.files={restore(value)}>
+        <uploads.FileButton accept=".json" multiple={false} on.files={open_backup(value)}>
           "Choose a backup"
         </uploads.FileButton>
       </div>
@@ -63,13 +81,73 @@ view Backup() at "/backup" in Layout {
       <h2>"Start again"</h2>
       <p>"Erase this bank, and begin with nothing or with the example."</p>
       <div class="row">
-        <button on.click={ask_to_replace(Bank(), false)}>"Start an empty bank"</button>
-        <button class="ghost" on.click={ask_to_replace(store.example_bank(), true)}>
-          "Load the example"
-        </button>
+        <button on.click={ask_to_start_again(false)}>"Start an empty bank"</button>
+        <button class="ghost" on.click={ask_to_start_again(true)}>"Load the example"</button>
       </div>
     </div>
   </div>
+  if @to_restore is some(backup) {
+    <RestoreQuestion backup={backup} on.close={@to_restore = none}/>
+  }
+}
+
+pub view RestoreQuestion(backup: Bank, on.close) {
+  var is_outdated = false
+
+  fn restore(announced: [Session]) {
+    store.restore(backup, announced) catch _ {
+      @is_outdated = true
+      return
+    }
+
+    router.push("/")
+  }
+
+  lost = lost_sessions(store.bank, backup)
+
+  <dialog.AlertDialog class="roomy" aria-label="Replace this bank?" on.close={on.close()}>
+    <div class="stack">
+      <h2>"Replace this bank?"</h2>
+      <p>{compare_with(backup)}</p>
+      <Losses sessions={lost}/>
+      if @is_outdated {
+        <p class="alert danger" role="alert">
+          "Another tab has just changed this bank. Check what would be lost now."
+        </p>
+      }
+      <footer>
+        <button type="button" autofocus on.click={on.close()}>"Cancel"</button>
+        <button type="button" class="primary danger" on.click={restore(lost)}>"Replace it"</button>
+      </footer>
+    </div>
+  </dialog.AlertDialog>
+}
+
+view Losses(sessions: [Session]) {
+  <div class="stack losses">
+    if sessions.is_empty() {
+      <p>"No held or booked session would be lost."</p>
+    } else {
+      <p class="alert warning">
+        "{sessions.size.with_noun("session", "sessions")} would be lost, and "
+        if sessions.size == 1 { "its" } else { "their" }
+        " questions may be offered again."
+        if sessions.size > losses_shown { " These are the {losses_shown} latest." }
+      </p>
+      <ul>
+        for session in sessions[..min(sessions.size, losses_shown)] {
+          <li>"{words.candidate_of(session)}, {locale.date_time(session.starts)}"</li>
+        }
+      </ul>
+      <div>
+        <button type="button" on.click={download_bank()}>"Download this bank first"</button>
+      </div>
+    }
+  </div>
+}
+
+fn compare_with(other: Bank) -> Text {
+  "Its {contents(store.bank)} will be erased. The new bank has {contents(other)}."
 }
 
 fn contents(bank: Bank) -> Text {
@@ -81,28 +159,18 @@ fn download(text: Str, name: Str) {
   Files.download(File([text], "{name}-{dates.day_of(Clock.now())}.json"))
 }
 
-action restore(files: List<File>) {
+fn download_bank() { download(json.encode(store.bank), "unseen") }
+
+action ask_to_start_again(is_example: Bool) {
   skip if running
 
-  file = files.first() else return
-  if await Files.read_text(file) is some(text) and json.try_decode<Bank>(text) is some(bank) {
-    ask_to_replace(bank, false)
-  } else {
-    toasts.show("That file isn't a backup, or it breaks the bank's rules.", kind: :error)
-  }
-}
-
-action ask_to_replace(bank: Bank, is_example: Bool) {
-  skip if running
-
-  detail = "Its {contents(store.bank)} will be erased. The new bank has {contents(bank)}."
   if await dialog.confirm(
     "Replace this bank?",
-    detail: detail,
+    detail: compare_with(store.first_bank(is_example)),
     accept: "Replace it",
     is_destructive: true,
   ) {
-    store.replace_bank(bank, is_example)
+    store.start_again(is_example)
     router.push("/")
   }
 }

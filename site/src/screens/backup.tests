@@ -276,3 +276,29 @@ test "a session that another tab saves while the question is open isn't lost una
   tab.click("Replace it")
   expect tab.stored(:unsent, "bank") == backup
 }
+
+test "a backup takes the place of a bank that can't be read, and Undo takes back a restore" {
+  set_time_limit(120s)
+  tab = open_tab("/backup")
+  example = download_backup(tab)
+  tab.store(:unsent, "bank", "nonsense")
+  tab.reload()
+  for backup in [copy example, json.encode(Bank())] {
+    drop_backup(tab, backup)
+    tab.click("Replace it")
+    expect tab.stored(:unsent, "bank") == backup
+    tab.click(role(:link, "Backup"))
+  }
+
+  tab.click("Undo")
+  expect tab.stored(:unsent, "bank") == example
+}
+
+test "a restore that can't be saved says so, and shows the backup" {
+  tab = open_tab("/backup")
+  drop_backup(tab, download_backup(tab).replace("Luis Herrera", "Luis Herrera Vega"))
+  tab.set_storage_full(true)
+  tab.click("Replace it")
+  expect tab.attribute(css(".toast"), "data-kind") == "error"
+  expect tab.is_visible("Luis Herrera Vega")
+}

@@ -1,0 +1,78 @@
+// What it takes for a backup to replace the bank.
+import ./bank { Bank }
+import ./directory { is_same_name, name_key }
+import ./refusal { Refusal }
+import ./session { Session }
+
+pub spec fn is_lost(session: Session, bank: Bank, backup: Bank) -> Bool {
+  session.status is :held | :booked and every other in backup.schedule.sessions {
+    other.status is :canceled | :missed or not are_the_same(session, bank, other, backup)
+  }
+}
+
+// Ids mean nothing in another bank, so a session is known by its candidate, time and questions.
+pub spec fn are_the_same(session: Session, bank: Bank, other: Session, backup: Bank) -> Bool {
+  is_same_name(
+    bank.directory.candidate_name(session.brief.candidate),
+    backup.directory.candidate_name(other.brief.candidate),
+  )
+    and session.starts == other.starts
+    and sorted_titles(session) == sorted_titles(other)
+}
+
+// Returns the sessions that restoring the backup would lose, latest first.
+pub fn lost_sessions(bank: Bank, backup: Bank) -> List<Session> {
+  claim every session: Session {
+    result.has(session) == (bank.schedule.sessions.has(session) and is_lost(session, bank, backup))
+  }
+
+  kept = fingerprints(backup)
+  prove every session in bank.schedule.sessions {
+    every other in backup.schedule.sessions {
+      (fingerprint(other, backup) == fingerprint(session, bank))
+        == are_the_same(session, bank, other, backup)
+    }
+  }
+
+  bank.schedule.latest_first(
+    session => session.counts() and not kept.has(fingerprint(session, bank))
+  )
+}
+
+// Puts the backup in the bank's place, and returns the bank as it was. Another tab may have saved a
+// session since staff were told what they'd lose, and then it's refused.
+pub fn restore_at(edit bank: Bank, now: Moment, backup: Bank, announced: [Session]) -> Bank {
+  claim succeeds == every session in old bank.schedule.sessions {
+    not is_lost(session, old bank, backup) or announced.has(session)
+  }
+
+  claim if fails { identical(bank, old bank) }
+
+  lost = lost_sessions(bank, backup)
+  for session in lost {
+    prove lost.has(session)
+    if not announced.has(session) { fail Refusal.changed_elsewhere }
+  }
+
+  was = replace(edit bank, copy backup)
+  bank.catch_up(now)
+  was
+}
+
+data Fingerprint { name: Text, starts: Moment, titles: List<Text> }
+
+fn fingerprint(session: Session, bank: Bank) -> Fingerprint {
+  name = name_key(bank.directory.candidate_name(session.brief.candidate))
+  Fingerprint { name, starts: session.starts, titles: sorted_titles(session) }
+}
+
+fn fingerprints(bank: Bank) -> Set<Fingerprint> {
+  claim every print: Fingerprint {
+    result.has(print)
+      == any it in bank.schedule.sessions { it.counts() and fingerprint(it, bank) == print }
+  }
+
+  Set.of(bank.schedule.sessions.filter(it => it.counts()).map(it => fingerprint(it, bank)))
+}
+
+fn sorted_titles(session: Session) -> List<Text> { session.questions.map(it => it.title).sorted() }
