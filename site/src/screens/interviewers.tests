@@ -92,3 +92,12 @@ test "no list to pick from has two options that read the same" {
   options = tab.texts(role(:option)).filter(it => it.contains(picker.typed))
   expect options.size >= 2 and Set.of(options).size == options.size
 }
+
+test "training that was ended doesn't come back with a retired variant" {
+  tab = open_tab("/interviewers/10")
+  for _ in 0..each(1, 2) { tab.click(role(:checkbox, "Cache eviction")) }
+  tab.visit("/questions/19")
+  expect tab.texts(css("h1")) == ["LRU cache"]
+  tab.click("Bring it back")
+  expect tab.texts(css(".trained a")) == ["Inés Duarte", "Kofi Mensah", "Mara Lindqvist"]
+}
