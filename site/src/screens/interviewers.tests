@@ -1,4 +1,8 @@
+import json
 import test_tabs { BrowserTab, css, open_tab, role }
+import ../rules/bank { Bank }
+import ../rules/catalog { Retirement }
+import ../rules/helpers { bank_of, graphs, ines, jon, march, variant }
 
 with test_tabs
 
@@ -100,4 +104,29 @@ test "training that was ended doesn't come back with a retired variant" {
   expect tab.texts(css("h1")) == ["LRU cache"]
   tab.click("Bring it back")
   expect tab.texts(css(".trained a")) == ["Inés Duarte", "Kofi Mensah", "Mara Lindqvist"]
+}
+
+// Questions 1 and 2 are of the family that's clicked, and 3 is of another.
+test "a family's tick covers the variants in use, and its untick covers them all" {
+  set_time_limit(120s)
+  var bank = bank_of([variant(1, 1, [graphs]), variant(2, 1, [graphs]), variant(3, 2, [graphs])])
+  var expected: List<Bool> = [each(true, false), each(true, false), true]
+  for at, is_trained in expected { bank.set_training([ids.QuestionId(at + 1)], jon, is_trained) }
+  is_retired = each(true, false)
+  if is_retired {
+    bank.retire([ids.QuestionId(2)], Retirement { reason: :leaked, at: march(1) }, Map())
+  }
+
+  tab = open_tab("/interviewers/7")
+  tab.store(:unsent, "bank", json.encode(bank))
+  for _ in 0..3 {
+    is_ticking = not tab.is_checked(role(:checkbox, "Family 1"))
+    tab.click(role(:checkbox, "Family 1"))
+    expected[0] = is_ticking
+    if not is_ticking or not is_retired { expected[1] = is_ticking }
+    saved = json.decode<Bank>(tab.stored(:unsent, "bank") else panic("nothing was saved"))
+    entries = saved.catalog.entries.values()
+    expect entries.map(entry => entry.trained.has(jon)) == expected
+    expect entries.all(entry => entry.trained.has(ines))
+  }
 }
