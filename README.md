@@ -32,19 +32,12 @@ The first visit opens an example bank.
   the bank, with no merging. A session is lost unless the backup has a held or booked one with the
   same candidate's name, start time and question titles, in any order. The question counts those,
   lists the ten latest, and offers a download of the present bank.
-
-## Open questions about the spec
-
-- *May a question be replaced by another variant of its own family?* Here it may not, since the
-  candidate is booked for that family. If the question goes with no replacement, they no longer are,
-  and a variant can then be added by hand.
-- *Is training on a question or on a family?* Here it's on a question, which is the stricter
-  reading. One tick trains someone on all of a family's present variants.
-- *Should unticking a family also end the training on its retired variants?* Here it doesn't, so a
-  variant that's brought back can be offered to that interviewer again.
-- *Should a session count as held with nobody saying so?* Here it does, from its start time. So if a
-  device's clock is set ahead, the bookings that it passes are held for good, and have to be called
-  off and booked again. The alternative is to ask for each, and treat it as seen meanwhile.
+- **Training is on a question.** Ticking a family trains someone on its variants that are in use.
+- **Unticking a family ends the training on all its variants,** retired ones too.
+- **A question is never replaced by a variant of its own family,** since the candidate is booked for
+  that family. If it goes with no replacement, they no longer are, and a variant can be added by hand.
+- **A session counts as held from its start time,** by the device's clock. So if that's set ahead,
+  the bookings that it passes are held for good, and have to be called off and booked again.
 
 ## The rules, and how they're checked
 
@@ -90,6 +83,8 @@ store.stet. None says that the code never panics, or what a screen draws.
 - Only the question about restoring can restore a backup. It's given just the sessions that would be
   lost, and the restore is refused if the newest saved bank would lose any other. Comparing names and
   titles is only tested, and so is that the question shows them and waits for an answer.
+- Unticking a family ends that interviewer's training on all its variants, and ticking it adds just
+  those in use. Neither touches their training on another family.
 - A new person or skill gets an id that's free, and the next id of a question or a family is free too.
   Every person and required skill of a session is in the directory, and each question that it asked is
   in the catalog, in the same family.
@@ -129,8 +124,8 @@ keep those rules, such as a past session's wording or the skills of what it aske
 - Difficulty runs from 1 to 9, in the bands Easy (1–3), Medium (4–6) and Hard (7–9).
 - Offers prefer the least used families, and replacements the nearest difficulty. A family with a
   leaked variant comes last, with a warning.
-- A session counts as held from its start time. Canceling it, or saying that it didn't take place,
-  makes its families new to the candidate again.
+- Canceling a session, or saying that it didn't take place, makes its families new to the candidate
+  again.
 - A question can be retired with no replacement. If that leaves a skill uncovered, the session is
   marked "Needs a question".
 - A skill is short when a band has fewer families than the skill's target. A family counts if it has

@@ -284,7 +284,10 @@ pub fn Bank.rename_family(edit self, id: FamilyId, name: Str) { @catalog.rename_
 pub fn Bank.set_training(edit self, ids: [QuestionId], who: InterviewerId, is_trained: Bool) {
   claim identical(@directory, old @directory) and identical(@schedule, old @schedule)
   claim if succeeds {
-    every id, entry in @catalog.entries { not ids.has(id) or entry.trained.has(who) == is_trained }
+    every id, entry in @catalog.entries {
+      (old @catalog).entries.get(id) is some(was)
+        and entry.trained.has(who) == if ids.has(id) { is_trained } else { was.trained.has(who) }
+    }
   }
 
   claim every id, _ in @catalog.entries { (old @catalog).entries.has(id) }
@@ -293,6 +296,29 @@ pub fn Bank.set_training(edit self, ids: [QuestionId], who: InterviewerId, is_tr
   var catalog = @catalog
   catalog.set_training(ids, who, is_trained)
   @adopt(catalog, @schedule)
+}
+
+// Training covers the variants that are in use, but ends on the retired ones too, or it would come
+// back with them.
+pub fn Bank.set_family_training(edit self, family: FamilyId, who: InterviewerId, is_trained: Bool) {
+  claim if succeeds {
+    every id, entry in @catalog.entries {
+      (old @catalog).entries.get(id) is some(was)
+        and entry.trained.has(who)
+          == if was.question.family != family {
+            was.trained.has(who)
+          } else {
+            is_trained and (was.retirement is none or was.trained.has(who))
+          }
+    }
+  }
+
+  ids = @catalog.entries.keys().filter(id => {
+    entry = @catalog.entries[id]
+    entry.question.family == family and (entry.is_active() or not is_trained)
+  })
+
+  @set_training(ids, who, is_trained)
 }
 
 // Retires questions, and gives each session that's booked for one the replacement that was chosen

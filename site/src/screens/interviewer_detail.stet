@@ -5,7 +5,7 @@ import ../parts/person_form { PersonForm }
 import ../parts/session_list { SessionList }
 import ../rules/catalog { Entry }
 import ../rules/directory { Person }
-import ../rules/ids { InterviewerId, QuestionId }
+import ../rules/ids { FamilyId, InterviewerId, QuestionId }
 import ../store
 
 view InterviewerScreen(id: Int) at "/interviewers/{id}" in Layout {
@@ -41,7 +41,7 @@ view InterviewerDetail(id: InterviewerId, person: Person) {
         for family, name in store.bank.catalog.families {
           variants = store.bank.catalog.variants(family).filter(entry => entry.is_active())
           if not variants.is_empty() {
-            <FamilyTraining who={id} name={name} variants={variants}/>
+            <FamilyTraining who={id} family={family} name={name} variants={variants}/>
           }
         }
       </div>
@@ -61,7 +61,7 @@ view InterviewerDetail(id: InterviewerId, person: Person) {
   }
 }
 
-view FamilyTraining(who: InterviewerId, name: Str, variants: [Entry]) {
+view FamilyTraining(who: InterviewerId, family: FamilyId, name: Str, variants: [Entry]) {
   live known = variants.count(entry => entry.trained.has(who))
 
   <div class="family">
@@ -70,7 +70,7 @@ view FamilyTraining(who: InterviewerId, name: Str, variants: [Entry]) {
         type="checkbox"
         checked={@known == variants.size}
         indeterminate={0 < @known < variants.size}
-        on.change={train(who, variants.map(entry => entry.question.id), checked)}
+        on.change={train_family(who, family, checked)}
       />
       <span><b>{name}</b></span>
     </label>
@@ -91,6 +91,15 @@ fn train(who: InterviewerId, ids: [QuestionId], is_trained: Bool) {
   store.change(
     "The training was changed.",
     (edit bank, _) => bank.set_training(ids, who, is_trained),
+  ) catch refusal {
+    show_refusal(refusal)
+  }
+}
+
+fn train_family(who: InterviewerId, family: FamilyId, is_trained: Bool) {
+  store.change(
+    "The training was changed.",
+    (edit bank, _) => bank.set_family_training(family, who, is_trained),
   ) catch refusal {
     show_refusal(refusal)
   }
