@@ -162,3 +162,19 @@ test "a set that's longer than any session isn't blamed on its families" {
     == ["The shortest set that covers these skills takes 1600 minutes."]
   expect tab.count(css(".no-set button")) == 0
 }
+
+test "ticking a skill keeps a set that was picked by hand, until it's started afresh" {
+  tab = plan("Yuki Tanaka", ["Algorithms"])
+  expect not tab.is_visible("Start afresh")
+  tab.click("Swap Warehouse robot")
+  tab.click("Choose Course planner")
+  tab.click(role(:checkbox, "SQL"))
+  expect tab.texts(css("h3")) == ["Course planner"]
+  expect tab.is_visible("SQL isn't covered") and tab.is_disabled("Book this session")
+  tab.click("Add a question")
+  tab.click("Choose Balance after each payment")
+  expect tab.is_visible("45 of 60 minutes") and tab.is_enabled("Book this session")
+  tab.click("Start afresh")
+  expect tab.texts(css("h3")) == ["Warehouse robot", "Balance after each payment"]
+  expect not tab.is_visible("Start afresh")
+}
