@@ -178,3 +178,45 @@ test "ticking a skill keeps a set that was picked by hand, until it's started af
   expect tab.texts(css("h3")) == ["Warehouse robot", "Balance after each payment"]
   expect not tab.is_visible("Start afresh")
 }
+
+// Each way to change a set by hand, and the set that it leaves.
+table HandEdit | clicks: [Str]                                     | titles: [Str] {
+  swap         | ["Swap Warehouse robot", "Choose Course planner"] | ["Course planner"]
+  add          | ["Add a question", "Choose Price alerts"]         | ["Warehouse robot", "Price alerts"]
+  remove       | ["Remove Warehouse robot"]                        | []
+}
+
+// The ticks go through every choice of these three skills, including none of them.
+const ticks: List<Text> = ["SQL", "Algorithms", "SQL", "Debugging", "SQL", "Algorithms", "SQL"]
+
+test "whichever skills are ticked, a hand-picked set stays and shows its gaps" {
+  set_time_limit(120s)
+  change = each(HandEdit.all)
+  tab = plan("Yuki Tanaka", ["Algorithms"])
+  for button in change.clicks { tab.click(button) }
+  var required: List<Text> = ["Algorithms"]
+  for skill in ticks {
+    tab.click(role(:checkbox, skill))
+    if required.has(skill) { required.retain(it => it != skill) } else { required.push(skill) }
+    gaps = required.filter(it => it != "Algorithms" or change == :remove)
+    expect tab.texts(css("h3")).join(" + ") == change.titles.join(" + ")
+    expect tab.texts(css(".coverage .danger")) == gaps.map(it => "{it} isn't covered")
+    expect tab.is_enabled("Book this session") == (gaps.is_empty() and not required.is_empty())
+    expect tab.is_visible("Start afresh")
+  }
+}
+
+test "a set that nobody has changed, or that's started afresh, follows the skills" {
+  tab = plan("Yuki Tanaka", ["Algorithms"])
+  if each(false, true) {
+    tab.click("Remove Warehouse robot")
+    tab.click("Start afresh")
+  }
+
+  for skill in ["SQL", "Algorithms"] { tab.click(role(:checkbox, skill)) }
+  expect tab.texts(css("h3")) == ["Balance after each payment"]
+  tab.click(role(:checkbox, "SQL"))
+  expect tab.has_text(css(".empty"), "at least one skill") and tab.is_disabled("Book this session")
+  tab.click(role(:link, "Backup"))
+  expect tab.browser_messages().is_empty()
+}
