@@ -133,8 +133,10 @@ keep those rules, such as a past session's wording or the skills of what it aske
 - Two people can share a name only if their email addresses differ, and lists then show those.
   Capitals, kinds of space and invisible marks don't make a different name.
 - Leaving a changed form, a set that was picked by hand, or a retirement's note or choices asks
-  first. So does closing a tab that couldn't save. The planner's other fields go without a question,
-  and ticking a skill starts the set afresh.
+  first. So does closing a tab that couldn't save. The planner's other fields go without a question.
+- A hand-picked set stays as skills are ticked or unticked, and shows any that it leaves uncovered.
+  "Start afresh" returns to the bank's own offer, which also stands in while the set doesn't suit
+  the candidate, the interviewer, the band or the length.
 - A question can't change family or be deleted, and nothing that a session refers to can be removed.
 - Sessions that overlap get a warning, and can still be booked.
 - Tabs follow each other's changes, but if two save within a few milliseconds, one may be lost.

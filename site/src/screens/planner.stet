@@ -24,9 +24,15 @@ view Planner(returning: Int? = none) at "/sessions/new" in Layout {
   var hand_picked: List<Question>? = none
   var problem: Refusal? = none
 
-  live brief = brief_of(@candidate, @interviewer, @skills, @band, @minutes)
-  live offer = @brief.map(brief => offers.keep_or_offer(store.bank, brief, @hand_picked))
-  live is_ready = @offer is some(:set(questions)) and uncovered(@skills, questions).is_empty()
+  live draft = brief_of(@candidate, @interviewer, @skills, @band, @minutes)
+  live offer = @draft.map(brief => offers.keep_or_offer(store.bank, brief, @hand_picked))
+  live is_hand_picked = @hand_picked is some(picked) and @offer == :set(picked)
+
+  // With no skills there's nothing to offer or to book, but a hand-picked set stays in sight.
+  live brief = if @skills.is_empty() and not @is_hand_picked { none } else { @draft }
+  live is_ready = not @skills.is_empty()
+    and @offer is some(:set(questions))
+    and uncovered(@skills, questions).is_empty()
 
   task guard_work {
     run while @hand_picked is not none
@@ -37,7 +43,6 @@ view Planner(returning: Int? = none) at "/sessions/new" in Layout {
   fn require_skill(skill: SkillId, is_required: Bool) {
     @skills.retain(other => other != skill)
     if is_required { @skills.push(skill) }
-    @hand_picked = none
   }
 
   fn book() {
@@ -95,6 +100,14 @@ view Planner(returning: Int? = none) at "/sessions/new" in Layout {
     </form>
     <div class="stack">
       if @brief is some(brief) and @offer is some(offer) {
+        if @is_hand_picked {
+          <div class="row">
+            <span class="muted">
+              "This set was picked by hand, so it doesn't follow the skills."
+            </span>
+            <button class="small end" on.click={@hand_picked = none}>"Start afresh"</button>
+          </div>
+        }
         match offer {
           :set(questions) => <SetEditor
             brief={brief}
@@ -120,7 +133,7 @@ fn brief_of(
   band: Band,
   minutes: Minutes?,
 ) -> Brief? {
-  if skills.is_empty() or not store.bank.directory.candidates.has(try candidate) { return none }
+  if not store.bank.directory.candidates.has(try candidate) { return none }
   Brief {
     candidate: try candidate,
     interviewer: try interviewer,
