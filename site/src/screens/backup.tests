@@ -302,3 +302,20 @@ test "a restore that can't be saved says so, and shows the backup" {
   expect tab.attribute(css(".toast"), "data-kind") == "error"
   expect tab.is_visible("Luis Herrera Vega")
 }
+
+test "a backup with the largest last_id, a skill twice or an unknown skill is turned down" {
+  set_time_limit(120s)
+  tab = open_tab("/backup")
+  backup = download_backup(tab)
+  (after, was, edited) = each(
+    ("interviewers", `"last_id":18`, `"last_id":9223372036854775807`),
+    ("Balanced brackets", `"skills":[2]`, `"skills":[2,2]`),
+    ("schedule", `"skills":[1,4,5]`, `"skills":[1,1,4,5]`),
+    ("schedule", `"skills":[1,2]`, `"skills":[1,99]`),
+  )
+  (start, some(rest)) = backup.cut_text(after) else panic("no {after}")
+  (middle, some(end)) = rest.cut_text(was) else panic("no {was}")
+  drop_backup(tab, "{start}{after}{middle}{edited}{end}")
+  expect tab.is_visible("That file isn't a backup, or it breaks the bank's rules.")
+  expect not tab.is_visible("Replace it") and tab.stored(:unsent, "bank") == backup
+}
