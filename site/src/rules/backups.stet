@@ -1,8 +1,11 @@
 // What it takes for a backup to replace the bank.
+import json
 import ./bank { Bank }
 import ./directory { is_same_name, name_key }
 import ./refusal { Refusal }
 import ./session { Session }
+
+pub fn read_backup(text: Str) -> Bank? { json.try_decode<Bank>(text) }
 
 pub spec fn is_lost(session: Session, bank: Bank, backup: Bank) -> Bool {
   session.status is :held | :booked and every other in backup.schedule.sessions {

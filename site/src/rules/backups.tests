@@ -1,4 +1,4 @@
-import ./directory { Person }
+import ./directory { Person, Skill }
 import ./helpers { ada, bank_of, bo, brief_for, graphs, march, sql, variant }
 
 const maze = variant(1, 1, [graphs])
@@ -13,4 +13,66 @@ test "a session is known under other ids, and with its questions in another orde
   _ = backup.record(march(3), brief_for(bo, [graphs]), [maze.id], march(9))
   _ = backup.record(march(2), brief_for(bo, [graphs]), [joins.id, maze.id], march(9))
   expect lost_sessions(bank, backup).map(session => session.starts) == [march(3)]
+}
+
+const first_release: Str = embed "first_release.json"
+
+test "a backup that the first release wrote is accepted" {
+  expect read_backup(first_release) == json.decode<Bank>(first_release)
+}
+
+test "no list of ids in a backup can have one twice, or one that's unknown" {
+  var lists = 0
+  for start in [`"skills":[`, `"trained":[`] {
+    pieces = first_release.split_text(start).list()
+    for at in 1..pieces.size {
+      id = pieces[at].cut(']').0.to_int() else continue
+      lists += 1
+      (before, after) = (pieces[..at].join(start), pieces[at..].join(start))
+      for extra in [id, 99] { expect read_backup("{before}{start}{extra},{after}") is none }
+    }
+  }
+
+  expect lists == 13
+}
+
+test "a backup can't have an id that the page never gives out" {
+  id = each(0, -1, Int.min_value())
+  (start, added) = each(
+    (`"skills":[[`, `{"name":"New","target":2}`),
+    (`"candidates":[[`, `{"name":"New","email":""}`),
+    (`"interviewers":[[`, `{"name":"New","email":""}`),
+    (`"families":[[`, `"New"`),
+  )
+  edited = first_release.replace(start, "{start}{id},{added}],[")
+  expect json.try_decode<Bank>(edited) is not none and read_backup(edited) is none
+}
+
+test "a past session in a backup can't ask one question twice" {
+  var bank = bank_of([maze])
+  _ = bank.record(march(2), brief_for(ada, [graphs]), [maze.id, maze.id], march(9))
+  expect read_backup(json.encode(bank)) is none
+}
+
+// Adds a record of each kind, and returns how many were accepted.
+fn add_records(edit bank: Bank) -> Int {
+  before = bank.directory.last_id
+  _ = bank.save_candidate(none, Person { name: "New" }) catch _ {}
+  _ = bank.save_interviewer(none, Person { name: "New" }) catch _ {}
+  _ = bank.save_skill(none, Skill { name: "New", target: 1 }) catch _ {}
+  bank.directory.last_id - before
+}
+
+fn with_last_id(last_id: Int) -> Text {
+  json.encode(Bank()).replace(`"last_id":0`, "\"last_id\":{last_id}")
+}
+
+test "whatever a backup's last_id, adding doesn't crash, and leaves a bank that can be restored" (
+  drawn: Int,
+) {
+  for last_id in [drawn, Int.max_value() - 1, Int.max_value()] {
+    var bank = read_backup(with_last_id(last_id)) else continue
+    _ = add_records(edit bank)
+    expect read_backup(json.encode(bank)) == bank
+  }
 }

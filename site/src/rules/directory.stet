@@ -134,6 +134,8 @@ pub fn Directory.remove_skill(edit self, id: SkillId) { @skills.retain((other, _
 pub fn Directory.skip_ids_to(edit self, last_id: Int) { @last_id = max(@last_id, last_id) }
 
 fn Directory.next_id(edit self) -> Int {
+  claim never panics
+
   @last_id += 1
   @last_id
 }

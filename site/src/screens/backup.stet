@@ -7,7 +7,7 @@ import widgets/dialog
 import widgets/toasts
 import ../dates
 import ../layout { Layout }
-import ../rules/backups { lost_sessions }
+import ../rules/backups { lost_sessions, read_backup }
 import ../rules/bank { Bank }
 import ../rules/session { Session }
 import ../store
@@ -29,7 +29,7 @@ view Backup() at "/backup" in Layout {
     skip if running
 
     file = files.first() else return
-    if await Files.read_text(file) is some(text) and json.try_decode<Bank>(text) is some(bank) {
+    if await Files.read_text(file) is some(text) and read_backup(text) is some(bank) {
       @to_restore = bank
     } else {
       toasts.show("That file isn't a backup, or it breaks the bank's rules.", kind: :error)
