@@ -42,7 +42,7 @@ The first visit opens an example bank.
 ## The rules, and how they're checked
 
 The claims are in site/src/rules, apart from those on what the page calls, which are in app.stet and
-store.stet. None says that the code never panics, or what a screen draws.
+store.stet. None says what a screen draws, and only the one on new ids is about panics.
 
 ### Proved of what's offered
 
@@ -105,8 +105,13 @@ store.stet. None says that the code never panics, or what a screen draws.
 
 A backup, or the bank that's saved in the browser, is checked as it's read. It's turned down whole if
 a booking breaks the rules above, if the next id isn't free, or if it lacks a person, a question or
-a skill that a session requires or the catalog mentions. A backup can still be edited in ways that
-keep those rules, such as a past session's wording or the skills of what it asked.
+a skill that a session requires or the catalog mentions.
+
+A backup is also turned down if it lists an id twice, if a past question has an unknown skill, or if
+an id is outside 1 to 10^15. A saved bank with such damage still opens, and the Backup screen warns
+that its copies need mending. The page refuses to give out a larger id, and giving one out is proved
+not to panic. That its own backups pass these checks is only tested. A backup can still be edited in
+ways that keep the rules, such as a past session's wording.
 
 ### Only tested
 

@@ -1,4 +1,5 @@
 import test_tabs { css, open_tab, role }
+import ./rules/backups { read_backup }
 
 with test_tabs
 
@@ -43,6 +44,7 @@ test "clicking and typing at random breaks nothing" {
   set_time_limit(120s)
   tab = open_tab(each("/sessions/new?returning=11", "/sessions/9", "/questions/17/retire"))
   tab.run_random_steps(40)
+  expect read_backup(tab.stored(:unsent, "bank") else panic("nothing was saved")) is not none
 }
 
 test "an empty bank says so on each screen" {

@@ -59,6 +59,7 @@ pub fn explain(refusal: Refusal) -> Text {
     :gone => "Something that this refers to is no longer in the bank."
     :changed_elsewhere => "This was changed in another tab. Cancel, and open it again."
     :in_use => "That can't be removed, because a question or a session refers to it."
+    :out_of_ids => "This bank has no ids left, so no person or skill can be added."
     :no_name => "Enter a name."
     :name_taken(name) => "There's already one called {name}."
     :same_person(name) =>

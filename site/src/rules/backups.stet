@@ -1,11 +1,35 @@
 // What it takes for a backup to replace the bank.
 import json
 import ./bank { Bank }
-import ./directory { is_same_name, name_key }
+import ./directory { is_same_name, max_id, name_key }
 import ./refusal { Refusal }
 import ./session { Session }
 
-pub fn read_backup(text: Str) -> Bank? { json.try_decode<Bank>(text) }
+pub fn read_backup(text: Str) -> Bank? {
+  bank = try json.try_decode<Bank>(text)
+  if has_sound_ids(bank) { bank } else { none }
+}
+
+// Whether the ids are as the page would have written them. This isn't a claim on Bank, because the
+// page has accepted and saved backups that break it, and a saved bank has to open.
+pub fn has_sound_ids(bank: Bank) -> Bool {
+  (directory, catalog) = (bank.directory, bank.catalog)
+  0 <= directory.last_id <= max_id
+    and directory.skills.all((id, _) => Int(id) > 0)
+    and directory.candidates.all((id, _) => Int(id) > 0)
+    and directory.interviewers.all((id, _) => Int(id) > 0)
+    and catalog.families.all((id, _) => Int(id) > 0)
+    and catalog.entries.all((id, entry) => {
+      Int(id) > 0 and are_distinct(entry.question.skills) and are_distinct(entry.trained)
+    })
+    and bank.schedule.sessions.all(session => {
+      are_distinct(session.brief.skills)
+        and are_distinct(session.questions.map(it => it.id))
+        and session.questions.all(it => are_distinct(it.skills) and directory.has_skills(it.skills))
+    })
+}
+
+fn are_distinct<Id: Key + Copy + Owned>(ids: [Id]) -> Bool { Set.of(ids).size == ids.size }
 
 pub spec fn is_lost(session: Session, bank: Bank, backup: Bank) -> Bool {
   session.status is :held | :booked and every other in backup.schedule.sessions {

@@ -70,9 +70,24 @@ fn with_last_id(last_id: Int) -> Text {
 test "whatever a backup's last_id, adding doesn't crash, and leaves a bank that can be restored" (
   drawn: Int,
 ) {
-  for last_id in [drawn, Int.max_value() - 1, Int.max_value()] {
+  for last_id in [drawn, max_id - 1, max_id, Int.max_value() - 1, Int.max_value()] {
     var bank = read_backup(with_last_id(last_id)) else continue
     _ = add_records(edit bank)
     expect read_backup(json.encode(bank)) == bank
   }
+}
+
+test "ids are given out up to the largest that a backup may have" {
+  (spare, added) = each((3, 3), (1, 1), (0, 0))
+  var bank = read_backup(with_last_id(max_id - spare)) else panic("it was turned down")
+  expect add_records(edit bank) == added
+  expect read_backup(with_last_id(each(-1, max_id + 1))) is none
+}
+
+test "a skill that only a past question tested stays, so that the bank can be restored" {
+  var bank = bank_of([variant(1, 1, [graphs, sql])])
+  _ = bank.record(march(2), brief_for(ada, [graphs]), [maze.id], march(9))
+  bank.save_question(maze, "Family 1", [], march(9))
+  expect bank.remove_skill(sql) fails :in_use
+  expect read_backup(json.encode(bank)) == bank
 }

@@ -1,3 +1,4 @@
+import ./backups { read_backup }
 import ./helpers { ada, bank_of, bo, brief_for, design, graphs, ines, jon, march, sql, variant }
 
 const maze = variant(1, 1, [graphs])
@@ -186,6 +187,8 @@ test "the bank agrees with a plain diary on who has seen what, and in which word
 
     expect_agreement(bank, visits, rewordings)
   }
+
+  expect read_backup(json.encode(bank)) == bank
 }
 
 fn expect_agreement(bank: Bank, visits: [Visit], rewordings: [Rewording]) {

@@ -12,6 +12,9 @@ pub type Target = Int where 0 <= it <= 99, "Enter a number from 0 to 99."
 pub data Skill { name: Text, target: Target }
 pub data Person { name: Text, email: Text = "" }
 
+// No id above this is given out or restored. Only an edited backup could come near it.
+pub const max_id = 1_000_000_000_000_000
+
 pub type Directory {
   pub readonly skills: Map<SkillId, Skill> = Map(),
   pub readonly candidates: Map<CandidateId, Person> = Map(),
@@ -136,6 +139,7 @@ pub fn Directory.skip_ids_to(edit self, last_id: Int) { @last_id = max(@last_id,
 fn Directory.next_id(edit self) -> Int {
   claim never panics
 
+  if @last_id >= max_id { fail Refusal.out_of_ids }
   @last_id += 1
   @last_id
 }

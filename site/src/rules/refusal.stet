@@ -5,6 +5,7 @@ pub type Refusal =
   | gone  // The record was removed, perhaps in another tab.
   | changed_elsewhere
   | in_use
+  | out_of_ids
   | no_name
   | name_taken(Text)
   | same_person(Text)

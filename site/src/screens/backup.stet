@@ -7,7 +7,7 @@ import widgets/dialog
 import widgets/toasts
 import ../dates
 import ../layout { Layout }
-import ../rules/backups { lost_sessions, read_backup }
+import ../rules/backups { has_sound_ids, lost_sessions, read_backup }
 import ../rules/bank { Bank }
 import ../rules/session { Session }
 import ../store
@@ -47,6 +47,11 @@ view Backup() at "/backup" in Layout {
     <div class="card stack">
       <h2>"Keep a copy"</h2>
       <p>"One file holds everything. Keep it private, since it has every question."</p>
+      if not has_sound_ids(store.bank) {
+        <p class="alert warning">
+          "This bank came from a damaged backup. A copy has to be mended before it can be restored."
+        </p>
+      }
       <div>
         <button
           class="primary"

@@ -319,3 +319,21 @@ test "a backup with the largest last_id, a skill twice or an unknown skill is tu
   expect tab.is_visible("That file isn't a backup, or it breaks the bank's rules.")
   expect not tab.is_visible("Replace it") and tab.stored(:unsent, "bank") == backup
 }
+
+test "a bank that was saved from a damaged backup still opens, and adding to it doesn't crash" {
+  set_time_limit(120s)
+  tab = open_tab("/backup")
+  warning =
+    "This bank came from a damaged backup. A copy has to be mended before it can be restored."
+  expect not tab.is_visible(warning)
+  damaged = download_backup(tab)
+    .replace(`"last_id":18`, `"last_id":9223372036854775807`)
+    .replace(`"skills":[2]`, `"skills":[2,2]`)
+  tab.store(:unsent, "bank", damaged)
+  tab.reload()
+  expect tab.has_text(css("hgroup"), "51 questions and 13 sessions") and tab.is_visible(warning)
+  tab.visit("/sessions/new")
+  tab.type("Candidate", "Zoe Adams")
+  tab.click("Add “Zoe Adams” as a new candidate")
+  expect tab.has_text(css(".toast"), "no ids left") and tab.stored(:unsent, "bank") == damaged
+}
