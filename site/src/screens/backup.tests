@@ -337,3 +337,40 @@ test "a bank that was saved from a damaged backup still opens, and adding to it 
   tab.click("Add “Zoe Adams” as a new candidate")
   expect tab.has_text(css(".toast"), "no ids left") and tab.stored(:unsent, "bank") == damaged
 }
+
+fn with_unreadable_bank() -> BrowserTab {
+  tab = open_tab("/backup")
+  tab.store(:unsent, "bank", "nonsense")
+  tab.reload()
+  tab
+}
+
+fn load_example(tab: BrowserTab) {
+  tab.click("Load the example")
+  tab.click("Replace it")
+  tab.click(role(:link, "Backup"))
+}
+
+fn discard(tab: BrowserTab) {
+  tab.click("Discard it")
+  tab.click("Discard")
+}
+
+fn holds(tab: BrowserTab, text: Str) -> Bool {
+  tab.stored_keys(:unsent).any(key => tab.stored(:unsent, key) == text)
+}
+
+test "an unreadable bank that was set aside can be discarded, after asking" {
+  set_time_limit(120s)
+  tab = with_unreadable_bank()
+  load_example(tab)
+  example = tab.stored(:unsent, "bank")
+  tab.click("Discard it")
+  tab.click("Cancel")
+  expect holds(tab, "nonsense") and tab.is_visible("Rescue a bank")
+  discard(tab)
+  expect not tab.is_visible("Rescue a bank")
+  tab.reload()
+  expect not holds(tab, "nonsense") and not tab.is_visible("Rescue a bank")
+  expect tab.stored(:unsent, "bank") == example
+}
