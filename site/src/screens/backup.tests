@@ -374,3 +374,54 @@ test "an unreadable bank that was set aside can be discarded, after asking" {
   expect not holds(tab, "nonsense") and not tab.is_visible("Rescue a bank")
   expect tab.stored(:unsent, "bank") == example
 }
+
+// What may have happened since the saved bank became unreadable, and the sessions that then show.
+table Sequel  | sessions: Int {
+  still_shown | 13
+  reloaded    | 0
+  emptied     | 0
+  set_aside   | 13
+  no_room     | 13
+}
+
+test "wherever an unreadable bank is, discarding frees its room and keeps the bank that's shown" {
+  set_time_limit(120s)
+  sequel = each(Sequel.all)
+  tab = open_tab("/backup")
+  tab.store(:unsent, "bank", "nonsense")
+  if sequel != :still_shown { tab.reload() }
+  match sequel {
+    :still_shown | :reloaded => {}
+    :emptied => {
+      tab.click("Start an empty bank")
+      tab.click("Replace it")
+      tab.click(role(:link, "Backup"))
+    }
+    :set_aside | :no_room => {
+      tab.set_storage_full(sequel == :no_room)
+      load_example(tab)
+      tab.set_storage_full(false)
+    }
+  }
+
+  discard(tab)
+  for _ in 0..2 {
+    expect not holds(tab, "nonsense") and not tab.is_visible("Rescue a bank")
+    expect tab.has_text(css("hgroup"), "and {sequel.sessions} sessions")
+    expect tab.count(css("main > .alert")) == 0
+    tab.reload()
+  }
+}
+
+test "discarding removes nothing that staff weren't asked about" {
+  set_time_limit(120s)
+  (tab, other) = (with_unreadable_bank(), open_tab("/backup"))
+  tab.click("Discard it")
+  load_example(other)
+  example = other.stored(:unsent, "bank")
+  other.store(:unsent, "bank.unread", "other nonsense")
+  tab.click("Discard")
+  expect tab.stored(:unsent, "bank") == example and holds(tab, "other nonsense")
+  discard(tab)
+  expect not holds(tab, "other nonsense") and not other.is_visible("Rescue a bank")
+}
