@@ -19,7 +19,7 @@ The first visit opens an example bank.
   sessions that were held without a booking. Ctrl+K finds any question or person.
 - **Backup** downloads the bank, restores one, or starts an empty one. The bank lives only in this
   browser, which has room for about 5 MB. One with 600 questions and 2,000 sessions took 3 MB. A
-  saved bank that can't be read can be downloaded there as it is.
+  saved bank that can't be read can be downloaded there as it is, or discarded after a question.
 
 ## Rules that the owner has settled
 
@@ -92,7 +92,7 @@ store.stet. None says what a screen draws, and only the one on new ids is about 
 ### Where those proofs stop
 
 - Undo and the Backup screen put a whole other bank in place, so they can remove a session or bring
-  back its old questions. Starting again is proved to ask first. Undo is proved to be refused if
+  back its old questions. Starting again, and discarding an unreadable bank, are proved to ask first. Undo is proved to be refused if
   a session has been added, has started or has had its questions changed since.
 - The device's clock is trusted. If it's wrong, sessions start and rewordings are dated at the wrong
   time.

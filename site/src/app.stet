@@ -20,6 +20,7 @@ import ./screens/skills
 import ./store
 
 claim before store.start_again(_) { dialog.confirm returned true }
+claim before store.discard_unread(_) { dialog.confirm returned true }
 claim before Bank.call_off(_, _, _) { dialog.confirm returned true }
 
 // Only the question that shows the look-alikes can add a candidate beside them.
@@ -37,6 +38,7 @@ claim never uses Storage.set except [
   store.change,
   store.start_again,
   store.restore,
+  store.discard_unread,
   store.end_tour,
   store.start_with_example,
   store.keep_time,

@@ -1,4 +1,5 @@
 // The bank as it's saved in this browser.
+import json
 import storage
 import widgets/toasts
 import ./example/example
@@ -45,6 +46,21 @@ pub fn first_bank(is_example: Bool) -> Bank {
 // key.
 pub fn unread_text() -> Text? {
   Storage.get(:unsent, if @is_unreadable { "bank" } else { "bank.unread" })
+}
+
+// Removes an unreadable bank by its text, since another tab may have saved a good one meanwhile.
+pub fn discard_unread(text: Str) {
+  if Storage.get(:unsent, "bank.unread") == text { _ = Storage.set(:unsent, "bank.unread", none) }
+
+  // The slot sets aside what it can't read as it saves, so that has to go first.
+  if Storage.get(:unsent, "bank") == text {
+    shown = copy @bank
+    _ = Storage.set(:unsent, "bank", none)
+    @saved.set(shown)
+  }
+
+  // There may now be room for a change that couldn't be saved.
+  if @has_save_failed { @saved.change(_ => {}) }
 }
 
 pub fn end_tour() { @tour.set(false) }

@@ -2,6 +2,7 @@ import browser
 import json
 import locale
 import router
+import storage
 import uploads
 import widgets/dialog
 import widgets/toasts
@@ -19,10 +20,26 @@ view Backup() at "/backup" in Layout {
   var unread: Text? = none
   var to_restore: Bank? = none
 
+  live other_tabs = storage.watch("bank.unread", on.outside_change: find_unread.restart())
+
   task find_unread {
     restart on store.is_unreadable
 
     @unread = store.unread_text()
+  }
+
+  action ask_to_discard(text: Text) {
+    skip if running
+
+    if await dialog.confirm(
+      "Discard the unreadable bank?",
+      detail: "This frees its room in the browser, and can't be undone. Download it first if you may want to mend it.",
+      accept: "Discard",
+      is_destructive: true,
+    ) {
+      store.discard_unread(text)
+      find_unread.restart()
+    }
   }
 
   action open_backup(files: List<File>) {
@@ -68,8 +85,9 @@ view Backup() at "/backup" in Layout {
         <p>
           "This browser holds a bank that can't be read. A copy can be mended, and then restored."
         </p>
-        <div>
+        <div class="row">
           <button on.click={download(text, "unseen-unreadable")}>"Download it as it is"</button>
+          <button class="ghost" on.click={ask_to_discard(text)}>"Discard it"</button>
         </div>
       </div>
     }

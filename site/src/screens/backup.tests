@@ -425,3 +425,18 @@ test "discarding removes nothing that staff weren't asked about" {
   discard(tab)
   expect not holds(tab, "other nonsense") and not other.is_visible("Rescue a bank")
 }
+
+test "discarding a large unreadable bank makes room for its mended copy" {
+  set_time_limit(120s)
+  tab = open_tab("/backup")
+  mended = download_backup(tab).replace("Posted on a forum", "x".repeat(3_000_000))
+  tab.store(:unsent, each("bank", "bank.unread"), mended.first_bytes(3_010_000))
+  tab.reload()
+  drop_backup(tab, mended)
+  tab.click("Replace it")
+  tab.click(role(:link, "Backup"))
+  expect tab.has_text(css("main"), "couldn't save")
+  discard(tab)
+  expect tab.stored(:unsent, "bank") == mended and tab.stored(:unsent, "bank.unread") is none
+  expect tab.count(css("main > .alert")) == 0
+}
