@@ -1,4 +1,7 @@
+import json
 import test_tabs { css, open_tab }
+import ../rules/bank { Bank }
+import ../rules/helpers { ada, bank_of, brief_for, graphs, march, variant }
 
 with test_tabs
 
@@ -19,4 +22,16 @@ test "only a skill that nothing uses can be removed" {
   tab.click("Remove Security")
   tab.click("Remove SQL")
   expect tab.is_visible("Edit SQL") and not tab.is_visible("Edit Security")
+}
+
+test "removing a skill leaves a bank's only booking as it was" {
+  maze = variant(1, 1, [graphs])
+  var bank = bank_of([copy maze])
+  _ = bank.book(march(2) + 10h, brief_for(ada, [graphs]), [maze], march(1))
+  tab = open_tab("/skills")
+  tab.store(:unsent, "bank", json.encode(bank))
+  tab.click("Remove Design")
+  expect tab.is_visible("Edit SQL") and not tab.is_visible("Edit Design")
+  saved = json.decode<Bank>(tab.stored(:unsent, "bank") else panic("nothing was saved"))
+  expect saved.schedule == bank.schedule
 }
