@@ -63,8 +63,9 @@ store.stet. None says what a screen draws, and only the one on new ids is about 
 ### Proved of what's stored
 
 - Booking or recording a session adds just that session, and its families then count as met.
-- Only calling a session off makes the bank forget it. That changes just its status, and the page
-  asks first. A booking's questions can be changed until it starts, but not its candidate, its band
+- A booking leaves the schedule only by being called off, by Undo, or by replacing the bank. That's
+  proved of every change that any screen passes to `store.change`, and of held sessions too.
+- Calling a session off changes just its status, and the page asks first. A booking's questions can be changed until it starts, but not its candidate, its band
   or its required skills.
 - Whatever is edited later, a booked question stays new to its candidate, in its band, in its latest
   wording, unretired and within its interviewer's training, and its session stays within its time.
@@ -96,8 +97,6 @@ store.stet. None says what a screen draws, and only the one on new ids is about 
   a session has been added, has started or has had its questions changed since.
 - The device's clock is trusted. If it's wrong, sessions start and rewordings are dated at the wrong
   time.
-- Only a change that goes through the bank's methods is proved to keep every booking. Of any other
-  that a screen might pass to `store.change`, what's proved is that it spares those that have started.
 - The search gives up after 20,000 steps, and the screen then says so and lists nothing. That
   it doesn't give up on an ordinary bank is only tested.
 

@@ -3,7 +3,7 @@ import widgets/dialog
 import ./layout { Layout }
 import ./parts/look_alikes
 import ./parts/notices { NotFound }
-import ./rules/bank { Bank, change_at }
+import ./rules/bank { Bank, call_off_at, change_at }
 import ./screens/backup
 import ./screens/candidate_detail
 import ./screens/candidates
@@ -33,9 +33,14 @@ claim before change_at(_, now, _) {
   any Clock.now returned time { time == now }
 }
 
-// A screen can edit the saved bank only through `store.change`.
+claim before call_off_at(_, now, _, _) {
+  any Clock.now returned time { time == now }
+}
+
+// A screen can edit the saved bank only through `store.change` and `store.call_off`.
 claim never uses Storage.set except [
   store.change,
+  store.call_off,
   store.start_again,
   store.restore,
   store.discard_unread,

@@ -1,12 +1,12 @@
 // The bank as it's saved in this browser.
-import json
 import storage
 import widgets/toasts
 import ./example/example
 import ./rules/backups { restore_at }
-import ./rules/bank { Bank, change_at, undo_at }
+import ./rules/bank { Bank, call_off_at, change_at, undo_at }
+import ./rules/ids { SessionId }
 import ./rules/refusal { Refusal }
-import ./rules/session { Session }
+import ./rules/session { Session, Status }
 import ./dates
 
 live saved = storage.slot("bank", Bank(), area: :unsent, shows_notice: false)
@@ -60,7 +60,9 @@ pub fn discard_unread(text: Str) {
   }
 
   // There may now be room for a change that couldn't be saved.
-  if @has_save_failed { @saved.change(_ => {}) }
+  if @has_save_failed {
+    @saved.change(_ => {})
+  }
 }
 
 pub fn end_tour() { @tour.set(false) }
@@ -97,6 +99,14 @@ pub fn change<R: Owned + Copy>(
   (before, outcome) = @saved.change(it => change_at(edit it, moment, make_change))
   offer_undo(notice, before, @bank)
   outcome
+}
+
+pub fn call_off(id: SessionId, seen: Status) {
+  claim if succeeds { call_off_at returned _ }
+
+  moment = Clock.now()
+  before = @saved.change(it => call_off_at(edit it, moment, id, seen))
+  offer_undo("The session is called off.", before, @bank)
 }
 
 action offer_undo(notice: Text, before: Bank, after: Bank, ends_tour: Bool = false) {

@@ -38,12 +38,7 @@ pub view SessionActions(session: Session) {
       return
     }
 
-    store.change(
-      "The session is called off.",
-      (edit bank, _) => bank.call_off(id, status),
-    ) catch refusal {
-      show_refusal(refusal)
-    }
+    store.call_off(id, status) catch refusal { show_refusal(refusal) }
   }
 
   <div class="row no-print">

@@ -75,10 +75,26 @@ pub fn change_at<R: Owned + Copy>(
   make_change: pure fn(edit Bank, Moment) -> R fails Refusal,
 ) -> (Bank, R) fails Refusal {
   claim keeps_what_was_asked(old bank.schedule, bank.schedule, now)
+  claim forgets_nothing(old bank.schedule, bank.schedule)
 
   bank.catch_up(now)
   was = copy bank
   (was, make_change(edit bank, now))
+}
+
+// Calling off is the one change that makes the bank forget a session, so it has its own way in.
+pub fn call_off_at(edit bank: Bank, now: Moment, id: SessionId, seen: Status) -> Bank {
+  claim keeps_what_was_asked(old bank.schedule, bank.schedule, now)
+  claim every at, was in old bank.schedule.sessions {
+    bank.schedule.sessions.get(at) is some(kept)
+      and kept == Session { ..was, status: kept.status }
+      and (was.id == id or kept.counts() == was.counts())
+  }
+
+  bank.catch_up(now)
+  before = copy bank
+  bank.call_off(id, seen)
+  before
 }
 
 // Takes back the change that turned `before` into `after`. Returns false if that would erase

@@ -179,7 +179,7 @@ test "the bank agrees with a plain diary on who has seen what, and in which word
       }
       :call_off(at) => if edit visits.get(at) is some(visit) and not visit.is_off {
         seen = if visit.starts <= now { Status.held } else { Status.booked }
-        expect is_accepted(edit bank, now, (edit it, _) => it.call_off(SessionId(at + 1), seen))
+        expect call_off_at(edit bank, now, SessionId(at + 1), seen) succeeds
         visit.is_off = true
       }
       :wait_a_day => now += 24h
