@@ -26,8 +26,12 @@ pub view LookAlikes(person: Person, on.choose: CandidateId, on.add: CandidateId,
 
   found = store.bank.directory.look_alikes(person.name)
 
-  <dialog.AlertDialog aria-label="Is {person.name} already here?" on.close={on.close()}>
-    <div class="stack look-alikes">
+  <dialog.AlertDialog
+    class="look-alikes"
+    aria-label="Is {person.name} already here?"
+    on.close={on.close()}
+  >
+    <div class="stack">
       <h2>"Is {person.name} already here?"</h2>
       <p>
         "If a returning candidate is added again, they may be offered questions that they've seen."
@@ -50,13 +54,13 @@ pub view LookAlikes(person: Person, on.choose: CandidateId, on.add: CandidateId,
         }
       </ul>
       <Problem refusal={@problem}/>
-      <footer>
-        <button type="button" autofocus on.click={on.close()}>"Cancel"</button>
-        <button type="button" on.click={add_anyway(found.map(it => it.1))}>
-          "This is someone else"
-        </button>
-      </footer>
     </div>
+    <footer>
+      <button type="button" autofocus on.click={on.close()}>"Cancel"</button>
+      <button type="button" on.click={add_anyway(found.map(it => it.1))}>
+        "This is someone else"
+      </button>
+    </footer>
   </dialog.AlertDialog>
 }
 

@@ -123,6 +123,7 @@ pub view RestoreQuestion(backup: Bank, on.close) {
       return
     }
 
+    on.close()
     router.push("/")
   }
 
@@ -138,11 +139,11 @@ pub view RestoreQuestion(backup: Bank, on.close) {
           "Another tab has just changed this bank. Check what would be lost now."
         </p>
       }
-      <footer>
-        <button type="button" autofocus on.click={on.close()}>"Cancel"</button>
-        <button type="button" class="primary danger" on.click={restore(lost)}>"Replace it"</button>
-      </footer>
     </div>
+    <footer>
+      <button type="button" autofocus on.click={on.close()}>"Cancel"</button>
+      <button type="button" class="primary danger" on.click={restore(lost)}>"Replace it"</button>
+    </footer>
   </dialog.AlertDialog>
 }
 
