@@ -31,8 +31,10 @@ The first visit opens an example bank.
 - **Restoring a backup never loses a held or booked session without saying so first.** It replaces
   the bank, with no merging. A session is lost unless the backup has a held or booked one with the
   same candidate's name, start time and question titles, in any order. The question counts those,
-  lists the ten latest, and offers a download of the present bank.
-- **Training is on a question.** Ticking a family trains someone on its variants that are in use.
+  lists the ten latest, and offers a download of the present bank. A candidate who has been renamed
+  since has their sessions listed too.
+- **Training is on a question.** Ticking a family trains someone on its variants that are in use,
+  and a variant's own checkbox changes just that one.
 - **Unticking a family ends the training on all its variants,** retired ones too.
 - **A question is never replaced by a variant of its own family,** since the candidate is booked for
   that family. If it goes with no replacement, they no longer are, and a variant can be added by hand.
@@ -65,8 +67,8 @@ store.stet. None says what a screen draws, and only the one on new ids is about 
 - Booking or recording a session adds just that session, and its families then count as met.
 - A booking leaves the schedule only by being called off, by Undo, or by replacing the bank. That's
   proved of every change that any screen passes to `store.change`, and of held sessions too.
-- Calling a session off changes just its status, and the page asks first. A booking's questions can be changed until it starts, but not its candidate, its band
-  or its required skills.
+- Calling a session off changes just its status, and the page asks first. A booking's questions can
+  be changed until it starts, but not its candidate, its band or its required skills.
 - Whatever is edited later, a booked question stays new to its candidate, in its band, in its latest
   wording, unretired and within its interviewer's training, and its session stays within its time.
   This holds because each change that could break it is checked at run time, and refused if it would.
@@ -78,12 +80,12 @@ store.stet. None says what a screen draws, and only the one on new ids is about 
   titles, skills and difficulties are the present ones.
 - A new variant joins its source's family. Any other new question joins the family that it names,
   which is new only if none has that name. Which names count as the same is only tested.
-- Only the question about look-alikes can add a candidate beside one, and only by ruling out each
-  that's in the bank by then. Which names look alike is only tested, and so is that the question
-  shows those that it rules out and waits for an answer.
-- Only the question about restoring can restore a backup. It's given just the sessions that would be
-  lost, and the restore is refused if the newest saved bank would lose any other. Comparing names and
-  titles is only tested, and so is that the question shows them and waits for an answer.
+- Adding a candidate beside a look-alike is refused unless each one has been ruled out, which only
+  the question about look-alikes can do. Which names look alike is only tested, and so is that the
+  question shows those that it rules out and waits for an answer.
+- Only the question about restoring can restore a backup. The restore is refused just if it would
+  lose a session that the question didn't name. Comparing names and titles is only tested, and so is
+  that the question shows what it names and waits for an answer.
 - Unticking a family ends that interviewer's training on all its variants, and ticking it adds just
   those in use. Neither touches their training on another family.
 - A new person or skill gets an id that's free, and the next id of a question or a family is free too.
@@ -93,8 +95,10 @@ store.stet. None says what a screen draws, and only the one on new ids is about 
 ### Where those proofs stop
 
 - Undo and the Backup screen put a whole other bank in place, so they can remove a session or bring
-  back its old questions. Starting again, and discarding an unreadable bank, are proved to ask first. Undo is proved to be refused if
-  a session has been added, has started or has had its questions changed since.
+  back its old questions, and a backup brings its candidates with no question about look-alikes.
+  Starting again, and discarding an unreadable bank, are proved to ask first. That discarding spares
+  the bank that's shown is only tested. Undo is proved to be refused if a session has been added, has
+  started or has had its questions changed since.
 - The device's clock is trusted. If it's wrong, sessions start and rewordings are dated at the wrong
   time.
 - The search gives up after 20,000 steps, and the screen then says so and lists nothing. That

@@ -68,7 +68,7 @@ pub fn Bank.catch_up(edit self, now: Moment) { @schedule.catch_up(now) }
 
 // Makes a change, and returns the bank as it was just before, with the change's result. The page's
 // timer stops while a laptop sleeps, so sessions that have started are first marked as held. The
-// claim is proved for each change that the page passes, including any that's added later.
+// claims are proved for each change that the page passes, including any that's added later.
 pub fn change_at<R: Owned + Copy>(
   edit bank: Bank,
   now: Moment,

@@ -12,7 +12,8 @@ pub type Target = Int where 0 <= it <= 99, "Enter a number from 0 to 99."
 pub data Skill { name: Text, target: Target }
 pub data Person { name: Text, email: Text = "" }
 
-// No id above this is given out or restored. Only an edited backup could come near it.
+// No id above this is given out or restored, so counting on can't overflow. Only an edited backup
+// could come near it.
 pub const max_id = 1_000_000_000_000_000
 
 pub type Directory {
