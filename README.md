@@ -15,6 +15,8 @@ The first visit opens an example bank.
   offers a set, or says why there's none. Swap what you like, and book it.
 - **Retire a question** from its own screen. A preview has replacements for each upcoming session,
   and the skills that will run short.
+- **Correct a past session** from its own screen, to what was really asked. If that spoils a booking,
+  a preview has replacements, as it does when a session is recorded.
 - **Maintain** questions, variants, skills, candidates and training from their screens, and record
   sessions that were held without a booking. Ctrl+K finds any question or person.
 - **Backup** downloads the bank, restores one, or starts an empty one. The bank lives only in this
@@ -30,9 +32,9 @@ The first visit opens an example bank.
   or a changed surname isn't noticed, and all is then new to that person. Renaming asks nothing.
 - **Restoring a backup never loses a held or booked session without saying so first.** It replaces
   the bank, with no merging. A session is lost unless the backup has a held or booked one with the
-  same candidate's name, start time and question titles, in any order. The question counts those,
-  lists the ten latest, and offers a download of the present bank. A candidate who has been renamed
-  since has their sessions listed too.
+  same candidate's name, start time and titles of asked or booked questions, in any order. The
+  question counts those, lists the ten latest, and offers a download of the present bank. A candidate
+  who has been renamed since has their sessions listed too.
 - **Training is on a question.** Ticking a family trains someone on its variants that are in use,
   and a variant's own checkbox changes just that one.
 - **Unticking a family ends the training on all its variants,** retired ones too.
@@ -40,6 +42,22 @@ The first visit opens an example bank.
   that family. If it goes with no replacement, they no longer are, and a variant can be added by hand.
 - **A session counts as held from its start time,** by the device's clock. So if that's set ahead,
   the bookings that it passes are held for good, and have to be called off and booked again.
+- **A correction states facts.** Any question can be added, in the wording that it had at the
+  session's start. At least one must end up asked, and something besides the note must change. The
+  people, start, band, length and required skills stay. A session that didn't take place begins with
+  nothing asked, and becomes held. A booked or canceled one can't be corrected.
+- **A past session never loses a question or a word of its wording.** What wasn't asked stays under
+  "Not asked". Only a correction that it lists, or "It didn't take place", changes what counts as
+  asked, apart from Undo and replacing the bank.
+- **Only what was asked counts as seen.** A past session may leave a skill uncovered, but never
+  "Needs a question".
+- **After a correction or a record, nobody is booked for a family that they've seen, or for one
+  twice,** and every booking is within its band, its time and its interviewer's training. Spoiled
+  questions are taken soonest booking first, in each booking's order. Each is offered what a swap
+  would offer, in the bank as corrected, once the choices above it are made.
+- **A correction or a record changes bookings only as its preview showed,** and no other past
+  session. All of it is saved or none, and one Undo takes it back. If another tab or the clock changes
+  what saving would do, that's shown first. A booking that has started is left as it is.
 
 ## The rules, and how they're checked
 
