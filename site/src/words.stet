@@ -76,6 +76,10 @@ pub fn explain(refusal: Refusal) -> Text {
     :already_met(id) => "One of those families is already in {session_name(id)}."
     :booked(id) => "That would spoil {session_name(id)}. Swap the question there first."
     :not_booked => "This session has started or been canceled, so it can't be changed."
+    :not_past => "A session that's booked or canceled can't be corrected."
+    :nothing_asked =>
+      "At least one question must have been asked. If none was, the session didn't take place."
+    :nothing_corrected => "Change what was asked. A note alone isn't a correction."
     :not_covered => "The questions don't cover every required skill."
     :not_askable =>
       "A question has been retired or changed, or the interviewer isn't trained on it."

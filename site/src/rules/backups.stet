@@ -24,8 +24,12 @@ pub fn has_sound_ids(bank: Bank) -> Bool {
     })
     and bank.schedule.sessions.all(session => {
       are_distinct(session.brief.skills)
-        and are_distinct(session.questions.map(it => it.id))
-        and session.questions.all(it => are_distinct(it.skills) and directory.has_skills(it.skills))
+        and are_distinct(session.listed().map(it => it.id))
+        and session.listed().all(it => are_distinct(it.skills) and directory.has_skills(it.skills))
+        and session.corrections.all(it => {
+          changed = it.now_asked + it.now_not_asked + it.added
+          are_distinct(changed) and changed.all(id => session.lists(id))
+        })
     })
 }
 
@@ -37,7 +41,8 @@ pub spec fn is_lost(session: Session, bank: Bank, backup: Bank) -> Bool {
   }
 }
 
-// Ids mean nothing in another bank, so a session is known by its candidate, time and questions.
+// Ids mean nothing in another bank, so a session is known by its candidate, its time and the
+// questions that it asked or is booked for.
 pub spec fn are_the_same(session: Session, bank: Bank, other: Session, backup: Bank) -> Bool {
   is_same_name(
     bank.directory.candidate_name(session.brief.candidate),

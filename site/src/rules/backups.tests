@@ -1,5 +1,6 @@
 import ./directory { Person, Skill }
 import ./helpers { ada, bank_of, bo, brief_for, graphs, march, sql, variant }
+import ./question { Question }
 
 const maze = variant(1, 1, [graphs])
 const joins = variant(2, 2, [sql])
@@ -90,4 +91,43 @@ test "a skill that only a past question tested stays, so that the bank can be re
   bank.save_question(maze, "Family 1", [], march(9))
   expect bank.remove_skill(sql) fails :in_use
   expect read_backup(json.encode(bank)) == bank
+}
+
+// Ada's session was to ask about the maze, and asked about joins instead.
+fn corrected_bank() -> Bank {
+  var bank = bank_of([maze, joins])
+  id = bank.record(march(2), brief_for(ada, [sql]), [maze.id], march(9))
+  bank.correct(id, [joins.id], "Swapped", march(9))
+  bank
+}
+
+test "a skill stays if only a question that wasn't asked tests it" {
+  var bank = corrected_bank()
+  bank.save_question(Question { ..maze, skills: [sql] }, "Family 1", [], march(9))
+  expect bank.remove_skill(graphs) fails :in_use
+  expect read_backup(json.encode(bank)) == bank
+}
+
+test "a backup is turned down if its corrections, or what wasn't asked, are damaged" {
+  skipped = `"not_asked":[{"id":1,"family":1`
+  (was, edited) = each(
+    (skipped, `"not_asked":[{"id":1,"family":2`),
+    (skipped, `"not_asked":[{"id":2,"family":2`),
+    (
+      `"skills":[1],"difficulty":5,"minutes":20}],"corr`,
+      `"skills":[9],"difficulty":5,"minutes":20}],"corr`,
+    ),
+    (`"added":[2]`, `"added":[3]`),
+    (`"added":[2]`, `"added":[1]`),
+    (`"status":"held"`, `"status":"booked"`),
+  )
+  backup = json.encode(corrected_bank())
+  expect backup.contains(was) and read_backup(backup.replace(was, edited)) is none
+}
+
+test "only what was asked tells a session from its copy in a backup" {
+  var backup = bank_of([maze, joins])
+  asked = each(maze, joins)
+  _ = backup.record(march(2), brief_for(ada, [sql]), [asked.id], march(9))
+  expect lost_sessions(corrected_bank(), backup).is_empty() == (asked == joins)
 }

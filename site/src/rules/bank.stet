@@ -18,8 +18,8 @@ pub type Bank {
   claim allows_bookings(@catalog, @schedule)
   claim has_all_it_mentions(@directory, @catalog, @schedule)
   claim every method { keeps_history(old @schedule, @schedule) }
-  // Only calling a session off can make the bank forget it.
-  claim every method except [call_off] { forgets_nothing(old @schedule, @schedule) }
+  // Only calling a session off, or correcting it, can make the bank forget what it asked.
+  claim every method except [call_off, correct] { forgets_nothing(old @schedule, @schedule) }
   claim every method except [add_someone_else] { adds_no_look_alike(old @directory, @directory) }
   claim every pub method except [save_question] { keeps_wordings(old @catalog, @catalog) }
   claim every method {
@@ -33,7 +33,7 @@ pub spec fn allows_bookings(catalog: Catalog, schedule: Schedule) -> Bool {
   }
 }
 
-// The people and skills of every brief and entry are in the directory. What a session asked is in
+// The people and skills of every brief and entry are in the directory. What a session lists is in
 // the catalog, and in the same family there, or else it could be offered to that candidate again.
 pub spec fn has_all_it_mentions(
   directory: Directory,
@@ -45,7 +45,8 @@ pub spec fn has_all_it_mentions(
       directory.has_skills(entry.question.skills) and directory.has_interviewers(entry.trained)
     })
     and every session in schedule.sessions {
-      every asked in session.questions { catalog.family_of(asked.id) == asked.family }
+      (every asked in session.questions { catalog.family_of(asked.id) == asked.family })
+        and every skipped in session.not_asked { catalog.family_of(skipped.id) == skipped.family }
     }
 }
 
@@ -82,7 +83,7 @@ pub fn change_at<R: Owned + Copy>(
   (was, make_change(edit bank, now))
 }
 
-// Calling off is the one change that makes the bank forget a session, so it has its own way in.
+// Calling off makes the bank forget a session, so it has its own way in.
 pub fn call_off_at(edit bank: Bank, now: Moment, id: SessionId, seen: Status) -> Bank {
   claim keeps_what_was_asked(old bank.schedule, bank.schedule, now)
   claim every at, was in old bank.schedule.sessions {
@@ -210,13 +211,16 @@ pub fn Bank.record(
 
   if not @directory.knows(brief) { fail Refusal.gone }
   if starts > now { fail Refusal.in_the_future }
-  var questions = List<Question>()
-  for id in asked {
-    entry = @catalog.entries.get(id) else fail Refusal.gone
-    questions.push(entry.as_worded_at(starts))
-  }
+  @schedule.record(starts, brief, @catalog.as_worded_at(asked, starts))
+}
 
-  @schedule.record(starts, brief, questions)
+// Makes `asked` the questions that a past session asked. One that it already lists keeps its
+// wording, and any other is added as it was worded then.
+pub fn Bank.correct(edit self, id: SessionId, asked: [QuestionId], note: Str, now: Moment) {
+  was = @schedule.get(id) else fail Refusal.gone
+  unlisted = Set.of(asked).keys().filter(it => not was.lists(it))
+  added = @catalog.as_worded_at(unlisted, was.starts)
+  @schedule.correct(id, asked, added, note, now)
 }
 
 pub fn Bank.amend(edit self, session: Session, now: Moment) {
@@ -418,7 +422,7 @@ pub fn Bank.remove_interviewer(edit self, id: InterviewerId) {
 pub fn Bank.remove_skill(edit self, id: SkillId) {
   is_in_use = @catalog.entries.any((_, entry) => entry.question.skills.has(id))
     or @schedule.sessions.any(session => {
-      session.brief.skills.has(id) or session.questions.any(question => question.skills.has(id))
+      session.brief.skills.has(id) or session.listed().any(question => question.skills.has(id))
     })
 
   if is_in_use { fail Refusal.in_use }

@@ -1,4 +1,5 @@
 import ./backups { read_backup }
+import ./session { Correction }
 import ./helpers { ada, bank_of, bo, brief_for, design, graphs, ines, jon, march, sql, variant }
 
 const maze = variant(1, 1, [graphs])
@@ -55,6 +56,74 @@ test "retiring replaces a question in booked sessions, and needs a choice for ea
   expect bank.schedule.sessions.map(session => session.questions) == [[maze], [routes, joins]]
   bank.restore(maze.id)
   expect bank.catalog.entries[maze.id].is_active()
+}
+
+test "a correction keeps every question, and lists what it changed" {
+  var bank = bank_of([maze, joins])
+  id = bank.record(march(2), for_ada, [maze.id], march(3))
+  for question in [maze, joins] {
+    bank.save_question(Question { ..question, wording: "New" }, "", [], march(4))
+  }
+
+  bank.correct(id, [joins.id, joins.id], "Swapped", march(5))
+  expect bank.schedule.get(id)?.questions == [joins] and bank.schedule.get(id)?.not_asked == [maze]
+  expect bank.schedule.has_met(ada, joins.family) and not bank.schedule.has_met(ada, maze.family)
+
+  bank.call_off(id, :held)
+  bank.correct(id, [maze.id], "", march(6))
+  expect bank.schedule.sessions == [
+    Session {
+      id,
+      starts: march(2),
+      brief: for_ada,
+      questions: [maze],
+      status: :held,
+      not_asked: [joins],
+      corrections: [
+        Correction {
+          at: march(5),
+          was_missed: false,
+          now_asked: [],
+          now_not_asked: [maze.id],
+          added: [joins.id],
+          note: "Swapped",
+        },
+        Correction {
+          at: march(6),
+          was_missed: true,
+          now_asked: [maze.id],
+          now_not_asked: [],
+          added: [],
+          note: "",
+        },
+      ],
+    },
+  ]
+}
+
+test "a correction needs a past session, something asked and something changed" {
+  var bank = bank_of([maze, joins])
+  canceled = bank.book(march(9), for_ada, [maze], march(1))
+  bank.call_off(canceled, :booked)
+  booked = bank.book(march(9), brief_for(ada, [sql]), [joins], march(1))
+  held = bank.record(march(2), for_ada, [maze.id], march(3))
+  before = copy bank
+  expect bank.correct(each(booked, canceled), [maze.id, joins.id], "", march(3)) fails :not_past
+  expect bank.correct(held, [], "", march(3)) fails :nothing_asked
+  expect bank.correct(held, [maze.id], "A note", march(3)) fails :nothing_corrected
+  expect bank.correct(held, [QuestionId(3)], "", march(3)) fails :gone
+  expect bank.correct(held, [joins.id], "", march(3)) fails :booked(_)
+  expect bank == before
+}
+
+test "a family stays met while another session has it" {
+  var bank = bank_of([maze, joins])
+  first = bank.record(march(2), for_ada, [maze.id], march(9))
+  second = bank.record(march(3), for_ada, [maze.id], march(9))
+  bank.correct(first, [joins.id], "", march(9))
+  expect bank.schedule.has_met(ada, maze.family)
+  bank.correct(second, [joins.id], "", march(9))
+  expect not bank.schedule.has_met(ada, maze.family)
 }
 
 test "a person or a skill can be removed unless it's in use" {

@@ -67,6 +67,16 @@ pub fn Catalog.family_name(self, id: FamilyId) -> Text { @families.get(id) else 
 
 pub fn Catalog.family_of(self, id: QuestionId) -> FamilyId? { @entries.get(id)?.question.family }
 
+pub fn Catalog.as_worded_at(self, ids: [QuestionId], moment: Moment) -> List<Question> {
+  var questions = List<Question>()
+  for id in ids {
+    entry = @entries.get(id) else fail Refusal.gone
+    questions.push(entry.as_worded_at(moment))
+  }
+
+  questions
+}
+
 pub fn Catalog.variants(self, family: FamilyId) -> List<Entry> {
   @entries.values().filter(entry => entry.question.family == family)
 }

@@ -21,6 +21,9 @@ pub type Refusal =
   | already_met(SessionId)  // That session has the same family, for the same candidate.
   | booked(SessionId)       // The change would spoil that upcoming session.
   | not_booked
+  | not_past
+  | nothing_asked
+  | nothing_corrected
   | not_covered
   | not_askable
   | in_the_past

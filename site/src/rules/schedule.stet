@@ -10,13 +10,16 @@ pub type Schedule { pub readonly sessions: List<Session> = [] }
   claim every session in @sessions {
     session.status != :booked or session.brief.allows(session.questions)
   }
+  claim every session in @sessions {
+    session.is_past() or (session.not_asked.is_empty() and session.corrections.is_empty())
+  }
   // Nobody is booked for a family that they've seen, or that another of their bookings has.
   // allow(slow-guard): Only the few sessions that are still booked reach the inner loop.
   claim every booked in @sessions {
     booked.status != :booked or every other in @sessions { not repeats(booked, other) }
   }
   claim every method { keeps_history(old self, self) }
-  claim every method except [call_off] { forgets_nothing(old self, self) }
+  claim every method except [call_off, correct] { forgets_nothing(old self, self) }
 
 fn repeats(a: Session, b: Session) -> Bool {
   a.id != b.id
@@ -25,16 +28,34 @@ fn repeats(a: Session, b: Session) -> Bool {
     and a.questions.any(question => b.has_family(question.family))
 }
 
-// Once a session is no longer booked, its people, its time and every word of its questions stay.
+// Once a session is no longer booked, its people, its time and every word of its questions stay. So
+// do its corrections, and it takes one more to change which questions were asked.
 pub spec fn keeps_history(before: Schedule, after: Schedule) -> Bool {
   before.sessions.size <= after.sessions.size and every at, was in before.sessions {
     now = after.sessions[at]
     was.status == :booked
       or (now.status != :booked
-        and now.questions == was.questions
         and now.brief == was.brief
-        and now.starts == was.starts)
+        and now.starts == was.starts
+        and (now == Session { ..was, status: now.status } or is_corrected(was, now)))
   }
+}
+
+// The session has lost nothing, and has one more correction, which names just what has changed.
+pub spec fn is_corrected(was: Session, now: Session) -> Bool {
+  latest = now.corrections.last() else return false
+  was.status is :held | :missed
+    and now.status == :held
+    and now.corrections == was.corrections + [latest]
+    and latest.was_missed == (was.status == :missed)
+    and (every it in was.questions + was.not_asked {
+      now.questions.has(it) or now.not_asked.has(it)
+    })
+    and every id: QuestionId {
+      (latest.now_asked.has(id) or latest.added.has(id))
+          == (now.was_asked(id) and not was.was_asked(id))
+        and latest.now_not_asked.has(id) == (was.was_asked(id) and not now.was_asked(id))
+    }
 }
 
 // A booking keeps its candidate, its band and its required skills, and is held with the questions
@@ -130,7 +151,11 @@ pub fn Schedule.amend(edit self, session: Session) {
     minutes: session.brief.minutes,
   }
 
-  if session.brief != allowed { fail Refusal.changed_elsewhere }
+  if session
+      != Session { ..was, starts: session.starts, brief: allowed, questions: session.questions } {
+    fail Refusal.changed_elsewhere
+  }
+
   @check_booking(session)
   @sessions[Int(session.id) - 1] = session
 }
@@ -221,12 +246,26 @@ pub fn Schedule.record(
   questions: [Question],
 ) -> SessionId {
   session = Session { id: @next_id(), starts, brief, questions, status: :held }
-  for other in @sessions {
-    if other.status == :booked and repeats(other, session) { fail Refusal.booked(other.id) }
-  }
-
+  @check_spoils_nothing(session)
   @sessions.push(session)
   session.id
+}
+
+// Says what a past session really asked. As with a record, a booking that this spoils has to be
+// changed first.
+pub fn Schedule.correct(
+  edit self,
+  id: SessionId,
+  asked: [QuestionId],
+  added: [Question],
+  note: Str,
+  now: Moment,
+) {
+  was = @get(id) else fail Refusal.gone
+  if not was.is_past() { fail Refusal.not_past }
+  session = was.corrected(asked, added, note, now)
+  @check_spoils_nothing(session)
+  @sessions[Int(id) - 1] = session
 }
 
 // A session counts as held from the moment that it starts, whether or not anyone says so.
@@ -257,6 +296,12 @@ pub fn Schedule.call_off(edit self, id: SessionId) {
 }
 
 fn Schedule.next_id(self) -> SessionId { SessionId(@sessions.size + 1) }
+
+fn Schedule.check_spoils_nothing(self, past: Session) {
+  for other in @sessions {
+    if other.status == :booked and repeats(other, past) { fail Refusal.booked(other.id) }
+  }
+}
 
 fn Schedule.check_booking(self, session: Session) {
   if not session.brief.allows(session.questions) { fail Refusal.does_not_fit }
