@@ -24,6 +24,7 @@ pub type Refusal =
   | not_past
   | nothing_asked
   | nothing_corrected
+  | not_previewed  // Saving would change the bookings in a way that staff haven't been shown.
   | not_covered
   | not_askable
   | in_the_past
