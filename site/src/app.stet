@@ -4,6 +4,7 @@ import ./layout { Layout }
 import ./parts/look_alikes
 import ./parts/notices { NotFound }
 import ./rules/bank { Bank, call_off_at, change_at }
+import ./rules/reports { save_report_at }
 import ./screens/backup
 import ./screens/candidate_detail
 import ./screens/candidates
@@ -37,10 +38,15 @@ claim before call_off_at(_, now, _, _) {
   any Clock.now returned time { time == now }
 }
 
-// A screen can edit the saved bank only through `store.change` and `store.call_off`.
+claim before save_report_at(_, now, _, _, _) {
+  any Clock.now returned time { time == now }
+}
+
+// A screen can edit the saved bank only through the first three of these.
 claim never uses Storage.set except [
   store.change,
   store.call_off,
+  store.save_report,
   store.start_again,
   store.restore,
   store.discard_unread,

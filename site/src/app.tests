@@ -66,6 +66,7 @@ table Work    | address: Str                 | opens: Str?             | field: 
   interviewer | "/interviewers/8"            | "Edit"                  | "Full name" | "Half"
   skill       | "/skills"                    | "New skill"             | "Name"      | "Half"
   record      | "/sessions"                  | "Record a past session" | "Time"      | "09:30"
+  correction  | "/sessions/4" | "Correct what was asked" | "Note" | "Half"
   reschedule  | "/sessions/8"                | "Reschedule"            | "Minutes"   | "70"
   set         | "/sessions/new?returning=14" | "System design"         | none        | "Remove Price alerts"
   note        | "/questions/17/retire"       | none                    | "Note"      | "Half"

@@ -6,6 +6,7 @@ import ./rules/backups { restore_at }
 import ./rules/bank { Bank, call_off_at, change_at, undo_at }
 import ./rules/ids { SessionId }
 import ./rules/refusal { Refusal }
+import ./rules/reports { Picks, Rebooking, Report, save_report_at }
 import ./rules/session { Session, Status }
 import ./dates
 
@@ -107,6 +108,17 @@ pub fn call_off(id: SessionId, seen: Status) {
   moment = Clock.now()
   before = @saved.change(it => call_off_at(edit it, moment, id, seen))
   offer_undo("The session is called off.", before, @bank)
+}
+
+// `shown` has the changes to bookings that staff were shown.
+pub fn save_report(report: Report, picks: Picks, shown: [Rebooking]) -> SessionId {
+  claim if succeeds { save_report_at(shown: shown) returned _ }
+
+  moment = Clock.now()
+  (before, id) = @saved.change(it => save_report_at(edit it, moment, report, picks, shown))
+  done = if report.subject is :record(..) { "recorded" } else { "corrected" }
+  offer_undo("The session was {done}.", before, @bank)
+  id
 }
 
 action offer_undo(notice: Text, before: Bank, after: Bank, ends_tour: Bool = false) {

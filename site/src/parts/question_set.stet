@@ -10,19 +10,23 @@ pub view QuestionSet(brief: Brief, questions: [Question], footer: view(Question)
   <TimeBar brief={brief} questions={questions}/>
   <Coverage brief={brief} questions={questions}/>
   for at, question in questions {
-    <article class="card stack question band-{question.band().name}">
-      <header>
-        <span class="place" aria-hidden="true">"{at + 1}"</span>
-        <div>
-          <h3><a href="/questions/{Int(question.id)}">{question.title}</a></h3>
-          <small class="muted">{store.bank.catalog.family_name(question.family)}</small>
-        </div>
-        <Facts question={question}/>
-      </header>
-      <p class="wording">{question.wording}</p>
-      footer(question)
-    </article>
+    <QuestionCard question={question} place={at + 1}>footer(question)</QuestionCard>
   }
+}
+
+pub view QuestionCard(question: Question, place: Int? = none, children: view()) {
+  <article class="card stack question band-{question.band().name}">
+    <header>
+      if place is some(number) { <span class="place" aria-hidden="true">"{number}"</span> }
+      <div>
+        <h3><a href="/questions/{Int(question.id)}">{question.title}</a></h3>
+        <small class="muted">{store.bank.catalog.family_name(question.family)}</small>
+      </div>
+      <Facts question={question}/>
+    </header>
+    <p class="wording">{question.wording}</p>
+    children()
+  </article>
 }
 
 pub view Facts(question: Question) {

@@ -6,12 +6,14 @@ import ../rules/refusal { Refusal, check_unchanged }
 import ../rules/session { Brief, Session }
 import ../store
 import ../words
+import ./correction_form { CorrectionForm }
 import ./form_dialog { FormDialog }
 import ./notices { show_refusal }
 import ./session_fields { ClashWarning, InterviewerField, StartFields }
 
 pub view SessionActions(session: Session) {
   var is_rescheduling = false
+  var is_correcting = false
 
   fn start() {
     id = session.id
@@ -57,7 +59,11 @@ pub view SessionActions(session: Session) {
         "It didn't take place"
       </button>
     }
+    if session.is_past() {
+      <button on.click={@is_correcting = true}>"Correct what was asked"</button>
+    }
   </div>
+  if @is_correcting { <CorrectionForm session={session} on.close={@is_correcting = false}/> }
   if @is_rescheduling {
     <RescheduleDialog session={session} on.close={@is_rescheduling = false}/>
   }

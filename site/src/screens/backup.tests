@@ -1,4 +1,5 @@
 import test_tabs { BrowserTab, css, open_tab, role, wait }
+import ../parts/helpers { add_question, asked, corrections, not_asked, start_correcting }
 
 with test_tabs
 
@@ -199,6 +200,37 @@ test "restoring says which session would be lost, and offers a copy that has it"
   (button, count) = each(("Cancel", 14), ("Replace it", 13))
   tab.click(button)
   expect count_sessions(tab.stored(:unsent, "bank")) == count and losses(tab).is_empty()
+}
+
+test "a backup from before a correction would lose it, and one from after brings it back" {
+  set_time_limit(120s)
+  tab = open_tab("/backup")
+  first = download_backup(tab)
+  start_correcting(tab, 4)
+  tab.click(role(:checkbox, "The 400-query page"))
+  add_question(tab, "Latest reading per sensor")
+  tab.type("Note", "Ran out of time")
+  tab.click("Save")
+  listed = corrections(tab)
+  tab.visit("/backup")
+  tab.click("Download a backup")
+  second = tab.downloads().last()?.text() else panic("nothing was downloaded")
+
+  // Without these fields, a backup is as the last release wrote it.
+  older = first.replace(`,"not_asked":[],"corrections":[]`, "")
+  expect not older.contains("corrections")
+  drop_backup(tab, each(first, older))
+  expect losses(tab) == [one_loss, "Amara Okafor, Feb 5, 2027, 3:00 PM"]
+  tab.click("Replace it")
+  tab.visit("/sessions/4")
+  expect asked(tab) == ["Build order", "The 400-query page"] and corrections(tab).is_empty()
+
+  tab.visit("/backup")
+  drop_backup(tab, second)
+  tab.click("Replace it")
+  tab.visit("/sessions/4")
+  expect not_asked(tab) == ["The 400-query page"]
+  expect corrections(tab) == listed and listed.last() == "Ran out of time"
 }
 
 test "a booking that has started since the backup isn't said to be lost" {

@@ -2,11 +2,11 @@ import locale
 import ../layout { Layout }
 import ../parts/badges { BandBadge, StandingBadge, standing_of }
 import ../parts/notices { NotFound, show_refusal }
-import ../parts/question_set { QuestionSet }
+import ../parts/question_set { QuestionCard, QuestionSet }
 import ../parts/session_actions { SessionActions }
 import ../parts/set_editor { SetEditor }
 import ../parts/wording_diff { WordingDiff }
-import ../rules/ids { SessionId }
+import ../rules/ids { QuestionId, SessionId }
 import ../rules/question { Question }
 import ../rules/session { Session }
 import ../store
@@ -21,16 +21,6 @@ view SessionScreen(id: Int) at "/sessions/{id}" in Layout {
 }
 
 view SessionDetail(session: Session) {
-  fn set_questions(questions: [Question]) {
-    changed = Session { ..session, questions }
-    store.change(
-      "The questions were changed.",
-      (edit bank, now) => bank.amend(changed, now),
-    ) catch refusal {
-      show_refusal(refusal)
-    }
-  }
-
   <title>"Session with {words.candidate_of(session)} · Unseen"</title>
   <header>
     <hgroup>
@@ -48,7 +38,29 @@ view SessionDetail(session: Session) {
     </hgroup>
     <SessionActions session={session}/>
   </header>
-  <section class="stack">
+
+  // Once it's been corrected, a session's questions are no longer what was planned.
+  if session.status == :missed and not session.corrections.is_empty() {
+    <NotAsked questions={session.listed()}/>
+  } else {
+    <Questions session={session}/>
+    <NotAsked questions={session.not_asked}/>
+  }
+  <Corrections session={session}/>
+}
+
+view Questions(session: Session) {
+  fn set_questions(questions: [Question]) {
+    changed = Session { ..session, questions }
+    store.change(
+      "The questions were changed.",
+      (edit bank, now) => bank.amend(changed, now),
+    ) catch refusal {
+      show_refusal(refusal)
+    }
+  }
+
+  <section class="stack asked">
     <h2>
       match session.status {
         :booked => "What to ask"
@@ -68,6 +80,45 @@ view SessionDetail(session: Session) {
       </QuestionSet>
     }
   </section>
+}
+
+view NotAsked(questions: [Question]) {
+  if questions.is_empty() { return }
+
+  <section class="stack not-asked">
+    <h2>"Not asked"</h2>
+    for at, question in questions key at {
+      <QuestionCard question={question}><ChangesSince asked={question}/></QuestionCard>
+    }
+  </section>
+}
+
+view Corrections(session: Session) {
+  if session.corrections.is_empty() { return }
+
+  <section class="corrections">
+    <h2>"Corrections"</h2>
+    <ul class="list">
+      for at, correction in session.corrections key at {
+        <li>
+          <div>
+            <b>{locale.date_time(correction.at)}</b>
+            if correction.was_missed { <div>"It took place after all."</div> }
+            <Change label="Marked as asked" ids={correction.now_asked} session={session}/>
+            <Change label="Marked as not asked" ids={correction.now_not_asked} session={session}/>
+            <Change label="Added" ids={correction.added} session={session}/>
+            if not correction.note.is_empty() { <div class="muted">{correction.note}</div> }
+          </div>
+        </li>
+      }
+    </ul>
+  </section>
+}
+
+view Change(label: Str, ids: [QuestionId], session: Session) {
+  if not ids.is_empty() {
+    <div>"{label}: {words.titles(session.listed().filter(it => ids.has(it.id)))}"</div>
+  }
 }
 
 view ChangesSince(asked: Question) {

@@ -1,0 +1,20 @@
+import test_tabs { BrowserTab, css, role }
+
+pub fn start_correcting(tab: BrowserTab, session: Int) {
+  tab.visit("/sessions/{session}")
+  tab.click("Correct what was asked")
+}
+
+// Adds a question in the form for a correction or a record.
+pub fn add_question(tab: BrowserTab, title: Str) {
+  tab.type(css("#asked"), title)
+  tab.click(role(:option, title))
+  tab.click(css("dialog h2"))
+}
+
+// These read a session's screen.
+pub fn asked(tab: BrowserTab) -> List<Text> { tab.texts(css(".asked .question h3")) }
+
+pub fn not_asked(tab: BrowserTab) -> List<Text> { tab.texts(css(".not-asked h3")) }
+
+pub fn corrections(tab: BrowserTab) -> List<Text> { tab.texts(css(".corrections li > div > *")) }
