@@ -30,12 +30,15 @@ task start_with_example {
 task keep_time {
   loop {
     moment = Clock.now()
-    @now = moment
-    if @bank.schedule.sessions.any(session => session.is_due(moment)) {
-      @saved.change(it => it.catch_up(moment))
-    }
-
+    catch_up(moment)
     await sleep(1m - Duration.from_ms(moment.ms().floor_mod(60_000)))
+  }
+}
+
+fn catch_up(moment: Moment) {
+  @now = moment
+  if @bank.schedule.sessions.any(session => session.is_due(moment)) {
+    @saved.change(it => it.catch_up(moment))
   }
 }
 
@@ -115,6 +118,9 @@ pub fn save_report(report: Report, picks: Picks, shown: [Rebooking]) -> SessionI
   claim if succeeds { save_report_at(shown: shown) returned _ }
 
   moment = Clock.now()
+
+  // If this is refused, the preview that's shown next has to know the time too.
+  catch_up(moment)
   (before, id) = @saved.change(it => save_report_at(edit it, moment, report, picks, shown))
   done = if report.subject is :record(..) { "recorded" } else { "corrected" }
   offer_undo("The session was {done}.", before, @bank)

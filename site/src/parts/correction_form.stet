@@ -1,12 +1,10 @@
 import unicode
 import ../rules/ids { QuestionId }
-import ../rules/refusal { Refusal }
 import ../rules/reports { Report }
 import ../rules/session { Session }
-import ../store
 import ../words
-import ./form_dialog { FormDialog }
 import ./many_field { ManyField }
+import ./report_dialog { ReportDialog }
 
 // Says what a past session really asked.
 pub view CorrectionForm(session: Session, on.close) {
@@ -14,7 +12,6 @@ pub view CorrectionForm(session: Session, on.close) {
   var ticked = session.questions.map(it => it.id).filter(id => session.was_asked(id))
   var added: List<QuestionId> = []
   var note = ""
-  var problem: Refusal? = none
 
   live report = Report {
     subject: :correction(@opened, unicode.trim(@note)),
@@ -26,17 +23,12 @@ pub view CorrectionForm(session: Session, on.close) {
     if is_asked { @ticked.push(id) }
   }
 
-  fn save() {
-    _ = store.save_report(@report, Map(), [])
-    on.close()
-  }
-
-  <FormDialog
+  <ReportDialog
     title="Correct what was asked"
     accept="Save"
-    problem={@problem}
+    report={@report}
     has_new_chips={not @added.is_empty()}
-    on.accept={save() catch refusal { @problem = refusal }}
+    on.save={on.close()}
     on.close={on.close()}
   >
     <fieldset>
@@ -60,5 +52,5 @@ pub view CorrectionForm(session: Session, on.close) {
     />
     <small class="muted">"Each is kept in the wording that it had at the time."</small>
     <label>"Note" <input placeholder="Optional" value={edit @note}/></label>
-  </FormDialog>
+  </ReportDialog>
 }

@@ -18,3 +18,19 @@ pub fn asked(tab: BrowserTab) -> List<Text> { tab.texts(css(".asked .question h3
 pub fn not_asked(tab: BrowserTab) -> List<Text> { tab.texts(css(".not-asked h3")) }
 
 pub fn corrections(tab: BrowserTab) -> List<Text> { tab.texts(css(".corrections li > div > *")) }
+
+pub fn asked_in(tab: BrowserTab, session: Int) -> List<Text> {
+  tab.visit("/sessions/{session}")
+  asked(tab)
+}
+
+// These read and change the preview of spoiled bookings.
+pub fn offered_for(tab: BrowserTab, outgoing: Str) -> List<Text> {
+  tab.texts(css("[aria-label='Instead of {outgoing}'] b"))
+}
+
+pub fn chosen(tab: BrowserTab) -> List<Text> { tab.texts(css(".swap label:has(:checked) b")) }
+
+pub fn choose(tab: BrowserTab, outgoing: Str, incoming: Str) {
+  tab.click(css("[aria-label='Instead of {outgoing}'] label", text: incoming))
+}

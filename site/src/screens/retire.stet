@@ -3,21 +3,16 @@ import locale
 import router
 import unicode
 import ../layout { Layout }
+import ../parts/impacts { ImpactCard }
 import ../parts/notices { NotFound, Problem }
-import ../parts/question_set { Facts }
-import ../parts/set_editor { LeakWarning }
 import ../parts/stock_table { StockTable }
 import ../rules/catalog { Reason, Retirement }
 import ../rules/ids { QuestionId, SessionId }
-import ../rules/offers { Impact }
+import ../rules/offers
 import ../rules/question { Question }
 import ../rules/refusal { Refusal }
 import ../rules/stock
 import ../store
-import ../words
-
-// The rest can be reached afterward, by a swap on the session's own screen.
-const options_shown = 4
 
 view RetireScreen(id: Int) at "/questions/{id}/retire" in Layout {
   if store.bank.catalog.entries.get(QuestionId(id)) is some(entry) and entry.is_active() {
@@ -119,58 +114,6 @@ view Preview(question: Question) {
     </section>
     <StockAfter retiring={@retiring}/>
   </div>
-}
-
-view ImpactCard(impact: Impact, chosen: List<Question>, on.pick: List<Question>) {
-  live session = impact.session
-  live gaps = @session.with_swap(impact.outgoing.id, chosen).gaps()
-
-  <article class="card stack impact">
-    <div>
-      <h3>{words.candidate_of(@session)}</h3>
-      <small class="muted">
-        "{locale.date_time(@session.starts)} with {words.interviewer_of(@session)} · "
-        <del>{impact.outgoing.title}</del>
-      </small>
-    </div>
-    for rank, option in impact.found.options key option.map(it => it.id) {
-      if rank >= options_shown and option != chosen { continue }
-      <label>
-        <input
-          type="radio"
-          name="session-{Int(@session.id)}"
-          aria-label={words.titles(option)}
-          checked={option == chosen}
-          on.change={on.pick(option)}
-        />
-        <span class="stack">
-          for question in option {
-            <span class="row">
-              <b>{question.title}</b><Facts question={question}/><LeakWarning question={question}/>
-            </span>
-          }
-        </span>
-      </label>
-    }
-    if impact.found.gave_up {
-      <p>{words.gave_up}</p>
-    } else if impact.found.options.is_empty() {
-      <p>"No replacement fits this session."</p>
-    } else {
-      <label>
-        <input
-          type="radio"
-          name="session-{Int(@session.id)}"
-          checked={chosen.is_empty()}
-          on.change={on.pick([])}
-        />
-        "Don't replace it"
-      </label>
-    }
-    if not @gaps.is_empty() {
-      <p class="alert danger">"{words.skills(@gaps)} won't be covered."</p>
-    }
-  </article>
 }
 
 view StockAfter(retiring: [QuestionId]) {
