@@ -32,5 +32,5 @@ pub fn offered_for(tab: BrowserTab, outgoing: Str) -> List<Text> {
 pub fn chosen(tab: BrowserTab) -> List<Text> { tab.texts(css(".swap label:has(:checked) b")) }
 
 pub fn choose(tab: BrowserTab, outgoing: Str, incoming: Str) {
-  tab.click(css("[aria-label='Instead of {outgoing}'] label", text: incoming))
+  tab.click(css("[aria-label='Instead of {outgoing}'] label", showing: incoming))
 }

@@ -1,11 +1,11 @@
 import router
 import ../rules/ids { CandidateId, InterviewerId, QuestionId }
-import ../rules/refusal { Refusal }
+import ../rules/reports { Report }
 import ../rules/session { brief_in_hindsight }
 import ../store
 import ../words
-import ./form_dialog { FormDialog }
 import ./many_field { ManyField }
+import ./report_dialog { ReportDialog }
 import ./session_fields { CandidateField, InterviewerField, StartFields }
 
 // Tells the bank about a session that wasn't booked in it.
@@ -14,27 +14,16 @@ pub view RecordForm(on.close) {
   var interviewer: InterviewerId? = none
   var starts: Moment? = none
   var asked: List<QuestionId> = []
-  var problem: Refusal? = none
 
-  fn record() {
-    questions = @asked.filter_map(id => store.bank.catalog.entries.get(id)?.question)
-    who = @candidate else fail Refusal.no_candidate
-    brief =
-      brief_in_hindsight(who, @interviewer else return, questions) else fail Refusal.no_questions
-    (moment, ids) = (@starts else return, copy @asked)
-    id = store.change(
-      "The session was recorded.",
-      (edit bank, now) => bank.record(moment, brief, ids, now),
-    )
-    router.push("/sessions/{Int(id)}")
-  }
+  live report = report_of(@candidate, @interviewer, @starts, @asked)
 
-  <FormDialog
+  <ReportDialog
     title="Record a session that's been held"
     accept="Record it"
-    problem={@problem}
+    report={@report}
+    if_incomplete={if @candidate is none { :no_candidate } else { :no_questions }}
     has_new_chips={not @asked.is_empty()}
-    on.accept={record() catch refusal { @problem = refusal }}
+    on.save={router.push("/sessions/{Int(value)}")}
     on.close={on.close()}
   >
     <div class="pair">
@@ -49,5 +38,16 @@ pub view RecordForm(on.close) {
       chosen={edit @asked}
     />
     <small class="muted">"Each is kept in the wording that it had at the time."</small>
-  </FormDialog>
+  </ReportDialog>
+}
+
+fn report_of(
+  candidate: CandidateId?,
+  interviewer: InterviewerId?,
+  starts: Moment?,
+  asked: [QuestionId],
+) -> Report? {
+  questions = asked.filter_map(id => store.bank.catalog.entries.get(id)?.question)
+  brief = try brief_in_hindsight(try candidate, try interviewer, questions)
+  Report { subject: :record(try starts, brief), asked }
 }

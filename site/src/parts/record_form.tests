@@ -1,4 +1,5 @@
 import test_tabs { BrowserTab, css, open_tab, role }
+import ./helpers { add_question, asked, asked_in, choose, chosen, offered_for }
 
 with test_tabs
 
@@ -22,11 +23,86 @@ test "a recorded session has the wording of its day, and counts as seen" {
   expect tab.texts(css("[data-status=held] b")).has("Interval merging")
 }
 
-test "a record needs a known candidate and a past time, and mustn't spoil a booking" {
+test "a record needs a known candidate and a past time" {
   (candidate, day, problem) = each(
     ("Yuki", "2027-02-01", "Choose a candidate"),
     ("Yuki Tanaka", "2027-04-01", "hasn't come yet"),
-    ("Omar Haddad", "2027-02-01", "would spoil Omar Haddad's session"),
   )
   expect record_downtime(candidate, day).has_text(role(:alert), problem)
+}
+
+test "a record that spoils a booking is saved only from its preview" {
+  saved = open_tab("/").stored(:unsent, "bank")
+  tab = record_downtime("Omar Haddad", "2027-02-01")
+  expect tab.is_visible("Loses “Total downtime”") and tab.stored(:unsent, "bank") == saved
+  tab.click("Save it all")
+  expect tab.address() == "/sessions/14" and asked(tab) == ["Total downtime"]
+  expect asked(open_tab("/sessions/11")) == ["Warehouse robot", "Price alerts"]
+  tab.click("Undo")
+  expect tab.stored(:unsent, "bank") == saved
+}
+
+test "a preview closes if another tab gives its candidate's id to someone else" {
+  tab = record_downtime("Omar Haddad", "2027-02-01")
+  saved = tab.stored(:unsent, "bank") else panic("nothing was saved")
+  tab.store(:unsent, "bank", saved.replace("Omar Haddad", "Zoe Adams"))
+  expect not tab.is_visible("Save it all") and tab.has_text(role(:alert), "Choose a candidate")
+}
+
+const earners = "Top earners by team"
+const midnight = "Fails only at midnight"
+
+fn preview_for_noah() -> BrowserTab {
+  tab = open_tab("/sessions")
+  tab.click("Record a past session")
+  tab.type(css("#candidate"), "Noah Fischer")
+  tab.type(css("dialog select"), "Theo Park")
+  tab.type("Date", "2027-02-20")
+  tab.type("Time", "09:30")
+  for title in ["Latest reading per sensor", midnight] { add_question(tab, title) }
+  tab.click("Record it")
+  tab
+}
+
+test "each spoiled question is offered what's left by the choices above it" {
+  set_time_limit(120s)
+  tab = preview_for_noah()
+  expect tab.texts(css(".swap h4")) == ["Loses “{earners}”", "Loses “{midnight}”"]
+  expect offered_for(tab, earners)
+    == ["Balance after each payment", "The 400-query page", "The ignored index"]
+  choose(tab, earners, "Balance after each payment")
+  expect offered_for(tab, midnight)
+    == ["The nightly restart", "The tab that slows down", "The 400-query page"]
+  choose(tab, earners, "The 400-query page")
+  expect offered_for(tab, midnight) == ["The nightly restart", "The tab that slows down"]
+  choose(tab, earners, "The ignored index")
+  expect tab.texts(css(".impact p")) == ["No replacement fits this session."]
+  tab.click("Save it all")
+  expect tab.address() == "/sessions/14" and tab.browser_messages().is_empty()
+  expect asked_in(tab, 9) == ["Warehouse robot", "The ignored index"]
+}
+
+test "a later choice stays while it suits, and otherwise returns to the best" {
+  set_time_limit(120s)
+  tab = preview_for_noah()
+  choose(tab, midnight, "The tab that slows down")
+  choose(tab, earners, "The 400-query page")
+  expect chosen(tab) == ["The 400-query page", "The tab that slows down"]
+  choose(tab, earners, "Balance after each payment")
+  choose(tab, midnight, "The 400-query page")
+  for first in ["The 400-query page", "Balance after each payment"] {
+    choose(tab, earners, first)
+    expect chosen(tab) == [first, "The nightly restart"]
+  }
+}
+
+test "Escape closes just the preview, and a reload asks before anything is lost" {
+  set_time_limit(120s)
+  tab = preview_for_noah()
+  tab.press("escape")
+  expect not tab.is_visible("Save it all") and tab.value("Date") == "2027-02-20"
+  tab.click("Record it")
+  choose(tab, earners, "The ignored index")
+  tab.reload()
+  expect tab.browser_messages() == ["Leave site?"]
 }

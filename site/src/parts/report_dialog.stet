@@ -7,11 +7,12 @@ import ./form_dialog { FormDialog }
 import ./impacts { RebookingCard }
 
 // A form that says what a past session asked. If saving it would spoil a booking, a preview opens
-// over it.
+// over it. `report` is none while the form is incomplete.
 pub view ReportDialog(
   title: Str,
   accept: Str,
-  report: Report,
+  report: Report?,
+  if_incomplete: Refusal? = none,
   has_new_chips: Bool,
   on.save: SessionId,
   on.close,
@@ -20,9 +21,16 @@ pub view ReportDialog(
   var is_previewing = false
   var problem: Refusal? = none
 
+  // The form drops its candidate if another tab removes or replaces them.
+  task end_preview {
+    run while @is_previewing and report is none
+
+    (@problem, @is_previewing) = (if_incomplete, false)
+  }
+
   fn save() {
-    @problem = none
-    id = store.save_report(report, Map(), []) catch refusal {
+    @problem = if report is none { if_incomplete } else { none }
+    id = store.save_report(report else return, Map(), []) catch refusal {
       if refusal == :not_previewed { @is_previewing = true } else { @problem = refusal }
       return
     }
@@ -40,8 +48,8 @@ pub view ReportDialog(
   >
     children()
   </FormDialog>
-  if @is_previewing {
-    <Preview report={report} on.save={on.save(value)} on.close={@is_previewing = false}/>
+  if @is_previewing and report is some(complete) {
+    <Preview report={complete} on.save={on.save(value)} on.close={@is_previewing = false}/>
   }
 }
 
