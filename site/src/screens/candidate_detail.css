@@ -14,3 +14,6 @@
 
 .families [data-status="held"] { border-color: transparent; background: var(--primary); color: var(--primary-foreground) }
 .families [data-status="booked"] { border: 1px dashed; background: var(--selected); color: var(--primary-text) }
+
+.families:empty { display: none }
+details { border: 0 }

@@ -67,8 +67,12 @@ fn remove(id: CandidateId) {
   router.replace("/candidates")
 }
 
-// Every family in the bank. One that's used up links to the session that has it.
+// Every family in the bank. One that's used up links to the session that has it, and the rest are
+// folded away, since a large bank has hundreds.
 view FamilyMap(sessions: [Session]) {
+  live unseen = store.bank.catalog.families.keys()
+    .filter(family => not sessions.any(it => it.counts() and it.has_family(family)))
+
   <section>
     <h2>"Families seen and booked"</h2>
     <div class="families">
@@ -81,10 +85,16 @@ view FamilyMap(sessions: [Session]) {
               {locale.moment_date(session.starts)}
             </small>
           </a>
-        } else {
-          <div>{name}<small>"Unseen"</small></div>
         }
       }
     </div>
+    if not @unseen.is_empty() {
+      <details>
+        <summary>{@unseen.size.with_noun("unseen family", "unseen families")}</summary>
+        <div class="families">
+          for family in @unseen { <div>{store.bank.catalog.family_name(family)}</div> }
+        </div>
+      </details>
+    }
   </section>
 }

@@ -19,6 +19,15 @@ test "a candidate's page shows what's seen, what's booked and what's left" {
   expect tab.value("Candidate") == "Luis Herrera"
 }
 
+test "the families that a candidate hasn't seen are folded away" {
+  tab = open_tab("/candidates/12")
+  expect tab.is_visible("Cache eviction") and not tab.is_visible("Grid search")
+  tab.click("25 unseen families")
+  unseen = tab.texts(css("details .families > *"))
+  expect tab.is_visible("Grid search") and unseen.size == 25
+  expect not unseen.has("Cache eviction") and not unseen.has("Rate limiting")
+}
+
 test "a candidate is added once, and can be renamed and removed" {
   tab = open_tab("/candidates")
   tab.click("New candidate")
