@@ -10,7 +10,7 @@ Row is fields.Fields
 
 // A row for each skill, with the families that it has in each band.
 pub view StockTable(shelves: [Shelf], label: Str) {
-  live columns = [data_table.column("skill", "Skill")]
+  live columns = [data_table.column("skill", "Skill", cell_class: "wrap")]
     + Band.all.map(band => data_table.column(band.name, band.label, has_data: false))
   live rows = store.bank.directory.skills.map((id, skill) => Row { id: Int(id), skill: skill.name })
   live table = data_table.table(@rows, row => "{row.id}", @columns, is_paged: false)
