@@ -27,8 +27,12 @@ claim before Bank.call_off(_, _, _) { dialog.confirm returned true }
 // Only the question that shows the look-alikes can add a candidate beside them.
 claim never uses Bank.add_someone_else except [look_alikes.LookAlikes]
 
-// Only the question that says what would be lost can restore a backup.
-claim never uses store.restore except [backup.RestoreQuestion]
+// A restore waits for a yes to that very backup, which only the question about it can give.
+claim before store.restore(restored, announced) {
+  last backup.confirm_restore(restored) returned some(accepted) and accepted == announced
+}
+
+claim never uses backup.accept_restore except [backup.RestoreQuestion]
 
 claim before change_at(_, now, _) {
   any Clock.now returned time { time == now }

@@ -28,6 +28,14 @@ view Backup() at "/backup" in Layout {
     @unread = store.unread_text()
   }
 
+  // Unlike an action, this stops when the screen is left, and takes its question with it.
+  task ask_to_restore {
+    run while @to_restore is some(backup)
+
+    await restore_if_confirmed(backup)
+    @to_restore = none
+  }
+
   action ask_to_discard(text: Text) {
     skip if running
 
@@ -109,40 +117,57 @@ view Backup() at "/backup" in Layout {
       </div>
     </div>
   </div>
-  if @to_restore is some(backup) {
-    <RestoreQuestion backup={backup} on.close={@to_restore = none}/>
+  <RestoreQuestion/>
+}
+
+fn restore_if_confirmed(backup: Bank) {
+  var is_outdated = false
+  loop {
+    announced = await confirm_restore(backup, is_outdated) else return
+    store.restore(backup, announced) catch _ {
+      is_outdated = true
+      continue
+    }
+
+    return router.push("/")
   }
 }
 
-pub view RestoreQuestion(backup: Bank, on.close) {
-  var is_outdated = false
+type Asking = closed | open(backup: Bank, is_outdated: Bool) | accepted(announced: List<Session>)
 
-  fn restore(announced: [Session]) {
-    store.restore(backup, announced) catch _ {
-      @is_outdated = true
-      return
-    }
+var asking = Asking.closed
 
-    on.close()
-    router.push("/")
-  }
+// Waits for an answer, as dialog.confirm does, which can't hold a list or a download. A yes is the
+// sessions that the question said would be lost.
+pub fn confirm_restore(backup: Bank, is_outdated: Bool) -> List<Session>? {
+  on_exit(() => @asking = :closed)
+  @asking = :open(backup, is_outdated)
+  await until @asking is not :open(..)
+  if @asking is :accepted(announced) { announced } else { none }
+}
 
+pub fn accept_restore(announced: [Session]) { @asking = :accepted(announced) }
+
+pub view RestoreQuestion() {
+  :open(backup, is_outdated) = @asking else return
   lost = lost_sessions(store.bank, backup)
 
-  <dialog.AlertDialog class="roomy" aria-label="Replace this bank?" on.close={on.close()}>
+  <dialog.AlertDialog class="roomy" aria-label="Replace this bank?" on.close={@asking = :closed}>
     <div class="stack">
       <h2>"Replace this bank?"</h2>
       <p>{compare_with(backup)}</p>
       <Losses sessions={lost}/>
-      if @is_outdated {
+      if is_outdated {
         <p class="alert danger" role="alert">
           "Another tab has just changed this bank. Check what would be lost now."
         </p>
       }
     </div>
     <footer>
-      <button type="button" autofocus on.click={on.close()}>"Cancel"</button>
-      <button type="button" class="primary danger" on.click={restore(lost)}>"Replace it"</button>
+      <button type="button" autofocus on.click={@asking = :closed}>"Cancel"</button>
+      <button type="button" class="primary danger" on.click={accept_restore(lost)}>
+        "Replace it"
+      </button>
     </footer>
   </dialog.AlertDialog>
 }

@@ -233,6 +233,26 @@ test "a backup from before a correction would lose it, and one from after brings
   expect corrections(tab) == listed and listed.last() == "Ran out of time"
 }
 
+test "a restore question that's declined or left restores nothing, and can be asked again" {
+  set_time_limit(120s)
+  tab = open_tab("/")
+  tab.click(role(:link, "Backup"))
+  saved = tab.stored(:unsent, "bank")
+  drop_backup(tab, json.encode(Bank()))
+  expect tab.is_visible("Replace it")
+  match each("Cancel", "Escape", "Back") {
+    "Cancel" => tab.click("Cancel")
+    "Escape" => tab.press("escape")
+    else => tab.back()
+  }
+
+  tab.click(role(:link, "Backup"))
+  expect not tab.is_visible("Replace it") and tab.stored(:unsent, "bank") == saved
+  drop_backup(tab, json.encode(Bank()))
+  tab.click("Replace it")
+  expect tab.stored(:unsent, "bank") == json.encode(Bank())
+}
+
 test "a booking that has started since the backup isn't said to be lost" {
   set_time_limit(120s)
   tab = open_tab("/backup")
