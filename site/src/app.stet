@@ -29,7 +29,9 @@ claim never uses Bank.add_someone_else except [look_alikes.LookAlikes]
 
 // A restore waits for a yes to that very backup, which only the question about it can give.
 claim before store.restore(restored, announced) {
-  last backup.confirm_restore(restored) returned some(accepted) and accepted == announced
+  any backup.confirm_restore(offered, _) returned some(accepted) {
+    offered == restored and accepted == announced
+  }
 }
 
 claim never uses backup.accept_restore except [backup.RestoreQuestion]

@@ -58,19 +58,19 @@ test "an empty bank says so on each screen" {
 }
 
 // Every place where something can be made and not yet saved.
-table Work    | address: Str                 | opens: Str?             | field: Str? | text: Str {
-  question    | "/questions"                 | "New question"          | "Wording"   | "Half"
-  training    | "/questions/1"               | "Edit"                  | none        | "Remove: Theo Park"
-  family      | "/questions/1"               | "Rename"                | "Name"      | "Half"
-  candidate   | "/candidates/12"             | "Edit"                  | "Full name" | "Half"
-  interviewer | "/interviewers/8"            | "Edit"                  | "Full name" | "Half"
-  skill       | "/skills"                    | "New skill"             | "Name"      | "Half"
-  record      | "/sessions"                  | "Record a past session" | "Time"      | "09:30"
-  correction  | "/sessions/4" | "Correct what was asked" | "Note" | "Half"
-  reschedule  | "/sessions/8"                | "Reschedule"            | "Minutes"   | "70"
-  set         | "/sessions/new?returning=14" | "System design"         | none        | "Remove Price alerts"
-  note        | "/questions/17/retire"       | none                    | "Note"      | "Half"
-  replacement | "/questions/17/retire"       | none                    | none        | "Don't replace it"
+table Work    | address: Str                 | opens: Str?              | field: Str? | text: Str {
+  question    | "/questions"                 | "New question"           | "Wording"   | "Half"
+  training    | "/questions/1"               | "Edit"                   | none        | "Remove: Theo Park"
+  family      | "/questions/1"               | "Rename"                 | "Name"      | "Half"
+  candidate   | "/candidates/12"             | "Edit"                   | "Full name" | "Half"
+  interviewer | "/interviewers/8"            | "Edit"                   | "Full name" | "Half"
+  skill       | "/skills"                    | "New skill"              | "Name"      | "Half"
+  record      | "/sessions"                  | "Record a past session"  | "Time"      | "09:30"
+  correction  | "/sessions/4"                | "Correct what was asked" | "Note"      | "Half"
+  reschedule  | "/sessions/8"                | "Reschedule"             | "Minutes"   | "70"
+  set         | "/sessions/new?returning=14" | "System design"          | none        | "Remove Price alerts"
+  note        | "/questions/17/retire"       | none                     | "Note"      | "Half"
+  replacement | "/questions/17/retire"       | none                     | none        | "Don't replace it"
 }
 
 test "a reload asks first just when there's unsaved work" {

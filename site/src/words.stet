@@ -80,7 +80,8 @@ pub fn explain(refusal: Refusal) -> Text {
     :nothing_asked =>
       "At least one question must have been asked. If none was, the session didn't take place."
     :nothing_corrected => "Change what was asked. A note alone isn't a correction."
-    :not_previewed => "The bookings have just changed, so nothing was saved. Check this preview again."
+    :not_previewed =>
+      "The bookings have just changed, so nothing was saved. Check this preview again."
     :not_covered => "The questions don't cover every required skill."
     :not_askable =>
       "A question has been retired or changed, or the interviewer isn't trained on it."

@@ -97,5 +97,8 @@ view NoReplacement(impact: Impact, chosen: List<Question>, on.pick) {
 
 view Gaps(session: Session) {
   gaps = session.gaps()
-  if not gaps.is_empty() { <p class="alert danger">"{words.skills(gaps)} won't be covered."</p> }
+
+  if not gaps.is_empty() {
+    <p class="alert danger">"{words.skills(gaps)} won't be covered."</p>
+  }
 }

@@ -63,7 +63,9 @@ pub view SessionActions(session: Session) {
       <button on.click={@is_correcting = true}>"Correct what was asked"</button>
     }
   </div>
-  if @is_correcting { <CorrectionForm session={session} on.close={@is_correcting = false}/> }
+  if @is_correcting {
+    <CorrectionForm session={session} on.close={@is_correcting = false}/>
+  }
   if @is_rescheduling {
     <RescheduleDialog session={session} on.close={@is_rescheduling = false}/>
   }

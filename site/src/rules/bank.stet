@@ -8,7 +8,7 @@ import ./ids { CandidateId, FamilyId, InterviewerId, QuestionId, SessionId, Skil
 import ./question { Question, uncovered }
 import ./refusal { Refusal }
 import ./schedule { Schedule, forgets_nothing, keeps_history, keeps_what_was_asked, only_swaps }
-import ./session { Brief, Session, Status }
+import ./session { Brief, Session, Status, is_corrected }
 
 pub type Bank {
   pub readonly directory: Directory,
@@ -217,10 +217,41 @@ pub fn Bank.record(
 // Makes `asked` the questions that a past session asked. One that it already lists keeps its
 // wording, and any other is added as it was worded then.
 pub fn Bank.correct(edit self, id: SessionId, asked: [QuestionId], note: Str, now: Moment) {
-  was = @schedule.get(id) else fail Refusal.gone
-  unlisted = Set.of(asked).keys().filter(it => not was.lists(it))
-  added = @catalog.as_worded_at(unlisted, was.starts)
-  @schedule.correct(id, asked, added, note, now)
+  claim if succeeds {
+    (old @schedule).get(id) is some(was)
+      and @schedule.get(id) is some(session)
+      and only_amends(old self, self, session)
+      and is_corrected_to(was, session, asked, @catalog)
+      and session.corrections.last()?.note == note
+      and session.corrections.last()?.at == now
+  }
+
+  starts = @schedule.get(id)?.starts else fail Refusal.gone
+  questions = @catalog.as_worded_at(Set.of(asked).keys(), starts)
+  prove every it: QuestionId {
+    questions.any(question => question.id == it) == asked.has(it)
+  }
+
+  prove every it in questions { @catalog.entries.get(it.id)?.as_worded_at(starts) == it }
+  @schedule.correct(id, questions, note, now)
+}
+
+// The session asked just these, and each that's new to it is worded as it was at the start.
+pub spec fn is_corrected_to(
+  was: Session,
+  now: Session,
+  asked: [QuestionId],
+  catalog: Catalog,
+) -> Bool {
+  is_corrected(was, now)
+    and now.brief == was.brief
+    and now.starts == was.starts
+    and not now.questions.is_empty()
+    and (every id: QuestionId { now.asks(id) == asked.has(id) })
+    and (every it in now.not_asked { not asked.has(it.id) })
+    and every it in now.questions {
+      was.listed().has(it) or catalog.entries.get(it.id)?.as_worded_at(was.starts) == it
+    }
 }
 
 pub fn Bank.amend(edit self, session: Session, now: Moment) {

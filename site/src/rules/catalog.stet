@@ -68,6 +68,12 @@ pub fn Catalog.family_name(self, id: FamilyId) -> Text { @families.get(id) else 
 pub fn Catalog.family_of(self, id: QuestionId) -> FamilyId? { @entries.get(id)?.question.family }
 
 pub fn Catalog.as_worded_at(self, ids: [QuestionId], moment: Moment) -> List<Question> {
+  claim if succeeds {
+    result.size == ids.size and every at, id in ids {
+      result[at].id == id and @entries.get(id)?.as_worded_at(moment) == result[at]
+    }
+  }
+
   var questions = List<Question>()
   for id in ids {
     entry = @entries.get(id) else fail Refusal.gone

@@ -1,9 +1,10 @@
 // Saves what a past session asked, together with replacements for the bookings that this spoils.
-import ./bank { Bank }
+import ./bank { Bank, is_corrected_to, only_schedules }
 import ./ids { CandidateId, FamilyId, QuestionId, SessionId }
 import ./offers { Impact, replacements }
-import ./question { Question }
+import ./question { Question, swapped }
 import ./refusal { Refusal, check_unchanged }
+import ./schedule { Schedule }
 import ./session { Brief, Session }
 
 // `opened` is the session as staff saw it when they began to correct it.
@@ -46,11 +47,63 @@ pub fn save_report_at(
   picks: Picks,
   shown: [Rebooking],
 ) -> (Bank, SessionId) {
+  claim only_schedules(old bank, bank)
+  claim if succeeds {
+    is_reported(old bank, bank, report, result.1)
+      and only_rebooks(old bank.schedule, bank.schedule, now, result.1, shown)
+  } else {
+    only_rebooks(old bank.schedule, bank.schedule, now, none, [])
+      and bank.schedule.sessions.size == old bank.schedule.sessions.size
+  }
+
   bank.catch_up(now)
   var trial = copy bank
   (id, rebookings) = carry_out(edit trial, now, report, picks)
   if rebookings != shown { fail Refusal.not_previewed }
   (replace(edit bank, trial), id)
+}
+
+// The session that has this id is held, and is as staff reported it. No other has been added.
+pub spec fn is_reported(before: Bank, after: Bank, report: Report, id: SessionId) -> Bool {
+  past = after.schedule.get(id) else return false
+  match report.subject {
+    :record(starts, brief) => after.schedule.sessions.size == before.schedule.sessions.size + 1
+      and before.schedule.get(id) is none
+      and past == Session { id, starts, brief, questions: past.questions, status: :held }
+      and past.questions.size == report.asked.size
+      and every at, asked in report.asked {
+        after.catalog.entries.get(asked)?.as_worded_at(starts) == past.questions[at]
+      }
+    :correction(opened, _) => after.schedule.sessions.size == before.schedule.sessions.size
+      and before.schedule.get(id) is some(was)
+      and opened == Session { ..was, status: opened.status }
+      and is_corrected_to(opened, past, report.asked, after.catalog)
+  }
+}
+
+// Apart from the one that's reported, a session that has started keeps all that it had, and a
+// booking is just as the preview showed it, or else unchanged.
+pub spec fn only_rebooks(
+  before: Schedule,
+  after: Schedule,
+  now: Moment,
+  reported: SessionId?,
+  shown: [Rebooking],
+) -> Bool {
+  every at, was in before.sessions {
+    after.sessions.get(at) is some(kept)
+      and if was.status != :booked {
+        was.id == reported or kept == was
+      } else if was.starts <= now {
+        was.id == reported or kept == Session { ..was, status: :held }
+      } else if shown.any(it => it.booking == was) {
+        any it in shown {
+          it.booking == was and kept == Session { ..was, questions: it.questions }
+        }
+      } else {
+        kept == was
+      }
+  }
 }
 
 // A bank can't hold a spoiled booking even for a moment. So the spoiled questions come out first,
@@ -61,30 +114,93 @@ fn carry_out(
   report: Report,
   picks: Picks,
 ) -> (SessionId, List<Rebooking>) {
+  proved require every it in bank.schedule.sessions { it.status != :booked or it.starts > now }
+  claim only_schedules(old bank, bank)
+  claim if succeeds {
+    is_reported(old bank, bank, report, result.0)
+      and only_rebooks(old bank.schedule, bank.schedule, now, result.0, result.1)
+  }
+
   seen = report.asked.filter_map(id => bank.catalog.family_of(id))
   spoiled = bank.schedule.upcoming().filter(booking => {
     booking.brief.candidate == report.candidate()
       and booking.questions.any(it => seen.has(it.family))
   })
 
+  prove every it in spoiled { bank.schedule.get(it.id) == it }
+  take_out(edit bank, now, spoiled, seen)
+  id = change_the_past(edit bank, now, report)
+  rebookings = put_back(edit bank, now, spoiled, seen, picks)
+  prove every it in rebookings { spoiled.has(it.booking) }
+  prove every it in rebookings { (old bank.schedule).get(it.booking.id) == it.booking }
+  (id, rebookings)
+}
+
+// Only these bookings have changed, and they're still bookings.
+spec fn only_touches(before: Bank, after: Bank, bookings: [Session]) -> Bool {
+  only_schedules(before, after)
+    and after.schedule.sessions.size == before.schedule.sessions.size
+    and every at, was in before.schedule.sessions {
+      kept = after.schedule.sessions[at]
+      kept == was
+        or (was.status == :booked
+          and kept.status == :booked
+          and bookings.any(it => it.id == was.id))
+    }
+}
+
+fn take_out(edit bank: Bank, now: Moment, spoiled: [Session], seen: [FamilyId]) {
+  claim only_touches(old bank, bank, spoiled)
+
   for booking in spoiled {
+    invariant only_touches(old bank, bank, spoiled)
+
     var unspoiled = copy booking
     unspoiled.questions.retain(it => not seen.has(it.family))
     bank.amend(unspoiled, now)
   }
+}
 
-  id = change_the_past(edit bank, now, report)
+fn put_back(
+  edit bank: Bank,
+  now: Moment,
+  spoiled: [Session],
+  seen: [FamilyId],
+  picks: Picks,
+) -> List<Rebooking> {
+  claim only_touches(old bank, bank, spoiled)
+  claim if succeeds { are_rebooked(bank.schedule, spoiled, result) }
+
   var rebookings = List<Rebooking>()
-  for booking in spoiled {
+  for at, booking in spoiled {
+    invariant only_touches(old bank, bank, spoiled)
+    invariant are_rebooked(bank.schedule, spoiled[..at], rebookings)
+
     rebooking = rebook(bank, booking, seen, picks)
     bank.amend(rebooking.outcome(), now)
     rebookings.push(rebooking)
   }
 
-  (id, rebookings)
+  rebookings
+}
+
+spec fn are_rebooked(schedule: Schedule, spoiled: [Session], rebookings: [Rebooking]) -> Bool {
+  rebookings.size == spoiled.size and every at, booking in spoiled {
+    rebookings[at].booking == booking and any it in rebookings {
+      it.booking.id == booking.id
+        and schedule.get(booking.id) == Session { ..it.booking, questions: it.questions }
+    }
+  }
 }
 
 fn change_the_past(edit bank: Bank, now: Moment, report: Report) -> SessionId {
+  claim only_schedules(old bank, bank)
+  claim if succeeds {
+    is_reported(old bank, bank, report, result) and every at, was in old bank.schedule.sessions {
+      if was.id == result { was.status != :booked } else { bank.schedule.sessions.get(at) == was }
+    }
+  }
+
   match report.subject {
     :record(starts, brief) => bank.record(starts, brief, report.asked, now)
     :correction(opened, note) => {
@@ -97,13 +213,22 @@ fn change_the_past(edit bank: Bank, now: Moment, report: Report) -> SessionId {
 
 // A spoiled question that's still to be swapped keeps its time and its skills until its turn.
 fn rebook(bank: Bank, booking: Session, seen: [FamilyId], picks: Picks) -> Rebooking {
+  claim result.booking == booking
+  claim result.swaps.map(it => it.impact.outgoing)
+    == booking.questions.filter(it => seen.has(it.family))
+  claim every swap in result.swaps {
+    impact = swap.impact
+    impact.found == replacements(bank, booking.brief, impact.session.questions, impact.outgoing)
+      and (swap.chosen.is_empty() or impact.found.options.has(swap.chosen))
+  }
+
   var session = copy booking
   var swaps = List<Swap>()
   for outgoing in booking.questions.filter(it => seen.has(it.family)) {
     found = replacements(bank, session.brief, session.questions, outgoing)
     impact = Impact { session, outgoing, found }
     chosen = impact.choice(copy picks.get((booking.id, outgoing.id)))
-    session = session.with_swap(outgoing.id, chosen)
+    session.questions = swapped(session.questions, outgoing.id, chosen)
     swaps.push(Swap { impact, chosen })
   }
 

@@ -3,7 +3,7 @@ import json { Json }
 import ./ids { CandidateId, FamilyId, QuestionId, SessionId }
 import ./question { Question }
 import ./refusal { Refusal }
-import ./session { Brief, Session }
+import ./session { Brief, Session, follows_correction, is_corrected }
 
 pub type Schedule { pub readonly sessions: List<Session> = [] }
   claim every at, session in @sessions { Int(session.id) == at + 1 }
@@ -39,23 +39,6 @@ pub spec fn keeps_history(before: Schedule, after: Schedule) -> Bool {
         and now.starts == was.starts
         and (now == Session { ..was, status: now.status } or is_corrected(was, now)))
   }
-}
-
-// The session has lost nothing, and has one more correction, which names just what has changed.
-pub spec fn is_corrected(was: Session, now: Session) -> Bool {
-  latest = now.corrections.last() else return false
-  was.status is :held | :missed
-    and now.status == :held
-    and now.corrections == was.corrections + [latest]
-    and latest.was_missed == (was.status == :missed)
-    and (every it in was.questions + was.not_asked {
-      now.questions.has(it) or now.not_asked.has(it)
-    })
-    and every id: QuestionId {
-      (latest.now_asked.has(id) or latest.added.has(id))
-          == (now.was_asked(id) and not was.was_asked(id))
-        and latest.now_not_asked.has(id) == (was.was_asked(id) and not now.was_asked(id))
-    }
 }
 
 // A booking keeps its candidate, its band and its required skills, and is held with the questions
@@ -253,17 +236,20 @@ pub fn Schedule.record(
 
 // Says what a past session really asked. As with a record, a booking that this spoils has to be
 // changed first.
-pub fn Schedule.correct(
-  edit self,
-  id: SessionId,
-  asked: [QuestionId],
-  added: [Question],
-  note: Str,
-  now: Moment,
-) {
+pub fn Schedule.correct(edit self, id: SessionId, asked: [Question], note: Str, now: Moment) {
+  claim @sessions.size == old @sessions.size
+  claim if succeeds { (old self).get(id) is not none } else { identical(self, old self) }
+  claim every at, was in old @sessions {
+    session = @sessions[at]
+    if succeeds and was.id == id {
+      is_corrected(was, session) and follows_correction(was, session, asked, note, now)
+    } else {
+      session == was
+    }
+  }
+
   was = @get(id) else fail Refusal.gone
-  if not was.is_past() { fail Refusal.not_past }
-  session = was.corrected(asked, added, note, now)
+  session = was.corrected(asked, note, now)
   @check_spoils_nothing(session)
   @sessions[Int(id) - 1] = session
 }

@@ -60,16 +60,16 @@ pub fn Session.lists(self, id: QuestionId) -> Bool { @listed().any(question => q
 
 pub fn Session.was_asked(self, id: QuestionId) -> Bool { @status == :held and @asks(id) }
 
-// Returns the session as held, with those of its own questions that are in `asked`, and `added`.
-pub fn Session.corrected(
-  self,
-  asked: [QuestionId],
-  added: [Question],
-  note: Str,
-  now: Moment,
-) -> Session {
-  kept = @listed().filter(it => asked.has(it.id))
-  dropped = @listed().filter(it => not asked.has(it.id))
+// Returns the session as held, having asked these questions. One that it already lists stays as it
+// is there, whatever its wording in `asked`.
+pub fn Session.corrected(self, asked: [Question], note: Str, now: Moment) -> Session {
+  claim if succeeds { is_corrected(self, result) }
+  claim if succeeds { follows_correction(self, result, asked, note, now) }
+
+  if not @is_past() { fail Refusal.not_past }
+  kept = @listed().filter(it => asked.any(other => other.id == it.id))
+  dropped = @listed().filter(it => not asked.any(other => other.id == it.id))
+  added = asked.filter(it => not @lists(it.id))
   correction = Correction {
     at: now,
     was_missed: @status == :missed,
@@ -79,11 +79,12 @@ pub fn Session.corrected(
     note,
   }
 
-  if kept.is_empty() and added.is_empty() { fail Refusal.nothing_asked }
+  if asked.is_empty() { fail Refusal.nothing_asked }
   if correction.now_asked.is_empty() and correction.now_not_asked.is_empty() and added.is_empty() {
     fail Refusal.nothing_corrected
   }
 
+  prove (kept + added).any(it => it.id == asked[0].id)
   Session {
     ..self,
     status: :held,
@@ -91,6 +92,42 @@ pub fn Session.corrected(
     not_asked: dropped,
     corrections: @corrections + [correction],
   }
+}
+
+// The session has lost nothing, and has one more correction, which names just what has changed.
+pub spec fn is_corrected(was: Session, now: Session) -> Bool {
+  latest = now.corrections.last() else return false
+  was.status is :held | :missed
+    and now.status == :held
+    and now.corrections == was.corrections + [latest]
+    and latest.was_missed == (was.status == :missed)
+    and (every it in was.questions + was.not_asked {
+      now.questions.has(it) or now.not_asked.has(it)
+    })
+    and every id: QuestionId {
+      (latest.now_asked.has(id) or latest.added.has(id))
+          == (now.was_asked(id) and not was.was_asked(id))
+        and latest.now_not_asked.has(id) == (was.was_asked(id) and not now.was_asked(id))
+    }
+}
+
+// The session asked just these questions, and has no other that it didn't have before.
+pub spec fn follows_correction(
+  was: Session,
+  now: Session,
+  asked: [Question],
+  note: Str,
+  at: Moment,
+) -> Bool {
+  now.id == was.id
+    and now.brief == was.brief
+    and now.starts == was.starts
+    and now.corrections.last()?.note == note
+    and now.corrections.last()?.at == at
+    and not now.questions.is_empty()
+    and (every id: QuestionId { now.asks(id) == asked.any(it => it.id == id) })
+    and (every it in now.questions { was.listed().has(it) or asked.has(it) })
+    and every it in now.not_asked { was.listed().has(it) and not now.asks(it.id) }
 }
 
 // Whether the candidate has seen this session's questions, or is going to.
