@@ -1,4 +1,5 @@
 import ./backups { read_backup }
+import ./reports { Report, Subject, preview, save_report_at }
 import ./session { Correction }
 import ./helpers { ada, bank_of, bo, brief_for, design, graphs, ines, jon, march, sql, variant }
 
@@ -164,19 +165,23 @@ test "a saved bank isn't read if it mentions something that it lacks" {
 
 type Pick = Int where 0 <= it < 4
 
+const picks: List<Pick> = [0, 1, 2, 3]
+
 type Step =
   | book(is_ada: Bool, question: Pick, days_ahead: Pick)
   | record(is_ada: Bool, question: Pick, days_ago: Pick)
+  | correct(session: Pick, question: Pick)
   | reword(question: Pick)
   | call_off(session: Pick)
   | wait_a_day
 
 data Visit {
   candidate: CandidateId,
-  family: FamilyId,
-  question: Pick,
+  question: Pick?,  // This is none if it was spoiled, and had no replacement.
   starts: Moment,
+  skipped: List<Pick> = [],
   is_off: Bool = false,
+  is_canceled: Bool = false,
 }
 
 data Rewording { question: Pick, at: Moment, wording: Text }
@@ -207,29 +212,40 @@ test "the bank agrees with a plain diary on who has seen what, and in which word
   for step in steps {
     now += 1m
     match step {
-      :book(is_ada, question, days) | :record(is_ada, question, days) => {
+      :book(is_ada, question, days) => {
         brief = brief_for(if is_ada { ada } else { bo }, [graphs])
         asked = copy bank.catalog.entries[two_families[question].id].question
-        is_booking = step is :book(..)
-        starts = if is_booking { now + 24h * days } else { now - 24h * days }
-        is_free = visits.all(it => {
-          it.is_off
-            or it.candidate != brief.candidate
-            or it.family != asked.family
-            or (not is_booking and it.starts <= now)
-        })
-
+        starts = now + 24h * days
         is_added = is_accepted(edit bank, now, (edit it, moment) => {
-          _ = if is_booking {
-            it.book(starts, brief, [copy asked], moment)
-          } else {
-            it.record(starts, brief, [asked.id], moment)
-          }
+          _ = it.book(starts, brief, [copy asked], moment)
         })
 
-        expect is_added == is_free
+        expect is_added == not has_met(visits, brief.candidate, question)
         if is_added {
-          visits.push(Visit { candidate: brief.candidate, family: asked.family, question, starts })
+          visits.push(Visit { candidate: brief.candidate, question, starts })
+        }
+      }
+      :record(is_ada, question, days) => {
+        brief = brief_for(if is_ada { ada } else { bo }, [graphs])
+        starts = now - 24h * days
+        expect is_reported(edit bank, now, :record(starts, brief), question)
+        visits.push(Visit { candidate: brief.candidate, question, starts })
+        rebook(edit visits, brief.candidate, question, now)
+      }
+      :correct(at, question) => if at < visits.size {
+        visit = copy visits[at]
+        may_correct = visit.starts <= now
+          and not visit.is_canceled
+          and (visit.is_off or visit.question != question)
+        bank.catch_up(now)
+        subject = Subject.correction(bank.schedule.sessions[at], "")
+        expect is_reported(edit bank, now, subject, question) == may_correct
+        if may_correct {
+          var skipped = visit.skipped
+          if visit.question is some(was) { skipped.push(was) }
+          skipped.retain(it => it != question)
+          visits[at] = Visit { ..visit, question, skipped, is_off: false }
+          rebook(edit visits, visit.candidate, question, now)
         }
       }
       :reword(question) => {
@@ -249,7 +265,7 @@ test "the bank agrees with a plain diary on who has seen what, and in which word
       :call_off(at) => if edit visits.get(at) is some(visit) and not visit.is_off {
         seen = if visit.starts <= now { Status.held } else { Status.booked }
         expect call_off_at(edit bank, now, SessionId(at + 1), seen) succeeds
-        visit.is_off = true
+        (visit.is_off, visit.is_canceled) = (true, seen == :booked)
       }
       :wait_a_day => now += 24h
     }
@@ -260,20 +276,50 @@ test "the bank agrees with a plain diary on who has seen what, and in which word
   expect read_backup(json.encode(bank)) == bank
 }
 
+// Saves what a past session asked, with the best replacements, and returns false if it's refused.
+fn is_reported(edit bank: Bank, now: Moment, subject: Subject, question: Pick) -> Bool {
+  report = Report { subject, asked: [two_families[question].id] }
+  shown = preview(bank, now, report, Map()) catch _ { return false }
+  _ = save_report_at(edit bank, now, report, Map(), shown) catch _ { return false }
+  true
+}
+
+fn Visit.has_family_of(self, candidate: CandidateId, question: Pick) -> Bool {
+  asked = @question else return false
+  not @is_off
+    and @candidate == candidate
+    and two_families[asked].family == two_families[question].family
+}
+
+fn has_met(visits: [Visit], candidate: CandidateId, question: Pick) -> Bool {
+  visits.any(visit => visit.has_family_of(candidate, question))
+}
+
+// A booking for the family that was seen gets the first question that's still new, if there is one.
+fn rebook(edit visits: List<Visit>, candidate: CandidateId, seen: Pick, now: Moment) {
+  at = visits.find_where(it => it.starts > now and it.has_family_of(candidate, seen)) else return
+  visits[at].question = picks.first_where(it => not has_met(visits, candidate, it))
+}
+
 fn expect_agreement(bank: Bank, visits: [Visit], rewordings: [Rewording]) {
   for at, visit in visits {
     if visit.is_off { continue }
-    latest = rewordings.last_where(it => it.question == visit.question and it.at <= visit.starts)
-    expected = latest?.wording else two_families[visit.question].wording
-    expect bank.schedule.sessions[at].questions[0].wording == expected
+    session = bank.schedule.sessions[at]
+    expect session.questions.map(it => it.id).first()
+      == visit.question.map(it => two_families[it].id)
+    expect session.not_asked.map(it => Int(it.id) - 1).sorted()
+      == visit.skipped.map(it => Int(it)).sorted()
+    for question in session.listed() {
+      pick = Int(question.id) - 1
+      latest = rewordings.last_where(it => it.question == pick and it.at <= visit.starts)
+      expect question.wording == (latest?.wording else two_families[pick].wording)
+    }
   }
 
   for candidate in [ada, bo] {
-    for question in two_families {
-      has_met = visits.any(
-        it => not it.is_off and it.candidate == candidate and it.family == question.family
-      )
-      expect bank.schedule.has_met(candidate, question.family) == has_met
+    for pick in picks {
+      expect bank.schedule.has_met(candidate, two_families[pick].family)
+        == has_met(visits, candidate, pick)
     }
   }
 }
