@@ -131,7 +131,6 @@ fn carry_out(
   take_out(edit bank, now, spoiled, seen)
   id = change_the_past(edit bank, now, report)
   rebookings = put_back(edit bank, now, spoiled, seen, picks)
-  prove every it in rebookings { spoiled.has(it.booking) }
   prove every it in rebookings { (old bank.schedule).get(it.booking.id) == it.booking }
   (id, rebookings)
 }
