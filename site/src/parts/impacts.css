@@ -9,3 +9,4 @@
 
 /* A large bank can offer dozens, which would bury the next question. */
 .options { display: grid; gap: 0.2rem; max-height: 22rem; overflow-y: auto }
+.options:not(:empty) { border: 1px solid var(--border); border-radius: var(--radius) }
