@@ -79,12 +79,24 @@ store.stet. None says what a screen draws, and only the one on new ids is about 
   takes several, one such group is listed, or else the answer says that the search gave up.
 - A retirement's preview has just the booked sessions that ask a retiring question, each with those
   replacements.
+- Each question in a correction's or a record's preview has those replacements, and one of them or
+  none is chosen. It's only tested that the right questions are listed, in order, that each offer
+  follows the choices above it, and that the choices make up the booking that's previewed.
 
 ### Proved of what's stored
 
-- Booking or recording a session adds just that session, and its families then count as met.
+- Booking a session adds just that session, and its families then count as met. So do a record's.
 - A booking leaves the schedule only by being called off, by Undo, or by replacing the bank. That's
-  proved of every change that any screen passes to `store.change`, and of held sessions too.
+  proved of a correction, a record and every change that any screen passes to `store.change`, and of
+  held sessions too.
+- No edit takes a question, a word of its wording or a correction from a past session. Only calling
+  it off, or a correction, changes what counts as asked. That correction is added to its list, and
+  names just the questions that changed.
+- A correction leaves the session held, having asked just the questions that staff gave, and at least
+  one. Its people, start, band, length and required skills stay.
+- A correction or a record leaves each booking as it was, or else as it is in the preview that the
+  page says it showed. It changes no other session that has started, even if the page's timer hasn't
+  noticed yet. If it's refused, none of it is saved.
 - Calling a session off changes just its status, and the page asks first. A booking's questions can
   be changed until it starts, but not its candidate, its band or its required skills.
 - Whatever is edited later, a booked question stays new to its candidate, in its band, in its latest
@@ -94,26 +106,28 @@ store.stet. None says what a screen draws, and only the one on new ids is about 
   changes nothing else. Any edit that's refused changes nothing.
 - Once a session's start time has come, no edit on the page changes its wording, its people or its
   time, even if the page's timer hasn't noticed yet.
-- A session that's recorded afterward gets the wording that the bank had at its start time. Its
-  titles, skills and difficulties are the present ones.
+- A question that's recorded afterward, or added by a correction, gets the wording that the bank had
+  at the session's start time. Its title, skills and difficulty are the present ones.
 - A new variant joins its source's family. Any other new question joins the family that it names,
   which is new only if none has that name. Which names count as the same is only tested.
 - Adding a candidate beside a look-alike is refused unless each one has been ruled out, which only
   the question about look-alikes can do. Which names look alike is only tested, and so is that the
   question shows those that it rules out and waits for an answer.
-- Only the question about restoring can restore a backup. The restore is refused just if it would
-  lose a session that the question didn't name. Comparing names and titles is only tested, and so is
-  that the question shows what it names and waits for an answer.
+- A restore waits for the question about that very backup to return a yes. It's then refused just if
+  it would lose a session that the yes didn't name. Comparing names and titles is only tested. So is
+  that the question shows what it names, and that only its "Replace it" button gives the yes, since no
+  claim can speak of what's drawn or clicked.
 - Unticking a family ends that interviewer's training on all its variants, and ticking it adds just
   those in use. Neither touches their training on another family.
 - A new person or skill gets an id that's free, and the next id of a question or a family is free too.
-  Every person and required skill of a session is in the directory, and each question that it asked is
-  in the catalog, in the same family.
+  Every person and required skill of a session is in the directory, and each question that it lists,
+  asked or not, is in the catalog, in the same family.
 
 ### Where those proofs stop
 
-- Undo and the Backup screen put a whole other bank in place, so they can remove a session or bring
-  back its old questions, and a backup brings its candidates with no question about look-alikes.
+- Undo and the Backup screen put a whole other bank in place, so they can remove a session or a
+  correction, or bring back old questions. A backup's candidates come with no question about
+  look-alikes.
   Starting again, and discarding an unreadable bank, are proved to ask first. That discarding spares
   the bank that's shown is only tested. Undo is proved to be refused if a session has been added, has
   started or has had its questions changed since.
@@ -126,18 +140,21 @@ store.stet. None says what a screen draws, and only the one on new ids is about 
 
 A backup, or the bank that's saved in the browser, is checked as it's read. It's turned down whole if
 a booking breaks the rules above, if the next id isn't free, or if it lacks a person, a question or
-a skill that a session requires or the catalog mentions.
+a skill that a session requires or the catalog mentions, or if a booked or canceled session has been
+corrected.
 
-A backup is also turned down if it lists an id twice, if a past question has an unknown skill, or if
-an id is outside 1 to 10^15. A saved bank with such damage still opens, and the Backup screen warns
-that its copies need mending. The page refuses to give out a larger id, and giving one out is proved
-not to panic. That its own backups pass these checks is only tested. A backup can still be edited in
-ways that keep the rules, such as a past session's wording.
+A backup is also turned down if it lists an id twice, if a past question has an unknown skill, if a
+correction names a question that its session lacks, or if an id is outside 1 to 10^15. A saved bank
+with such damage still opens, and the Backup screen warns that its copies need mending. The page
+refuses to give out a larger id, and giving one out is proved not to panic. That its own backups pass
+these checks is only tested. A backup can still be edited in ways that keep the rules, such as a past
+session's wording.
 
 ### Only tested
 
-- A valid record, edit or removal is accepted, and so is a retirement as it was previewed. Booking,
-  recording, rewording and calling off are compared with a plain diary, on generated steps.
+- A valid record, correction, edit or removal is accepted, and so is a retirement as it was previewed.
+  A note alone is refused. Booking, recording, correcting, rewording and calling off are compared with
+  a plain diary, on generated steps, and the preview of spoiled bookings with swaps made by hand.
 - Editing a question can't take a required skill from a booked session.
 - The order of the offers, and the reason that's given when there's no set.
 - Counting the stock, spotting a person who's entered twice, what Undo brings back, and saving.
@@ -152,8 +169,14 @@ ways that keep the rules, such as a past session's wording.
   leaked variant comes last, with a warning.
 - Canceling a session, or saying that it didn't take place, makes its families new to the candidate
   again.
-- A question can be retired with no replacement. If that leaves a skill uncovered, the session is
-  marked "Needs a question".
+- A question can be retired, or spoiled, with no replacement. If that leaves a skill uncovered, the
+  booking is marked "Needs a question".
+- The preview of spoiled bookings lists every replacement, best first, and Cancel returns to the form.
+  A choice that has returned to the best stays there, even if it would suit again.
+- A correction isn't saved if another tab has changed that session since its form was opened. A
+  question that's added, or marked as asked again, goes after those that were already asked.
+- If a corrected session is then said not to have taken place, all its questions are "Not asked".
+- A restore doesn't count a session as lost if the backup lacks only its corrections' history.
 - A skill is short when a band has fewer families than the skill's target. A family counts if it has
   an unretired question there that someone is trained on.
 - Two people can share a name only if their email addresses differ, and lists then show those.

@@ -42,7 +42,9 @@ test "every screen fits a phone" {
 
 test "clicking and typing at random breaks nothing" {
   set_time_limit(120s)
-  tab = open_tab(each("/sessions/new?returning=11", "/sessions/7", "/sessions/9", "/questions/17/retire"))
+  tab = open_tab(
+    each("/sessions/new?returning=11", "/sessions/7", "/sessions/9", "/questions/17/retire")
+  )
   tab.run_random_steps(40)
   expect read_backup(tab.stored(:unsent, "bank") else panic("nothing was saved")) is not none
 }

@@ -149,7 +149,7 @@ pub fn Session.has_family(self, family: FamilyId) -> Bool {
 
 pub fn Session.asks(self, id: QuestionId) -> Bool { @questions.any(question => question.id == id) }
 
-// The required skills that have no question, which happens when one is retired with no replacement.
+// The required skills that have no question, as when one is retired with no replacement.
 pub fn Session.gaps(self) -> List<SkillId> { uncovered(@brief.skills, @questions) }
 
 pub fn Session.with_swap(self, outgoing: QuestionId, incoming: [Question]) -> Session {
