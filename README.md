@@ -17,6 +17,7 @@ The first visit opens an example bank.
   and the skills that will run short.
 - **Correct a past session** from its own screen, to what was really asked. If that spoils a booking,
   a preview has replacements, as it does when a session is recorded.
+- **Move a question** to its right family, in "Edit this question".
 - **Maintain** questions, variants, skills, candidates and training from their screens, and record
   sessions that were held without a booking. Ctrl+K finds any question or person.
 - **Backup** downloads the bank, restores one, or starts an empty one. The bank lives only in this
@@ -58,6 +59,16 @@ The first visit opens an example bank.
 - **A correction or a record changes bookings only as its preview showed,** and no other past
   session. All of it is saved or none, and one Undo takes it back. If another tab or the clock changes
   what saving would do, that's shown first. A booking that has started is left as it is.
+- **A question that's moved counts as always having been in its new family,** in past sessions too.
+  Any question can move, even a retired one. Its family is chosen or named as a new question's is. It
+  keeps its address, its earlier wordings, its training and any retirement. The move is saved with
+  the form's other changes or not at all, and one Undo takes it all back.
+- **A move changes no other question's family, and nobody's training.** After any move, the saved
+  bank opens and its backup restores.
+- **Leaving the family's field as it was never moves a question,** even if another tab has renamed
+  the family meanwhile.
+- **Every question is in exactly one family, and no family that's shown is empty.** One that has no
+  question left, not even a retired one, is gone from every list and count, and its name is free.
 
 ## The rules, and how they're checked
 
@@ -186,7 +197,10 @@ session's wording.
 - A hand-picked set stays as skills are ticked or unticked, and shows any that it leaves uncovered.
   "Start afresh" returns to the bank's own offer, which also stands in while the set doesn't suit
   the candidate, the interviewer, the band or the length.
-- A question can't change family or be deleted, and nothing that a session refers to can be removed.
+- A move is refused if someone would then be booked for a family that they've seen, or for one twice.
+  The form names the booking and the question to swap there first.
+- A new variant joins the family that its source is in when it's saved, even if that has just moved.
+- A question can't be deleted, and nothing that a session refers to can be removed.
 - Sessions that overlap get a warning, and can still be booked.
 - Tabs follow each other's changes, but if two save within a few milliseconds, one may be lost.
 
