@@ -52,13 +52,14 @@ test "a preview closes if another tab gives its candidate's id to someone else" 
 const earners = "Top earners by team"
 const midnight = "Fails only at midnight"
 
-fn preview_for_noah() -> BrowserTab {
+fn preview_for_noah(time: Str = "09:30", window: (Int, Int)? = none) -> BrowserTab {
   tab = open_tab("/sessions")
+  if window is some((width, height)) { tab.resize(width, height) }
   tab.click("Record a past session")
   tab.type(css("#candidate"), "Noah Fischer")
   tab.type(css("dialog select"), "Theo Park")
   tab.type("Date", "2027-02-20")
-  tab.type("Time", "09:30")
+  tab.type("Time", time)
   for title in ["Latest reading per sensor", midnight] { add_question(tab, title) }
   tab.click("Record it")
   tab
@@ -105,4 +106,33 @@ test "Escape closes just the preview, and a reload asks before anything is lost"
   choose(tab, earners, "The ignored index")
   tab.reload()
   expect tab.browser_messages() == ["Leave site?"]
+}
+
+// Whether the frame cuts off neither the top nor the bottom of the target.
+fn is_within(tab: BrowserTab, target: Str, frame: Str) -> Bool {
+  (inner, outer) = (tab.bounding_box(target), tab.bounding_box(frame))
+  outer.y <= inner.y and inner.y + inner.height <= outer.y + outer.height
+}
+
+test "a preview's buttons stay in sight while the rest scrolls, and so does a refusal" {
+  set_time_limit(120s)
+  (width, height) = each((1280, 800), (360, 640))
+  tab = preview_for_noah(time: "10:00", window: (width, height))
+  (preview, bookings) = (css("dialog:has(.impact)"), css(".spoiled"))
+  frame = tab.bounding_box(preview)
+  expect frame.y >= 0.0 and frame.y + frame.height <= F64(height)
+  buttons = ["Save it all", "Cancel"].map(it => css("dialog:has(.impact) button", text: it))
+  expect buttons.all(it => is_within(tab, it, preview))
+
+  last_choice = css("[aria-label='Instead of {midnight}'] > label")
+  expect not is_within(tab, last_choice, bookings)
+  tab.scroll_by(bookings, 0.0, 2000.0)
+  expect is_within(tab, last_choice, bookings) and buttons.all(it => is_within(tab, it, preview))
+
+  tab.scroll_by(bookings, 0.0, -2000.0)
+  saved = tab.stored(:unsent, "bank") else panic("nothing was saved")
+  tab.store(:unsent, "bank", saved.replace("Warehouse robot", "Robot"), is_heard: false)
+  tab.click("Save it all")
+  expect tab.has_text(role(:alert), "nothing was saved") and is_within(tab, role(:alert), preview)
+  expect buttons.all(it => is_within(tab, it, preview)) and tab.bounding_box(preview) == frame
 }

@@ -94,15 +94,20 @@ view Preview(report: Report, on.save: SessionId, on.close) {
     on.accept={save(shown)}
     on.close={on.close()}
   >
-    if not shown.is_empty() {
-      <p class="muted">
-        "The candidate turns out to have seen a family that they're booked for. This is a preview, and nothing changes until you save."
-      </p>
-    } else if @outlook is :changes(_) {
-      <p class="empty">"No booking is spoiled any more, so none will change."</p>
-    }
-    for rebooking in shown key rebooking.booking.id {
-      <RebookingCard rebooking={rebooking} on.pick={pick(rebooking.booking.id, value.0, value.1)}/>
-    }
+    <div class="stack spoiled">
+      if not shown.is_empty() {
+        <p class="muted">
+          "The candidate turns out to have seen a family that they're booked for. This is a preview, and nothing changes until you save."
+        </p>
+      } else if @outlook is :changes(_) {
+        <p class="empty">"No booking is spoiled any more, so none will change."</p>
+      }
+      for rebooking in shown key rebooking.booking.id {
+        <RebookingCard
+          rebooking={rebooking}
+          on.pick={pick(rebooking.booking.id, value.0, value.1)}
+        />
+      }
+    </div>
   </FormDialog>
 }
