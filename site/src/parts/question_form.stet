@@ -33,7 +33,7 @@ pub const blank = Entry {
 // `source` is the question to revise, or the one that a new question starts as a copy of.
 pub view QuestionForm(purpose: Purpose, source: Entry, on.close) {
   var opened = source
-  var family = store.bank.catalog.families.get(source.question.family) else ""
+  var family = store.bank.catalog.families_in_use().get(source.question.family) else ""
   var title = if purpose == :revision { source.question.title } else { "" }
   var wording = source.question.wording
   var skills = source.question.skills
@@ -122,8 +122,8 @@ fn save_question(draft: Entry, family: Str, revised: Entry?) -> QuestionId {
 }
 
 view FamilyField(edit name: Text, is_fixed: Bool) {
-  live matches =
-    store.bank.catalog.families.values().filter(it => text_search.contains(it, @name)).sorted()
+  live names = store.bank.catalog.families_in_use().values()
+  live matches = @names.filter(it => text_search.contains(it, @name)).sorted()
 
   <div class="field">
     <label for="family">"Family of variants"</label>

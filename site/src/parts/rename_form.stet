@@ -31,7 +31,7 @@ pub view RenameForm(family: FamilyId, on.close) {
 
 fn rename(family: FamilyId, opened: Text, name: Str) {
   store.change("The family was renamed.", (edit bank, _) => {
-    check_unchanged(opened, bank.catalog.families.get(family))
+    check_unchanged(opened, bank.catalog.families_in_use().get(family))
     bank.rename_family(family, name)
   })
 }

@@ -18,7 +18,7 @@ pub fn has_sound_ids(bank: Bank) -> Bool {
     and directory.skills.all((id, _) => Int(id) > 0)
     and directory.candidates.all((id, _) => Int(id) > 0)
     and directory.interviewers.all((id, _) => Int(id) > 0)
-    and catalog.families.all((id, _) => Int(id) > 0)
+    and catalog.family_ids().all(id => Int(id) > 0)
     and catalog.entries.all((id, entry) => {
       Int(id) > 0 and are_distinct(entry.question.skills) and are_distinct(entry.trained)
     })

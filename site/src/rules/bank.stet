@@ -305,7 +305,7 @@ pub fn Bank.save_question(
 
   // In the wrong family, a variant would look new to those who have seen its source.
   claim if succeeds and @catalog.family_of(draft.id) is some(joined) {
-    if (old @catalog).families.has(draft.family) {
+    if (old @catalog).is_in_use(draft.family) {
       joined == draft.family
     } else {
       is_family_named(old @catalog, family, joined)
@@ -324,7 +324,10 @@ pub fn Bank.save_question(
   if not @directory.has_interviewers(trained) { fail Refusal.gone }
   var catalog = @catalog, schedule = @schedule
   var question = copy draft
-  if not catalog.families.has(draft.family) { question.family = catalog.family_named(family) }
+  if not catalog.families_in_use().has(draft.family) {
+    question.family = catalog.family_named(family)
+  }
+
   catalog.save(question, trained, now)
   schedule.revise(question)
   @adopt(catalog, schedule)

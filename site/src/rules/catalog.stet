@@ -43,8 +43,10 @@ pub fn Entry.as_worded_at(self, moment: Moment) -> Question {
   Question { ..@question, wording: then.wording }
 }
 
+// A family lasts only while it has a question, so other files see just `families_in_use`. An empty
+// one stays in `families`, where it keeps its id from being given to another.
 pub type Catalog {
-  pub readonly families: Map<FamilyId, Text> = Map(),
+  families: Map<FamilyId, Text> = Map(),
   pub readonly entries: Map<QuestionId, Entry> = Map(),
 }
   claim every id, entry in @entries { entry.question.id == id }
@@ -62,6 +64,22 @@ pub fn Catalog.next_id(self) -> QuestionId {
 
   QuestionId(@entries.size + 1)
 }
+
+pub spec fn Catalog.is_in_use(self, family: FamilyId) -> Bool {
+  any _, entry in @entries { entry.question.family == family }
+}
+
+// The name of each family that has a question, even if that's retired.
+pub fn Catalog.families_in_use(self) -> Map<FamilyId, Text> {
+  claim every id: FamilyId { result.has(id) == @is_in_use(id) }
+  claim every id, name in result { name == @family_name(id) }
+
+  used = Set.of(@entries.map((_, entry) => entry.question.family))
+  @families.filter((id, _) => used.has(id))
+}
+
+// Every id that a family has had.
+pub fn Catalog.family_ids(self) -> List<FamilyId> { @families.keys() }
 
 pub fn Catalog.family_name(self, id: FamilyId) -> Text { @families.get(id) else "Unknown" }
 
@@ -106,10 +124,15 @@ pub fn Catalog.allows(self, interviewer: InterviewerId, questions: [Question]) -
   })
 }
 
-// The family has this name, or it's a new one because none has.
+// The family has this name, or it's a new one because none that's in use has.
 pub spec fn is_family_named(catalog: Catalog, name: Str, id: FamilyId) -> Bool {
-  if catalog.families.get(id) is some(known) { return is_same_name(known, name) }
-  every _, other in catalog.families { not is_same_name(other, name) }
+  if catalog.families.get(id) is some(known) {
+    return catalog.is_in_use(id) and is_same_name(known, name)
+  }
+
+  every other_id, other in catalog.families {
+    not (catalog.is_in_use(other_id) and is_same_name(other, name))
+  }
 }
 
 // Returns the family that has this name, and starts one if there's none.
@@ -119,7 +142,7 @@ pub fn Catalog.family_named(edit self, name: Str) -> FamilyId {
   claim every id, was in old @families { @families.get(id) == was }
 
   if unicode.trim(name).is_empty() { fail Refusal.no_family }
-  for id, other in @families {
+  for id, other in @families_in_use() {
     if is_same_name(other, name) { return id }
   }
 
@@ -131,9 +154,10 @@ pub fn Catalog.family_named(edit self, name: Str) -> FamilyId {
 pub fn Catalog.rename_family(edit self, id: FamilyId, name: Str) {
   claim identical(@entries, old @entries)
 
-  if not @families.has(id) { fail Refusal.gone }
+  in_use = @families_in_use()
+  if not in_use.has(id) { fail Refusal.gone }
   if unicode.trim(name).is_empty() { fail Refusal.no_name }
-  for other_id, other in @families {
+  for other_id, other in in_use {
     if other_id != id and is_same_name(other, name) { fail Refusal.name_taken(other) }
   }
 

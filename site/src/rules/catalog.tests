@@ -69,3 +69,15 @@ test "a rewording on a clock that has gone back doesn't change the wording of ea
   wordings = [4, 8, 9].map(day => catalog.entries[maze.id].as_worded_at(march(day)).wording)
   expect wordings == ["Wording 1", "Wording 1", "Third"]
 }
+
+test "a family with no question isn't listed, and its name is free" {
+  var catalog = with_maze()
+  empty = catalog.family_named("Joins")
+  catalog.set_retirement([maze.id], Retirement { reason: :leaked, at: march(2) })
+  expect catalog.families_in_use().values() == ["Mazes"]
+  expect catalog.rename_family(empty, "Tables") fails :gone
+  expect catalog.family_named("JOINS") != empty
+
+  catalog.rename_family(maze.family, "Joins")
+  expect catalog.family_named("joins") == maze.family
+}

@@ -70,13 +70,14 @@ fn remove(id: CandidateId) {
 // Every family in the bank. One that's used up links to the session that has it, and the rest are
 // folded away, since a large bank has hundreds.
 view FamilyMap(sessions: [Session]) {
-  live unseen = store.bank.catalog.families.keys()
+  live families = store.bank.catalog.families_in_use()
+  live unseen = @families.keys()
     .filter(family => not sessions.any(it => it.counts() and it.has_family(family)))
 
   <section>
     <h2>"Families seen and booked"</h2>
     <div class="families">
-      for family, name in store.bank.catalog.families {
+      for family, name in @families {
         if sessions.first_where(it => it.counts() and it.has_family(family)) is some(session) {
           <a href="/sessions/{Int(session.id)}" data-status={session.status}>
             <b>{name}</b>

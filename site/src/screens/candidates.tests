@@ -44,3 +44,12 @@ test "a candidate is added once, and can be renamed and removed" {
   tab.click("Remove")
   expect tab.count(css(".row-link")) == 8
 }
+
+test "a saved bank that has an empty family opens, and doesn't show it" {
+  tab = open_tab("/candidates/12")
+  saved = tab.stored(:unsent, "bank") else panic("nothing was saved")
+  edited = saved.replace(`"families":[[`, `"families":[[30,"Empty"],[`)
+  tab.store(:unsent, "bank", edited)
+  tab.reload()
+  expect edited != saved and tab.is_visible("25 unseen families")
+}

@@ -38,7 +38,7 @@ view InterviewerDetail(id: InterviewerId, person: Person) {
         <p class="empty">"There are no questions yet."</p>
       }
       <div class="training">
-        for family, name in store.bank.catalog.families {
+        for family, name in store.bank.catalog.families_in_use() {
           variants = store.bank.catalog.variants(family).filter(entry => entry.is_active())
           if not variants.is_empty() {
             <FamilyTraining who={id} family={family} name={name} variants={variants}/>
