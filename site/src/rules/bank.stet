@@ -8,7 +8,7 @@ import ./ids { CandidateId, FamilyId, InterviewerId, QuestionId, SessionId, Skil
 import ./question { Question, uncovered }
 import ./refusal { Refusal }
 import ./schedule { Schedule, forgets_nothing, keeps_history, keeps_what_was_asked, only_swaps }
-import ./session { Brief, Session, Status, is_corrected }
+import ./session { Brief, Session, Status, is_corrected, is_kept }
 
 pub type Bank {
   pub readonly directory: Directory,
@@ -292,7 +292,8 @@ pub fn Bank.call_off(edit self, id: SessionId, seen: Status) {
 }
 
 // Adds or revises a question. Booked sessions get the new version, so it has to suit each of them
-// as well as the old one did. A draft that has no family yet joins the one that's named.
+// as well as the old one did. A draft that has no family joins the one that's named, which moves
+// the question if it was in another.
 pub fn Bank.save_question(
   edit self,
   draft: Question,
@@ -316,7 +317,12 @@ pub fn Bank.save_question(
     @catalog.entries.get(draft.id)?.question is some(saved)
       and saved == Question { ..draft, family: saved.family }
       and every at, was in old @schedule.sessions {
-        only_swaps(was, @schedule.sessions[at], [draft.id], [saved])
+        session = @schedule.sessions[at]
+        if was.status == :booked {
+          only_swaps(was, session, [draft.id], [saved])
+        } else {
+          is_kept(was, session)
+        }
       }
   }
 
@@ -329,6 +335,10 @@ pub fn Bank.save_question(
   }
 
   catalog.save(question, trained, now)
+  if @catalog.family_of(question.id) is some(was) and was != question.family {
+    schedule.refile(question.id, question.family)
+  }
+
   schedule.revise(question)
   @adopt(catalog, schedule)
 }

@@ -1,4 +1,5 @@
 import ./backups { read_backup }
+import ./catalog { Entry }
 import ./reports { Report, Subject, preview, save_report_at }
 import ./session { Correction }
 import ./helpers { ada, bank_of, bo, brief_for, design, graphs, ines, jon, march, sql, variant }
@@ -127,6 +128,67 @@ test "a family stays met while another session has it" {
   expect not bank.schedule.has_met(ada, maze.family)
 }
 
+// Saves a question as the form does once its family has been changed.
+fn move_to(edit bank: Bank, family: Str, question: Question, now: Moment = march(5)) {
+  bank.save_question(Question { ..question, family: FamilyId(0) }, family, [ines], now)
+}
+
+// A canceled, a held, a missed, a corrected and a booked session each list this second question.
+fn sessions_with(question: Question) -> Bank {
+  var bank = bank_of([variant(1, 1, [sql]), question, variant(3, 2, [graphs])])
+  bank.call_off(bank.book(march(9), for_ada, [question], march(1)), :booked)
+  _ = bank.record(march(2), for_ada, [QuestionId(1), question.id], march(3))
+  bank.call_off(bank.record(march(2), for_ada, [question.id], march(3)), :held)
+  bank.correct(
+    bank.record(march(2), for_ada, [question.id], march(3)),
+    [QuestionId(1)],
+    "",
+    march(3),
+  )
+  _ = bank.book(march(9), brief_for(bo, [graphs]), [question], march(3))
+  bank.save_question(Question { ..question, wording: "New" }, "", [ines], march(4))
+  bank
+}
+
+test "a moved question leaves the bank as though it had always been in its new family" {
+  var bank = sessions_with(variant(2, 2, [graphs]))
+  move_to(edit bank, " FAMILY 1", Question { ..variant(2, 2, [graphs]), wording: "New" })
+  expect bank == sessions_with(variant(2, 1, [graphs]))
+  expect read_backup(json.encode(bank)) == bank
+}
+
+type Meeting = seen | booked_apart | booked_together
+
+test "a move is refused whole if a candidate would be booked for a family that isn't new" {
+  var bank = bank_of([maze, joins])
+  meeting = each(Meeting.all)
+  set: List<Question> = if meeting == :booked_together { [maze, joins] } else { [maze] }
+  booked = bank.book(march(9), for_ada, set, march(1))
+  if meeting == :seen { _ = bank.record(march(2), for_ada, [joins.id], march(3)) }
+  if meeting == :booked_apart {
+    _ = bank.book(march(8), brief_for(ada, [sql]), [joins], march(1))
+  }
+
+  before = copy bank
+  (moving, family) = each((maze, "Family 2"), (joins, "Family 1"))
+  draft = Question { ..moving, wording: "New" }
+  expect move_to(edit bank, family, draft) fails Refusal.met_twice(booked, maze.title)
+  expect bank == before
+
+  bank.call_off(booked, :booked)
+  expect move_to(edit bank, family, draft) succeeds
+}
+
+test "a move isn't saved if another of the form's changes is refused" {
+  var bank = bank_of([maze])
+  _ = bank.book(march(9), for_ada, [maze], march(1))
+  before = copy bank
+  expect move_to(edit bank, "Other", Question { ..maze, difficulty: 7 }) fails :booked(_)
+  expect move_to(edit bank, "Other", Question { ..maze, title: "" }) fails :no_title
+  expect move_to(edit bank, " ", maze) fails :no_family
+  expect bank == before
+}
+
 test "a person or a skill can be removed unless it's in use" {
   var bank = bank_of([maze, joins])
   bank.set_training([maze.id], jon, true)
@@ -148,6 +210,19 @@ test "a bank that the first release saved is still read" {
   bank = json.decode<Bank>(first_release)
   expect bank.schedule.sessions.map(it => it.status) == [:held, :canceled, :booked]
   expect bank.schedule.sessions[0].questions == [maze]
+}
+
+test "a question in the first release's bank can be moved, and the backup is then accepted" {
+  var bank = json.decode<Bank>(first_release)
+  for entry in bank.catalog.entries.values() {
+    draft = Question { ..entry.question, family: FamilyId(0) }
+    bank.save_question(draft, "New {Int(draft.id)}", entry.trained, march(5))
+    expect bank.catalog.entries[draft.id]
+      == Entry { ..entry, question: Question { ..draft, family: FamilyId(3 + Int(draft.id)) } }
+    expect read_backup(json.encode(bank)) == bank
+  }
+
+  expect bank.catalog.families_in_use().values() == ["New 1", "New 2", "New 3"]
 }
 
 test "a saved bank isn't read if it mentions something that it lacks" {

@@ -204,9 +204,6 @@ pub fn Catalog.save(edit self, question: Question, trained: [InterviewerId], now
   if question.skills.is_empty() { fail Refusal.no_skills }
 
   var entry = copy @entries.get(question.id) else Entry { question }
-
-  // In another family, a question would look new to the candidates who have seen it.
-  if entry.question.family != question.family { fail Refusal.family_changed }
   if entry.question.wording != question.wording {
     entry.earlier.push(EarlierWording { wording: entry.question.wording, replaced_at: now })
   }

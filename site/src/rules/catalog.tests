@@ -28,13 +28,11 @@ test "each wording is kept with the time until which it was used" {
   expect wordings == ["Wording 1", "Second", "Second", "Third"]
 }
 
-test "a question has to be complete, and stays in its family" {
+test "a question has to be complete" {
   var catalog = with_maze()
-  family = catalog.family_named("Joins")
   expect catalog.save(Question { ..maze, title: " " }, [], march(2)) fails :no_title
   expect catalog.save(Question { ..maze, wording: "" }, [], march(2)) fails :no_wording
   expect catalog.save(Question { ..maze, skills: [] }, [], march(2)) fails :no_skills
-  expect catalog.save(Question { ..maze, family }, [], march(2)) fails :family_changed
 }
 
 test "a question can be asked by those who are trained on it, until it's retired" {

@@ -53,3 +53,13 @@ pub fn swapped(
   at = questions.find_where(question => question.id == outgoing) else return questions
   questions[..at] + incoming + questions[at + 1..]
 }
+
+// Returns the questions with one of them in another family.
+pub fn refiled(questions: [Question], id: QuestionId, family: FamilyId) -> List<Question> {
+  questions.map(it => Question { ..it, family: if it.id == id { family } else { it.family } })
+}
+
+// They're the same questions, word for word and in order, whatever their families.
+pub spec fn differ_only_in_family(was: [Question], now: [Question]) -> Bool {
+  now.size == was.size and every at, it in was { now[at] == Question { ..it, family: now[at].family } }
+}

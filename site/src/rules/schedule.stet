@@ -1,9 +1,9 @@
 // Every session, past and booked. This is where the bank knows who has seen what.
 import json { Json }
 import ./ids { CandidateId, FamilyId, QuestionId, SessionId }
-import ./question { Question }
+import ./question { Question, differ_only_in_family }
 import ./refusal { Refusal }
-import ./session { Brief, Session, follows_correction, is_corrected }
+import ./session { Brief, Session, are_unrelated, follows_correction, is_corrected, is_kept }
 
 pub type Schedule { pub readonly sessions: List<Session> = [] }
   claim every at, session in @sessions { Int(session.id) == at + 1 }
@@ -37,12 +37,12 @@ pub spec fn keeps_history(before: Schedule, after: Schedule) -> Bool {
       or (now.status != :booked
         and now.brief == was.brief
         and now.starts == was.starts
-        and (now == Session { ..was, status: now.status } or is_corrected(was, now)))
+        and (is_kept(Session { ..was, status: now.status }, now) or is_corrected(was, now)))
   }
 }
 
 // A booking keeps its candidate, its band and its required skills, and is held with the questions
-// that it had. Every other session stays just as it is, so one that counts goes on counting.
+// that it had. Every other session is kept, so one that counts goes on counting.
 pub spec fn forgets_nothing(before: Schedule, after: Schedule) -> Bool {
   before.sessions.size <= after.sessions.size and every at, was in before.sessions {
     now = after.sessions[at]
@@ -50,9 +50,9 @@ pub spec fn forgets_nothing(before: Schedule, after: Schedule) -> Bool {
       now.brief.candidate == was.brief.candidate
         and now.brief.band == was.brief.band
         and now.brief.skills == was.brief.skills
-        and (now.status == :booked or (now.status == :held and now.questions == was.questions))
+        and (now.status == :booked or (now.status == :held and differ_only_in_family(was.questions, now.questions)))
     } else {
-      now == was
+      is_kept(was, now)
     }
   }
 }
@@ -63,7 +63,7 @@ pub spec fn keeps_what_was_asked(before: Schedule, after: Schedule, now: Moment)
     (was.status == :booked and was.starts > now)
       or (after.sessions.get(at) is some(kept)
         and kept.status != :booked
-        and kept == Session { ..was, status: kept.status })
+        and is_kept(Session { ..was, status: kept.status }, kept))
   }
 }
 
@@ -200,6 +200,21 @@ pub fn Schedule.revise(edit self, question: Question) {
 
     @amend(revised) catch :does_not_fit { fail Refusal.booked(revised.id) }
   }
+}
+
+// Puts a question in another family in every session that lists it, as though it had always been
+// there. Past sessions may then repeat a family, but a booking that would has to be changed first.
+pub fn Schedule.refile(edit self, id: QuestionId, family: FamilyId) {
+  sessions = @sessions.map(session => session.with_move(id, family))
+  for session in sessions {
+    if session.status != :booked { continue }
+    question = session.questions.first_where(it => it.family == family) else continue
+    if not are_unrelated(session.questions) or sessions.any(other => repeats(session, other)) {
+      fail Refusal.met_twice(session.id, question.title)
+    }
+  }
+
+  @sessions = sessions
 }
 
 // If the session was booked for one of `outgoing`, then `incoming` has taken that question's place.

@@ -1,5 +1,5 @@
 import ./ids { CandidateId, FamilyId, InterviewerId, QuestionId, SessionId, SkillId }
-import ./question { Band, Minutes, Question, max_minutes, swapped, total_minutes, uncovered }
+import ./question { Band, Minutes, Question, differ_only_in_family, max_minutes, refiled, swapped, total_minutes, uncovered }
 import ./refusal { Refusal }
 
 // Who a session is for, and what it has to test.
@@ -154,6 +154,21 @@ pub fn Session.gaps(self) -> List<SkillId> { uncovered(@brief.skills, @questions
 
 pub fn Session.with_swap(self, outgoing: QuestionId, incoming: [Question]) -> Session {
   Session { ..self, questions: swapped(@questions, outgoing, incoming) }
+}
+
+pub fn Session.with_move(self, id: QuestionId, family: FamilyId) -> Session {
+  Session {
+    ..self,
+    questions: refiled(@questions, id, family),
+    not_asked: refiled(@not_asked, id, family),
+  }
+}
+
+// Nothing has changed but the families of its questions, which a Bank ties to its catalog.
+pub spec fn is_kept(was: Session, now: Session) -> Bool {
+  now == Session { ..was, questions: now.questions, not_asked: now.not_asked }
+    and differ_only_in_family(was.questions, now.questions)
+    and differ_only_in_family(was.not_asked, now.not_asked)
 }
 
 // Whether the questions are in the brief's band, fit in its time, and are of different families.
