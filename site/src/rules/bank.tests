@@ -247,6 +247,7 @@ type Step =
   | record(is_ada: Bool, question: Pick, days_ago: Pick)
   | correct(session: Pick, question: Pick)
   | reword(question: Pick)
+  | move(question: Pick, family: Pick)
   | call_off(session: Pick)
   | wait_a_day
 
@@ -268,6 +269,9 @@ const two_families = [
   variant(4, 2, [graphs]),
 ]
 
+// The diary's families are just a name for each question, and its visits know nothing of them.
+fn family_name(family: Pick) -> Text { "Family {family + 1}" }
+
 // Makes a change as the page does, and returns false if it's refused.
 fn is_accepted(
   edit bank: Bank,
@@ -284,18 +288,19 @@ test "the bank agrees with a plain diary on who has seen what, and in which word
 ) {
   var bank = bank_of(two_families), now = march(9)
   var visits = List<Visit>(), rewordings = List<Rewording>()
+  var families: List<Pick> = [0, 0, 1, 1]
   for step in steps {
     now += 1m
     match step {
       :book(is_ada, question, days) => {
         brief = brief_for(if is_ada { ada } else { bo }, [graphs])
-        asked = copy bank.catalog.entries[two_families[question].id].question
+        asked = latest(bank, question)
         starts = now + 24h * days
         is_added = is_accepted(edit bank, now, (edit it, moment) => {
           _ = it.book(starts, brief, [copy asked], moment)
         })
 
-        expect is_added == not has_met(visits, brief.candidate, question)
+        expect is_added == not has_met(visits, families, brief.candidate, question)
         if is_added {
           visits.push(Visit { candidate: brief.candidate, question, starts })
         }
@@ -305,7 +310,7 @@ test "the bank agrees with a plain diary on who has seen what, and in which word
         starts = now - 24h * days
         expect is_reported(edit bank, now, :record(starts, brief), question)
         visits.push(Visit { candidate: brief.candidate, question, starts })
-        rebook(edit visits, brief.candidate, question, now)
+        rebook(edit visits, families, brief.candidate, question, now)
       }
       :correct(at, question) => if at < visits.size {
         visit = copy visits[at]
@@ -320,22 +325,29 @@ test "the bank agrees with a plain diary on who has seen what, and in which word
           if visit.question is some(was) { skipped.push(was) }
           skipped.retain(it => it != question)
           visits[at] = Visit { ..visit, question, skipped, is_off: false }
-          rebook(edit visits, visit.candidate, question, now)
+          rebook(edit visits, families, visit.candidate, question, now)
         }
       }
       :reword(question) => {
-        draft = Question { ..two_families[question], wording: "Written at {now}" }
+        draft = Question { ..latest(bank, question), wording: "Written at {now}" }
         expect is_accepted(
           edit bank,
           now,
-          (edit it, moment) => it.save_question(
-            draft,
-            "Family {Int(draft.family)}",
-            [ines],
-            moment,
-          ),
+          (edit it, moment) => it.save_question(draft, "", [ines], moment),
         )
         rewordings.push(Rewording { question, at: now, wording: draft.wording })
+      }
+      :move(question, family) => {
+        var moved = copy families
+        moved[question] = family
+        draft = latest(bank, question)
+        is_moved = is_accepted(
+          edit bank,
+          now,
+          (edit it, moment) => move_to(edit it, family_name(family), draft, now: moment),
+        )
+        expect is_moved == are_bookings_new(visits, moved, now)
+        if is_moved { families = moved }
       }
       :call_off(at) => if edit visits.get(at) is some(visit) and not visit.is_off {
         seen = if visit.starts <= now { Status.held } else { Status.booked }
@@ -345,10 +357,14 @@ test "the bank agrees with a plain diary on who has seen what, and in which word
       :wait_a_day => now += 24h
     }
 
-    expect_agreement(bank, visits, rewordings)
+    expect_agreement(bank, visits, families, rewordings)
   }
 
   expect read_backup(json.encode(bank)) == bank
+}
+
+fn latest(bank: Bank, question: Pick) -> Question {
+  bank.catalog.entries[two_families[question].id].question
 }
 
 // Saves what a past session asked, with the best replacements, and returns false if it's refused.
@@ -359,24 +375,51 @@ fn is_reported(edit bank: Bank, now: Moment, subject: Subject, question: Pick) -
   true
 }
 
-fn Visit.has_family_of(self, candidate: CandidateId, question: Pick) -> Bool {
+fn Visit.has_family_of(self, families: [Pick], question: Pick) -> Bool {
   asked = @question else return false
-  not @is_off
-    and @candidate == candidate
-    and two_families[asked].family == two_families[question].family
+  not @is_off and families[asked] == families[question]
 }
 
-fn has_met(visits: [Visit], candidate: CandidateId, question: Pick) -> Bool {
-  visits.any(visit => visit.has_family_of(candidate, question))
+fn meetings(visits: [Visit], families: [Pick], candidate: CandidateId, question: Pick) -> Int {
+  visits.count(it => it.candidate == candidate and it.has_family_of(families, question))
 }
 
-// A booking for the family that was seen gets the first question that's still new, if there is one.
-fn rebook(edit visits: List<Visit>, candidate: CandidateId, seen: Pick, now: Moment) {
-  at = visits.find_where(it => it.starts > now and it.has_family_of(candidate, seen)) else return
-  visits[at].question = picks.first_where(it => not has_met(visits, candidate, it))
+fn has_met(visits: [Visit], families: [Pick], candidate: CandidateId, question: Pick) -> Bool {
+  meetings(visits, families, candidate, question) > 0
 }
 
-fn expect_agreement(bank: Bank, visits: [Visit], rewordings: [Rewording]) {
+// Whether each booking is the only time that its candidate meets that family.
+fn are_bookings_new(visits: [Visit], families: [Pick], now: Moment) -> Bool {
+  visits.all(visit => {
+    question = visit.question else return true
+    visit.is_off
+      or visit.starts <= now
+      or meetings(visits, families, visit.candidate, question) == 1
+  })
+}
+
+// A booking for the family that was seen gets the first question of the least used family that's
+// still new, if there is one.
+fn rebook(
+  edit visits: List<Visit>,
+  families: [Pick],
+  candidate: CandidateId,
+  seen: Pick,
+  now: Moment,
+) {
+  at = visits.find_where(
+    it => it.starts > now and it.candidate == candidate and it.has_family_of(families, seen)
+  ) else return
+  fresh = picks.filter(it => not has_met(visits, families, candidate, it))
+  visits[at].question =
+    fresh.sorted_by(it => visits.count(visit => visit.has_family_of(families, it))).first()
+}
+
+fn expect_agreement(bank: Bank, visits: [Visit], families: [Pick], rewordings: [Rewording]) {
+  names = families.map(family_name)
+  expect picks.map(it => bank.catalog.family_name(latest(bank, it).family)) == names
+  expect bank.catalog.families_in_use().values().sorted() == Set.of(names).keys().sorted()
+
   for at, visit in visits {
     if visit.is_off { continue }
     session = bank.schedule.sessions[at]
@@ -386,15 +429,15 @@ fn expect_agreement(bank: Bank, visits: [Visit], rewordings: [Rewording]) {
       == visit.skipped.map(it => Int(it)).sorted()
     for question in session.listed() {
       pick = Int(question.id) - 1
-      latest = rewordings.last_where(it => it.question == pick and it.at <= visit.starts)
-      expect question.wording == (latest?.wording else two_families[pick].wording)
+      rewording = rewordings.last_where(it => it.question == pick and it.at <= visit.starts)
+      expect question.wording == (rewording?.wording else two_families[pick].wording)
     }
   }
 
   for candidate in [ada, bo] {
     for pick in picks {
-      expect bank.schedule.has_met(candidate, two_families[pick].family)
-        == has_met(visits, candidate, pick)
+      expect bank.schedule.has_met(candidate, latest(bank, pick).family)
+        == has_met(visits, families, candidate, pick)
     }
   }
 }
