@@ -3,6 +3,7 @@ import text_search
 import unicode
 import widgets/combobox
 import ../rules/catalog { Entry }
+import ../rules/directory { is_same_name }
 import ../rules/ids { FamilyId, QuestionId }
 import ../rules/question { Difficulty, Minutes, Question, band_of }
 import ../rules/refusal { Refusal }
@@ -40,6 +41,7 @@ pub view QuestionForm(purpose: Purpose, source: Entry, on.close) {
   var difficulty: Difficulty = source.question.difficulty
   var minutes: Minutes? = source.question.minutes
   var trained = if purpose == :revision { source.trained } else { [] }
+  var first_family = @family
   var first_chips = (@skills, @trained)
   var problem: Refusal? = none
 
@@ -55,7 +57,16 @@ pub view QuestionForm(purpose: Purpose, source: Entry, on.close) {
 
     revised = if purpose == :revision { some(@opened) } else { none }
     family_name = unicode.trim(@family)
-    id = save_question(Entry { question, trained: @trained }, family_name, revised) catch refusal {
+
+    // The name isn't looked up if it's as it was, since another tab may have renamed the family.
+    is_as_it_was = purpose != :new_question and is_same_name(family_name, @first_family)
+    beside = if is_as_it_was { some(@opened.question.id) } else { none }
+    id = save_question(
+      Entry { question, trained: @trained },
+      family_name,
+      beside,
+      revised,
+    ) catch refusal {
       @problem = refusal
       return
     }
@@ -68,13 +79,22 @@ pub view QuestionForm(purpose: Purpose, source: Entry, on.close) {
     title={purpose.title}
     accept="Save"
     problem={@problem}
-    has_new_chips={(@skills, @trained) != @first_chips}
+    has_new_chips={(@skills, @trained) != @first_chips or @family != @first_family}
     on.accept={save()}
     on.close={on.close()}
   >
     <div class="pair">
       <label>"Title" <input autofocus value={edit @title}/></label>
-      <FamilyField name={edit @family} is_fixed={purpose != :new_question}/>
+      <FamilyField
+        name={edit @family}
+        fixed={
+          if purpose == :new_variant {
+            store.bank.catalog.family_name(source.question.family)
+          } else {
+            none
+          }
+        }
+      />
     </div>
     <label>
       "Wording"
@@ -111,17 +131,20 @@ pub view QuestionForm(purpose: Purpose, source: Entry, on.close) {
   </FormDialog>
 }
 
+// The question goes in whichever family `beside` is in by now, or else in the one that's named.
 // A revision is refused if another tab has changed the question since the form was opened.
-fn save_question(draft: Entry, family: Str, revised: Entry?) -> QuestionId {
+fn save_question(draft: Entry, name: Str, beside: QuestionId?, revised: Entry?) -> QuestionId {
   store.change("“{draft.question.title}” was saved.", (edit bank, now) => {
     id = revised?.question.id else bank.catalog.next_id()
     if bank.catalog.entries.get(id) != revised { fail Refusal.changed_elsewhere }
-    bank.save_question(Question { ..draft.question, id }, family, draft.trained, now)
+    known = if beside is some(other) { bank.catalog.family_of(other) } else { none }
+    family = known else blank.question.family
+    bank.save_question(Question { ..draft.question, id, family }, name, draft.trained, now)
     id
   })
 }
 
-view FamilyField(edit name: Text, is_fixed: Bool) {
+view FamilyField(edit name: Text, fixed: Text?) {
   live names = store.bank.catalog.families_in_use().values()
   live matches = @names.filter(it => text_search.contains(it, @name)).sorted()
 
@@ -130,9 +153,9 @@ view FamilyField(edit name: Text, is_fixed: Bool) {
     <combobox.Combobox
       id="family"
       placeholder="Choose one, or name a new one"
-      readonly={is_fixed}
-      text={@name}
-      options={if is_fixed { [] } else { @matches }}
+      readonly={fixed is not none}
+      text={fixed else @name}
+      options={if fixed is none { @matches } else { [] }}
       on.input={@name = value}
       on.pick={@name = value}
     >

@@ -1,4 +1,4 @@
-import test_tabs { css, open_tab, role, wait }
+import test_tabs { BrowserTab, css, open_tab, role, wait }
 
 with test_tabs
 
@@ -115,6 +115,232 @@ test "Escape asks first when only a chip has changed" {
   tab = open_tab("/questions/1")
   tab.click("Edit")
   tab.click(each("Remove: Theo Park", "Remove: Data structures"))
+  tab.press_in("Title", "escape")
+  expect tab.is_visible("Keep editing")
+}
+
+const family_field = "Family of variants"
+
+// The example bank numbers its questions in the order of families.json.
+const first_bad_build = "/questions/5"
+const autocomplete = "/questions/25"
+const phone_call = "/questions/26"
+const diff_two_files = "/questions/41"
+const double_booked = "/questions/50"
+
+fn move_to(tab: BrowserTab, family: Str) {
+  tab.click("Edit")
+  tab.type(family_field, family)
+  tab.press_in("Title", "enter")
+}
+
+fn rename_to(tab: BrowserTab, name: Str) {
+  tab.click("Rename")
+  tab.type("Name", name)
+  tab.click("Save")
+}
+
+// Returns the heading of a question's family, and then its variants.
+fn family_shown(tab: BrowserTab) -> List<Text> {
+  tab.texts(css("section:has(> .variants) h2")) + tab.texts(css(".variants div"))
+}
+
+fn families_offered(typed: Str) -> List<Text> {
+  tab = open_tab("/questions/1")
+  tab.click("Edit")
+  tab.type(family_field, typed)
+  offered = tab.texts(css("[role=listbox] [role=option]"))
+  tab.click("Cancel")
+  offered
+}
+
+// Returns the overview's row for a skill.
+fn stock_of(skill: Str) -> Text {
+  rows = open_tab("/").texts(css(".stock td")).chunks(4)
+  rows.filter(row => row[0] == skill).map(row => row[1..].join(" | ")).join("")
+}
+
+test "a question moves to a new family at the same address, and Undo takes that away" {
+  set_time_limit(120s)
+  tab = open_tab(phone_call)
+  expect stock_of("Data structures") == "2 | 5 | 2"
+  move_to(tab, "Longest prefix")
+  expect tab.address() == phone_call
+  expect family_shown(tab) == ["Family: Longest prefix", "Route a phone call"]
+  expect family_shown(open_tab(autocomplete)) == ["Family: Prefix lookup", "Autocomplete"]
+  expect stock_of("Data structures") == "2 | 6 | 2"
+  expect families_offered("prefix") == ["Longest prefix", "Prefix lookup"]
+  tab.click("Undo")
+  expect stock_of("Data structures") == "2 | 5 | 2"
+  expect families_offered("prefix") == ["Prefix lookup"]
+}
+
+test "a question joins the family that it names, and nobody's training changes" {
+  set_time_limit(120s)
+  tab = open_tab(double_booked)
+  expect stock_of("Concurrency") == "2 of 3 | 2 of 3 | 3"
+  move_to(tab, " deadlocks ")
+  expect family_shown(tab) == ["Family: Deadlocks", "Frozen transfers", "The double-booked seat"]
+  expect stock_of("Concurrency") == "2 of 3 | 2 of 3 | 2 of 3"
+  tab.visit("/interviewers/8")
+  expect tab.texts(css("h1")) == ["Kofi Mensah"]
+  expect tab.is_checked(role(:checkbox, "Frozen transfers"))
+  expect not tab.is_checked(role(:checkbox, "The double-booked seat"))
+  expect tab.texts(css(".family label:has(:indeterminate)")).has("Deadlocks")
+}
+
+test "an emptied family stays gone after a reload and a restore, and its name is free" {
+  set_time_limit(120s)
+  (tab, yuki) = (open_tab(double_booked), open_tab("/candidates/14"))
+  expect yuki.is_visible("27 unseen families") and families_offered("skew") == ["Write skew"]
+  move_to(tab, " deadlocks ")
+  expect yuki.is_visible("26 unseen families") and families_offered("skew").is_empty()
+
+  saved = tab.stored(:unsent, "bank")
+  tab.reload()
+  tab.visit("/backup")
+  tab.click("Download a backup")
+  tab.add_file("backup.json", "application/json", tab.downloads()[0].body)
+  tab.drop_files(css(".drop-zone"), ["backup.json"])
+  tab.click("Replace it")
+  expect tab.is_visible("The bank was replaced.") and tab.stored(:unsent, "bank") == saved
+  yuki.reload()
+  expect yuki.is_visible("26 unseen families") and families_offered("skew").is_empty()
+
+  tab.visit(autocomplete)
+  rename_to(tab, "Write skew")
+  expect family_shown(tab) == ["Family: Write skew", "Autocomplete", "Route a phone call"]
+  tab.visit("/questions")
+  tab.click("New question")
+  tab.type("Title", "Two locks")
+  tab.type(family_field, "Lock ordering")
+  tab.type("Wording", "Take them safely.")
+  tab.type("Skills that it tests", "conc")
+  tab.click(role(:option, "Concurrency"))
+  tab.press_in("Title", "enter")
+  expect family_shown(tab) == ["Family: Lock ordering", "Two locks"]
+  tab.visit("/questions/51")
+  expect family_shown(tab) == ["Family: Cascading failure", "The retry storm"]
+}
+
+test "a move and a rewording are refused, saved and undone together" {
+  set_time_limit(120s)
+  tab = open_tab(first_bad_build)
+  saved = tab.stored(:unsent, "bank")
+  tab.click("Edit")
+  tab.type("Wording", "Find the build.")
+  tab.type(family_field, each("", "  "))
+  tab.press_in("Title", "enter")
+  expect tab.is_visible("Choose a family, or name a new one.")
+  expect tab.stored(:unsent, "bank") == saved
+  tab.type(family_field, "Bisecting")
+  tab.click("Save")
+  expect family_shown(tab) == ["Family: Bisecting", "First bad build"]
+  expect tab.count(css(".rewordings > div")) == 1
+  tab.click("Undo")
+  expect tab.stored(:unsent, "bank") == saved
+
+  move_to(tab, "BINARY SEARCH")
+  expect family_shown(tab) == ["Family: Binary search", "First bad build", "Log line at a time"]
+  expect tab.is_visible("It still has its first wording.") and not tab.is_visible(css("dialog"))
+}
+
+test "a retired question stays retired as it moves, and takes its leak with it" {
+  set_time_limit(120s)
+  tab = open_tab("{diff_two_files}/retire")
+  tab.click("Retire 1 question")
+  planner = open_tab("/sessions/new?returning=11")
+  planner.type("Interviewer", "Inés Duarte")
+  planner.type("Band", "Hard")
+  planner.click("Algorithms")
+  planner.click("Swap Running median")
+  warning = "A close variant of this has leaked."
+  expect planner.has_text("Choose Did you mean", warning)
+  planner.click("Close")
+  move_to(tab, "Text diffs")
+  expect family_shown(tab) == ["Family: Text diffs", "Diff two files"]
+  expect tab.has_text(css(".alert"), "Retired on Mar 1, 2027: Leaked")
+
+  // With no leak against it, it's now the best on offer.
+  expect planner.texts(css(".question h3")) == ["Did you mean"] and not planner.is_visible(warning)
+}
+
+test "a field that's left alone moves nothing, even if its name is now another family's" {
+  set_time_limit(120s)
+  (tab, other) = (open_tab(autocomplete), open_tab(autocomplete))
+  tab.click("Edit")
+  rename_to(other, "Tries")
+  is_name_reused = each(false, true)
+  if is_name_reused {
+    other.visit("/questions/1")
+    rename_to(other, "Prefix lookup")
+  }
+
+  tab.type("Title", "Suggestions")
+  tab.click("Save")
+  expect family_shown(tab) == ["Family: Tries", "Suggestions", "Route a phone call"]
+  expect families_offered("prefix").has("Prefix lookup") == is_name_reused
+}
+
+test "an edit isn't saved if another tab has moved the question" {
+  (tab, other) = (open_tab(autocomplete), open_tab(autocomplete))
+  tab.click("Edit")
+  move_to(other, "Tries")
+  saved = other.stored(:unsent, "bank")
+  tab.type("Title", "Suggestions")
+  tab.click("Save")
+  expect tab.has_text(role(:alert), "changed in another tab")
+    and tab.stored(:unsent, "bank") == saved
+}
+
+test "a variant's family is locked, and follows its source if another tab moves that" {
+  (tab, other) = (open_tab(double_booked), open_tab(double_booked))
+  tab.click("Add a variant")
+  expect tab.attribute(family_field, "readonly") is not none
+  move_to(other, "Deadlocks")
+  expect tab.value(family_field) == "Deadlocks"
+  tab.type("Title", "The last ticket")
+  tab.click("Save")
+  expect family_shown(tab)
+    == ["Family: Deadlocks", "Frozen transfers", "The double-booked seat", "The last ticket"]
+}
+
+test "a question that's been asked takes its sessions to its new family" {
+  tab = open_tab("/sessions/2")
+  tab.click(role(:link, "LRU cache"))
+  move_to(tab, "Prefix lookup")
+  tab.visit("/sessions/2")
+  expect tab.texts(css(".question header small")) == ["Prefix lookup", "Interval merging"]
+  tab.visit("/candidates/12")
+  expect tab.texts(css("[data-status=held] b")) == ["Interval merging", "Prefix lookup"]
+}
+
+test "a move that would spoil a booking names the question to swap, and then goes through" {
+  set_time_limit(120s)
+
+  // Sofia has seen this, and is booked for a question of that family.
+  tab = open_tab("/sessions/7")
+  tab.click(role(:link, "The nightly restart"))
+  saved = tab.stored(:unsent, "bank")
+  move_to(tab, "Dependency order")
+  expect tab.texts(css("dialog [role=alert]")) == [
+    "That would spoil Sofia Rossi's session on Mar 8, 2027, since they'd meet this family twice. Swap “Build order” there first.",
+  ]
+  expect tab.stored(:unsent, "bank") == saved
+
+  booking = open_tab("/sessions/13")
+  booking.click("Swap Build order")
+  booking.click("Choose Warehouse robot")
+  tab.click("Save")
+  expect tab.is_visible("Family: Dependency order")
+}
+
+test "Escape asks first when a family has only been picked from the list" {
+  tab = open_tab(autocomplete)
+  move_to(tab, "Prefix")
+  tab.click("Edit")
+  tab.press_in(family_field, "down")
+  tab.click(role(:option, "Prefix lookup"))
   tab.press_in("Title", "escape")
   expect tab.is_visible("Keep editing")
 }
