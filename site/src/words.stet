@@ -74,8 +74,7 @@ pub fn explain(refusal: Refusal) -> Text {
     :does_not_fit => "The questions wouldn't fit the session."
     :already_met(id) => "One of those families is already in {session_name(id)}."
     :booked(id) => "That would spoil {session_name(id)}. Swap the question there first."
-    :met_twice(id, title) =>
-      "That would spoil {session_name(id)}, since they'd meet this family twice. Swap “{title}” there first."
+    :met_twice(id, title) => "That would spoil {session_name(id)}, since they'd meet this family twice. Swap “{title}” there first."
     :not_booked => "This session has started or been canceled, so it can't be changed."
     :not_past => "A session that's booked or canceled can't be corrected."
     :nothing_asked =>

@@ -7,7 +7,10 @@ import ./directory { Directory, Person, Skill, is_saved, look_alike }
 import ./ids { CandidateId, FamilyId, InterviewerId, QuestionId, SessionId, SkillId }
 import ./question { Question, uncovered }
 import ./refusal { Refusal }
-import ./schedule { Schedule, forgets_nothing, keeps_history, keeps_what_was_asked, only_swaps }
+import ./schedule {
+  Schedule, forgets_nothing, keeps_history, keeps_what_was_asked, only_swaps,
+  swapping_covers_a_move,
+}
 import ./session { Brief, Session, Status, is_corrected, is_kept }
 
 pub type Bank {
@@ -102,6 +105,7 @@ pub fn call_off_at(edit bank: Bank, now: Moment, id: SessionId, seen: Status) ->
 // another tab's work, or reword a session that has started since.
 pub fn undo_at(edit bank: Bank, now: Moment, before: Bank, after: Bank) -> Bool {
   claim result or keeps_what_was_asked(old bank.schedule, bank.schedule, now)
+  claim result or only_schedules(old bank, bank)
   claim if result {
     every at, was in old bank.schedule.sessions {
       after.schedule.sessions.get(at) is some(then)
@@ -326,6 +330,27 @@ pub fn Bank.save_question(
       }
   }
 
+  // Only that question changes. Wherever it goes, it takes its history, and no family is renamed.
+  claim every id, was in old @catalog.entries { id == draft.id or @catalog.entries.get(id) == was }
+  claim every _, was in old @catalog.entries {
+    @catalog.family_name(was.question.family) == (old @catalog).family_name(was.question.family)
+  }
+
+  claim if succeeds and (old @catalog).entries.get(draft.id) is some(was) {
+    @catalog.entries.get(draft.id) is some(entry)
+      and entry.trained == trained
+      and entry.retirement == was.retirement
+      and (entry.earlier == was.earlier or draft.wording != was.question.wording)
+  }
+
+  // Whoever has seen it, or is booked to, has met the family that it's now in.
+  claim every was in old @schedule.sessions {
+    if was.counts() and was.asks(draft.id) {
+      @catalog.family_of(draft.id) is some(joined)
+        and @schedule.has_met(was.brief.candidate, joined)
+    }
+  }
+
   if not @directory.has_skills(draft.skills) { fail Refusal.gone }
   if not @directory.has_interviewers(trained) { fail Refusal.gone }
   var catalog = @catalog, schedule = @schedule
@@ -339,7 +364,16 @@ pub fn Bank.save_question(
     schedule.refile(question.id, question.family)
   }
 
+  spec moved = schedule
   schedule.revise(question)
+  prove every at, was in @schedule.sessions {
+    was.status != :booked or only_swaps(was, schedule.sessions[at], [question.id], [question])
+  } by {
+    if was.status == :booked and moved.sessions[at] != was {
+      swapping_covers_a_move(was, moved.sessions[at], schedule.sessions[at], question)
+    }
+  }
+
   @adopt(catalog, schedule)
 }
 
@@ -478,6 +512,10 @@ fn Bank.adopt(edit self, take catalog: Catalog, take schedule: Schedule) {
   proved require forgets_nothing(@schedule, schedule)
   proved require if allows_bookings(catalog, schedule) {
     has_all_it_mentions(@directory, catalog, schedule)
+  }
+
+  claim if succeeds {
+    identical(@catalog, catalog) and identical(@schedule, schedule)
   }
 
   for session in schedule.sessions {

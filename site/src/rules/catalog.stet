@@ -196,6 +196,11 @@ pub fn Catalog.save(edit self, question: Question, trained: [InterviewerId], now
   }
 
   claim every id, was in old @entries { id == question.id or @entries.get(id) == was }
+  claim identical(@families, old @families)
+  claim if (old @entries).get(question.id) is some(was)
+      and was.question.wording == question.wording {
+    @entries.get(question.id)?.earlier == was.earlier
+  }
 
   if not @entries.has(question.id) and question.id != @next_id() { fail Refusal.gone }
   if not @families.has(question.family) { fail Refusal.no_family }

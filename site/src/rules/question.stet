@@ -61,5 +61,6 @@ pub fn refiled(questions: [Question], id: QuestionId, family: FamilyId) -> List<
 
 // They're the same questions, word for word and in order, whatever their families.
 pub spec fn differ_only_in_family(was: [Question], now: [Question]) -> Bool {
-  now.size == was.size and every at, it in was { now[at] == Question { ..it, family: now[at].family } }
+  now.size == was.size
+    and every at, it in was { now[at] == Question { ..it, family: now[at].family } }
 }

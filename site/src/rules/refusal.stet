@@ -16,9 +16,9 @@ pub type Refusal =
   | no_skills
   | no_candidate
   | no_questions
-  | does_not_fit            // The questions are in another band, take too long, or share a family.
+  | does_not_fit  // The questions are in another band, take too long, or share a family.
   | already_met(SessionId)  // That session has the same family, for the same candidate.
-  | booked(SessionId)       // The change would spoil that upcoming session.
+  | booked(SessionId)  // The change would spoil that upcoming session.
   | met_twice(SessionId, title: Text)  // After a move, that booked question wouldn't be new.
   | not_booked
   | not_past

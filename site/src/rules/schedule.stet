@@ -3,7 +3,9 @@ import json { Json }
 import ./ids { CandidateId, FamilyId, QuestionId, SessionId }
 import ./question { Question, differ_only_in_family }
 import ./refusal { Refusal }
-import ./session { Brief, Session, are_unrelated, follows_correction, is_corrected, is_kept }
+import ./session {
+  Brief, Session, are_unrelated, follows_correction, is_corrected, is_kept, is_moved,
+}
 
 pub type Schedule { pub readonly sessions: List<Session> = [] }
   claim every at, session in @sessions { Int(session.id) == at + 1 }
@@ -50,7 +52,8 @@ pub spec fn forgets_nothing(before: Schedule, after: Schedule) -> Bool {
       now.brief.candidate == was.brief.candidate
         and now.brief.band == was.brief.band
         and now.brief.skills == was.brief.skills
-        and (now.status == :booked or (now.status == :held and differ_only_in_family(was.questions, now.questions)))
+        and (now.status == :booked
+          or (now.status == :held and differ_only_in_family(was.questions, now.questions)))
     } else {
       is_kept(was, now)
     }
@@ -205,11 +208,18 @@ pub fn Schedule.revise(edit self, question: Question) {
 // Puts a question in another family in every session that lists it, as though it had always been
 // there. Past sessions may then repeat a family, but a booking that would has to be changed first.
 pub fn Schedule.refile(edit self, id: QuestionId, family: FamilyId) {
+  claim if fails { identical(self, old self) }
+  claim @sessions.size == old @sessions.size
+  claim if succeeds {
+    every at, was in old @sessions { is_moved(was, @sessions[at], id, family) }
+  }
+
   sessions = @sessions.map(session => session.with_move(id, family))
   for session in sessions {
     if session.status != :booked { continue }
-    question = session.questions.first_where(it => it.family == family) else continue
     if not are_unrelated(session.questions) or sessions.any(other => repeats(session, other)) {
+      question = session.questions.first_where(it => it.family == family)
+        else panic("no other family can repeat")
       fail Refusal.met_twice(session.id, question.title)
     }
   }
@@ -233,6 +243,32 @@ pub spec fn only_swaps(
   now == Session { ..was, questions: now.questions } and any at, it in was.questions {
     outgoing.has(it.id) and now.questions == was.questions[..at] + chosen + was.questions[at + 1..]
   }
+}
+
+// A booking has a question only once, so its new version takes the place of all that a move
+// changed.
+pub proof fn swapping_covers_a_move(
+  was: Session,
+  moved: Session,
+  now: Session,
+  question: Question,
+) {
+  require was.status == :booked and moved.not_asked.is_empty() and are_unrelated(moved.questions)
+  require is_moved(was, moved, question.id, question.family)
+  require only_swaps(moved, now, [question.id], [question])
+  claim only_swaps(was, now, [question.id], [question])
+
+  prove moved.not_asked == was.not_asked
+  prove every at, it in was.questions { it.id == question.id or moved.questions[at] == it }
+  prove every at, it in moved.questions {
+    if it.id == question.id {
+      was.questions[at].id == question.id
+        and moved.questions[..at] == was.questions[..at]
+        and moved.questions[at + 1..] == was.questions[at + 1..]
+    }
+  }
+
+  if not was.asks(question.id) { prove moved.questions == was.questions }
 }
 
 // Adds a session that was held without being booked here. What happened is a fact, so it may repeat

@@ -1,5 +1,8 @@
 import ./ids { CandidateId, FamilyId, InterviewerId, QuestionId, SessionId, SkillId }
-import ./question { Band, Minutes, Question, differ_only_in_family, max_minutes, refiled, swapped, total_minutes, uncovered }
+import ./question {
+  Band, Minutes, Question, differ_only_in_family, max_minutes, refiled, swapped, total_minutes,
+  uncovered,
+}
 import ./refusal { Refusal }
 
 // Who a session is for, and what it has to test.
@@ -157,11 +160,24 @@ pub fn Session.with_swap(self, outgoing: QuestionId, incoming: [Question]) -> Se
 }
 
 pub fn Session.with_move(self, id: QuestionId, family: FamilyId) -> Session {
+  claim is_moved(self, result, id, family)
+
   Session {
     ..self,
     questions: refiled(@questions, id, family),
     not_asked: refiled(@not_asked, id, family),
   }
+}
+
+// That question is in this family, whether or not it was asked, and nothing else has changed.
+pub spec fn is_moved(was: Session, now: Session, id: QuestionId, family: FamilyId) -> Bool {
+  is_kept(was, now)
+    and (every at, it in was.questions {
+      now.questions[at].family == if it.id == id { family } else { it.family }
+    })
+    and every at, it in was.not_asked {
+      now.not_asked[at].family == if it.id == id { family } else { it.family }
+    }
 }
 
 // Nothing has changed but the families of its questions, which a Bank ties to its catalog.

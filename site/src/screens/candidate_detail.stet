@@ -71,8 +71,8 @@ fn remove(id: CandidateId) {
 // folded away, since a large bank has hundreds.
 view FamilyMap(sessions: [Session]) {
   live families = store.bank.catalog.families_in_use()
-  live unseen = @families.keys()
-    .filter(family => not sessions.any(it => it.counts() and it.has_family(family)))
+  live unseen =
+    @families.keys().filter(family => not sessions.any(it => it.counts() and it.has_family(family)))
 
   <section>
     <h2>"Families seen and booked"</h2>
