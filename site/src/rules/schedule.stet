@@ -258,8 +258,6 @@ pub proof fn swapping_covers_a_move(
   require only_swaps(moved, now, [question.id], [question])
   claim only_swaps(was, now, [question.id], [question])
 
-  prove moved.not_asked == was.not_asked
-  prove every at, it in was.questions { it.id == question.id or moved.questions[at] == it }
   prove every at, it in moved.questions {
     if it.id == question.id {
       was.questions[at].id == question.id
@@ -267,8 +265,6 @@ pub proof fn swapping_covers_a_move(
         and moved.questions[at + 1..] == was.questions[at + 1..]
     }
   }
-
-  if not was.asks(question.id) { prove moved.questions == was.questions }
 }
 
 // Adds a session that was held without being booked here. What happened is a fact, so it may repeat
