@@ -344,3 +344,15 @@ test "Escape asks first when a family has only been picked from the list" {
   tab.press_in("Title", "escape")
   expect tab.is_visible("Keep editing")
 }
+
+test "a correction that's open when one of its questions moves has to be opened again" {
+  (tab, other) = (open_tab("/sessions/2"), open_tab("/sessions/2"))
+  tab.click("Correct what was asked")
+  tab.click(role(:checkbox, "Total downtime"))
+  other.click(role(:link, "LRU cache"))
+  move_to(other, "Caches")
+  saved = other.stored(:unsent, "bank")
+  tab.click("Save")
+  expect tab.has_text(role(:alert), "changed in another tab")
+  expect tab.stored(:unsent, "bank") == saved
+}
