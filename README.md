@@ -119,8 +119,14 @@ store.stet. None says what a screen draws, and only the one on new ids is about 
   time, even if the page's timer hasn't noticed yet.
 - A question that's recorded afterward, or added by a correction, gets the wording that the bank had
   at the session's start time. Its title, skills and difficulty are the present ones.
-- A new variant joins its source's family. Any other new question joins the family that it names,
-  which is new only if none has that name. Which names count as the same is only tested.
+- A question that's saved joins the family that the form passes, or else the one that it names, which
+  is new only if none in use has that name. Which names count as the same is only tested. So is that
+  the form passes a variant's source's family, and a question's own if the field is as it was.
+- Moving a question changes no other question, and no family's name. It keeps its id, its earlier
+  wordings and its retirement, and has the training that the form passes. Whoever has seen it, or is
+  booked to, has then met its new family. A past session changes in nothing but that question's family.
+- Every question is in one family, and the list of families has just those that have a question. That
+  the screens use that list, and that an emptied family's name can be taken in a renaming, is only tested.
 - Adding a candidate beside a look-alike is refused unless each one has been ruled out, which only
   the question about look-alikes can do. Which names look alike is only tested, and so is that the
   question shows those that it rules out and waits for an answer.
@@ -163,9 +169,11 @@ session's wording.
 
 ### Only tested
 
-- A valid record, correction, edit or removal is accepted, and so is a retirement as it was previewed.
-  A note alone is refused. Booking, recording, correcting, rewording and calling off are compared with
-  a plain diary, on generated steps, and the preview of spoiled bookings with swaps made by hand.
+- A valid record, correction, edit, move or removal is accepted, and so is a retirement as it was
+  previewed. A note alone is refused. Booking, recording, correcting, rewording, moving and calling off
+  are compared with a plain diary, on generated steps, and the preview of spoiled bookings with swaps
+  made by hand.
+- After a move, the saved bank opens and its backup restores.
 - Editing a question can't take a required skill from a booked session.
 - The order of the offers, and the reason that's given when there's no set.
 - Counting the stock, spotting a person who's entered twice, what Undo brings back, and saving.
@@ -184,8 +192,9 @@ session's wording.
   booking is marked "Needs a question".
 - The preview of spoiled bookings lists every replacement, best first, and Cancel returns to the form.
   A choice that has returned to the best stays there, even if it would suit again.
-- A correction isn't saved if another tab has changed that session since its form was opened. A
-  question that's added, or marked as asked again, goes after those that were already asked.
+- A correction isn't saved if another tab has changed that session since its form was opened, or has
+  moved one of its questions. A question that's added, or marked as asked again, goes after those that
+  were already asked.
 - If a corrected session is then said not to have taken place, all its questions are "Not asked".
 - A restore doesn't count a session as lost if the backup lacks only its corrections' history.
 - A skill is short when a band has fewer families than the skill's target. A family counts if it has
@@ -198,7 +207,9 @@ session's wording.
   "Start afresh" returns to the bank's own offer, which also stands in while the set doesn't suit
   the candidate, the interviewer, the band or the length.
 - A move is refused if someone would then be booked for a family that they've seen, or for one twice.
-  The form names the booking and the question to swap there first.
+  The form names the booking and the question to swap there first. Past sessions may repeat a family.
+- Retyping a family's name with other capitals or spaces counts as leaving the field as it was.
+- An emptied family's id and last name stay in the saved bank and its backups, though nothing shows them.
 - A new variant joins the family that its source is in when it's saved, even if that has just moved.
 - A question can't be deleted, and nothing that a session refers to can be removed.
 - Sessions that overlap get a warning, and can still be booked.
