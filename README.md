@@ -125,8 +125,8 @@ store.stet. None says what a screen draws, and only the one on new ids is about 
 - Moving a question changes no other question, and no family's name. It keeps its id, its earlier
   wordings and its retirement, and has the training that the form passes. Whoever has seen it, or is
   booked to, has then met its new family. A past session changes in nothing but that question's family.
-- Every question is in one family, and the list of families has just those that have a question. That
-  the screens use that list, and that an emptied family's name can be taken in a renaming, is only tested.
+- Every question is in one family, and the list of families has just those that have a question. It's
+  only tested that the screens use that list, and that a renaming can take an emptied family's name.
 - Adding a candidate beside a look-alike is refused unless each one has been ruled out, which only
   the question about look-alikes can do. Which names look alike is only tested, and so is that the
   question shows those that it rules out and waits for an answer.
@@ -209,7 +209,7 @@ session's wording.
 - A move is refused if someone would then be booked for a family that they've seen, or for one twice.
   The form names the booking and the question to swap there first. Past sessions may repeat a family.
 - Retyping a family's name with other capitals or spaces counts as leaving the field as it was.
-- An emptied family's id and last name stay in the saved bank and its backups, though nothing shows them.
+- An emptied family's id and last name stay in the saved bank and its backups, but aren't shown.
 - A new variant joins the family that its source is in when it's saved, even if that has just moved.
 - A question can't be deleted, and nothing that a session refers to can be removed.
 - Sessions that overlap get a warning, and can still be booked.
