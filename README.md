@@ -73,7 +73,8 @@ The first visit opens an example bank.
 ## The rules, and how they're checked
 
 The claims are in site/src/rules, apart from those on what the page calls, which are in app.stet and
-store.stet. None says what a screen draws, and only the one on new ids is about panics.
+store.stet. They cover what the rules work out and save. What a screen shows, and that a form hands
+the rules what was entered, is only tested. Only the claim on new ids is about panics.
 
 ### Proved of what's offered
 
@@ -86,30 +87,29 @@ store.stet. None says what a screen draws, and only the one on new ids is about 
 - The planner says that there's no set only if there's none, or else it says that it gave up.
 - The additions are all the questions that may be offered, are of another family, and fit the time.
 - A replacement is of another family, fits the time, shares a skill with the old question, and leaves
-  covered each required skill that it tested. Every single question that would do is listed. If it
-  takes several, one such group is listed, or else the answer says that the search gave up.
-- A retirement's preview has just the booked sessions that ask a retiring question, each with those
-  replacements.
-- Each question in a correction's or a record's preview has those replacements, and one of them or
-  none is chosen. It's only tested that the right questions are listed, in order, that each offer
-  follows the choices above it, and that the choices make up the booking that's previewed.
+  covered each required skill that it tested. Each question that would do by itself is found. If it
+  takes several, one such group is found, or else the search says that it gave up.
+- A retirement's preview has just the booked sessions that ask a retiring question, and finds those
+  replacements for each. Its screen shows only the best four.
+- A correction's or a record's preview finds those replacements for each spoiled question, and one or
+  none is chosen. It's only tested that it lists the right questions in order, that its offers allow
+  for the correction and the choices above, and that the choices make up the previewed booking.
 
 ### Proved of what's stored
 
 - Booking a session adds just that session, and its families then count as met. So do a record's.
-- A booking leaves the schedule only by being called off, by Undo, or by replacing the bank. That's
-  proved of a correction, a record and every change that any screen passes to `store.change`, and of
-  held sessions too.
+- A booked or held session stays on the schedule unless it's called off, apart from Undo and replacing
+  the bank.
 - No edit takes a question, a word of its wording or a correction from a past session. Only calling
   it off, or a correction, changes what counts as asked. That correction is added to its list, and
   names just the questions that changed.
 - A correction leaves the session held, having asked just the questions that staff gave, and at least
   one. Its people, start, band, length and required skills stay.
-- A correction or a record leaves each booking as it was, or else as it is in the preview that the
-  page says it showed. It changes no other session that has started, even if the page's timer hasn't
-  noticed yet. If it's refused, none of it is saved.
-- Calling a session off changes just its status, and the page asks first. A booking's questions can
-  be changed until it starts, but not its candidate, its band or its required skills.
+- A correction or a record leaves each booking as it was, or else as it is in the preview. It changes
+  no other session that has started, even if the page's timer hasn't noticed yet. If it's refused,
+  none of it is saved.
+- Calling a session off changes just its status, and the page asks first. A booking's candidate, band
+  and required skills never change.
 - Whatever is edited later, a booked question stays new to its candidate, in its band, in its latest
   wording, unretired and within its interviewer's training, and its session stays within its time.
   This holds because each change that could break it is checked at run time, and refused if it would.
@@ -119,21 +119,20 @@ store.stet. None says what a screen draws, and only the one on new ids is about 
   time, even if the page's timer hasn't noticed yet.
 - A question that's recorded afterward, or added by a correction, gets the wording that the bank had
   at the session's start time. Its title, skills and difficulty are the present ones.
-- A question that's saved joins the family that the form passes, or else the one that it names, which
-  is new only if none in use has that name. Which names count as the same is only tested. So is that
-  the form passes a variant's source's family, and a question's own if the field is as it was.
-- Moving a question changes no other question, and no family's name. It keeps its id, its earlier
-  wordings and its retirement, and has the training that the form passes. Whoever has seen it, or is
-  booked to, has then met its new family. A past session changes in nothing but that question's family.
+- A question joins the family that it's given, and a name starts a new family only if none in use has
+  that name. It's only tested that a variant is given its source's family, and that an untouched field
+  moves nothing.
+- Moving a question changes no other question, and no family's name. It keeps its address, its earlier
+  wordings and its retirement. Whoever has seen it, or is booked to, has then met its new family. A
+  past session changes in nothing but that question's family. That it keeps its own trained
+  interviewers is only tested, since the form saves those again.
 - Every question is in one family, and the list of families has just those that have a question. It's
   only tested that the screens use that list, and that a renaming can take an emptied family's name.
-- Adding a candidate beside a look-alike is refused unless each one has been ruled out, which only
-  the question about look-alikes can do. Which names look alike is only tested, and so is that the
-  question shows those that it rules out and waits for an answer.
-- A restore waits for the question about that very backup to return a yes. It's then refused just if
-  it would lose a session that the yes didn't name. Comparing names and titles is only tested. So is
-  that the question shows what it names, and that only its "Replace it" button gives the yes, since no
-  claim can speak of what's drawn or clicked.
+- A candidate is added beside a look-alike only from the dialog about look-alikes, and only if it has
+  ruled out each one. That the dialog shows them and waits for an answer is only tested.
+- A restore waits for a yes from the dialog about that very backup. It's then refused just if it would
+  lose a session that the dialog hadn't counted. It's only tested that the dialog shows those losses,
+  that only "Replace it" gives the yes, and that the bank then matches the backup.
 - Unticking a family ends that interviewer's training on all its variants, and ticking it adds just
   those in use. Neither touches their training on another family.
 - A new person or skill gets an id that's free, and the next id of a question or a family is free too.
@@ -142,12 +141,15 @@ store.stet. None says what a screen draws, and only the one on new ids is about 
 
 ### Where those proofs stop
 
-- Undo and the Backup screen put a whole other bank in place, so they can remove a session or a
-  correction, or bring back old questions. A backup's candidates come with no question about
-  look-alikes.
-  Starting again, and discarding an unreadable bank, are proved to ask first. That discarding spares
-  the bank that's shown is only tested. Undo is proved to be refused if a session has been added, has
-  started or has had its questions changed since.
+- Undo and the Backup screen put a whole other bank in place. So they can remove a session or a
+  correction, or take back a move, a rewording or a retirement. A restore lists only the sessions that
+  it would lose, and doesn't ask about look-alikes.
+- Undo is proved to be refused if a session has been added, has started or has had its questions
+  changed since. Starting again, and discarding an unreadable bank, are proved to ask first. That
+  discarding spares the bank that's shown is only tested.
+- The proofs are about the bank that one tab holds. A tab that couldn't save stops following the
+  others, so it may offer a family that another has booked since (see REVIEWS.md).
+- Which names count as the same, or look alike, is only tested. So is how a restore compares titles.
 - The device's clock is trusted. If it's wrong, sessions start and rewordings are dated at the wrong
   time.
 - The search gives up after 20,000 steps, and the screen then says so and lists nothing. That
@@ -179,7 +181,6 @@ session's wording.
 - Counting the stock, spotting a person who's entered twice, what Undo brings back, and saving.
 - A form doesn't save over what another tab has changed since it was opened, and the planner books
   the candidate whose name it shows.
-- All that the screens show, and that they pass the rules what was chosen.
 
 ## Choices that the spec left open
 
@@ -190,6 +191,7 @@ session's wording.
   again.
 - A question can be retired, or spoiled, with no replacement. If that leaves a skill uncovered, the
   booking is marked "Needs a question".
+- A retirement's preview shows the best four replacements. A swap on the session's screen lists all.
 - The preview of spoiled bookings lists every replacement, best first, and Cancel returns to the form.
   A choice that has returned to the best stays there, even if it would suit again.
 - A correction isn't saved if another tab has changed that session since its form was opened, or has
