@@ -68,3 +68,92 @@ I saw each of these. They look deliberate, but could hurt someone.
   happened in 8 of 8 scripted tries, but would be hard to do by hand.
 - **Two gaps that you've settled are as README.md says.** "Amara N. Okafor" can be added, and renamed
   "Okafor, Amara", with no question. One visit with the clock ten days ahead leaves all six bookings held.
+
+## January 8, 2027, second review, at 2a825c3
+
+The code hasn't changed since the review above, so I didn't repeat its cases. I drove the built page
+in Chromium, and tried:
+
+- 1,560 briefs in the planner, against a search of every set. Each offer kept the rules, each "no set"
+  was true, and each shortest length was right.
+- Forms left half filled or sent by Enter, odd minutes, odd addresses, and Back with a question open.
+- Look-alikes in several scripts, namesakes, and the tables' search and filters with skills like "C++".
+- Wordings with markup, indentation or broken characters, and rescheduling from three other zones.
+- A page brought back from the browser's cache, which had followed the other tab.
+- A killed browser that's reopened the next day, or was killed on its first visit. Nothing was lost.
+- A saved bank that's unreadable, once and then again, or too large to set aside.
+- Retiring a question that 400 sessions are booked for, among 600 questions and 3,400 sessions. The
+  preview took 3.3 seconds.
+
+### Bugs, worst first
+
+Each starts from the example bank.
+
+1. **A question that's typed but not picked is left out of a correction or a record, with no warning.**
+   - Input: correct Yuki Tanaka's past session. Untick "Running median", type "Diff two files" in full
+     under "Other questions that were asked", press Tab, write a note, and save.
+   - Right: the question is added, or the form says that it hasn't been picked and saves nothing. The
+     form still shows the title as Save is pressed, and a candidate's name that's typed in full does
+     count. SPEC.md rules out offering a family that's been seen.
+   - Seen: the correction is saved without it. The planner then offers Yuki "Diff two files", for Hard
+     and Algorithms with Inés Duarte.
+   - "Record a past session" does the same. For Yuki, pick "Autocomplete", type "Price alerts", and
+     press "Record it". It says "The session was recorded", and Yuki is then offered "Price alerts" for
+     System design. Misspelling the second title and pressing Enter also records just the first.
+   - A skill that's typed but not picked in "Edit this question" is dropped too.
+2. **Two names that differ only in punctuation can be added with no question.**
+   - Input: in the planner, add the candidate "J.R. Smith-Jones", book System design, and press "Start
+     now". Open another session, and add "JR Smith Jones".
+   - Right: staff are shown the look-alike first. README.md says that names look alike if they have the
+     same words, ignoring punctuation. "JR Smith-Jones" and "J.R. Smith Jones" are both asked about.
+   - Seen: the second is added at once, and is offered "Price alerts", which the first has just seen.
+     "Picard,Jean-Luc" and "JeanLuc Picard" aren't noticed either.
+3. **If the saved bank is unreadable a second time, the rescue gives the wrong one.**
+   - Input: cut the saved text to 5,000 characters, and restore a backup. Later cut it to 20,000, and
+     restore again. On the Backup screen, press "Download it as it is".
+   - Right: the later bank can be downloaded or discarded, as README.md says of any that can't be read.
+     It's the one with the latest work.
+   - Seen: the download is the earlier bank, and nothing says so. Once that's discarded, "Rescue a bank"
+     is gone. The later one still takes up room in the browser, and the page can't reach it.
+4. **A family that has leaked is offered although a set with none fits.**
+   - Input: retire "Latest reading per sensor" as leaked. Open a session for Yuki Tanaka with Inés
+     Duarte, Medium and 45 minutes, and tick System design, SQL and Concurrency.
+   - Right: "Login throttle" and "The 400-query page", which can be picked by hand and booked. README.md
+     says that a family with a leaked variant comes last.
+   - Seen: "API rate limiter" and "Top earners by team", which has the warning about its leak. Swapping
+     that one says that no question fits, so it looks as though there's no other way.
+5. **People who share a name can't be told apart in the lists of sessions or of training.**
+   - Input: add a second interviewer "Theo Park" and a second candidate "Noah Fischer", with new email
+     addresses. Train the new Theo on "Grid search", and book the two for Algorithms.
+   - Right: README.md says that lists then show their addresses.
+   - Seen: Sessions, and the preview of retiring "Warehouse robot", each list Noah Fischer with Theo
+     Park twice, with no address. That question's "Trained to ask it" has "Theo Park" twice. The
+     Interviewer filter in Sessions has one "Theo Park", which counts the sessions of both.
+6. **"Start an empty bank" doesn't replace an unreadable one, but says that it did.**
+   - Input: cut the saved text short, and open the page. Its alert says to restore a copy or start
+     again. Press "Start an empty bank", and "Replace it".
+   - Right: an empty bank is saved, and the alert goes, as it does after a restore.
+   - Seen: "The bank was replaced", but nothing is saved. The alert stays, even after a reload, until
+     something is added.
+
+### For the owner to decide
+
+I saw each of these too. They may be deliberate, but could hurt someone.
+
+- **A restore can change what a past session asked, while saying that none would be lost.** Download a
+  backup, reword "Warehouse robot", cancel Luis Herrera's booking, and restore two days later. Noah
+  Fischer's session then shows a wording that he wasn't asked, and Luis's canceled one is "Held".
+- **A family that's picked from the list is saved by its name.** Pick "Dependency order" for a new
+  question, and rename that family in another tab before saving. The question starts a family of its
+  own with no message, and is offered to Amara Okafor, who has seen the real one.
+- **Retiring a leaked question doesn't mention bookings of its variants.** For "Login throttle" the
+  preview says "No upcoming session is affected", though three are booked for "API rate limiter". Each
+  gets a warning on its own screen, and the overview shows none.
+- **"Bring it back" erases a leak and its note, with no question.** "LRU cache" is then listed for a
+  session with no warning, and once the Undo has gone, nothing says that it was ever posted.
+- **A set can have a question that it doesn't need,** which uses up a family. For Noah Fischer, Easy,
+  Concurrency and System design, "Slow sign-up emails" covers both, but a second question is offered.
+- **Long wordings fill the browser sooner than README.md suggests.** With 1,500 characters in each
+  question and three in a session, 950 sessions could be saved and 1,050 couldn't. The page does say
+  so, but it has no way to remove an old session and make room.
+- **The same session can be recorded twice,** with no warning that they overlap.
