@@ -1,5 +1,7 @@
 import test_tabs { BrowserTab, css, open_tab, role }
-import ./helpers { add_question, asked, corrections, not_asked, start_correcting }
+import ./helpers {
+  add_question, asked, corrections, not_asked, not_picked, offer_for_yuki, start_correcting,
+}
 
 with test_tabs
 
@@ -146,4 +148,24 @@ test "a correction isn't saved over another tab's change to that session" {
   tab.click("Save")
   expect tab.has_text(role(:alert), "changed in another tab")
   expect tab.stored(:unsent, "bank") == saved
+}
+
+test "a title that's typed but not picked stops a correction, which keeps its entries" {
+  tab = open_tab("/")
+  saved = tab.stored(:unsent, "bank")
+  start_correcting(tab, 5)
+  tab.click(role(:checkbox, "Running median"))
+  tab.type(css("#asked"), "Diff two files")
+  tab.press("tab")
+  tab.type("Note", "Swapped on the day")
+  tab.click("Save")
+  expect tab.stored(:unsent, "bank") == saved
+  expect tab.texts(role(:alert)) == [not_picked("Diff two files")]
+  expect tab.value("Note") == "Swapped on the day" and tab.value(css("#asked")) == "Diff two files"
+  expect not tab.is_checked(role(:checkbox, "Running median"))
+
+  add_question(tab, "Diff two files")
+  tab.click("Save")
+  expect asked(tab) == ["Never charge twice", "Diff two files"]
+  expect offer_for_yuki(tab, "Hard", ["Algorithms"]) == ["Running median"]
 }

@@ -34,3 +34,15 @@ pub fn chosen(tab: BrowserTab) -> List<Text> { tab.texts(css(".swap label:has(:c
 pub fn choose(tab: BrowserTab, outgoing: Str, incoming: Str) {
   tab.click(css("[aria-label='Instead of {outgoing}'] label", showing: incoming))
 }
+
+// Returns the set that the planner offers Yuki, with Inés.
+pub fn offer_for_yuki(tab: BrowserTab, band: Str, skills: [Str]) -> List<Text> {
+  tab.visit("/sessions/new?returning=14")
+  tab.type("Band", band)
+  for skill in skills { tab.click(role(:checkbox, skill)) }
+  tab.texts(css(".question h3"))
+}
+
+pub fn not_picked(text: Str) -> Text {
+  "“{text}” hasn't been picked. Pick it from the list, or clear it."
+}

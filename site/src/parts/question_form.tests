@@ -1,4 +1,5 @@
 import test_tabs { BrowserTab, css, open_tab, role, wait }
+import ./helpers { not_picked }
 
 with test_tabs
 
@@ -355,4 +356,21 @@ test "a correction that's open when one of its questions moves has to be opened 
   tab.click("Save")
   expect tab.has_text(role(:alert), "changed in another tab")
   expect tab.stored(:unsent, "bank") == saved
+}
+
+test "a skill or an interviewer that's typed but not picked stops an edit, and spaces don't" {
+  tab = open_tab("/sessions/8")
+  saved = tab.stored(:unsent, "bank")
+  tab.click(role(:link, "API rate limiter"))
+  tab.click("Edit")
+  tab.type("Wording", "Limit it.")
+  for (field, text) in [("Skills that it tests", "SQL"), ("Trained interviewers", "Theo Park")] {
+    tab.type(field, text)
+    tab.press_in("Title", "enter")
+    expect tab.stored(:unsent, "bank") == saved and tab.texts(role(:alert)) == [not_picked(text)]
+    tab.type(field, "  ")
+  }
+
+  tab.press_in("Title", "enter")
+  expect not tab.is_visible(css("dialog")) and tab.texts(css(".wording")) == ["Limit it."]
 }

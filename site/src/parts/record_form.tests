@@ -1,5 +1,7 @@
 import test_tabs { BrowserTab, css, open_tab, role }
-import ./helpers { add_question, asked, asked_in, choose, chosen, offered_for }
+import ./helpers {
+  add_question, asked, asked_in, choose, chosen, not_picked, offer_for_yuki, offered_for,
+}
 
 with test_tabs
 
@@ -135,4 +137,40 @@ test "a preview's buttons stay in sight while the rest scrolls, and so does a re
   tab.click("Save it all")
   expect tab.has_text(role(:alert), "nothing was saved") and is_within(tab, role(:alert), preview)
   expect buttons.all(it => is_within(tab, it, preview)) and tab.bounding_box(preview) == frame
+}
+
+fn start_recording(candidate: Str) -> BrowserTab {
+  tab = open_tab("/sessions")
+  tab.click("Record a past session")
+  tab.type(css("#candidate"), candidate)
+  tab.type(css("dialog select"), "Theo Park")
+  tab.type("Date", "2027-02-20")
+  tab.type("Time", "09:30")
+  tab
+}
+
+test "Enter picks a title that matches, and records nothing while one doesn't" {
+  tab = start_recording("Yuki Tanaka")
+  saved = tab.stored(:unsent, "bank")
+  add_question(tab, "Autocomplete")
+  tab.type(css("#asked"), "Prise alerts")
+  tab.press("enter")
+  expect tab.stored(:unsent, "bank") == saved
+  expect tab.texts(role(:alert)) == [not_picked("Prise alerts")]
+
+  tab.type(css("#asked"), "Price alerts")
+  tab.press("enter")
+  expect tab.stored(:unsent, "bank") == saved and tab.value(css("#asked")) == ""
+  tab.click("Record it")
+  expect asked(tab) == ["Autocomplete", "Price alerts"]
+  expect offer_for_yuki(tab, "Medium", ["System design"]) == ["API rate limiter"]
+}
+
+test "an unpicked title is quoted in place of a preview, or of asking for a question" {
+  tab = start_recording("Omar Haddad")
+  if each(true, false) { add_question(tab, "Total downtime") }
+  tab.type(css("#asked"), "Autocomplete")
+  tab.press_in("Time", "enter")
+  expect not tab.is_visible("Save it all")
+  expect tab.texts(role(:alert)) == [not_picked("Autocomplete")]
 }
