@@ -1,4 +1,5 @@
-import test_tabs { BrowserTab, open_tab, role }
+import test_tabs { BrowserTab, css, open_tab, role }
+import ./helpers { add_question }
 
 with test_tabs
 
@@ -55,4 +56,63 @@ test "a session can be rescheduled after another tab has changed its questions, 
   open_tab("/sessions/8").click("Remove API rate limiter")
   tab.click("Save")
   expect tab.is_visible("20 of 70 minutes")
+}
+
+table Form    | address: Str      | button: Str {
+  candidate   | "/candidates/12"  | "Edit"
+  interviewer | "/interviewers/8" | "Edit"
+  skill       | "/skills"         | "Edit SQL"
+  question    | "/questions/1"    | "Edit"
+  family      | "/questions/1"    | "Rename"
+  session     | "/sessions/8"     | "Reschedule"
+  record      | "/sessions"       | "Record a past session"
+  correction  | "/sessions/5"     | "Correct what was asked"
+}
+
+// Opens a form, and enters enough for it to save a change.
+fn fill_in(form: Form, browser: Str) -> BrowserTab {
+  tab = open_tab(form.address, browser: browser)
+  tab.click(form.button)
+  match form {
+    :candidate | :interviewer => tab.type("Full name", "Someone Else")
+    :skill | :family => tab.type("Name", "Something else")
+    :question => tab.type("Title", "Something else")
+    :session => tab.type("Minutes", "70")
+    :correction => tab.click(role(:checkbox, "Running median"))
+    :record => {
+      tab.type(css("#candidate"), "Yuki Tanaka")
+      tab.type(css("dialog select"), "Theo Park")
+      tab.type("Date", "2027-02-20")
+      tab.type("Time", "09:30")
+      add_question(tab, "Autocomplete")
+    }
+  }
+
+  tab
+}
+
+// The fields are found on the page, so this covers any that a form gains later.
+test "whatever is typed in a form's field is saved with it, or else nothing is and it stays" {
+  set_time_limit(120s)
+  (form, text) = (each(Form.all), "stray@example.com")
+  untouched = fill_in(form, "untouched")
+  saved = untouched.stored(:unsent, "bank")
+  labels = untouched.texts(
+    css(
+      "dialog label:is([for], :has(textarea, input:not([type=checkbox], [type=date], [type=time])))"
+    )
+  )
+  untouched.click(css("dialog footer .primary"))
+  expect untouched.stored(:unsent, "bank") != saved and not labels.is_empty()
+
+  for label in labels {
+    tab = fill_in(form, label)
+    field = if label == "Candidate" { css("#candidate") } else { copy label }
+    tab.type(field, text)
+    tab.click(css("dialog h2"))
+    tab.click(css("dialog footer .primary"))
+    after = tab.stored(:unsent, "bank") else panic("nothing was saved")
+    expect after.contains(text) or (after == saved and tab.value(field) == text)
+    tab.close()
+  }
 }
