@@ -36,6 +36,10 @@ The first visit opens an example bank.
   same candidate's name, start time and titles of asked or booked questions, in any order. The
   question counts those, lists the ten latest, and offers a download of the present bank. A candidate
   who has been renamed since has their sessions listed too.
+- **No form is saved without something that it shows as entered.** While a field for questions,
+  skills or trained interviewers holds text that hasn't been picked, even a whole title, nothing is
+  saved or previewed. The form keeps its entries, quotes the text, and says to pick it or clear it.
+  Spaces alone don't count, and Enter picks a match.
 - **Training is on a question.** Ticking a family trains someone on its variants that are in use,
   and a variant's own checkbox changes just that one.
 - **Unticking a family ends the training on all its variants,** retired ones too.
@@ -179,6 +183,7 @@ session's wording.
 - Editing a question can't take a required skill from a booked session.
 - The order of the offers, and the reason that's given when there's no set.
 - Counting the stock, spotting a person who's entered twice, what Undo brings back, and saving.
+- What's typed in any text field of a dialog's form is saved with it, or else nothing is saved.
 - A form doesn't save over what another tab has changed since it was opened, and the planner books
   the candidate whose name it shows.
 

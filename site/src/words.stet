@@ -71,6 +71,10 @@ pub fn explain(refusal: Refusal) -> Text {
     :no_skills => "Choose at least one skill."
     :no_candidate => "Choose a candidate from the list."
     :no_questions => "Choose at least one question."
+    :not_picked(texts) => {
+      quoted = texts.map(text => "“{text}” hasn't been picked. Pick it from the list, or clear it.")
+      quoted.join(" ")
+    }
     :does_not_fit => "The questions wouldn't fit the session."
     :already_met(id) => "One of those families is already in {session_name(id)}."
     :booked(id) => "That would spoil {session_name(id)}. Swap the question there first."

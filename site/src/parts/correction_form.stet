@@ -1,22 +1,23 @@
 import unicode
 import ../rules/ids { QuestionId }
+import ../rules/refusal { Refusal }
 import ../rules/reports { Report }
 import ../rules/session { Session }
 import ../words
-import ./many_field { ManyField }
+import ./many_field { ManyField, chips_of }
 import ./report_dialog { ReportDialog }
 
 // Says what a past session really asked.
 pub view CorrectionForm(session: Session, on.close) {
   var opened = session
   var ticked = session.questions.map(it => it.id).filter(id => session.was_asked(id))
-  var added: List<QuestionId> = []
+  var added = chips_of<QuestionId>([])
   var note = ""
 
-  live report = Report {
+  live report = @added.picked().map(others => Report {
     subject: :correction(@opened, unicode.trim(@note)),
-    asked: @ticked + @added,
-  }
+    asked: @ticked + copy others,
+  })
 
   fn mark(id: QuestionId, is_asked: Bool) {
     @ticked.retain(other => other != id)
@@ -27,7 +28,8 @@ pub view CorrectionForm(session: Session, on.close) {
     title="Correct what was asked"
     accept="Save"
     report={@report}
-    has_new_chips={not @added.is_empty()}
+    if_incomplete={@added.unpicked().map(text => Refusal.not_picked([text]))}
+    has_new_chips={@added != chips_of([])}
     on.save={on.close()}
     on.close={on.close()}
   >
@@ -48,7 +50,7 @@ pub view CorrectionForm(session: Session, on.close) {
       id="asked"
       label="Other questions that were asked"
       choices={words.questions_to_pick().filter(((id, _)) => not @opened.lists(id))}
-      chosen={edit @added}
+      chips={edit @added}
     />
     <small class="muted">"Each is kept in the wording that it had at the time."</small>
     <label>"Note" <input placeholder="Optional" value={edit @note}/></label>

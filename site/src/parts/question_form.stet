@@ -10,7 +10,7 @@ import ../rules/refusal { Refusal }
 import ../store
 import ../words
 import ./form_dialog { FormDialog }
-import ./many_field { ManyField }
+import ./many_field { ManyField, chips_of }
 
 pub table Purpose | title: Str {
   new_question    | "Write a question"
@@ -37,20 +37,25 @@ pub view QuestionForm(purpose: Purpose, source: Entry, on.close) {
   var family = store.bank.catalog.families_in_use().get(source.question.family) else ""
   var title = if purpose == :revision { source.question.title } else { "" }
   var wording = source.question.wording
-  var skills = source.question.skills
+  var skills = chips_of(source.question.skills)
   var difficulty: Difficulty = source.question.difficulty
   var minutes: Minutes? = source.question.minutes
-  var trained = if purpose == :revision { source.trained } else { [] }
+  var trained = chips_of(if purpose == :revision { source.trained } else { [] })
   var first_family = @family
   var first_chips = (@skills, @trained)
   var problem: Refusal? = none
 
   fn save() {
+    (some(skill_ids), some(trained_ids)) = (@skills.picked(), @trained.picked()) else {
+      @problem = :not_picked([@skills.unpicked(), @trained.unpicked()].filter_map(it => it))
+      return
+    }
+
     question = Question {
       ..@opened.question,
       title: unicode.trim(@title),
       wording: unicode.trim(@wording),
-      skills: @skills,
+      skills: skill_ids,
       difficulty: @difficulty,
       minutes: @minutes else return,
     }
@@ -62,7 +67,7 @@ pub view QuestionForm(purpose: Purpose, source: Entry, on.close) {
     is_as_it_was = purpose != :new_question and is_same_name(family_name, @first_family)
     beside = if is_as_it_was { some(@opened.question.id) } else { none }
     id = save_question(
-      Entry { question, trained: @trained },
+      Entry { question, trained: trained_ids },
       family_name,
       beside,
       revised,
@@ -120,13 +125,13 @@ pub view QuestionForm(purpose: Purpose, source: Entry, on.close) {
       id="skills"
       label="Skills that it tests"
       choices={store.bank.directory.skills.map((id, skill) => (id, skill.name))}
-      chosen={edit @skills}
+      chips={edit @skills}
     />
     <ManyField
       id="trained"
       label="Trained interviewers"
       choices={words.people_to_pick(store.bank.directory.interviewers)}
-      chosen={edit @trained}
+      chips={edit @trained}
     />
   </FormDialog>
 }

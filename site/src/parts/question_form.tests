@@ -374,3 +374,15 @@ test "a skill or an interviewer that's typed but not picked stops an edit, and s
   tab.press_in("Title", "enter")
   expect not tab.is_visible(css("dialog")) and tab.texts(css(".wording")) == ["Limit it."]
 }
+
+test "each unpicked text is quoted, and outlasts the removal of a chip" {
+  tab = open_tab("/questions/1")
+  tab.click("Edit")
+  tab.type("Skills that it tests", "SQL")
+  tab.type("Trained interviewers", "Zoe")
+  tab.click("Remove: Theo Park")
+  tab.click(css("dialog h2"))
+  tab.click("Save")
+  expect tab.value("Trained interviewers") == "Zoe"
+  expect tab.texts(role(:alert)) == ["{not_picked("SQL")} {not_picked("Zoe")}"]
+}

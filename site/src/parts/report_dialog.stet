@@ -7,7 +7,7 @@ import ./form_dialog { FormDialog }
 import ./impacts { RebookingCard }
 
 // A form that says what a past session asked. If saving it would spoil a booking, a preview opens
-// over it. `report` is none while the form is incomplete.
+// over it. `report` is none while the form is incomplete, and `if_incomplete` then says why.
 pub view ReportDialog(
   title: Str,
   accept: Str,

@@ -16,6 +16,7 @@ pub type Refusal =
   | no_skills
   | no_candidate
   | no_questions
+  | not_picked(List<Text>)  // These were typed in a form, but not picked from their lists.
   | does_not_fit  // The questions are in another band, take too long, or share a family.
   | already_met(SessionId)  // That session has the same family, for the same candidate.
   | booked(SessionId)  // The change would spoil that upcoming session.
