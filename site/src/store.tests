@@ -1,5 +1,5 @@
-import test_tabs { BrowserTab, css, open_tab, role }
-import ./parts/helpers { offer_for_yuki }
+import test_tabs { BrowserTab, css, open_tab, role, wait }
+import ./parts/helpers { add_question, offer_for_yuki }
 
 with test_tabs
 
@@ -76,4 +76,88 @@ test "if no other tab has saved, the next change saves the earlier one too" {
   // It follows the others again.
   open_tab("/sessions/14").click("Remove Price alerts")
   expect tab.count(css(".question")) == 0 and not says_out_of_date(tab)
+}
+
+// Returns the bank that another tab has now saved.
+fn save_elsewhere(tab: BrowserTab, is_heard: Bool = true) -> Text {
+  newest = tab.stored(:unsent, "bank")?.replace("Elena Petrova", "Elena Orlova")
+    else panic("nothing was saved")
+  tab.store(:unsent, "bank", newest, is_heard: is_heard)
+  newest
+}
+
+// Every place that offers questions, and the buttons that lead there.
+table Offering | address: Str                 | clicks: [Str] {
+  set          | "/sessions/new?returning=14" | ["System design"]
+  hand_picked  | "/sessions/new?returning=14" | ["System design", "Swap Price alerts", "Choose Activity feed"]
+  swap         | "/sessions/9"                | ["Swap Warehouse robot"]
+  addition     | "/sessions/8"                | ["Remove API rate limiter", "Add a question"]
+  retirement   | "/questions/17/retire"       | []
+  correction   | "/sessions/6"                | ["Correct what was asked"]
+}
+
+test "whatever was on offer goes as soon as the tab is out of date" {
+  set_time_limit(120s)
+  offering = each(Offering.all)
+  tab = with_unsaved_change(offering.address)
+  tab.set_storage_full(true)
+  for button in offering.clicks { tab.click(button) }
+  if offering == :correction {
+    add_question(tab, "Total downtime")
+    tab.click("Save")
+  }
+
+  offered = css(".planner .question, .funnel, .option, .impact label")
+  expect tab.count(offered) > 0
+  _ = save_elsewhere(tab)
+  expect tab.count(offered) == 0 and says_out_of_date(tab)
+
+  // Nor does it say that there's nothing to offer.
+  expect not tab.texts(css("p")).any(it => it.starts_with("No ") and not it.contains("skill"))
+}
+
+// Every way in which the page writes to the saved bank.
+table Writing | address: Str  | clicks: [Str] {
+  change      | "/sessions/9" | ["Start now"]
+  call_off    | "/sessions/9" | ["Cancel session", "Cancel it"]
+  report      | "/sessions/5" | ["Correct what was asked", "Running median", "Save", "Cancel"]
+  start_again | "/backup"     | ["Start an empty bank", "Replace it"]
+  restore     | "/backup"     | ["Replace it"]
+  undo        | "/sessions"   | ["Undo"]
+}
+
+fn downloaded(tab: BrowserTab) -> Text? {
+  tab.click(role(:link, "Backup"))
+  tab.click("Download a backup")
+  tab.downloads().last()?.text()
+}
+
+test "a tab that's out of date changes neither bank, even if it missed the other's save" {
+  set_time_limit(120s)
+  writing = each(Writing.all)
+  tab = with_unsaved_change(writing.address)
+  own = downloaded(tab)
+  if writing.address != "/backup" { tab.back() }
+  newest = save_elsewhere(tab, is_heard: false)
+  if writing == :restore {
+    tab.add_file("backup.json", "application/json", newest.bytes)
+    tab.drop_files(css(".drop-zone"), ["backup.json"])
+  }
+
+  for button in writing.clicks {
+    tab.click(if button == "Running median" { role(:checkbox, button) } else { copy button })
+  }
+
+  expect tab.stored(:unsent, "bank") == newest and downloaded(tab) == own
+  expect says_out_of_date(tab)
+}
+
+test "a tab stays out of date if the other undoes its change, and its clock saves nothing" {
+  set_time_limit(120s)
+  tab = with_unsaved_change("/")
+  first = tab.stored(:unsent, "bank")
+  _ = save_elsewhere(tab)
+  tab.store(:unsent, "bank", first)
+  wait(26h)
+  expect says_out_of_date(tab) and tab.stored(:unsent, "bank") == first
 }
