@@ -40,6 +40,12 @@ The first visit opens an example bank.
   skills or trained interviewers holds text that hasn't been picked, even a whole title, nothing is
   saved or previewed. The form keeps its entries, quotes the text, and says to pick it or clear it.
   Spaces alone don't count, and Enter picks a match.
+- **No tab offers a candidate a family that the saved bank says they've seen or are booked for.** A
+  tab with changes that it couldn't save stops following the others. Once another has saved, it says
+  on every screen that it's out of date. Until it's reloaded, it offers no question and accepts no
+  change, but its backup can still be downloaded. If no other tab has saved, it carries on from its
+  own bank, and its next save includes those changes. So there, an unsaved cancellation, correction,
+  move or restore already counts.
 - **Training is on a question.** Ticking a family trains someone on its variants that are in use,
   and a variant's own checkbox changes just that one.
 - **Unticking a family ends the training on all its variants,** retired ones too.
@@ -151,8 +157,9 @@ the rules what was entered, is only tested. Only the claim on new ids is about p
 - Undo is proved to be refused if a session has been added, has started or has had its questions
   changed since. Starting again, and discarding an unreadable bank, are proved to ask first. That
   discarding spares the bank that's shown is only tested.
-- The proofs are about the bank that one tab holds. A tab that couldn't save stops following the
-  others, so it may offer a family that another has booked since (see REVIEWS.md).
+- The proofs are about the bank that one tab holds. The compiler checks that screens get their
+  offers only from offering.stet. That a tab notices when it's out of date, and then offers and
+  changes nothing, is only tested.
 - Which names count as the same, or look alike, is only tested. So is how a restore compares titles.
 - The device's clock is trusted. If it's wrong, sessions start and rewordings are dated at the wrong
   time.
@@ -225,7 +232,8 @@ session's wording.
 ## The code
 
 In site/src, rules/ has the rules, with no vars or views, and store.stet saves the bank. screens/ has
-a file for each address, parts/ has what they share, and example/ builds the first visit's bank.
+a file for each address, parts/ has what they share, offering.stet gives them their offers, and
+example/ builds the first visit's bank.
 
 The page uses Stet's look, data_table, diff_view, uploads, icons, avatar, dialog, toasts, shortcuts and
 combobox. It leaves these, which might have fitted:

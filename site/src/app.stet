@@ -1,9 +1,11 @@
 // Unseen is a bank of interview questions. Each file in screens/ gives its own address.
 import widgets/dialog
 import ./layout { Layout }
+import ./offering
 import ./parts/look_alikes
 import ./parts/notices { NotFound }
 import ./rules/bank { Bank, call_off_at, change_at }
+import ./rules/offers
 import ./rules/reports { save_report_at }
 import ./screens/backup
 import ./screens/candidate_detail
@@ -59,6 +61,19 @@ claim never uses Storage.set except [
   store.end_tour,
   store.start_with_example,
   store.keep_time,
+]
+
+// Every offer begins with a verdict. A screen gets them only from `offering`, which has none for a
+// tab that's out of date. The last two here use them to make a bank, and show none.
+claim never uses offers.verdict except [
+  offering.set_for,
+  offering.verdicts,
+  offering.additions,
+  offering.replacements,
+  offering.impacts,
+  offering.rebookings,
+  store.first_bank,
+  store.save_report,
 ]
 
 view UnknownAddress() at else in Layout { <NotFound what="page"/> }

@@ -6,6 +6,7 @@ import widgets/shortcuts
 import widgets/toasts
 import ./parts/finder { Finder }
 import ./store
+import ./words
 
 const find = shortcuts.Command { id: true, label: "Find", keys: "mod+k" }
 
@@ -55,7 +56,11 @@ pub view Layout(children: view()) {
       </div>
     </header>
     <main class="flow">
-      if store.has_save_failed {
+      if store.is_out_of_date {
+        <p class="alert danger" role="alert">
+          "{words.explain(:out_of_date)} It couldn't save your latest changes, and another tab has saved since. To keep a copy of them, download a backup first."
+        </p>
+      } else if store.has_save_failed {
         <p class="alert danger" role="alert">
           "This browser couldn't save your latest changes. Download a backup before you leave."
         </p>

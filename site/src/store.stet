@@ -12,6 +12,14 @@ import ./dates
 
 live saved = storage.slot("bank", Bank(), area: :unsent, shows_notice: false)
 live tour = storage.slot("tour", false)
+live other_tabs = storage.watch("bank", on.outside_change: notice_other_saves())
+
+// What the browser held when a save last failed.
+var text_at_failure: Text? = none
+
+// While a change is unsaved, the slot doesn't follow other tabs. So once one of them has saved,
+// this tab's bank can't be trusted again until it's reloaded.
+pub var is_out_of_date = false
 
 pub var now = Clock.now()
 pub live bank = @saved.value
@@ -22,6 +30,7 @@ pub live has_save_failed = @saved.has_failed
 task start_with_example {
   if @saved.found is none and not @saved.is_unreadable {
     @saved.set(first_bank(true))
+    finish_saving()
     @tour.set(true)
   }
 }
@@ -38,8 +47,33 @@ task keep_time {
 fn catch_up(moment: Moment) {
   @now = moment
   if @bank.schedule.sessions.any(session => session.is_due(moment)) {
-    @saved.change(it => it.catch_up(moment))
+    // A tab that's out of date keeps its bank as it is.
+    save(it => it.catch_up(moment)) catch _ {}
   }
+}
+
+// Makes a change to the newest saved bank, and returns the change's result.
+fn save<R: Owned>(make_change: pure fn(edit Bank) -> R fails Refusal) -> R fails Refusal {
+  check_up_to_date()
+  outcome = @saved.change(make_change)
+  finish_saving()
+  outcome
+}
+
+fn finish_saving() {
+  @text_at_failure = if @has_save_failed { Storage.get(:unsent, "bank") } else { none }
+}
+
+fn notice_other_saves() {
+  if @has_save_failed and Storage.get(:unsent, "bank") != @text_at_failure {
+    @is_out_of_date = true
+  }
+}
+
+// A tab that was frozen may not have heard of a save, so this looks for itself.
+fn check_up_to_date() {
+  notice_other_saves()
+  if @is_out_of_date { fail Refusal.out_of_date }
 }
 
 pub fn first_bank(is_example: Bool) -> Bank {
@@ -54,6 +88,7 @@ pub fn unread_text() -> Text? {
 
 // Removes an unreadable bank by its text, since another tab may have saved a good one meanwhile.
 pub fn discard_unread(text: Str) {
+  check_up_to_date()
   if Storage.get(:unsent, "bank.unread") == text { _ = Storage.set(:unsent, "bank.unread", none) }
 
   // The slot sets aside what it can't read as it saves, so that has to go first.
@@ -61,19 +96,20 @@ pub fn discard_unread(text: Str) {
     shown = copy @bank
     _ = Storage.set(:unsent, "bank", none)
     @saved.set(shown)
+    finish_saving()
   }
 
   // There may now be room for a change that couldn't be saved.
   if @has_save_failed {
-    @saved.change(_ => {})
+    save(_ => {})
   }
 }
 
 pub fn end_tour() { @tour.set(false) }
 
 pub fn start_again(is_example: Bool) {
-  before = copy @bank
-  @saved.set(first_bank(is_example))
+  fresh = first_bank(is_example)
+  before = save(it => replace(edit it, copy fresh))
   finish_replacing(before, is_example)
 }
 
@@ -82,7 +118,7 @@ pub fn restore(backup: Bank, announced: [Session]) {
   claim if succeeds { restore_at(announced: announced) returned _ }
 
   moment = Clock.now()
-  before = @saved.change(it => restore_at(edit it, moment, backup, announced))
+  before = save(it => restore_at(edit it, moment, backup, announced))
   finish_replacing(before, false)
 }
 
@@ -92,7 +128,7 @@ fn finish_replacing(before: Bank, is_example: Bool) {
   offer_undo("The bank was replaced.", before, @bank, ends_tour: not had_tour)
 }
 
-// Makes a change to the newest saved bank, and then shows `notice` with an Undo.
+// Saves a change, and then shows `notice` with an Undo.
 pub fn change<R: Owned + Copy>(
   notice: Str,
   make_change: pure fn(edit Bank, Moment) -> R fails Refusal,
@@ -100,7 +136,7 @@ pub fn change<R: Owned + Copy>(
   claim if succeeds { change_at returned _ }
 
   moment = Clock.now()
-  (before, outcome) = @saved.change(it => change_at(edit it, moment, make_change))
+  (before, outcome) = save(it => change_at(edit it, moment, make_change))
   offer_undo(notice, before, @bank)
   outcome
 }
@@ -109,7 +145,7 @@ pub fn call_off(id: SessionId, seen: Status) {
   claim if succeeds { call_off_at returned _ }
 
   moment = Clock.now()
-  before = @saved.change(it => call_off_at(edit it, moment, id, seen))
+  before = save(it => call_off_at(edit it, moment, id, seen))
   offer_undo("The session is called off.", before, @bank)
 }
 
@@ -121,7 +157,7 @@ pub fn save_report(report: Report, picks: Picks, shown: [Rebooking]) -> SessionI
 
   // If this is refused, the preview that's shown next has to know the time too.
   catch_up(moment)
-  (before, id) = @saved.change(it => save_report_at(edit it, moment, report, picks, shown))
+  (before, id) = save(it => save_report_at(edit it, moment, report, picks, shown))
   done = if report.subject is :record(..) { "recorded" } else { "corrected" }
   offer_undo("The session was {done}.", before, @bank)
   id
@@ -138,7 +174,7 @@ action offer_undo(notice: Text, before: Bank, after: Bank, ends_tour: Bool = fal
 
   if not await toasts.show_with_button(text, "Undo", kind: kind) { return }
   moment = Clock.now()
-  is_undone = @saved.change(it => undo_at(edit it, moment, before, after))
+  is_undone = save(it => undo_at(edit it, moment, before, after)) catch _ { false }
   if is_undone and ends_tour { end_tour() }
   if not is_undone {
     toasts.show("That can't be undone, because the bank has changed since.", kind: :warning)

@@ -89,7 +89,7 @@ fn save_elsewhere(tab: BrowserTab, is_heard: Bool = true) -> Text {
 // Every place that offers questions, and the buttons that lead there.
 table Offering | address: Str                 | clicks: [Str] {
   set          | "/sessions/new?returning=14" | ["System design"]
-  hand_picked  | "/sessions/new?returning=14" | ["System design", "Swap Price alerts", "Choose Activity feed"]
+  hand_picked  | "/sessions/new?returning=14" | ["System design", "Swap Price alerts", "Choose Login throttle"]
   swap         | "/sessions/9"                | ["Swap Warehouse robot"]
   addition     | "/sessions/8"                | ["Remove API rate limiter", "Add a question"]
   retirement   | "/questions/17/retire"       | []

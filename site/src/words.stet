@@ -58,6 +58,8 @@ pub fn explain(refusal: Refusal) -> Text {
   match refusal {
     :gone => "Something that this refers to is no longer in the bank."
     :changed_elsewhere => "This was changed in another tab. Cancel, and open it again."
+    :out_of_date =>
+      "This tab is out of date, so it offers no question and accepts no change until it's reloaded."
     :in_use => "That can't be removed, because a question or a session refers to it."
     :out_of_ids => "This bank has no ids left, so no person or skill can be added."
     :no_name => "Enter a name."

@@ -1,3 +1,4 @@
+import ../offering
 import ../rules/offers { Verdict }
 import ../rules/session { Brief }
 import ../store
@@ -6,13 +7,12 @@ const shown: List<Verdict> = [:fresh, :already_met, :untrained, :retired]
 
 // Accounts for every question in the band, so that nobody has to wonder why one isn't offered.
 pub view Funnel(brief: Brief) {
-  live judged = store.bank.catalog.entries.values()
-    .map(entry => (offers.verdict(store.bank, brief, entry), entry.question))
+  judged = offering.verdicts(brief) else return
 
   <section class="funnel">
     <h2>"The {brief.band.label} band, for this session"</h2>
     for verdict in shown {
-      questions = @judged.filter(it => it.0 == verdict).map(it => it.1)
+      questions = judged.filter(it => it.0 == verdict).map(it => it.1)
       if questions.is_empty() { continue }
       <details data-verdict={verdict}>
         <summary>

@@ -10,6 +10,9 @@ pub view NotFound(what: Str) {
   </div>
 }
 
+// Takes the place of the questions that would have been offered.
+pub view OutOfDate() { <p class="empty">{words.explain(:out_of_date)}</p> }
+
 pub view Problem(refusal: Refusal?) {
   if refusal is some(reason) {
     <p class="alert danger" role="alert">{words.explain(reason)}</p>

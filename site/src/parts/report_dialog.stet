@@ -1,7 +1,8 @@
+import ../offering
 import ../rules/ids { QuestionId, SessionId }
 import ../rules/question { Question }
 import ../rules/refusal { Refusal }
-import ../rules/reports { Picks, Rebooking, Report, preview }
+import ../rules/reports { Picks, Rebooking, Report }
 import ../store
 import ./form_dialog { FormDialog }
 import ./impacts { RebookingCard }
@@ -56,7 +57,8 @@ pub view ReportDialog(
 type Outlook = changes(List<Rebooking>) | refused(Refusal)
 
 fn outlook_for(report: Report, picks: Picks) -> Outlook {
-  :changes(preview(store.bank, store.now, report, picks) catch refusal { return :refused(refusal) })
+  found = offering.rebookings(report, picks) catch refusal { return :refused(refusal) }
+  :changes(found else return :refused(:out_of_date))
 }
 
 // This follows the bank and the clock for as long as it's open.

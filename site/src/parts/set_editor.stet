@@ -1,11 +1,12 @@
 import icons { Icon }
 import widgets/dialog
+import ../offering
 import ../rules/ids { QuestionId }
-import ../rules/offers
 import ../rules/question { Question, swapped }
 import ../rules/session { Brief }
 import ../store
 import ../words
+import ./notices { OutOfDate }
 import ./question_set { Facts, QuestionSet }
 
 // A set whose questions can be swapped, removed and added to, from what the bank offers.
@@ -42,13 +43,13 @@ pub view SetEditor(brief: Brief, questions: [Question], on.change: List<Question
     </button>
   </div>
   if questions.first_where(question => question.id == @swapping) is some(outgoing) {
-    found = offers.replacements(store.bank, brief, questions, outgoing)
+    found = offering.replacements(brief, questions, outgoing)
     <Picker
       title="Instead of “{outgoing.title}”"
       demand="from another family, test the same skills, and fit the time"
       brief={brief}
-      options={found.options}
-      gave_up={found.gave_up}
+      options={copy found?.options}
+      gave_up={found?.gave_up == true}
       on.pick={on.change(swapped(questions, outgoing.id, value))}
       on.close={@swapping = none}
     />
@@ -58,7 +59,7 @@ pub view SetEditor(brief: Brief, questions: [Question], on.change: List<Question
       title="One more question"
       demand="from another family, and fit the time that's left"
       brief={brief}
-      options={offers.additions(store.bank, brief, questions).map(question => [question])}
+      options={offering.additions(brief, questions)}
       on.pick={on.change(questions + value)}
       on.close={@is_adding = false}
     />
@@ -69,7 +70,7 @@ view Picker(
   title: Str,
   demand: Str,
   brief: Brief,
-  options: List<List<Question>>,
+  options: List<List<Question>>?,
   gave_up: Bool = false,
   on.pick: List<Question>,
   on.close,
@@ -84,12 +85,14 @@ view Picker(
         "It has to be in the {brief.band.label} band, new to {@candidate} and within {@interviewer}'s training. "
         "It must also be {demand}."
       </p>
-      if gave_up {
+      if options is none {
+        <OutOfDate/>
+      } else if gave_up {
         <p class="empty">{words.gave_up}</p>
-      } else if options.is_empty() {
+      } else if options?.size == 0 {
         <p class="empty">"No question in the bank is all of those."</p>
       }
-      for at, option in options key at {
+      for at, option in (options else []) key at {
         <button
           type="button"
           class="plain option"

@@ -4,6 +4,7 @@ import ./ids { SessionId }
 pub type Refusal =
   | gone  // The record was removed, perhaps in another tab.
   | changed_elsewhere
+  | out_of_date  // This tab has unsaved changes, and another has saved since.
   | in_use
   | out_of_ids
   | no_name

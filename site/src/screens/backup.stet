@@ -8,6 +8,7 @@ import widgets/dialog
 import widgets/toasts
 import ../dates
 import ../layout { Layout }
+import ../parts/notices { show_refusal }
 import ../rules/backups { has_sound_ids, lost_sessions, read_backup }
 import ../rules/bank { Bank }
 import ../rules/session { Session }
@@ -45,7 +46,7 @@ view Backup() at "/backup" in Layout {
       accept: "Discard",
       is_destructive: true,
     ) {
-      store.discard_unread(text)
+      store.discard_unread(text) catch refusal { show_refusal(refusal) }
       find_unread.restart()
     }
   }
@@ -124,7 +125,8 @@ fn restore_if_confirmed(backup: Bank) {
   var is_outdated = false
   loop {
     announced = await confirm_restore(backup, is_outdated) else return
-    store.restore(backup, announced) catch _ {
+    store.restore(backup, announced) catch refusal {
+      if refusal == :out_of_date { return show_refusal(refusal) }
       is_outdated = true
       continue
     }
@@ -219,7 +221,7 @@ action ask_to_start_again(is_example: Bool) {
     accept: "Replace it",
     is_destructive: true,
   ) {
-    store.start_again(is_example)
+    store.start_again(is_example) catch refusal { return show_refusal(refusal) }
     router.push("/")
   }
 }

@@ -2,8 +2,9 @@
 import router
 import ../dates
 import ../layout { Layout }
+import ../offering
 import ../parts/funnel { Funnel }
-import ../parts/notices { Problem }
+import ../parts/notices { OutOfDate, Problem }
 import ../parts/session_fields { CandidateField, ClashWarning, InterviewerField, StartFields }
 import ../parts/set_editor { SetEditor }
 import ../rules/ids { CandidateId, InterviewerId, SkillId }
@@ -25,7 +26,7 @@ view Planner(returning: Int? = none) at "/sessions/new" in Layout {
   var problem: Refusal? = none
 
   live draft = brief_of(@candidate, @interviewer, @skills, @band, @minutes)
-  live offer = @draft.map(brief => offers.keep_or_offer(store.bank, brief, @hand_picked))
+  live offer = if @draft is some(draft) { offering.set_for(draft, @hand_picked) } else { none }
   live is_hand_picked = @hand_picked is some(picked) and @offer == :set(picked)
 
   // With no skills there's nothing to offer or to book, but a hand-picked set stays in sight.
@@ -117,6 +118,8 @@ view Planner(returning: Int? = none) at "/sessions/new" in Layout {
           :no_set(shortfall) => <NoSet shortfall={shortfall} on.lengthen={@minutes = value}/>
         }
         <Funnel brief={brief}/>
+      } else if store.is_out_of_date {
+        <OutOfDate/>
       } else {
         <p class="empty">
           "Choose a candidate, an interviewer, a length and at least one skill, and a set appears here."

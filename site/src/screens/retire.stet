@@ -3,12 +3,12 @@ import locale
 import router
 import unicode
 import ../layout { Layout }
+import ../offering
 import ../parts/impacts { ImpactCard }
-import ../parts/notices { NotFound, Problem }
+import ../parts/notices { NotFound, OutOfDate, Problem }
 import ../parts/stock_table { StockTable }
 import ../rules/catalog { Reason, Retirement }
 import ../rules/ids { QuestionId, SessionId }
-import ../rules/offers
 import ../rules/question { Question }
 import ../rules/refusal { Refusal }
 import ../rules/stock
@@ -38,7 +38,7 @@ view Preview(question: Question) {
     [question.id]
   }
 
-  live impacts = offers.impacts(store.bank, @retiring)
+  live impacts = offering.impacts(@retiring) else []
 
   task guard_work {
     run while not @note.is_blank() or not @picks.is_empty()
@@ -97,7 +97,9 @@ view Preview(question: Question) {
   <div class="columns">
     <section class="stack">
       <h2>"Upcoming sessions"</h2>
-      if @impacts.is_empty() {
+      if store.is_out_of_date {
+        <OutOfDate/>
+      } else if @impacts.is_empty() {
         <p class="empty">"No upcoming session is affected."</p>
       } else {
         <p class="muted">
