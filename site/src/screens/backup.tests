@@ -492,3 +492,19 @@ test "discarding a large unreadable bank makes room for its mended copy" {
   expect tab.stored(:unsent, "bank") == mended and tab.stored(:unsent, "bank.unread") is none
   expect tab.count(css("main > .alert")) == 0
 }
+
+test "an empty bank takes the place of one that can't be read, which can still be rescued" {
+  set_time_limit(120s)
+  tab = open_tab("/backup")
+  tab.store(:unsent, "bank", "garbage")
+  tab.reload()
+  expect tab.has_text(css("main > .alert"), "can't be read")
+  tab.click("Start an empty bank")
+  tab.click("Replace it")
+  expect tab.count(css("main > .alert")) == 0
+  tab.visit("/backup")
+  expect tab.count(css("main > .alert")) == 0
+  expect tab.has_text(css("hgroup"), "0 questions and 0 sessions")
+  tab.click("Download it as it is")
+  expect tab.downloads()[0].text() == "garbage"
+}
