@@ -508,3 +508,32 @@ test "an empty bank takes the place of one that can't be read, which can still b
   tab.click("Download it as it is")
   expect tab.downloads()[0].text() == "garbage"
 }
+
+// The new bank may be the very one that's shown: the empty one after a reload, or else the example.
+test "whichever bank is said to have been saved over an unreadable one, is saved" {
+  set_time_limit(120s)
+  (is_example, is_restored, is_reloaded) = (each(false, true), each(false, true), each(false, true))
+  tab = open_tab("/backup")
+  wanted = if is_example { download_backup(tab) } else { json.encode(Bank()) }
+  tab.store(:unsent, "bank", "garbage")
+  if is_reloaded { tab.reload() }
+  if is_restored {
+    drop_backup(tab, wanted)
+  } else {
+    tab.click(if is_example { "Load the example" } else { "Start an empty bank" })
+  }
+
+  tab.click("Replace it")
+  expect tab.is_visible("The bank was replaced.") and tab.stored(:unsent, "bank") == wanted
+  expect tab.count(css("main > .alert")) == 0 and tab.stored(:unsent, "bank.unread") == "garbage"
+}
+
+test "a form that's saved as it was also takes the place of an unreadable bank" {
+  tab = open_tab("/candidates/12")
+  shown = tab.stored(:unsent, "bank")
+  tab.store(:unsent, "bank", "garbage", is_heard: each(true, false))
+  tab.click("Edit")
+  tab.click("Save")
+  expect tab.is_visible("Luis Herrera was saved.") and tab.stored(:unsent, "bank") == shown
+  expect tab.stored(:unsent, "bank.unread") == "garbage"
+}
