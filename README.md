@@ -22,7 +22,8 @@ The first visit opens an example bank.
   sessions that were held without a booking. Ctrl+K finds any question or person.
 - **Backup** downloads the bank, restores one, or starts an empty one. The bank lives only in this
   browser, which has room for about 5 MB. One with 600 questions and 2,000 sessions took 3 MB. A
-  saved bank that can't be read can be downloaded there as it is, or discarded after a question.
+  saved bank that can't be read can be downloaded there as it is, or discarded after a question. It
+  stays there when another bank, even an empty one, takes its place.
 
 ## Rules that the owner has settled
 
@@ -191,6 +192,7 @@ session's wording.
 - The order of the offers, and the reason that's given when there's no set.
 - Counting the stock, spotting a person who's entered twice, what Undo brings back, and saving.
 - What's typed in any text field of a dialog's form is saved with it, or else nothing is saved.
+- A bank that's said to have replaced an unreadable one is saved, and the unreadable one is kept.
 - A form doesn't save over what another tab has changed since it was opened, and the planner books
   the candidate whose name it shows.
 

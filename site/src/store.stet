@@ -56,8 +56,17 @@ fn catch_up(moment: Moment) {
 fn save<R: Owned>(make_change: pure fn(edit Bank) -> R fails Refusal) -> R fails Refusal {
   check_up_to_date()
   outcome = @saved.change(make_change)
+  if @is_unreadable and not @has_save_failed { save_over_unreadable() }
   finish_saving()
   outcome
+}
+
+// The slot doesn't write the value that it already has, even over text that it can't read. So it's
+// first given a copy that differs unnoticeably, and that makes it set the text aside.
+fn save_over_unreadable() {
+  shown = copy @bank
+  @saved.change(it => it.skip_an_id())
+  @saved.set(shown)
 }
 
 fn finish_saving() {

@@ -3,7 +3,7 @@ import json { Json }
 import ./catalog {
   Catalog, Retirement, is_family_named, keeps_wordings, only_retires, rewords_from,
 }
-import ./directory { Directory, Person, Skill, is_saved, look_alike }
+import ./directory { Directory, Person, Skill, is_saved, look_alike, max_id }
 import ./ids { CandidateId, FamilyId, InterviewerId, QuestionId, SessionId, SkillId }
 import ./question { Question, uncovered }
 import ./refusal { Refusal }
@@ -69,6 +69,11 @@ pub fn Bank.new() -> Bank {
 }
 
 pub fn Bank.catch_up(edit self, now: Moment) { @schedule.catch_up(now) }
+
+// Does nothing if no id is left.
+pub fn Bank.skip_an_id(edit self) {
+  if @directory.last_id <= max_id { @directory.skip_ids_to(@directory.last_id + 1) }
+}
 
 // Makes a change, and returns the bank as it was just before, with the change's result. The page's
 // timer stops while a laptop sleeps, so sessions that have started are first marked as held. The

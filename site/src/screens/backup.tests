@@ -537,3 +537,12 @@ test "a form that's saved as it was also takes the place of an unreadable bank" 
   expect tab.is_visible("Luis Herrera was saved.") and tab.stored(:unsent, "bank") == shown
   expect tab.stored(:unsent, "bank.unread") == "garbage"
 }
+
+test "an empty bank that there's no room for isn't said to have replaced an unreadable one" {
+  tab = with_unreadable_bank()
+  tab.set_storage_full(true)
+  tab.click("Start an empty bank")
+  tab.click("Replace it")
+  expect tab.attribute(css(".toast"), "data-kind") == "error"
+  expect tab.stored(:unsent, "bank") == "nonsense"
+}
