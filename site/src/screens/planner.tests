@@ -220,3 +220,23 @@ test "a set that nobody has changed, or that's started afresh, follows the skill
   tab.click(role(:link, "Backup"))
   expect tab.browser_messages().is_empty()
 }
+
+test "a family that has leaked is offered only if no set fits without it" {
+  set_time_limit(120s)
+  retiring = open_tab("/questions/32/retire")
+  expect retiring.texts(css("h1")) == ["Retire “Latest reading per sensor”"]
+  retiring.click("Retire 1 question")
+  warning = "A close variant of this has leaked."
+  tab = plan("Yuki Tanaka", ["System design", "SQL", "Concurrency"])
+  tab.type("Minutes", "45")
+  expect tab.texts(css("h3")).sorted() == ["Balance after each payment", "Login throttle"]
+    or tab.texts(css("h3")).sorted() == ["Login throttle", "The 400-query page"]
+  expect not tab.is_visible(warning)
+
+  tab.type("Minutes", "44")
+  expect tab.texts(css("h3")).sorted() == ["Login throttle", "Top earners by team"]
+  expect tab.is_visible(warning)
+
+  tab.type("Minutes", "39")
+  expect tab.is_visible("The shortest set that covers these skills takes 40 minutes.")
+}
