@@ -83,10 +83,29 @@ pub spec fn has_no_set(bank: Bank, brief: Brief) -> Bool {
   }
 }
 
+// No question of the set is a variant of one that was retired as leaked.
+pub spec fn is_clean(bank: Bank, set: [Question]) -> Bool {
+  every question in set {
+    every _, entry in bank.catalog.entries {
+      entry.question.family != question.family or entry.retirement?.reason != :leaked
+    }
+  }
+}
+
+pub spec fn has_clean_set(bank: Bank, brief: Brief) -> Bool {
+  any set: List<Question> {
+    may_offer_set(bank, brief, set) and covers(set, brief.skills) and is_clean(bank, set)
+  }
+}
+
 pub fn offer(bank: Bank, brief: Brief) -> Offer {
   claim match result {
     :set(set) => may_offer_set(bank, brief, set) and covers(set, brief.skills)
     :no_set(why) => why == :gave_up or has_no_set(bank, brief)
+  }
+
+  claim if search.find_set never failed and has_clean_set(bank, brief) {
+    result is :set(set) and is_clean(bank, set)
   }
 
   pool = fresh_questions(bank, brief)

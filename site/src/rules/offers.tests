@@ -2,7 +2,7 @@ import json
 import random
 import ./catalog { Retirement }
 import ./helpers {
-  ada, bank_of, bo, brief_for, design, graphs, jon, march, sql, tangled_bank, variant,
+  ada, bank_of, bo, brief_for, design, graphs, ines, jon, march, sql, tangled_bank, variant,
 }
 
 const maze = variant(1, 1, [graphs])
@@ -187,4 +187,39 @@ test "a search for replacements says that it gave up, and only when it did" {
   ids = [92] + List.filled_by(8, at => 14 + 11 * at)
   group = ids.map(id => bank.catalog.entries[QuestionId(id)].question)
   expect brief.allows(group) and uncovered(brief.skills, group).is_empty()
+}
+
+// Every set that covers the skills within the time, and has no variant of the leaked question.
+fn clean_sets(all: [Question], leaked: Question, brief: Brief) -> List<List<Question>> {
+  var subsets: List<List<Question>> = [[]]
+  for question in all.filter(it => it.difficulty <= 6 and it.family != leaked.family) {
+    subsets += subsets.map(subset => subset + [question])
+  }
+
+  subsets.filter(set => {
+    Set.of(set.map(it => it.family)).size == set.size
+      and set.sum(it => it.minutes) <= brief.minutes
+      and brief.skills.all(skill => set.any(it => it.skills.has(skill)))
+  })
+}
+
+test "whenever there's a set with no leak, one is offered, and so is a group for a swap" (
+  seed: u32,
+) {
+  outgoing = variant(9, 5, [graphs, sql, design])
+  all = random_questions(seed)
+  for leaked in [all[0], all[2], all[4], all[6]] {
+    var bank = bank_of(all + [outgoing])
+    bank.set_training([outgoing.id], ines, false)
+    bank.retire([leaked.id], Retirement { reason: :leaked, at: march(2) }, Map())
+    for minutes in [25, 30, 35, 40] {
+      brief = brief_for(ada, outgoing.skills, minutes: minutes)
+      clean = clean_sets(all, leaked, brief)
+      if clean.is_empty() { continue }
+      :set(set) = offer(bank, brief) else panic("no set was offered")
+      expect clean.has(set.sorted_by(it => Int(it.id)))
+      [group] = replacements(bank, brief, [outgoing], outgoing).options else panic("not one group")
+      expect clean.has(group.sorted_by(it => Int(it.id)))
+    }
+  }
 }
