@@ -47,6 +47,8 @@ The first visit opens an example bank.
   change, but its backup can still be downloaded. If no other tab has saved, it carries on from its
   own bank, and its next save includes those changes. So there, an unsaved cancellation, correction,
   move or restore already counts.
+- **A set with no leaked family is offered whenever one fits.** If none does, or the search for one
+  gives up, the set may have one, with a warning.
 - **Training is on a question.** Ticking a family trains someone on its variants that are in use,
   and a variant's own checkbox changes just that one.
 - **Unticking a family ends the training on all its variants,** retired ones too.
@@ -96,6 +98,7 @@ the rules what was entered, is only tested. Only the claim on new ids is about p
   skills unless someone has changed it by hand. It can be booked just when it does cover them, given
   known people and skills, and a time that hasn't passed.
 - The planner says that there's no set only if there's none, or else it says that it gave up.
+- If a set with no leaked family fits, the planner's own set has none, unless a search gave up.
 - The additions are all the questions that may be offered, are of another family, and fit the time.
 - A replacement is of another family, fits the time, shares a skill with the old question, and leaves
   covered each required skill that it tested. Each question that would do by itself is found. If it
@@ -164,8 +167,8 @@ the rules what was entered, is only tested. Only the claim on new ids is about p
 - Which names count as the same, or look alike, is only tested. So is how a restore compares titles.
 - The device's clock is trusted. If it's wrong, sessions start and rewordings are dated at the wrong
   time.
-- The search gives up after 20,000 steps, and the screen then says so and lists nothing. That
-  it doesn't give up on an ordinary bank is only tested.
+- A search gives up after 20,000 steps, and if nothing was found, the screen says so. That it doesn't
+  give up on an ordinary bank is only tested.
 
 ### Checked at run time
 
@@ -189,7 +192,8 @@ session's wording.
   made by hand.
 - After a move, the saved bank opens and its backup restores.
 - Editing a question can't take a required skill from a booked session.
-- The order of the offers, and the reason that's given when there's no set.
+- The order of the offers, and the reason that's given when there's no set. A replacement of several
+  questions avoids leaked families, and if one of the two searches gives up, the other's set is used.
 - Counting the stock, spotting a person who's entered twice, what Undo brings back, and saving.
 - What's typed in any text field of a dialog's form is saved with it, or else nothing is saved.
 - A bank that's said to have replaced an unreadable one is saved, and the unreadable one is kept.
@@ -200,7 +204,8 @@ session's wording.
 
 - Difficulty runs from 1 to 9, in the bands Easy (1–3), Medium (4–6) and Hard (7–9).
 - Offers prefer the least used families, and replacements the nearest difficulty. A family with a
-  leaked variant comes last, with a warning.
+  leaked variant comes last, with a warning. A replacement of several questions avoids one as a set
+  does, but it's looked for only if no single question would do, even from a leaked family.
 - Canceling a session, or saying that it didn't take place, makes its families new to the candidate
   again.
 - A question can be retired, or spoiled, with no replacement. If that leaves a skill uncovered, the

@@ -106,6 +106,12 @@ pub fn Catalog.variants(self, family: FamilyId) -> List<Entry> {
 }
 
 pub fn Catalog.leaked_families(self) -> Set<FamilyId> {
+  claim every family: FamilyId {
+    result.has(family) == any _, entry in @entries {
+      entry.question.family == family and entry.retirement?.reason == :leaked
+    }
+  }
+
   var leaked = Set<FamilyId>()
   for _, entry in @entries {
     if entry.retirement?.reason == :leaked { _ = leaked.add(entry.question.family) }

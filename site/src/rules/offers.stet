@@ -1,7 +1,7 @@
 // What the bank offers for a session. Every suggestion on the page comes from here.
 import ./bank { Bank, can_book }
 import ./catalog { Entry }
-import ./ids { QuestionId, SkillId }
+import ./ids { FamilyId, QuestionId, SkillId }
 import ./question { Question, total_minutes, uncovered }
 import ./search
 import ./session { Brief, Session }
@@ -109,7 +109,11 @@ pub fn offer(bank: Bank, brief: Brief) -> Offer {
   }
 
   pool = fresh_questions(bank, brief)
-  found = search.find_set(pool, brief.skills, brief.minutes) catch _ { return :no_set(:gave_up) }
+  leaked = bank.catalog.leaked_families()
+  found = search.find_set_avoiding(leaked, pool, brief.skills, brief.minutes) catch _ {
+    return :no_set(:gave_up)
+  }
+
   if found is some(questions) { :set(questions) } else { :no_set(shortfall(pool, brief.skills)) }
 }
 
@@ -123,6 +127,9 @@ pub fn keep_or_offer(bank: Bank, brief: Brief, hand_picked: List<Question>?) -> 
   }
 
   claim if hand_picked is some(set) and may_offer_set(bank, brief, set) { result == :set(set) }
+  claim if search.find_set never failed and has_clean_set(bank, brief) {
+    result is :set(set) and (is_clean(bank, set) or hand_picked == set)
+  }
 
   if hand_picked is some(set) and brief.allows(set) {
     fresh = fresh_questions(bank, brief)
@@ -228,7 +235,7 @@ pub fn replacements(bank: Bank, brief: Brief, set: [Question], outgoing: Questio
     replacing_is_standing_in(bank, brief, set, outgoing, option, pool, needed)
   }
 
-  options = stand_ins(pool, outgoing, needed, spare) catch _ {
+  options = stand_ins(pool, bank.catalog.leaked_families(), outgoing, needed, spare) catch _ {
     return Replacements { options: [], gave_up: true }
   }
 
@@ -265,6 +272,7 @@ spec fn stands_in(
 // Fails if the search gives up.
 fn stand_ins(
   pool: [Question],
+  leaked: Set<FamilyId>,
   outgoing: Question,
   needed: [SkillId],
   spare: Int,
@@ -284,7 +292,7 @@ fn stand_ins(
 
   singles = pool.filter(it => it.minutes <= spare and can_stand_in(it, outgoing, needed))
   if needed.is_empty() or not singles.is_empty() { return singles.map(question => [question]) }
-  [search.find_set(pool, needed, spare) else return []]
+  [search.find_set_avoiding(leaked, pool, needed, spare) else return []]
 }
 
 // What retiring a question means for one upcoming session.

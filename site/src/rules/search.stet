@@ -1,5 +1,5 @@
 // Finds questions of different families that together test some skills within a time.
-import ./ids { SkillId }
+import ./ids { FamilyId, SkillId }
 import ./question { Question, max_minutes, total_minutes }
 import ./session { are_unrelated }
 
@@ -27,6 +27,37 @@ pub fn find_set(
 
   var search = Search { whole_pool: pool, steps_left: steps }
   search.cover(pool, skills, minutes)
+}
+
+// Finds a set with none of the avoided families if it can, and otherwise does as `find_set` does.
+pub fn find_set_avoiding(
+  avoided: Set<FamilyId>,
+  pool: [Question],
+  skills: [SkillId],
+  minutes: Int,
+  steps: Int = max_steps,
+) -> List<Question>? {
+  claim if succeeds and result is some(set) { is_answer(set, pool, skills, minutes) }
+  claim if succeeds and result is none { has_no_answer(pool, skills, minutes) }
+  claim if find_set never failed { succeeds }
+  claim if find_set never failed and succeeds and result is some(set) and not avoids(set, avoided) {
+    every other: List<Question> {
+      not (is_answer(other, pool, skills, minutes) and avoids(other, avoided))
+    }
+  }
+
+  if avoids(pool, avoided) { return find_set(pool, skills, minutes, steps: steps) }
+  rest = pool.filter(it => not avoided.has(it.family))
+  found = try (find_set(pool, skills, minutes, steps: steps) catch gave_up {
+    return find_set(rest, skills, minutes, steps: steps) else fail gave_up
+  })
+
+  if avoids(found, avoided) { return found }
+  (find_set(rest, skills, minutes, steps: steps) catch _ { none }) else found
+}
+
+pub fn avoids(set: [Question], families: Set<FamilyId>) -> Bool {
+  set.all(question => not families.has(question.family))
 }
 
 pub spec fn is_answer(set: [Question], pool: [Question], skills: [SkillId], minutes: Int) -> Bool {

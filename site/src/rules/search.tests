@@ -64,3 +64,17 @@ test "the shortest set is found, however long its questions are" (seed: u32) {
   skills = List.filled_by(4, id => SkillId(id))
   expect least_minutes(pool, skills) == slow_least_minutes(pool, skills)
 }
+
+test "if either search gives up, the other's set is used" {
+  both = variant(1, 1, [graphs, sql])
+  (maze, joins) = (variant(2, 2, [graphs]), variant(3, 3, [sql]))
+  (skills, first, others) =
+    ([graphs, sql], Set.of([both.family]), Set.of([maze.family, joins.family]))
+  expect find_set_avoiding(first, [both, maze, joins], skills, 60) == [joins, maze]
+
+  // One step is enough to find one question, but not two.
+  expect find_set_avoiding(first, [both, maze, joins], skills, 60, steps: 1) == [both]
+  expect find_set([maze, joins, both], skills, 60, steps: 1) fails GaveUp {}
+  expect find_set_avoiding(others, [maze, joins, both], skills, 60, steps: 1) == [both]
+  expect find_set_avoiding(first, [maze, joins, both], skills, 60, steps: 1) fails GaveUp {}
+}
