@@ -546,3 +546,95 @@ test "an empty bank that there's no room for isn't said to have replaced an unre
   expect tab.attribute(css(".toast"), "data-kind") == "error"
   expect tab.stored(:unsent, "bank") == "nonsense"
 }
+
+// Returns what the question says besides the lost sessions.
+fn taken_back(tab: BrowserTab) -> List<Text> { tab.texts(css(".taken-back :is(p, li)")) }
+
+const one_reworded = "1 held session would show a wording that wasn't asked."
+const one_revived = "1 retired question would come back into use."
+const one_moved = "1 question would go to a family of another name."
+
+fn edit_question(tab: BrowserTab, id: Int, field: Str, text: Str) {
+  tab.visit("/questions/{id}")
+  tab.click("Edit")
+  tab.type(field, text)
+  tab.press_in("Title", "enter")
+  expect not tab.is_visible(css("dialog"))
+}
+
+fn retire(tab: BrowserTab, id: Int) {
+  tab.visit("/questions/{id}/retire")
+  tab.click("Retire 1 question")
+}
+
+// The ids of some of the example's questions.
+const robot = 24
+const autocomplete = 25
+const diff_files = 41
+const transfers = 47
+
+test "restoring says which held session would have its wording changed" {
+  set_time_limit(120s)
+  tab = open_tab("/backup")
+  backup = download_backup(tab)
+  edit_question(tab, robot, "Wording", "Find the shelf.")
+  tab.visit("/backup")
+  drop_backup(tab, backup)
+  expect losses(tab) == [no_loss] and taken_back(tab).is_empty()
+  tab.click("Cancel")
+
+  wait(72h)
+  drop_backup(tab, backup)
+  expect taken_back(tab) == [one_reworded, "Noah Fischer, Mar 2, 2027, 2:00 PM"]
+  expect losses(tab) == [no_loss]
+  tab.click("Download this bank first")
+  expect tab.downloads().last()?.text() == tab.stored(:unsent, "bank")
+  (button, wording) = each(("Cancel", "Find the shelf."), ("Replace it", "A robot moves"))
+  tab.click(button)
+  tab.visit("/sessions/9")
+  expect tab.texts(css(".wording"))[0].starts_with(wording)
+}
+
+test "restoring says which retirements and moves it would take back, even another tab's" {
+  set_time_limit(120s)
+  tab = open_tab("/backup")
+  backup = download_backup(tab)
+  retire(tab, diff_files)
+  edit_question(tab, transfers, "Family of variants", "Exactly once")
+  first = tab.stored(:unsent, "bank")
+  retire(tab, autocomplete)
+  newer = tab.stored(:unsent, "bank")
+  tab.store(:unsent, "bank", first)
+
+  tab.visit("/backup")
+  drop_backup(tab, backup)
+  move: List<Text> = [one_moved, "Frozen transfers, from “Exactly once” to “Deadlocks”"]
+  expect taken_back(tab) == [one_revived, "Diff two files"] + move
+  expect losses(tab) == [no_loss] and tab.is_visible("Download this bank first")
+
+  is_heard = each(true, false)
+  tab.store(:unsent, "bank", newer, is_heard: is_heard)
+  if not is_heard { tab.click("Replace it") }
+  expect tab.stored(:unsent, "bank") == newer
+  expect taken_back(tab)
+    == ["2 retired questions would come back into use.", "Autocomplete", "Diff two files"] + move
+  tab.click("Replace it")
+  expect tab.stored(:unsent, "bank") == backup
+}
+
+test "questions that share a title aren't taken for each other" {
+  set_time_limit(120s)
+  tab = open_tab("/")
+  retire(tab, diff_files)
+  edit_question(tab, transfers, "Title", "Diff two files")
+  tab.visit("/backup")
+  backup = download_backup(tab)
+  drop_backup(tab, backup)
+  expect losses(tab) == [no_loss] and taken_back(tab).is_empty()
+  expect not tab.is_visible("Download this bank first")
+
+  retire(tab, transfers)
+  tab.visit("/backup")
+  drop_backup(tab, backup)
+  expect taken_back(tab) == [one_revived, "Diff two files"]
+}
