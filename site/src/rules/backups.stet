@@ -79,6 +79,11 @@ pub fn restore_at(edit bank: Bank, now: Moment, backup: Bank, announced: [Sessio
   }
 
   claim if fails { identical(bank, old bank) }
+  claim if succeeds and announced.is_empty() {
+    keeps_asked_wordings(old bank, backup, now)
+      and keeps_retirements(old bank, bank)
+      and keeps_families(old bank, bank)
+  }
 
   lost = lost_sessions(bank, backup)
   for session in lost {
@@ -89,6 +94,43 @@ pub fn restore_at(edit bank: Bank, now: Moment, backup: Bank, announced: [Sessio
   was = replace(edit bank, copy backup)
   bank.catch_up(now)
   was
+}
+
+// If the backup has a session that has been held, it has it as it was asked, word for word.
+spec fn keeps_asked_wordings(before: Bank, backup: Bank, now: Moment) -> Bool {
+  every was in before.schedule.sessions {
+    is_held = was.status == :held or (was.status == :booked and was.starts <= now)
+    not is_held or is_lost(was, before, backup) or any kept in backup.schedule.sessions {
+      kept.status is :held | :booked
+        and are_the_same(was, before, kept, backup)
+        and every asked in was.questions {
+          any it in kept.questions { it.title == asked.title and it.wording == asked.wording }
+        }
+    }
+  }
+}
+
+// If a retired question's title is still there, so is a retired question of that title.
+spec fn keeps_retirements(before: Bank, after: Bank) -> Bool {
+  every _, was in before.catalog.entries {
+    was.retirement is none
+      or (every _, it in after.catalog.entries { it.question.title != was.question.title })
+      or any _, it in after.catalog.entries {
+        it.question.title == was.question.title and it.retirement is not none
+      }
+  }
+}
+
+// If a question's title is still there, it's still in a family of the same name.
+spec fn keeps_families(before: Bank, after: Bank) -> Bool {
+  every _, was in before.catalog.entries {
+    name = before.catalog.family_name(was.question.family)
+    (every _, it in after.catalog.entries { it.question.title != was.question.title })
+      or any _, it in after.catalog.entries {
+        it.question.title == was.question.title
+          and is_same_name(after.catalog.family_name(it.question.family), name)
+      }
+  }
 }
 
 data Fingerprint { name: Text, starts: Moment, titles: List<Text> }
