@@ -37,6 +37,18 @@ The first visit opens an example bank.
   same candidate's name, start time and titles of asked or booked questions, in any order. The
   question counts those, lists the ten latest, and offers a download of the present bank. A candidate
   who has been renamed since has their sessions listed too.
+- **A restore never changes a held session's wording, or takes back a retirement or a move, without
+  saying so first,** within the matching below. The question also counts these, and lists up to ten of
+  each: held sessions that the backup has with another wording for a question that was asked, retired
+  questions that it has in use, and questions that it has in a family of another name. It offers the
+  download if any list has something, and asks again if another tab or the clock adds to one.
+- **A restore matches sessions as above, and questions by their exact titles.** That has limits:
+  - A question that has been retitled since, or that the backup lacks, isn't listed, even if it was
+    retired or moved. A lost session isn't also listed for its wording.
+  - Families are compared by name, ignoring capitals and spaces. So each question of a renamed family
+    is listed, and a move isn't if the new family has since taken the old one's name.
+  - If several questions or sessions match, the one with the same address is taken. If none has it, as
+    in an unrelated bank, a difference from any of them is listed.
 - **No form is saved without something that it shows as entered.** While a field for questions,
   skills or trained interviewers holds text that hasn't been picked, even a whole title, nothing is
   saved or previewed. The form keeps its entries, quotes the text, and says to pick it or clear it.
@@ -144,9 +156,13 @@ the rules what was entered, is only tested. Only the claim on new ids is about p
   only tested that the screens use that list, and that a renaming can take an emptied family's name.
 - A candidate is added beside a look-alike only from the dialog about look-alikes, and only if it has
   ruled out each one. That the dialog shows them and waits for an answer is only tested.
-- A restore waits for a yes from the dialog about that very backup. It's then refused just if it would
-  lose a session that the dialog hadn't counted. It's only tested that the dialog shows those losses,
-  that only "Replace it" gives the yes, and that the bank then matches the backup.
+- A restore waits for a yes from the dialog about that very backup. The rules then refuse it just if
+  one of the four lists has something that the dialog hadn't counted. It's only tested that the dialog
+  shows those lists, that only "Replace it" gives the yes, and that the bank then matches the backup.
+- Unless it was counted, a restore loses no held or booked session, and the backup has each held one
+  in the words that were asked. A question whose title is still there stays retired, and in a family of
+  the same name. Nothing is counted unless the backup differs in that way. Where several share a title
+  or match a session, this is proved of one of them, and taking the right one is only tested.
 - Unticking a family ends that interviewer's training on all its variants, and ticking it adds just
   those in use. Neither touches their training on another family.
 - A new person or skill gets an id that's free, and the next id of a question or a family is free too.
@@ -156,8 +172,8 @@ the rules what was entered, is only tested. Only the claim on new ids is about p
 ### Where those proofs stop
 
 - Undo and the Backup screen put a whole other bank in place. So they can remove a session or a
-  correction, or take back a move, a rewording or a retirement. A restore lists only the sessions that
-  it would lose, and doesn't ask about look-alikes.
+  correction, or take back a move, a rewording or a retirement. A restore lists only the four kinds
+  above, and doesn't ask about look-alikes. Starting again lists nothing.
 - Undo is proved to be refused if a session has been added, has started or has had its questions
   changed since. Starting again, and discarding an unreadable bank, are proved to ask first. That
   discarding spares the bank that's shown is only tested.

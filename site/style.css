@@ -34,11 +34,12 @@ main { overflow-wrap: anywhere }
 
 dialog.roomy { width: min(44rem, 100vw - 2rem); max-width: none }
 
-/* Only a preview's bookings scroll, so its buttons stay in sight, and so does any refusal. */
+/* Only a preview's bookings and a restore's lists scroll, so the buttons stay in sight, and so does
+   any refusal. */
 @media screen {
-  dialog[open]:has(.spoiled), form:has(> .spoiled) { display: flex; flex-direction: column }
+  dialog[open]:has(.spoiled, .setbacks), form:has(> .spoiled) { display: flex; flex-direction: column }
   form:has(> .spoiled) { min-height: 0 }
-  .spoiled { overflow-y: auto }
+  .spoiled, .setbacks { overflow-y: auto }
 }
 
 .spoiled > p { margin: 0 }

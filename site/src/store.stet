@@ -2,12 +2,12 @@
 import storage
 import widgets/toasts
 import ./example/example
-import ./rules/backups { restore_at }
+import ./rules/backups { Setbacks, restore_at }
 import ./rules/bank { Bank, call_off_at, change_at, undo_at }
 import ./rules/ids { SessionId }
 import ./rules/refusal { Refusal }
 import ./rules/reports { Picks, Rebooking, Report, save_report_at }
-import ./rules/session { Session, Status }
+import ./rules/session { Status }
 import ./dates
 
 live saved = storage.slot("bank", Bank(), area: :unsent, shows_notice: false)
@@ -122,11 +122,14 @@ pub fn start_again(is_example: Bool) {
   finish_replacing(before, is_example)
 }
 
-// `announced` has the sessions that staff were told would be lost.
-pub fn restore(backup: Bank, announced: [Session]) {
+// `announced` has what staff were told would be lost or taken back.
+pub fn restore(backup: Bank, announced: Setbacks) {
   claim if succeeds { restore_at(announced: announced) returned _ }
 
   moment = Clock.now()
+
+  // If this is refused, the question that's asked next has to know the time too.
+  @now = moment
   before = save(it => restore_at(edit it, moment, backup, announced))
   finish_replacing(before, false)
 }

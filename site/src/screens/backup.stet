@@ -9,13 +9,13 @@ import widgets/toasts
 import ../dates
 import ../layout { Layout }
 import ../parts/notices { show_refusal }
-import ../rules/backups { has_sound_ids, lost_sessions, read_backup }
+import ../rules/backups { Setbacks, has_sound_ids, read_backup, setbacks }
 import ../rules/bank { Bank }
 import ../rules/session { Session }
 import ../store
 import ../words
 
-const losses_shown = 10
+const most_listed = 10
 
 view Backup() at "/backup" in Layout {
   var unread: Text? = none
@@ -135,39 +135,43 @@ fn restore_if_confirmed(backup: Bank) {
   }
 }
 
-type Asking = closed | open(backup: Bank, is_outdated: Bool) | accepted(announced: List<Session>)
+type Asking = closed | open(backup: Bank, is_outdated: Bool) | accepted(announced: Setbacks)
 
 var asking = Asking.closed
 
-// Waits for an answer, as dialog.confirm does, which can't hold a list or a download. A yes is the
-// sessions that the question said would be lost.
-pub fn confirm_restore(backup: Bank, is_outdated: Bool) -> List<Session>? {
+// Waits for an answer, as dialog.confirm does, which can't hold a list or a download. A yes is what
+// the question said would be lost or taken back.
+pub fn confirm_restore(backup: Bank, is_outdated: Bool) -> Setbacks? {
   on_exit(() => @asking = :closed)
   @asking = :open(backup, is_outdated)
   await until @asking is not :open(..)
   if @asking is :accepted(announced) { announced } else { none }
 }
 
-pub fn accept_restore(announced: [Session]) { @asking = :accepted(announced) }
+pub fn accept_restore(announced: Setbacks) { @asking = :accepted(announced) }
 
 pub view RestoreQuestion() {
   :open(backup, is_outdated) = @asking else return
-  lost = lost_sessions(store.bank, backup)
+  found = setbacks(store.bank, store.now, backup)
 
   <dialog.AlertDialog class="roomy" aria-label="Replace this bank?" on.close={@asking = :closed}>
-    <div class="stack">
-      <h2>"Replace this bank?"</h2>
+    <h2>"Replace this bank?"</h2>
+    <div class="stack setbacks">
       <p>{compare_with(backup)}</p>
-      <Losses sessions={lost}/>
-      if is_outdated {
-        <p class="alert danger" role="alert">
-          "Another tab has just changed this bank. Check what would be lost now."
-        </p>
-      }
+      <Losses sessions={found.lost}/>
+      <TakenBack found={found}/>
     </div>
+    if is_outdated {
+      <p class="alert danger" role="alert">
+        "Another tab or the clock has just changed this bank. Check what would be lost now."
+      </p>
+    }
     <footer>
+      if found != Setbacks {} {
+        <button type="button" on.click={download_bank()}>"Download this bank first"</button>
+      }
       <button type="button" autofocus on.click={@asking = :closed}>"Cancel"</button>
-      <button type="button" class="primary danger" on.click={accept_restore(lost)}>
+      <button type="button" class="primary danger" on.click={accept_restore(found)}>
         "Replace it"
       </button>
     </footer>
@@ -175,26 +179,57 @@ pub view RestoreQuestion() {
 }
 
 view Losses(sessions: [Session]) {
+  whose = if sessions.size == 1 { "its" } else { "their" }
+
   <div class="stack losses">
-    if sessions.is_empty() {
-      <p>"No held or booked session would be lost."</p>
-    } else {
-      <p class="alert warning">
-        "{sessions.size.with_noun("session", "sessions")} would be lost, and "
-        if sessions.size == 1 { "its" } else { "their" }
-        " questions may be offered again."
-        if sessions.size > losses_shown { " These are the {losses_shown} latest." }
-      </p>
-      <ul>
-        for session in sessions[..min(sessions.size, losses_shown)] {
-          <li>"{words.candidate_of(session)}, {locale.date_time(session.starts)}"</li>
-        }
-      </ul>
-      <div>
-        <button type="button" on.click={download_bank()}>"Download this bank first"</button>
-      </div>
-    }
+    if sessions.is_empty() { <p>"No held or booked session would be lost."</p> }
+    <Listing
+      noun="session"
+      fate="would be lost, and {whose} questions may be offered again"
+      order="latest"
+      lines={sessions.map(describe)}
+    />
   </div>
+}
+
+view TakenBack(found: Setbacks) {
+  <div class="stack taken-back">
+    <Listing
+      noun="held session"
+      fate="would show a wording that wasn't asked"
+      order="latest"
+      lines={found.reworded.map(describe)}
+    />
+    <Listing
+      noun="retired question"
+      fate="would come back into use"
+      order="oldest"
+      lines={found.revived.map(it => it.title)}
+    />
+    <Listing
+      noun="question"
+      fate="would go to a family of another name"
+      order="oldest"
+      lines={found.moved.map(it => "{it.question.title}, from “{it.from}” to “{it.to}”")}
+    />
+  </div>
+}
+
+// Counts all the lines, and lists the first few.
+view Listing(noun: Str, fate: Str, order: Str, lines: [Text]) {
+  if lines.is_empty() { return }
+
+  <p class="alert warning">
+    "{lines.size.with_noun(noun, "{noun}s")} {fate}."
+    if lines.size > most_listed { " These are the {most_listed} {order}." }
+  </p>
+  <ul>
+    for at, line in lines[..min(lines.size, most_listed)] key at { <li>{line}</li> }
+  </ul>
+}
+
+fn describe(session: Session) -> Text {
+  "{words.candidate_of(session)}, {locale.date_time(session.starts)}"
 }
 
 fn compare_with(other: Bank) -> Text {

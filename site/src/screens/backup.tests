@@ -638,3 +638,30 @@ test "questions that share a title aren't taken for each other" {
   drop_backup(tab, backup)
   expect taken_back(tab) == [one_revived, "Diff two files"]
 }
+
+test "each list is counted in full and cut at ten, and the buttons stay in sight" {
+  set_time_limit(120s)
+  tab = open_tab("/backup")
+  backup = download_backup(tab)
+  wait(8 * 24h)
+  newer = (tab.stored(:unsent, "bank") else panic("nothing was saved"))
+    .replace(`"wording":"`, `"wording":"Now: `)
+    .replace(
+      `"earlier":[]}`,
+      `"earlier":[],"retirement":{"reason":"flawed","at":"2027-03-09T00:00:00Z"}}`,
+    )
+  tab.store(:unsent, "bank", newer)
+  tab.resize(360, 640)
+  drop_backup(tab, backup.replace(`"family":1,`, `"family":2,`))
+  expect tab.texts(css(".taken-back p")) == [
+    "13 held sessions would show a wording that wasn't asked. These are the 10 latest.",
+    "49 retired questions would come back into use. These are the 10 oldest.",
+    "2 questions would go to a family of another name.",
+  ]
+  listed = tab.texts(css(".taken-back li"))
+  expect listed.size == 22 and listed[0] == "Sofia Rossi, Mar 8, 2027, 1:00 PM"
+  for part in ["Replace it", "Download this bank first", css(".losses")] {
+    box = tab.bounding_box(part)
+    expect box.y >= 0.0 and box.y + box.height <= 640.0
+  }
+}
