@@ -25,6 +25,12 @@ The first visit opens an example bank.
   saved bank that can't be read can be downloaded there as it is, or discarded after a question. It
   stays there when another bank, even an empty one, takes its place.
 
+## A question for the owner
+
+Should a tab offer a family that only its own unsaved change has freed? Say that a booking is canceled
+while storage is full. The saved bank still has it, but the tab carries on as it did before, and offers
+that family again. Booking it saves the cancellation too, so the saved bank never has both.
+
 ## Rules that the owner has settled
 
 - **No candidate is added beside a look-alike unless staff have said that it's someone else.** Two
@@ -57,8 +63,7 @@ The first visit opens an example bank.
   tab with changes that it couldn't save stops following the others. Once another has saved, it says
   on every screen that it's out of date. Until it's reloaded, it offers no question and accepts no
   change, but its backup can still be downloaded. If no other tab has saved, it carries on from its
-  own bank, and its next save includes those changes. So there, an unsaved cancellation, correction,
-  move or restore already counts.
+  own bank, and its next save includes those changes (see the question above).
 - **A set with no leaked family is offered whenever one fits.** If none does, or the search for one
   gives up, the set may have one, with a warning.
 - **Training is on a question.** Ticking a family trains someone on its variants that are in use,
@@ -226,7 +231,6 @@ session's wording.
   again.
 - A question can be retired, or spoiled, with no replacement. If that leaves a skill uncovered, the
   booking is marked "Needs a question".
-- A retirement's preview shows the best four replacements. A swap on the session's screen lists all.
 - The preview of spoiled bookings lists every replacement, best first, and Cancel returns to the form.
   A choice that has returned to the best stays there, even if it would suit again.
 - A correction isn't saved if another tab has changed that session since its form was opened, or has
@@ -236,7 +240,7 @@ session's wording.
 - A restore doesn't count a session as lost if the backup lacks only its corrections' history.
 - A skill is short when a band has fewer families than the skill's target. A family counts if it has
   an unretired question there that someone is trained on.
-- Two people can share a name only if their email addresses differ, and lists then show those.
+- Two people can share a name only if their email addresses differ, and pickers then show those.
   Capitals, kinds of space and invisible marks don't make a different name.
 - Leaving a changed form, a set that was picked by hand, or a retirement's note or choices asks
   first. So does closing a tab that couldn't save. The planner's other fields go without a question.
@@ -250,7 +254,52 @@ session's wording.
 - A new variant joins the family that its source is in when it's saved, even if that has just moved.
 - A question can't be deleted, and nothing that a session refers to can be removed.
 - Sessions that overlap get a warning, and can still be booked.
-- Tabs follow each other's changes, but if two save within a few milliseconds, one may be lost.
+- Tabs follow each other's changes. Any save by another tab puts one with unsaved changes out of date,
+  even if it only marks a session as held, or is then undone.
+
+## Known limits
+
+The reviews found these, and the owner has left them as they are. REVIEWS.md has the steps.
+
+**Tabs**
+
+- If two tabs save within a few milliseconds, one change may be lost, though both say that it's saved.
+- If another tab edits a question that was picked by hand, the pick gives way to the bank's own offer,
+  with no message. That's so in the planner and in both previews, and an Undo there can bring it back.
+- If another tab removes a skill that's ticked in the planner, it can't be unticked, and no set is
+  found until the planner is opened again.
+- A family that's picked from the list is saved by its name. If another tab renames it first, the
+  question starts a family of its own, and looks new to those who have seen the real one.
+
+**Names**
+
+- A name that's only an invisible mark isn't refused as blank.
+- Some names that differ only in punctuation aren't noticed as look-alikes, such as "J.R. Smith-Jones"
+  and "JR Smith Jones". Nor is an added initial, and renaming a candidate asks nothing.
+- People who share a name can't be told apart in Sessions, its Interviewer filter, a retirement's
+  preview or a question's list of trained interviewers.
+
+**Questions and sessions**
+
+- A retirement's preview shows the best four replacements, and doesn't say that there are more. A swap
+  on the session's screen lists all.
+- Retiring a leaked question doesn't mention the bookings of its variants. Each gets a warning only on
+  its own screen.
+- "Bring it back" erases a leak and its note, with no question.
+- A move that would spoil a booking is refused with no preview. The booking keeps the variant until
+  staff swap it and move again.
+- A set can have a question that it doesn't need, which uses up a family.
+- The same session can be recorded twice, with no warning.
+- One visit with the device's clock set ahead leaves the bookings that it passes held.
+
+**Backups and storage**
+
+- A restore brings back a booking that has been canceled since, without saying so. If its time has
+  passed, it then counts as held.
+- If the saved bank is unreadable a second time, "Rescue a bank" gives the earlier one. Once the later
+  one has been set aside, it takes up room, and can't be downloaded or discarded.
+- Long wordings fill the browser sooner. With 1,500 characters in each question and three in a session,
+  about 1,000 sessions fit, and old ones can't be removed to make room.
 
 ## The code
 
