@@ -166,8 +166,9 @@ the rules what was entered, is only tested. Only the claim on new ids is about p
   shows those lists, that only "Replace it" gives the yes, and that the bank then matches the backup.
 - Unless it was counted, a restore loses no held or booked session, and the backup has each held one
   in the words that were asked. A question whose title is still there stays retired, and in a family of
-  the same name. Nothing is counted unless the backup differs in that way. Where several share a title
-  or match a session, this is proved of one of them, and taking the right one is only tested.
+  the same name. Where several share a title or match a session, this is proved of one of them, and
+  taking the right one is only tested. So is that the dialog counts nothing without cause, though
+  that's proved of the search for each list.
 - Unticking a family ends that interviewer's training on all its variants, and ticking it adds just
   those in use. Neither touches their training on another family.
 - A new person or skill gets an id that's free, and the next id of a question or a family is free too.
