@@ -25,12 +25,6 @@ The first visit opens an example bank.
   saved bank that can't be read can be downloaded there as it is, or discarded after a question. It
   stays there when another bank, even an empty one, takes its place.
 
-## A question for the owner
-
-Should a tab offer a family that only its own unsaved change has freed? Say that a booking is canceled
-while storage is full. The saved bank still has it, but the tab carries on as it did before, and offers
-that family again. Booking it saves the cancellation too, so the saved bank never has both.
-
 ## Rules that the owner has settled
 
 - **No candidate is added beside a look-alike unless staff have said that it's someone else.** Two
@@ -59,11 +53,12 @@ that family again. Booking it saves the cancellation too, so the saved bank neve
   skills or trained interviewers holds text that hasn't been picked, even a whole title, nothing is
   saved or previewed. The form keeps its entries, quotes the text, and says to pick it or clear it.
   Spaces alone don't count, and Enter picks a match.
-- **No tab offers a candidate a family that the saved bank says they've seen or are booked for.** A
+- **No tab offers a candidate a family that the saved bank says they've seen or are booked for,**
+  unless its own unsaved change has freed that family and no other tab has saved since. A
   tab with changes that it couldn't save stops following the others. Once another has saved, it says
   on every screen that it's out of date. Until it's reloaded, it offers no question and accepts no
   change, but its backup can still be downloaded. If no other tab has saved, it carries on from its
-  own bank, and its next save includes those changes (see the question above).
+  own bank, and its next save includes those changes.
 - **A set with no leaked family is offered whenever one fits.** If none does, or the search for one
   gives up, the set may have one, with a warning.
 - **Training is on a question.** Ticking a family trains someone on its variants that are in use,
