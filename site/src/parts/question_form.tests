@@ -386,3 +386,46 @@ test "each unpicked text is quoted, and outlasts the removal of a chip" {
   expect tab.value("Trained interviewers") == "Zoe"
   expect tab.texts(role(:alert)) == ["{not_picked("SQL")} {not_picked("Zoe")}"]
 }
+
+test "a variant of a retired question joins its family, and starts in use with nobody trained" {
+  tab = open_tab("/sessions/2")
+  tab.click(role(:link, "LRU cache"))
+  tab.click("Add a variant")
+  tab.type("Title", "Cache with a cap")
+  tab.click("Save")
+  expect family_shown(tab)
+    == ["Family: Cache eviction", "LRU cache", "Recently opened files", "Cache with a cap"]
+  expect tab.texts(css(".variants .status")) == ["Retired", "Ready", "Nobody trained"]
+}
+
+test "a new question needs a family, and an emptied one's name starts another" {
+  set_time_limit(120s)
+  tab = open_tab(double_booked)
+  move_to(tab, "Deadlocks")
+  tab.visit("/questions")
+  tab.click("New question")
+  tab.type("Title", "Two doctors on call")
+  tab.type("Wording", "Both go off call at once.")
+  tab.type("Skills that it tests", "conc")
+  tab.click(role(:option, "Concurrency"))
+  tab.press_in("Title", "enter")
+  expect tab.texts(role(:alert)) == ["Choose a family, or name a new one."]
+  tab.type(family_field, "write skew")
+  tab.press_in("Title", "enter")
+  expect family_shown(tab) == ["Family: write skew", "Two doctors on call"]
+  expect open_tab("/candidates/14").is_visible("27 unseen families")
+}
+
+test "a variant whose source has gone unnoticed goes to the family whose name it shows" {
+  tab = open_tab(autocomplete)
+  first = tab.stored(:unsent, "bank")
+  tab.click("Add a variant")
+  tab.type("Title", "Suggestions")
+  tab.click("Save")
+  tab.click("Add a variant")
+  tab.type("Title", "Spelling")
+  tab.store(:unsent, "bank", first, is_heard: false)
+  tab.click("Save")
+  expect family_shown(tab)
+    == ["Family: Prefix lookup", "Autocomplete", "Route a phone call", "Spelling"]
+}
