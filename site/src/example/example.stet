@@ -4,9 +4,9 @@ import json { Json }
 import ../rules/bank { Bank }
 import ../rules/catalog { Entry, Retirement }
 import ../rules/directory { Person, Skill, Target }
-import ../rules/ids { FamilyId, InterviewerId, SkillId }
+import ../rules/ids { InterviewerId, SkillId }
 import ../rules/offers
-import ../rules/question { Band, Difficulty, Minutes, Question }
+import ../rules/question { Band, Difficulty, Draft, Minutes }
 import ../rules/session { Brief }
 
 data Variant {
@@ -88,9 +88,7 @@ fn fill(edit bank: Bank, today: Moment) {
 }
 
 fn add_question(edit bank: Bank, family: Str, variant: Variant, now: Moment) {
-  question = Question {
-    id: bank.catalog.next_id(),
-    family: FamilyId(0),
+  draft = Draft {
     title: variant.title,
     wording: variant.wording,
     skills: variant.skills.map(name => skill_named(bank, name)),
@@ -103,7 +101,8 @@ fn add_question(edit bank: Bank, family: Str, variant: Variant, now: Moment) {
       and not variant.skills.any(name => name == member.skips?.label)
   })
 
-  bank.save_question(question, family, trained.map(member => id_of(bank, member)), now)
+  id = bank.catalog.next_id()
+  bank.save_question(id, draft, :named(family), trained.map(member => id_of(bank, member)), now)
 }
 
 fn book(edit bank: Bank, visit: Visit, today: Moment) {
@@ -125,8 +124,9 @@ fn book(edit bank: Bank, visit: Visit, today: Moment) {
 fn reword(edit bank: Bank, now: Moment) {
   entry = titled(bank, "Total downtime")
   wording = "Several monitors report outages, which may overlap and arrive in any order. Work out how many minutes the service was down in all."
-  family = bank.catalog.family_name(entry.question.family)
-  bank.save_question(Question { ..entry.question, wording }, family, entry.trained, now)
+  question = entry.question
+  draft = Draft { ..question.draft(), wording }
+  bank.save_question(question.id, draft, :existing(question.family), entry.trained, now)
 }
 
 fn person(name: Str) -> Person {

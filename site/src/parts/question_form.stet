@@ -2,45 +2,47 @@ import router
 import text_search
 import unicode
 import widgets/combobox
-import ../rules/catalog { Entry }
+import ../rules/catalog { Catalog, Entry, FamilyChoice }
 import ../rules/directory { is_same_name }
-import ../rules/ids { FamilyId, QuestionId }
-import ../rules/question { Difficulty, Minutes, Question, band_of }
+import ../rules/ids { QuestionId }
+import ../rules/question { Difficulty, Draft, Minutes, Question, band_of }
 import ../rules/refusal { Refusal }
 import ../store
 import ../words
 import ./form_dialog { FormDialog }
 import ./many_field { ManyField, chips_of }
 
-pub table Purpose | title: Str {
-  new_question    | "Write a question"
-  new_variant     | "Write a variant"
-  revision        | "Edit this question"
+// The entry is as it was when the form was opened.
+pub type Purpose = new_question | new_variant(source: Entry) | revision(opened: Entry)
+
+fn Purpose.title(self) -> Str {
+  match self {
+    :new_question => "Write a question"
+    :new_variant(_) => "Write a variant"
+    :revision(_) => "Edit this question"
+  }
 }
 
-// Its id and its family are filled in when it's saved.
-pub const blank = Entry {
-  question: Question {
-    id: QuestionId(0),
-    family: FamilyId(0),
-    title: "",
-    wording: "",
-    skills: [],
-    difficulty: 5,
-    minutes: 20,
-  },
+// The question that the form starts from.
+fn Purpose.source(self) -> Question? {
+  match self {
+    :new_question => none
+    :new_variant(entry) | :revision(entry) => entry.question
+  }
 }
 
-// `source` is the question to revise, or the one that a new question starts as a copy of.
-pub view QuestionForm(purpose: Purpose, source: Entry, on.close) {
-  var opened = source
-  var family = store.bank.catalog.families_in_use().get(source.question.family) else ""
-  var title = if purpose == :revision { source.question.title } else { "" }
-  var wording = source.question.wording
-  var skills = chips_of(source.question.skills)
-  var difficulty: Difficulty = source.question.difficulty
-  var minutes: Minutes? = source.question.minutes
-  var trained = chips_of(if purpose == :revision { source.trained } else { [] })
+const blank = Draft { title: "", wording: "", skills: [], difficulty: 5, minutes: 20 }
+
+pub view QuestionForm(purpose: Purpose, on.close) {
+  live start = purpose.source()?.draft() else blank
+
+  var family = family_name_of(purpose)
+  var title = if purpose is :revision(_) { @start.title } else { "" }
+  var wording = @start.wording
+  var skills = chips_of(@start.skills)
+  var difficulty: Difficulty = @start.difficulty
+  var minutes: Minutes? = @start.minutes
+  var trained = chips_of(if purpose is :revision(opened) { opened.trained } else { [] })
   var first_family = @family
   var first_chips = (@skills, @trained)
   var problem: Refusal? = none
@@ -51,8 +53,7 @@ pub view QuestionForm(purpose: Purpose, source: Entry, on.close) {
       return
     }
 
-    question = Question {
-      ..@opened.question,
+    draft = Draft {
       title: unicode.trim(@title),
       wording: unicode.trim(@wording),
       skills: skill_ids,
@@ -60,28 +61,23 @@ pub view QuestionForm(purpose: Purpose, source: Entry, on.close) {
       minutes: @minutes else return,
     }
 
-    revised = if purpose == :revision { some(@opened) } else { none }
-    family_name = unicode.trim(@family)
-
-    // The name isn't looked up if it's as it was, since another tab may have renamed the family.
-    is_as_it_was = purpose != :new_question and is_same_name(family_name, @first_family)
-    beside = if is_as_it_was { some(@opened.question.id) } else { none }
-    id = save_question(
-      Entry { question, trained: trained_ids },
-      family_name,
-      beside,
-      revised,
-    ) catch refusal {
+    (opened_for, name, first_name) = (copy purpose, unicode.trim(@family), copy @first_family)
+    id = store.change("“{draft.title}” was saved.", (edit bank, now) => {
+      saved = id_to_save(bank.catalog, opened_for)
+      choice = family_meant(bank.catalog, opened_for, name, first_name)
+      bank.save_question(saved, draft, choice, trained_ids, now)
+      saved
+    }) catch refusal {
       @problem = refusal
       return
     }
 
     on.close()
-    if purpose != :revision { router.push("/questions/{Int(id)}") }
+    if purpose is not :revision(_) { router.push("/questions/{Int(id)}") }
   }
 
   <FormDialog
-    title={purpose.title}
+    title={purpose.title()}
     accept="Save"
     problem={@problem}
     has_new_chips={(@skills, @trained) != @first_chips or @family != @first_family}
@@ -92,20 +88,14 @@ pub view QuestionForm(purpose: Purpose, source: Entry, on.close) {
       <label>"Title" <input autofocus value={edit @title}/></label>
       <FamilyField
         name={edit @family}
-        fixed={
-          if purpose == :new_variant {
-            store.bank.catalog.family_name(source.question.family)
-          } else {
-            none
-          }
-        }
+        fixed={if purpose is :new_variant(_) { family_name_of(purpose) } else { none }}
       />
     </div>
     <label>
       "Wording"
       <textarea class="wording" value={edit @wording}></textarea>
     </label>
-    if purpose == :revision {
+    if purpose is :revision(_) {
       <small class="muted">
         "Upcoming sessions get the new wording. Past ones keep what was asked."
       </small>
@@ -136,17 +126,30 @@ pub view QuestionForm(purpose: Purpose, source: Entry, on.close) {
   </FormDialog>
 }
 
-// The question goes in whichever family `beside` is in by now, or else in the one that's named.
+// The name of the family that the form's source is in by now, or nothing for a new question.
+fn family_name_of(purpose: Purpose) -> Text {
+  catalog = store.bank.catalog
+  source = purpose.source() else return ""
+  catalog.family_name(catalog.family_of(source.id) else source.family)
+}
+
 // A revision is refused if another tab has changed the question since the form was opened.
-fn save_question(draft: Entry, name: Str, beside: QuestionId?, revised: Entry?) -> QuestionId {
-  store.change("“{draft.question.title}” was saved.", (edit bank, now) => {
-    id = revised?.question.id else bank.catalog.next_id()
-    if bank.catalog.entries.get(id) != revised { fail Refusal.changed_elsewhere }
-    known = if beside is some(other) { bank.catalog.family_of(other) } else { none }
-    family = known else blank.question.family
-    bank.save_question(Question { ..draft.question, id, family }, name, draft.trained, now)
-    id
-  })
+fn id_to_save(catalog: Catalog, purpose: Purpose) -> QuestionId {
+  :revision(opened) = purpose else return catalog.next_id()
+  if catalog.entries.get(opened.question.id) != opened { fail Refusal.changed_elsewhere }
+  opened.question.id
+}
+
+// A name that's as it was isn't looked up, since another tab may have renamed the family or moved
+// the source. It means whichever family the source is in by now.
+fn family_meant(catalog: Catalog, purpose: Purpose, name: Str, first_name: Str) -> FamilyChoice {
+  if is_same_name(name, first_name)
+      and purpose.source() is some(source)
+      and catalog.family_of(source.id) is some(family) {
+    return :existing(family)
+  }
+
+  :named(name)
 }
 
 view FamilyField(edit name: Text, fixed: Text?) {

@@ -1,7 +1,7 @@
 import ./catalog { Retirement }
 import ./directory { Person, Skill }
-import ./helpers { ada, bank_of, bo, brief_for, graphs, ines, march, sql, variant }
-import ./ids { FamilyId, QuestionId }
+import ./helpers { ada, bank_of, bo, brief_for, graphs, ines, march, revise, sql, variant }
+import ./ids { QuestionId }
 import ./question { Question }
 
 const maze = variant(1, 1, [graphs])
@@ -90,7 +90,7 @@ test "ids are given out up to the largest that a backup may have" {
 test "a skill that only a past question tested stays, so that the bank can be restored" {
   var bank = bank_of([variant(1, 1, [graphs, sql])])
   _ = bank.record(march(2), brief_for(ada, [graphs]), [maze.id], march(9))
-  bank.save_question(maze, "Family 1", [], march(9))
+  revise(edit bank, maze, [], march(9))
   expect bank.remove_skill(sql) fails :in_use
   expect read_backup(json.encode(bank)) == bank
 }
@@ -105,7 +105,7 @@ fn corrected_bank() -> Bank {
 
 test "a skill stays if only a question that wasn't asked tests it" {
   var bank = corrected_bank()
-  bank.save_question(Question { ..maze, skills: [sql] }, "Family 1", [], march(9))
+  revise(edit bank, Question { ..maze, skills: [sql] }, [], march(9))
   expect bank.remove_skill(graphs) fails :in_use
   expect read_backup(json.encode(bank)) == bank
 }
@@ -135,7 +135,7 @@ test "only what was asked tells a session from its copy in a backup" {
 }
 
 fn reword(edit bank: Bank, question: Question, now: Moment) {
-  bank.save_question(Question { ..question, wording: "New" }, "", [ines], now)
+  revise(edit bank, Question { ..question, wording: "New" }, [ines], now)
 }
 
 fn retire(edit bank: Bank, id: QuestionId) {
@@ -189,11 +189,11 @@ fn carry_out(edit bank: Bank, deed: Deed, day: Moment) {
   question = copy bank.catalog.entries[QuestionId(slot)].question
   match deed {
     :record(_) => _ = bank.record(march(9), brief_for(ada, [graphs]), [question.id], march(9))
-    :reword(_) => bank.save_question(Question { ..question, wording: "{day}" }, "", [], day)
+    :reword(_) => revise(edit bank, Question { ..question, wording: "{day}" }, [], day)
     :retire(_) => retire(edit bank, question.id)
     :bring_back(_) => bank.restore(question.id)
     :move(_, to) =>
-      bank.save_question(Question { ..question, family: FamilyId(0) }, "Family {to}", [], day)
+      bank.save_question(question.id, question.draft(), :named("Family {to}"), [], day)
   }
 }
 

@@ -1,11 +1,11 @@
 // The whole bank, and the rules that tie its sessions to its catalog.
 import json { Json }
 import ./catalog {
-  Catalog, Retirement, is_family_named, keeps_wordings, only_retires, rewords_from,
+  Catalog, FamilyChoice, Retirement, is_family_named, keeps_wordings, only_retires, rewords_from,
 }
 import ./directory { Directory, Person, Skill, is_saved, look_alike, max_id }
 import ./ids { CandidateId, FamilyId, InterviewerId, QuestionId, SessionId, SkillId }
-import ./question { Question, uncovered }
+import ./question { Draft, Question, uncovered }
 import ./refusal { Refusal }
 import ./schedule {
   Schedule, forgets_nothing, keeps_history, keeps_what_was_asked, only_swaps,
@@ -301,12 +301,12 @@ pub fn Bank.call_off(edit self, id: SessionId, seen: Status) {
 }
 
 // Adds or revises a question. Booked sessions get the new version, so it has to suit each of them
-// as well as the old one did. A draft that has no family joins the one that's named, which moves
-// the question if it was in another.
+// as well as the old one did. If the question was in another family, this moves it.
 pub fn Bank.save_question(
   edit self,
-  draft: Question,
-  family: Str,
+  id: QuestionId,
+  draft: Draft,
+  family: FamilyChoice,
   trained: [InterviewerId],
   now: Moment,
 ) {
@@ -314,21 +314,21 @@ pub fn Bank.save_question(
   claim @schedule.sessions.size == old @schedule.sessions.size
 
   // In the wrong family, a variant would look new to those who have seen its source.
-  claim if succeeds and @catalog.family_of(draft.id) is some(joined) {
-    if (old @catalog).is_in_use(draft.family) {
-      joined == draft.family
-    } else {
-      is_family_named(old @catalog, family, joined)
+  claim if succeeds and @catalog.family_of(id) is some(joined) {
+    match family {
+      :existing(known) => joined == known and (old @catalog).is_in_use(known)
+      :named(name) => is_family_named(old @catalog, name, joined)
     }
   }
 
   claim if succeeds {
-    @catalog.entries.get(draft.id)?.question is some(saved)
-      and saved == Question { ..draft, family: saved.family }
+    @catalog.entries.get(id)?.question is some(saved)
+      and saved.id == id
+      and saved.draft() == draft
       and every at, was in old @schedule.sessions {
         session = @schedule.sessions[at]
         if was.status == :booked {
-          only_swaps(was, session, [draft.id], [saved])
+          only_swaps(was, session, [id], [saved])
         } else {
           is_kept(was, session)
         }
@@ -336,13 +336,16 @@ pub fn Bank.save_question(
   }
 
   // Only that question changes. Wherever it goes, it takes its history, and no family is renamed.
-  claim every id, was in old @catalog.entries { id == draft.id or @catalog.entries.get(id) == was }
+  claim every other, was in old @catalog.entries {
+    other == id or @catalog.entries.get(other) == was
+  }
+
   claim every _, was in old @catalog.entries {
     @catalog.family_name(was.question.family) == (old @catalog).family_name(was.question.family)
   }
 
-  claim if succeeds and (old @catalog).entries.get(draft.id) is some(was) {
-    @catalog.entries.get(draft.id) is some(entry)
+  claim if succeeds and (old @catalog).entries.get(id) is some(was) {
+    @catalog.entries.get(id) is some(entry)
       and entry.trained == trained
       and entry.retirement == was.retirement
       and (entry.earlier == was.earlier or draft.wording != was.question.wording)
@@ -350,29 +353,33 @@ pub fn Bank.save_question(
 
   // Whoever has seen it, or is booked to, has met the family that it's now in.
   claim every was in old @schedule.sessions {
-    if was.counts() and was.asks(draft.id) {
-      @catalog.family_of(draft.id) is some(joined)
-        and @schedule.has_met(was.brief.candidate, joined)
+    if was.counts() and was.asks(id) {
+      @catalog.family_of(id) is some(joined) and @schedule.has_met(was.brief.candidate, joined)
     }
   }
 
   if not @directory.has_skills(draft.skills) { fail Refusal.gone }
   if not @directory.has_interviewers(trained) { fail Refusal.gone }
   var catalog = @catalog, schedule = @schedule
-  var question = copy draft
-  if not catalog.families_in_use().has(draft.family) {
-    question.family = catalog.family_named(family)
+  question = Question {
+    id,
+    family: catalog.family_for(family),
+    title: draft.title,
+    wording: draft.wording,
+    skills: draft.skills,
+    difficulty: draft.difficulty,
+    minutes: draft.minutes,
   }
 
   catalog.save(question, trained, now)
-  if @catalog.family_of(question.id) is some(was) and was != question.family {
-    schedule.refile(question.id, question.family)
+  if @catalog.family_of(id) is some(was) and was != question.family {
+    schedule.refile(id, question.family)
   }
 
   spec moved = schedule
   schedule.revise(question)
   prove every at, was in @schedule.sessions {
-    was.status != :booked or only_swaps(was, schedule.sessions[at], [question.id], [question])
+    was.status != :booked or only_swaps(was, schedule.sessions[at], [id], [question])
   } by {
     if was.status == :booked and moved.sessions[at] != was {
       swapping_covers_a_move(was, moved.sessions[at], schedule.sessions[at], question)

@@ -2,7 +2,9 @@ import ./backups { read_backup }
 import ./catalog { Entry }
 import ./reports { Report, Subject, preview, save_report_at }
 import ./session { Correction }
-import ./helpers { ada, bank_of, bo, brief_for, design, graphs, ines, jon, march, sql, variant }
+import ./helpers {
+  ada, bank_of, bo, brief_for, design, graphs, ines, jon, march, revise, sql, variant,
+}
 
 const maze = variant(1, 1, [graphs])
 const joins = variant(2, 2, [sql])
@@ -13,7 +15,7 @@ test "a new wording reaches booked sessions, and not past ones" {
   _ = bank.book(march(2), for_ada, [maze], march(1))
   _ = bank.book(march(9), brief_for(bo, [graphs]), [maze], march(1))
   bank.catch_up(march(5))
-  bank.save_question(Question { ..maze, wording: "New" }, "Family 1", [ines], march(5))
+  revise(edit bank, Question { ..maze, wording: "New" }, [ines], march(5))
   _ = bank.record(march(3), for_ada, [maze.id], march(6))
   wordings = bank.schedule.sessions.map(session => session.questions[0].wording)
   expect wordings == ["Wording 1", "New", "Wording 1"]
@@ -28,8 +30,8 @@ test "a change that would spoil a booking is refused whole" {
     Question { ..maze, minutes: 61 },
     Question { ..maze, skills: [sql] },
   )
-  expect bank.save_question(spoiled, "Family 1", [ines], march(2)) fails :booked(_)
-  expect bank.save_question(maze, "Family 1", [jon], march(2)) fails :booked(_)
+  expect revise(edit bank, spoiled, [ines], march(2)) fails :booked(_)
+  expect revise(edit bank, maze, [jon], march(2)) fails :booked(_)
   expect bank.set_training([maze.id], ines, false) fails :booked(_)
   expect bank == before
 }
@@ -64,7 +66,7 @@ test "a correction keeps every question, and lists what it changed" {
   var bank = bank_of([maze, joins])
   id = bank.record(march(2), for_ada, [maze.id], march(3))
   for question in [maze, joins] {
-    bank.save_question(Question { ..question, wording: "New" }, "", [], march(4))
+    revise(edit bank, Question { ..question, wording: "New" }, [], march(4))
   }
 
   bank.correct(id, [joins.id, joins.id], "Swapped", march(5))
@@ -130,7 +132,7 @@ test "a family stays met while another session has it" {
 
 // Saves a question as the form does once its family has been changed.
 fn move_to(edit bank: Bank, family: Str, question: Question, now: Moment = march(5)) {
-  bank.save_question(Question { ..question, family: FamilyId(0) }, family, [ines], now)
+  bank.save_question(question.id, question.draft(), :named(family), [ines], now)
 }
 
 // A canceled, a held, a missed, a corrected and a booked session each list this second question.
@@ -146,7 +148,7 @@ fn sessions_with(question: Question) -> Bank {
     march(3),
   )
   _ = bank.book(march(9), brief_for(bo, [graphs]), [question], march(3))
-  bank.save_question(Question { ..question, wording: "New" }, "", [ines], march(4))
+  revise(edit bank, Question { ..question, wording: "New" }, [ines], march(4))
   bank
 }
 
@@ -215,10 +217,10 @@ test "a bank that the first release saved is still read" {
 test "a question in the first release's bank can be moved, and the backup is then accepted" {
   var bank = json.decode<Bank>(first_release)
   for entry in bank.catalog.entries.values() {
-    draft = Question { ..entry.question, family: FamilyId(0) }
-    bank.save_question(draft, "New {Int(draft.id)}", entry.trained, march(5))
-    expect bank.catalog.entries[draft.id]
-      == Entry { ..entry, question: Question { ..draft, family: FamilyId(3 + Int(draft.id)) } }
+    was = entry.question
+    bank.save_question(was.id, was.draft(), :named("New {Int(was.id)}"), entry.trained, march(5))
+    expect bank.catalog.entries[was.id]
+      == Entry { ..entry, question: Question { ..was, family: FamilyId(3 + Int(was.id)) } }
     expect read_backup(json.encode(bank)) == bank
   }
 
@@ -333,7 +335,7 @@ test "the bank agrees with a plain diary on who has seen what, and in which word
         expect is_accepted(
           edit bank,
           now,
-          (edit it, moment) => it.save_question(draft, "", [ines], moment),
+          (edit it, moment) => revise(edit it, draft, [ines], moment),
         )
         rewordings.push(Rewording { question, at: now, wording: draft.wording })
       }

@@ -130,6 +130,9 @@ pub fn Catalog.allows(self, interviewer: InterviewerId, questions: [Question]) -
   })
 }
 
+// Which family a question is saved in. A name starts a new one if none that's in use has it.
+pub type FamilyChoice = existing(FamilyId) | named(Text)
+
 // The family has this name, or it's a new one because none that's in use has.
 pub spec fn is_family_named(catalog: Catalog, name: Str, id: FamilyId) -> Bool {
   if catalog.families.get(id) is some(known) {
@@ -141,8 +144,15 @@ pub spec fn is_family_named(catalog: Catalog, name: Str, id: FamilyId) -> Bool {
   }
 }
 
+pub fn Catalog.family_for(edit self, choice: FamilyChoice) -> FamilyId {
+  match choice {
+    :existing(id) => if @families_in_use().has(id) { id } else { fail Refusal.no_family }
+    :named(name) => @family_named(name)
+  }
+}
+
 // Returns the family that has this name, and starts one if there's none.
-pub fn Catalog.family_named(edit self, name: Str) -> FamilyId {
+fn Catalog.family_named(edit self, name: Str) -> FamilyId {
   claim if succeeds { is_family_named(old self, name, result) }
   claim identical(@entries, old @entries)
   claim every id, was in old @families { @families.get(id) == was }

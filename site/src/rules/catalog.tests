@@ -74,6 +74,7 @@ test "a family with no question isn't listed, and its name is free" {
   catalog.set_retirement([maze.id], Retirement { reason: :leaked, at: march(2) })
   expect catalog.families_in_use().values() == ["Mazes"]
   expect catalog.rename_family(empty, "Tables") fails :gone
+  expect catalog.family_for(:existing(empty)) fails :no_family
   expect catalog.family_named("JOINS") != empty
 
   catalog.rename_family(maze.family, "Joins")

@@ -39,6 +39,16 @@ pub fn brief_for(candidate: CandidateId, skills: [SkillId], minutes: Minutes = 6
   Brief { candidate, interviewer: ines, skills, band: :medium, minutes }
 }
 
+fn add_question(edit bank: Bank, question: Question) {
+  name = "Family {Int(question.family)}"
+  bank.save_question(question.id, question.draft(), :named(name), [ines], march(1))
+}
+
+// Saves a question as the form does if its family is left alone.
+pub fn revise(edit bank: Bank, question: Question, trained: [InterviewerId], now: Moment) {
+  bank.save_question(question.id, question.draft(), :existing(question.family), trained, now)
+}
+
 // Returns a bank in which Ines is trained on every question, and Jon on none. Families are numbered
 // in the order that they first appear.
 pub fn bank_of(questions: [Question]) -> Bank {
@@ -47,9 +57,7 @@ pub fn bank_of(questions: [Question]) -> Bank {
 
   for name in ["Ada", "Bo"] { _ = bank.save_candidate(none, Person { name }) }
   for name in ["Ines", "Jon"] { _ = bank.save_interviewer(none, Person { name }) }
-  for question in questions {
-    bank.save_question(question, "Family {Int(question.family)}", [ines], march(1))
-  }
+  for question in questions { add_question(edit bank, question) }
 
   bank
 }
@@ -70,9 +78,7 @@ pub fn tangled_bank() -> Bank {
   }
 
   questions.push(variant(questions.size + 1, 2, [graphs, sql]))
-  for question in questions {
-    bank.save_question(question, "Family {Int(question.family)}", [ines], march(1))
-  }
+  for question in questions { add_question(edit bank, question) }
 
   _ = bank.book(march(9), brief_for(ada, skills, minutes: 200), questions[..1], march(1))
   bank

@@ -33,6 +33,25 @@ pub data Question {
   minutes: Minutes,
 }
 
+// What staff write of a question: all but its id and its family.
+pub data Draft {
+  title: Text,
+  wording: Text,
+  skills: List<SkillId>,
+  difficulty: Difficulty,
+  minutes: Minutes,
+}
+
+pub fn Question.draft(self) -> Draft {
+  Draft {
+    title: @title,
+    wording: @wording,
+    skills: @skills,
+    difficulty: @difficulty,
+    minutes: @minutes,
+  }
+}
+
 pub fn Question.band(self) -> Band { band_of(@difficulty) }
 
 pub fn Question.distance(self, difficulty: Difficulty) -> Int { (@difficulty - difficulty).abs() }

@@ -35,8 +35,8 @@ view QuestionDetail(entry: Entry) {
       <p><Facts question={@question}/></p>
     </hgroup>
     <div class="row">
-      <button class="ghost" on.click={@writing = :new_variant}>"Add a variant"</button>
-      <button on.click={@writing = :revision}>"Edit"</button>
+      <button class="ghost" on.click={@writing = :new_variant(entry)}>"Add a variant"</button>
+      <button on.click={@writing = :revision(entry)}>"Edit"</button>
       if entry.is_active() {
         <a class="button" href="/questions/{Int(@question.id)}/retire">"Retire…"</a>
       } else {
@@ -45,7 +45,7 @@ view QuestionDetail(entry: Entry) {
     </div>
   </header>
   if @writing is some(purpose) {
-    <QuestionForm key={purpose} purpose={purpose} source={entry} on.close={@writing = none}/>
+    <QuestionForm purpose={purpose} on.close={@writing = none}/>
   }
   if entry.retirement is some(retirement) {
     <p class="alert warning">"{words.retired(retirement)}. {retirement.note}"</p>

@@ -2,7 +2,7 @@ import fields
 import extra/data_table { DataTable, FilterOption, Query, column }
 import ../layout { Layout }
 import ../parts/badges { DifficultyBadge, Readiness, ReadinessBadge, readiness_of }
-import ../parts/question_form { QuestionForm, blank }
+import ../parts/question_form { QuestionForm }
 import ../rules/catalog { Entry }
 import ../rules/question { Band, Difficulty }
 import ../store
@@ -89,7 +89,7 @@ view Questions(
     <button class="primary" on.click={@is_writing = true}>"New question"</button>
   </header>
   if @is_writing {
-    <QuestionForm purpose={:new_question} source={blank} on.close={@is_writing = false}/>
+    <QuestionForm purpose={:new_question} on.close={@is_writing = false}/>
   }
   <DataTable table={@table} label="Questions" empty="There are no questions yet.">
     view cell(row, field) {
