@@ -12,6 +12,13 @@ pub fn add_question(tab: BrowserTab, title: Str) {
   tab.click(css("dialog h2"))
 }
 
+// Renames the family of the question whose screen is open.
+pub fn rename_family(tab: BrowserTab, name: Str) {
+  tab.click("Rename")
+  tab.type("Name", name)
+  tab.click("Save")
+}
+
 // These read a session's screen.
 pub fn asked(tab: BrowserTab) -> List<Text> { tab.texts(css(".asked .question h3")) }
 

@@ -1,5 +1,5 @@
 import test_tabs { BrowserTab, css, open_tab, role, wait }
-import ./helpers { not_picked }
+import ./helpers { not_picked, rename_family }
 
 with test_tabs
 
@@ -135,12 +135,6 @@ fn move_to(tab: BrowserTab, family: Str) {
   tab.press_in("Title", "enter")
 }
 
-fn rename_to(tab: BrowserTab, name: Str) {
-  tab.click("Rename")
-  tab.type("Name", name)
-  tab.click("Save")
-}
-
 // Returns the heading of a question's family, and then its variants.
 fn family_shown(tab: BrowserTab) -> List<Text> {
   tab.texts(css("section:has(> .variants) h2")) + tab.texts(css(".variants div"))
@@ -209,7 +203,7 @@ test "an emptied family stays gone after a reload and a restore, and its name is
   expect yuki.is_visible("26 unseen families") and families_offered("skew").is_empty()
 
   tab.visit(autocomplete)
-  rename_to(tab, "Write skew")
+  rename_family(tab, "Write skew")
   expect family_shown(tab) == ["Family: Write skew", "Autocomplete", "Route a phone call"]
   tab.visit("/questions")
   tab.click("New question")
@@ -270,11 +264,11 @@ test "a field that's left alone moves nothing, even if its name is now another f
   set_time_limit(120s)
   (tab, other) = (open_tab(autocomplete), open_tab(autocomplete))
   tab.click("Edit")
-  rename_to(other, "Tries")
+  rename_family(other, "Tries")
   is_name_reused = each(false, true)
   if is_name_reused {
     other.visit("/questions/1")
-    rename_to(other, "Prefix lookup")
+    rename_family(other, "Prefix lookup")
   }
 
   tab.type("Title", "Suggestions")

@@ -1,5 +1,7 @@
 import test_tabs { BrowserTab, css, open_tab, role, wait }
-import ../parts/helpers { add_question, asked, corrections, not_asked, start_correcting }
+import ../parts/helpers {
+  add_question, asked, corrections, not_asked, rename_family, start_correcting,
+}
 
 with test_tabs
 
@@ -664,4 +666,49 @@ test "each list is counted in full and cut at ten, and the buttons stay in sight
     box = tab.bounding_box(part)
     expect box.y >= 0.0 and box.y + box.height <= 640.0
   }
+}
+
+test "a renamed family's questions are listed, unless only its capitals have changed" {
+  set_time_limit(120s)
+  tab = open_tab("/backup")
+  backup = download_backup(tab)
+  tab.visit("/questions/{autocomplete}")
+  rename_family(tab, "PREFIX LOOKUP")
+  tab.visit("/backup")
+  drop_backup(tab, backup)
+  expect losses(tab) == [no_loss] and taken_back(tab).is_empty()
+  expect not tab.is_visible("Download this bank first")
+  tab.click("Cancel")
+
+  tab.visit("/questions/{autocomplete}")
+  rename_family(tab, "Tries")
+  tab.visit("/backup")
+  drop_backup(tab, backup)
+  expect taken_back(tab) == [
+    "2 questions would go to a family of another name.",
+    "Autocomplete, from “Tries” to “Prefix lookup”",
+    "Route a phone call, from “Tries” to “Prefix lookup”",
+  ]
+  expect losses(tab) == [no_loss] and tab.is_visible("Download this bank first")
+}
+
+// README.md gives both of these as known limits.
+test "a restore takes back a cancellation, and a retitled question's retirement, unlisted" {
+  set_time_limit(120s)
+  tab = open_tab("/backup")
+  backup = download_backup(tab)
+  retire(tab, diff_files)
+  edit_question(tab, diff_files, "Title", "Compare files")
+  tab.visit("/sessions/8")
+  tab.click("Cancel session")
+  tab.click("Cancel it")
+  tab.visit("/backup")
+  drop_backup(tab, backup)
+  expect losses(tab) == [no_loss] and taken_back(tab).is_empty()
+
+  tab.click("Replace it")
+  tab.visit("/sessions/8")
+  expect tab.texts(css("h1")) == ["Session with Luis Herrera"] and tab.is_visible("Booked")
+  tab.visit("/questions/{diff_files}")
+  expect tab.texts(css("h1")) == ["Diff two files"] and tab.is_visible("Retire…")
 }
