@@ -191,7 +191,7 @@ fn carry_out(edit bank: Bank, deed: Deed, day: Moment) {
     :record(_) => _ = bank.record(march(9), brief_for(ada, [graphs]), [question.id], march(9))
     :reword(_) => revise(edit bank, Question { ..question, wording: "{day}" }, [], day)
     :retire(_) => retire(edit bank, question.id)
-    :bring_back(_) => bank.restore(question.id)
+    :bring_back(_) => bank.bring_back(question.id)
     :move(_, to) =>
       bank.save_question(question.id, question.draft(), :named("Family {to}"), [], day)
   }

@@ -460,7 +460,8 @@ pub fn Bank.retire(
   @adopt(catalog, schedule)
 }
 
-pub fn Bank.restore(edit self, id: QuestionId) { @catalog.set_retirement([id], none) }
+// Puts a retired question back into use.
+pub fn Bank.bring_back(edit self, id: QuestionId) { @catalog.set_retirement([id], none) }
 
 pub fn Bank.save_skill(edit self, id: SkillId?, skill: Skill) -> SkillId {
   claim if succeeds {

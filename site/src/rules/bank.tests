@@ -58,7 +58,7 @@ test "retiring replaces a question in booked sessions, and needs a choice for ea
   choices[booked] = [routes]
   bank.retire([maze.id], leak, choices)
   expect bank.schedule.sessions.map(session => session.questions) == [[maze], [routes, joins]]
-  bank.restore(maze.id)
+  bank.bring_back(maze.id)
   expect bank.catalog.entries[maze.id].is_active()
 }
 

@@ -72,7 +72,7 @@ type Pick = Int where 0 <= it < 7
 type Step =
   | open(is_ada: Bool, like: Pick, and_like: Pick)
   | retire(Pick)
-  | restore(Pick)
+  | bring_back(Pick)
   | wait_a_day
 
 // The claims say that nothing wrong is offered. This checks that nothing that's offered is refused.
@@ -86,7 +86,7 @@ test "whatever is offered or previewed is accepted, just as it was shown" (steps
         if offer(bank, brief) is :set(set) { _ = bank.book(now + 36h, brief, set, now) }
       }
       :retire(at) => retire_as_previewed(edit bank, questions[at].id, now)
-      :restore(at) => bank.restore(questions[at].id)
+      :bring_back(at) => bank.bring_back(questions[at].id)
       :wait_a_day => {
         now += 24h
         bank.catch_up(now)

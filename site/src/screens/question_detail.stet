@@ -40,7 +40,7 @@ view QuestionDetail(entry: Entry) {
       if entry.is_active() {
         <a class="button" href="/questions/{Int(@question.id)}/retire">"Retire…"</a>
       } else {
-        <button on.click={restore(@question.id)}>"Bring it back"</button>
+        <button on.click={bring_back(@question.id)}>"Bring it back"</button>
       }
     </div>
   </header>
@@ -75,8 +75,8 @@ view QuestionDetail(entry: Entry) {
   </div>
 }
 
-fn restore(id: QuestionId) {
-  store.change("The question is back in use.", (edit bank, _) => bank.restore(id)) catch refusal {
+fn bring_back(id: QuestionId) {
+  store.change("The question is back in use.", (edit bank, _) => bank.bring_back(id)) catch refusal {
     show_refusal(refusal)
   }
 }
