@@ -2,11 +2,11 @@
 import storage
 import widgets/toasts
 import ./example/example
-import ./rules/backups { Setbacks, restore_at }
 import ./rules/bank { Bank, call_off_at, change_at, undo_at }
 import ./rules/ids { SessionId }
 import ./rules/refusal { Refusal }
 import ./rules/reports { Picks, Rebooking, Report, save_report_at }
+import ./rules/restoring { Setbacks, restore_at }
 import ./rules/session { Status }
 import ./dates
 

@@ -83,3 +83,12 @@ pub fn tangled_bank() -> Bank {
   _ = bank.book(march(9), brief_for(ada, skills, minutes: 200), questions[..1], march(1))
   bank
 }
+
+// Ada's session was to ask question 1, and asked question 2 instead.
+pub fn corrected_bank() -> Bank {
+  (maze, joins) = (variant(1, 1, [graphs]), variant(2, 2, [sql]))
+  var bank = bank_of([copy maze, copy joins])
+  id = bank.record(march(2), brief_for(ada, [sql]), [maze.id], march(9))
+  bank.correct(id, [joins.id], "Swapped", march(9))
+  bank
+}

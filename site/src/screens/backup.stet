@@ -9,8 +9,9 @@ import widgets/toasts
 import ../dates
 import ../layout { Layout }
 import ../parts/notices { show_refusal }
-import ../rules/backups { Setbacks, has_sound_ids, read_backup, setbacks }
+import ../rules/backups { has_sound_ids, read_backup }
 import ../rules/bank { Bank }
+import ../rules/restoring { Setbacks, setbacks }
 import ../rules/session { Session }
 import ../store
 import ../words

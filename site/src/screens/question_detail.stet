@@ -76,7 +76,10 @@ view QuestionDetail(entry: Entry) {
 }
 
 fn bring_back(id: QuestionId) {
-  store.change("The question is back in use.", (edit bank, _) => bank.bring_back(id)) catch refusal {
+  store.change(
+    "The question is back in use.",
+    (edit bank, _) => bank.bring_back(id),
+  ) catch refusal {
     show_refusal(refusal)
   }
 }
