@@ -27,9 +27,10 @@ pub fn Setbacks.includes(self, other: Setbacks) -> Bool {
 }
 
 pub fn setbacks(bank: Bank, now: Moment, backup: Bank) -> Setbacks {
+  matches = match_sessions(bank, backup)
   Setbacks {
-    lost: lost_sessions(bank, backup),
-    reworded: reworded_sessions(bank, now, backup),
+    lost: lost_sessions(matches, bank, backup),
+    reworded: reworded_sessions(matches, bank, now, backup),
     revived: revived_questions(bank.catalog, backup.catalog),
     moved: moved_questions(bank.catalog, backup.catalog),
   }
@@ -60,26 +61,17 @@ pub fn restore_at(edit bank: Bank, now: Moment, backup: Bank, announced: Setback
   was
 }
 
-// Returns the sessions that restoring the backup would lose, latest first.
-fn lost_sessions(bank: Bank, backup: Bank) -> List<Session> {
+fn lost_sessions(matches: [Match], bank: Bank, backup: Bank) -> List<Session> {
+  proved require are_matches(matches, bank, backup)
   claim every session: Session {
     result.has(session) == (bank.schedule.sessions.has(session) and is_lost(session, bank, backup))
   }
 
-  kept = fingerprints(backup)
-  prove every session in bank.schedule.sessions {
-    every other in backup.schedule.sessions {
-      (fingerprint(other, backup) == fingerprint(session, bank))
-        == are_the_same(session, bank, other, backup)
-    }
-  }
-
-  bank.schedule.latest_first(
-    session => session.counts() and not kept.has(fingerprint(session, bank))
-  )
+  matches.filter(it => it.copies.is_empty()).map(it => it.session)
 }
 
-fn reworded_sessions(bank: Bank, now: Moment, backup: Bank) -> List<Session> {
+fn reworded_sessions(matches: [Match], bank: Bank, now: Moment, backup: Bank) -> List<Session> {
+  proved require are_matches(matches, bank, backup)
   claim keeps_asked_wordings(bank, backup, now, result)
   claim every session in result {
     bank.schedule.sessions.has(session)
@@ -87,28 +79,28 @@ fn reworded_sessions(bank: Bank, now: Moment, backup: Bank) -> List<Session> {
       and has_other_wording(session, bank, backup)
   }
 
-  bank.schedule.latest_first(session => {
-    (session.status == :held or session.is_due(now)) and is_reworded(session, bank, backup)
-  })
-}
-
-fn is_reworded(session: Session, bank: Bank, backup: Bank) -> Bool {
-  claim if result {
-    has_other_wording(session, bank, backup)
-  } else {
-    not session.counts() or is_lost(session, bank, backup) or has_as_asked(session, bank, backup)
-  }
-
-  copies = copies_of(session, bank, backup)
-  wordings = sorted_wordings(session)
-  prove if copies.first() is some(kept) and sorted_wordings(kept) == wordings {
-    every asked in session.questions {
-      wordings.has((asked.title, asked.wording))
-        and any it in kept.questions { it.title == asked.title and it.wording == asked.wording }
+  prove every found in matches {
+    if found.is_reworded() {
+      has_other_wording(found.session, bank, backup)
+    } else if found.copies.first() is some(kept) {
+      has_wordings_of(found.session, kept) and has_as_asked(found.session, bank, backup)
+    } else {
+      is_lost(found.session, bank, backup)
     }
   }
 
-  copies.any(it => sorted_wordings(it) != wordings)
+  matches
+    .filter(it => (it.session.status == :held or it.session.is_due(now)) and it.is_reworded())
+    .map(it => it.session)
+}
+
+fn Match.is_reworded(self) -> Bool {
+  claim result == any it in @copies { sorted_wordings(it) != sorted_wordings(@session) }
+  claim result or every kept in @copies { has_wordings_of(@session, kept) }
+
+  wordings = sorted_wordings(@session)
+  prove every asked in @session.questions { wordings.has((asked.title, asked.wording)) }
+  @copies.any(it => sorted_wordings(it) != wordings)
 }
 
 fn revived_questions(catalog: Catalog, backup: Catalog) -> List<Question> {
@@ -121,7 +113,7 @@ fn revived_questions(catalog: Catalog, backup: Catalog) -> List<Question> {
 
   catalog.entries.values()
     .filter(entry => {
-      not entry.is_active() and namesakes(entry.question, backup).any(it => it.is_active())
+      not entry.is_active() and match_question(entry.question, backup).any(it => it.is_active())
     })
     .map(entry => entry.question)
 }
@@ -139,7 +131,7 @@ fn moved_questions(catalog: Catalog, backup: Catalog) -> List<Move> {
 
   catalog.entries.values().filter_map(entry => {
     from = catalog.family_name(entry.question.family)
-    names = namesakes(entry.question, backup).map(it => backup.family_name(it.question.family))
+    names = match_question(entry.question, backup).map(it => backup.family_name(it.question.family))
     Move {
       question: entry.question,
       from,
@@ -150,7 +142,7 @@ fn moved_questions(catalog: Catalog, backup: Catalog) -> List<Move> {
 
 // Returns the backup's questions that have this one's title. If one has its id too, then that's
 // the very question, and the others only share its title.
-fn namesakes(question: Question, backup: Catalog) -> List<Entry> {
+fn match_question(question: Question, backup: Catalog) -> List<Entry> {
   claim every entry in result {
     entry.question.title == question.title and backup.entries.get(entry.question.id) == entry
   }
@@ -164,33 +156,40 @@ fn namesakes(question: Question, backup: Catalog) -> List<Entry> {
   backup.entries.filter((_, it) => it.question.title == question.title).values()
 }
 
-// Does the same for a session.
-fn copies_of(session: Session, bank: Bank, backup: Bank) -> List<Session> {
-  claim every other in result {
-    backup.schedule.sessions.has(other)
-      and other.counts()
-      and are_the_same(session, bank, other, backup)
-  }
+// A held or booked session, and the backup's held or booked sessions that have its fingerprint. If
+// one has its id too, then that's the very session, and it's the only copy.
+data Match { session: Session, copies: List<Session> }
 
-  claim if session.counts() { result.is_empty() == is_lost(session, bank, backup) }
+// Returns a Match for each of the bank's held and booked sessions, latest first.
+fn match_sessions(bank: Bank, backup: Bank) -> List<Match> {
+  claim are_matches(result, bank, backup)
 
-  if backup.schedule.get(session.id) is some(other) and is_copy(session, bank, other, backup) {
-    return [other]
-  }
-
-  backup.schedule.sessions.filter(other => is_copy(session, bank, other, backup))
+  groups = by_fingerprint(backup)
+  bank.schedule.latest_first(it => it.counts()).map(it => match_session(it, bank, backup, groups))
 }
 
-// The names come last, since they're much the slowest to compare.
-fn is_copy(session: Session, bank: Bank, other: Session, backup: Bank) -> Bool {
-  claim result == (other.counts() and are_the_same(session, bank, other, backup))
+fn match_session(session: Session, bank: Bank, backup: Bank, groups: Groups) -> Match {
+  proved require bank.schedule.sessions.has(session) and session.counts()
+  proved require are_groups_of(backup.schedule.sessions, backup, groups)
+  claim result.session == session and is_match(result, bank, backup)
 
-  other.starts == session.starts
-    and other.counts()
-    and sorted_titles(other) == sorted_titles(session)
-    and fingerprint(other, backup) == fingerprint(session, bank)
+  print = fingerprint(session, bank)
+  prove every other in backup.schedule.sessions {
+    (fingerprint(other, backup) == print) == are_the_same(session, bank, other, backup)
+  }
+
+  alike = groups.get(print) else return Match { session, copies: [] }
+  prove every other in alike {
+    backup.schedule.sessions.has(other) and other.counts() and fingerprint(other, backup) == print
+  }
+
+  prove every other in alike { are_the_same(session, bank, other, backup) }
+  prove alike.has(alike[0]) and not is_lost(session, bank, backup)
+  same = alike.first_where(it => it.id == session.id) else return Match { session, copies: alike }
+  Match { session, copies: [same] }
 }
 
+// What a session is known by in another bank, where its ids may mean something else.
 data Fingerprint { name: Text, starts: Moment, titles: List<Text> }
 
 fn fingerprint(session: Session, bank: Bank) -> Fingerprint {
@@ -198,13 +197,21 @@ fn fingerprint(session: Session, bank: Bank) -> Fingerprint {
   Fingerprint { name, starts: session.starts, titles: sorted_titles(session) }
 }
 
-fn fingerprints(bank: Bank) -> Set<Fingerprint> {
-  claim every print: Fingerprint {
-    result.has(print)
-      == any it in bank.schedule.sessions { it.counts() and fingerprint(it, bank) == print }
+type Groups = Map<Fingerprint, List<Session>>
+
+fn by_fingerprint(bank: Bank) -> Groups {
+  claim are_groups_of(bank.schedule.sessions, bank, result)
+
+  var groups = Groups()
+  for at, session in bank.schedule.sessions {
+    invariant are_groups_of(bank.schedule.sessions[..at], bank, groups)
+
+    if session.counts() {
+      groups.get_or_insert(fingerprint(session, bank), []).push(session)
+    }
   }
 
-  Set.of(bank.schedule.sessions.filter(it => it.counts()).map(it => fingerprint(it, bank)))
+  groups
 }
 
 fn sorted_titles(session: Session) -> List<Text> { session.questions.map(it => it.title).sorted() }

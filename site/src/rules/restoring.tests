@@ -17,14 +17,14 @@ test "a session is known under other ids, and with its questions in another orde
   _ = backup.save_candidate(bo, Person { name: "Ada" })
   _ = backup.record(march(3), brief_for(bo, [graphs]), [maze.id], march(9))
   _ = backup.record(march(2), brief_for(bo, [graphs]), [joins.id, maze.id], march(9))
-  expect lost_sessions(bank, backup).map(session => session.starts) == [march(3)]
+  expect setbacks(bank, march(9), backup).lost.map(session => session.starts) == [march(3)]
 }
 
 test "only what was asked tells a session from its copy in a backup" {
   var backup = bank_of([maze, joins])
   asked = each(maze, joins)
   _ = backup.record(march(2), brief_for(ada, [sql]), [asked.id], march(9))
-  expect lost_sessions(corrected_bank(), backup).is_empty() == (asked == joins)
+  expect setbacks(corrected_bank(), march(9), backup).lost.is_empty() == (asked == joins)
 }
 
 fn reword(edit bank: Bank, question: Question, now: Moment) {

@@ -18,6 +18,37 @@ spec fn are_the_same(session: Session, bank: Bank, other: Session, backup: Bank)
     and sorted_titles(session) == sorted_titles(other)
 }
 
+// Each held or booked session is under its fingerprint, and nothing else is there.
+spec fn are_groups_of(sessions: [Session], bank: Bank, groups: Groups) -> Bool {
+  (every it in sessions {
+    not it.counts() or (fingerprint(it, bank) returns _ and groups.has(fingerprint(it, bank)))
+  })
+    and every print, group in groups {
+      not group.is_empty() and every it in group {
+        sessions.has(it) and it.counts() and fingerprint(it, bank) == print
+      }
+    }
+}
+
+// Its copies are the same session in the backup, and it has none just if it would be lost.
+spec fn is_match(found: Match, bank: Bank, backup: Bank) -> Bool {
+  bank.schedule.sessions.has(found.session)
+    and found.session.status is :held | :booked
+    and found.copies.is_empty() == is_lost(found.session, bank, backup)
+    and every other in found.copies {
+      backup.schedule.sessions.has(other)
+        and other.status is :held | :booked
+        and are_the_same(found.session, bank, other, backup)
+    }
+}
+
+spec fn are_matches(matches: [Match], bank: Bank, backup: Bank) -> Bool {
+  (every found in matches { is_match(found, bank, backup) })
+    and every session in bank.schedule.sessions {
+      session.status is :canceled | :missed or any found in matches { found.session == session }
+    }
+}
+
 // If the backup has a session that has been held, it has it as it was asked, word for word.
 spec fn keeps_asked_wordings(before: Bank, backup: Bank, now: Moment, told: [Session]) -> Bool {
   every was in before.schedule.sessions {
@@ -33,9 +64,13 @@ spec fn has_as_asked(session: Session, bank: Bank, backup: Bank) -> Bool {
   any kept in backup.schedule.sessions {
     kept.status is :held | :booked
       and are_the_same(session, bank, kept, backup)
-      and every asked in session.questions {
-        any it in kept.questions { it.title == asked.title and it.wording == asked.wording }
-      }
+      and has_wordings_of(session, kept)
+  }
+}
+
+spec fn has_wordings_of(session: Session, kept: Session) -> Bool {
+  every asked in session.questions {
+    any it in kept.questions { it.title == asked.title and it.wording == asked.wording }
   }
 }
 
