@@ -4,6 +4,7 @@ import ./layout { Layout }
 import ./offering
 import ./parts/look_alikes
 import ./parts/notices { NotFound }
+import ./parts/restore_dialog
 import ./rules/bank { Bank, call_off_at, change_at }
 import ./rules/offers
 import ./rules/reports { save_report_at }
@@ -31,12 +32,12 @@ claim never uses Bank.add_someone_else except [look_alikes.LookAlikes]
 
 // A restore waits for a yes to that very backup, which only the question about it can give.
 claim before store.restore(restored, announced) {
-  any backup.confirm_restore(offered, _) returned some(accepted) {
+  any restore_dialog.confirm_restore(offered, _) returned some(accepted) {
     offered == restored and accepted == announced
   }
 }
 
-claim never uses backup.accept_restore except [backup.RestoreQuestion]
+claim never uses restore_dialog.accept_restore except [restore_dialog.RestoreQuestion]
 
 claim before change_at(_, now, _) {
   any Clock.now returned time { time == now }

@@ -1,5 +1,6 @@
 // The names and phrases that several screens show.
 import locale
+import ./rules/bank { Bank }
 import ./rules/catalog { Retirement }
 import ./rules/directory { Person, name_key }
 import ./rules/ids { QuestionId, SessionId, SkillId }
@@ -52,6 +53,15 @@ pub fn session_name(id: SessionId) -> Text {
 
 pub fn retired(retirement: Retirement) -> Text {
   "Retired on {locale.moment_date(retirement.at)}: {retirement.reason.label}"
+}
+
+pub fn contents(bank: Bank) -> Text {
+  questions = bank.catalog.entries.size.with_noun("question", "questions")
+  "{questions} and {bank.schedule.sessions.size.with_noun("session", "sessions")}"
+}
+
+pub fn replacing_by(other: Bank) -> Text {
+  "Its {contents(store.bank)} will be erased. The new bank has {contents(other)}."
 }
 
 pub fn explain(refusal: Refusal) -> Text {

@@ -1,3 +1,4 @@
+import json
 import test_tabs { BrowserTab, css, open_tab, role, wait }
 import ../parts/helpers {
   add_question, asked, corrections, not_asked, rename_family, start_correcting,
