@@ -1,5 +1,5 @@
 import test_tabs { BrowserTab, css, open_tab, role, wait }
-import ./parts/helpers { add_question, offer_for_yuki }
+import ./parts/helpers { add_question, asked, offer_for_yuki }
 
 with test_tabs
 
@@ -22,16 +22,16 @@ fn with_unsaved_change(address: Str) -> BrowserTab {
 }
 
 // A visit would load the page again, so this follows links.
-fn plan_for_yuki(tab: BrowserTab) {
+fn plan(tab: BrowserTab, candidate: Str, skills: [Str]) {
   tab.click(role(:link, "Overview"))
   tab.click(role(:link, "Open a session"))
-  tab.type("Candidate", "Yuki Tanaka")
+  tab.type("Candidate", candidate)
   tab.press("escape")
-  tab.click(role(:checkbox, "System design"))
+  for skill in skills { tab.click(role(:checkbox, skill)) }
 }
 
 fn book_yuki(tab: BrowserTab) {
-  plan_for_yuki(tab)
+  plan(tab, "Yuki Tanaka", ["System design"])
   expect tab.texts(css(".question h3")) == ["Price alerts"]
   tab.click("Book this session")
 }
@@ -47,7 +47,7 @@ test "a tab that couldn't save is out of date once another has, until it's reloa
   expect not says_out_of_date(tab)
   book_yuki(other)
   newest = other.stored(:unsent, "bank")
-  plan_for_yuki(tab)
+  plan(tab, "Yuki Tanaka", ["System design"])
   expect tab.texts(css(".question h3")) == [] and tab.is_disabled("Book this session")
   expect says_out_of_date(tab) and not says_out_of_date(other)
 
@@ -76,6 +76,37 @@ test "if no other tab has saved, the next change saves the earlier one too" {
   // It follows the others again.
   open_tab("/sessions/14").click("Remove Price alerts")
   expect tab.count(css(".question")) == 0 and not says_out_of_date(tab)
+}
+
+// Returns the set that's offered to Luis for half an hour.
+fn plan_for_luis(tab: BrowserTab) -> List<Text> {
+  plan(tab, "Luis Herrera", ["System design", "Concurrency"])
+  tab.type("Minutes", "30")
+  tab.type("Interviewer", "Inés Duarte")
+  tab.type("Band", "Medium")
+  tab.texts(css(".question h3"))
+}
+
+test "while no other tab has saved, a family that an unsaved change has freed is offered" {
+  set_time_limit(120s)
+  tab = open_tab("/")
+  expect plan_for_luis(tab).is_empty()
+  expect tab.is_visible("The shortest set that covers these skills takes 50 minutes.")
+
+  tab.visit("/sessions/8")
+  tab.set_storage_full(true)
+  tab.click("Cancel session")
+  tab.click("Cancel it")
+  expect plan_for_luis(tab) == ["API rate limiter"]
+  expect tab.has_text(css("main > .alert"), "couldn't save") and not says_out_of_date(tab)
+
+  tab.set_storage_full(false)
+  tab.click("Book this session")
+  tab.reload()
+  expect tab.address() == "/sessions/14" and tab.is_visible("Booked")
+  expect asked(tab) == ["API rate limiter"]
+  tab.visit("/sessions/8")
+  expect tab.is_visible("Canceled")
 }
 
 // Returns the bank that another tab has now saved.
