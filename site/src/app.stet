@@ -22,9 +22,10 @@ import ./screens/session_detail
 import ./screens/sessions
 import ./screens/skills
 import ./store
+import ./tour
 
 claim before store.start_again(_) { dialog.confirm returned true }
-claim before store.discard_unread(_) { dialog.confirm returned true }
+claim before store.discard_unreadable(_) { dialog.confirm returned true }
 claim before Bank.call_off(_, _, _) { dialog.confirm returned true }
 
 // Only the question that shows the look-alikes can add a candidate beside them.
@@ -58,10 +59,10 @@ claim never uses Storage.set except [
   store.save_report,
   store.start_again,
   store.restore,
-  store.discard_unread,
-  store.end_tour,
+  store.discard_unreadable,
   store.start_with_example,
   store.keep_time,
+  tour.end,
 ]
 
 // Every offer begins with a verdict. A screen gets them only from `offering`, which has none for a

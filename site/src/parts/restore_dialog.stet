@@ -119,4 +119,3 @@ view Listing(noun: Str, fate: Str, order: Str, lines: [Text]) {
 fn describe(session: Session) -> Text {
   "{words.candidate_of(session)}, {locale.date_time(session.starts)}"
 }
-

@@ -1,10 +1,11 @@
 import ../store
+import ../tour
 
 // Suggests what to try in the example, or what a new bank needs next.
 pub view Welcome() {
   live directory = store.bank.directory
 
-  if store.shows_tour {
+  if tour.is_shown {
     <aside class="welcome">
       <p>
         <b>"This is an example bank. "</b>
@@ -14,7 +15,7 @@ pub view Welcome() {
         <a href="/questions/17/retire">"retiring a question"</a> " that's already booked."
       </p>
       <a class="button small" href="/backup">"Start my own"</a>
-      <button class="small ghost" on.click={store.end_tour()}>"Hide this"</button>
+      <button class="small ghost" on.click={tour.end()}>"Hide this"</button>
     </aside>
   } else if @directory.skills.is_empty() {
     <p class="welcome"><a href="/skills">"First, add the skills that your interviews test."</a></p>

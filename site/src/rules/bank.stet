@@ -70,7 +70,8 @@ pub fn Bank.new() -> Bank {
 
 pub fn Bank.catch_up(edit self, now: Moment) { @schedule.catch_up(now) }
 
-// Does nothing if no id is left.
+// This isn't a rule, and is only for `save_over_unreadable` in store/unreadable.stet, which needs
+// a bank that differs in a way that nobody would notice. It does nothing if no id is left.
 pub fn Bank.skip_an_id(edit self) {
   if @directory.last_id <= max_id { @directory.skip_ids_to(@directory.last_id + 1) }
 }

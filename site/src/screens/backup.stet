@@ -14,15 +14,15 @@ import ../store
 import ../words
 
 view Backup() at "/backup" in Layout {
-  var unread: Text? = none
+  var unreadable: Text? = none
   var to_restore: Bank? = none
 
-  live other_tabs = storage.watch("bank.unread", on.outside_change: find_unread.restart())
+  live other_tabs = storage.watch(store.set_aside_key, on.outside_change: find_unreadable.restart())
 
-  task find_unread {
+  task find_unreadable {
     restart on store.is_unreadable
 
-    @unread = store.unread_text()
+    @unreadable = store.unreadable_text()
   }
 
   // Unlike an action, this stops when the screen is left, and takes its question with it.
@@ -42,8 +42,8 @@ view Backup() at "/backup" in Layout {
       accept: "Discard",
       is_destructive: true,
     ) {
-      store.discard_unread(text) catch refusal { show_refusal(refusal) }
-      find_unread.restart()
+      store.discard_unreadable(text) catch refusal { show_refusal(refusal) }
+      find_unreadable.restart()
     }
   }
 
@@ -86,7 +86,7 @@ view Backup() at "/backup" in Layout {
         </button>
       </div>
     </div>
-    if @unread is some(text) {
+    if @unreadable is some(text) {
       <div class="card stack">
         <h2>"Rescue a bank"</h2>
         <p>
