@@ -1,4 +1,5 @@
 import test_tabs { css, open_tab, role }
+import ./page_helpers { saved_text }
 import ./rules/backups { read_backup }
 
 with test_tabs
@@ -13,7 +14,7 @@ test "a saved bank that can't be read is reported, and isn't replaced by the exa
   tab.store(:unsent, "bank", "nonsense")
   tab.reload()
   expect tab.has_text(role(:alert), "can't be read")
-  expect tab.stored(:unsent, "bank") == "nonsense"
+  expect saved_text(tab) == "nonsense"
 }
 
 test "Ctrl+K goes to a question by its name" {
@@ -46,7 +47,7 @@ test "clicking and typing at random breaks nothing" {
     each("/sessions/new?returning=11", "/sessions/7", "/sessions/9", "/questions/17/retire")
   )
   tab.run_random_steps(40)
-  expect read_backup(tab.stored(:unsent, "bank") else panic("nothing was saved")) is not none
+  expect read_backup(saved_text(tab)) is not none
 }
 
 test "an empty bank says so on each screen" {

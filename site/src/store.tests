@@ -1,5 +1,5 @@
 import test_tabs { BrowserTab, css, open_tab, role, wait }
-import ./parts/helpers { add_question, asked, offer_for_yuki }
+import ./page_helpers { add_question, asked, offer_for_yuki, saved_text }
 
 with test_tabs
 
@@ -46,7 +46,7 @@ test "a tab that couldn't save is out of date once another has, until it's reloa
   other = open_tab("/")
   expect not says_out_of_date(tab)
   book_yuki(other)
-  newest = other.stored(:unsent, "bank")
+  newest = saved_text(other)
   plan(tab, "Yuki Tanaka", ["System design"])
   expect tab.texts(css(".question h3")) == [] and tab.is_disabled("Book this session")
   expect says_out_of_date(tab) and not says_out_of_date(other)
@@ -57,7 +57,7 @@ test "a tab that couldn't save is out of date once another has, until it's reloa
   tab.click("Download a backup")
   backup = tab.downloads()[0].text()
   expect backup.contains(new_wording) and not backup.contains("Zoe Adams")
-  expect tab.stored(:unsent, "bank") == newest
+  expect saved_text(tab) == newest
 
   tab.reload()
   expect tab.has_text(css("hgroup"), "14 sessions") and tab.count(css("main > .alert")) == 0
@@ -71,7 +71,7 @@ test "if no other tab has saved, the next change saves the earlier one too" {
   tab.store(:unsent, "bank.unread", "nonsense")
   book_yuki(tab)
   expect tab.address() == "/sessions/14" and tab.count(css("main > .alert")) == 0
-  expect tab.stored(:unsent, "bank")?.contains(new_wording) == true
+  expect saved_text(tab).contains(new_wording)
 
   // It follows the others again.
   open_tab("/sessions/14").click("Remove Price alerts")
@@ -111,8 +111,7 @@ test "while no other tab has saved, a family that an unsaved change has freed is
 
 // Returns the bank that another tab has now saved.
 fn save_elsewhere(tab: BrowserTab, is_heard: Bool = true) -> Text {
-  newest = tab.stored(:unsent, "bank")?.replace("Elena Petrova", "Elena Orlova")
-    else panic("nothing was saved")
+  newest = saved_text(tab).replace("Elena Petrova", "Elena Orlova")
   tab.store(:unsent, "bank", newest, is_heard: is_heard)
   newest
 }
@@ -179,16 +178,16 @@ test "a tab that's out of date changes neither bank, even if it missed the other
     tab.click(if button == "Running median" { role(:checkbox, button) } else { copy button })
   }
 
-  expect tab.stored(:unsent, "bank") == newest and downloaded(tab) == own
+  expect saved_text(tab) == newest and downloaded(tab) == own
   expect says_out_of_date(tab)
 }
 
 test "a tab stays out of date if the other undoes its change, and its clock saves nothing" {
   set_time_limit(120s)
   tab = with_unsaved_change("/")
-  first = tab.stored(:unsent, "bank")
+  first = saved_text(tab)
   _ = save_elsewhere(tab)
   tab.store(:unsent, "bank", first)
   wait(26h)
-  expect says_out_of_date(tab) and tab.stored(:unsent, "bank") == first
+  expect says_out_of_date(tab) and saved_text(tab) == first
 }

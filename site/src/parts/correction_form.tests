@@ -1,6 +1,7 @@
 import test_tabs { BrowserTab, css, open_tab, role }
-import ./helpers {
-  add_question, asked, corrections, not_asked, not_picked, offer_for_yuki, start_correcting,
+import ../page_helpers {
+  add_question, asked, corrections, not_asked, not_picked, offer_for_yuki, saved_text,
+  start_correcting,
 }
 
 with test_tabs
@@ -68,7 +69,7 @@ test "an added question may be retired, in another band, untrained and over the 
 
 test "a correction has to leave something asked, and change more than its note" {
   tab = open_tab("/")
-  saved = tab.stored(:unsent, "bank")
+  saved = saved_text(tab)
   start_correcting(tab, 2)
   tab.type("Note", "Just a note")
   tab.click("Save")
@@ -76,7 +77,7 @@ test "a correction has to leave something asked, and change more than its note" 
   for title in ["LRU cache", "Total downtime"] { tab.click(role(:checkbox, title)) }
   tab.click("Save")
   expect tab.has_text(role(:alert), "At least one question must have been asked.")
-  expect tab.stored(:unsent, "bank") == saved
+  expect saved_text(tab) == saved
 }
 
 test "a question that wasn't asked counts nowhere, and keeps its wording" {
@@ -144,22 +145,22 @@ test "a correction isn't saved over another tab's change to that session" {
     other.click("None were asked")
   }
 
-  saved = other.stored(:unsent, "bank")
+  saved = saved_text(other)
   tab.click("Save")
   expect tab.has_text(role(:alert), "changed in another tab")
-  expect tab.stored(:unsent, "bank") == saved
+  expect saved_text(tab) == saved
 }
 
 test "a title that's typed but not picked stops a correction, which keeps its entries" {
   tab = open_tab("/")
-  saved = tab.stored(:unsent, "bank")
+  saved = saved_text(tab)
   start_correcting(tab, 5)
   tab.click(role(:checkbox, "Running median"))
   tab.type(css("#asked"), "Diff two files")
   tab.press("tab")
   tab.type("Note", "Swapped on the day")
   tab.click("Save")
-  expect tab.stored(:unsent, "bank") == saved
+  expect saved_text(tab) == saved
   expect tab.texts(role(:alert)) == [not_picked("Diff two files")]
   expect tab.value("Note") == "Swapped on the day" and tab.value(css("#asked")) == "Diff two files"
   expect not tab.is_checked(role(:checkbox, "Running median"))

@@ -1,5 +1,5 @@
 import test_tabs { BrowserTab, css, open_tab, role }
-import ./helpers { add_question }
+import ../page_helpers { add_question, saved_text }
 
 with test_tabs
 
@@ -38,9 +38,9 @@ test "no form saves over an edit that it didn't show, and each saves once it's o
   tab = start_editing(editor, editor.second)
   other = start_editing(editor, editor.first)
   other.click("Save")
-  saved = other.stored(:unsent, "bank")
+  saved = saved_text(other)
   tab.click("Save")
-  expect tab.stored(:unsent, "bank") == saved
+  expect saved_text(tab) == saved
   expect tab.has_text(role(:alert), "changed in another tab")
 
   tab.click("Cancel")
@@ -48,7 +48,7 @@ test "no form saves over an edit that it didn't show, and each saves once it's o
   expect tab.value(editor.field) == editor.first
   tab.type(editor.field, editor.second)
   tab.click("Save")
-  expect tab.stored(:unsent, "bank") != saved
+  expect saved_text(tab) != saved
 }
 
 test "a session can be rescheduled after another tab has changed its questions, and keeps those" {
@@ -96,14 +96,14 @@ test "whatever is typed in a form's field is saved with it, or else nothing is a
   set_time_limit(120s)
   (form, text) = (each(Form.all), "stray@example.com")
   untouched = fill_in(form, "untouched")
-  saved = untouched.stored(:unsent, "bank")
+  saved = saved_text(untouched)
   labels = untouched.texts(
     css(
       "dialog label:is([for], :has(textarea, input:not([type=checkbox], [type=date], [type=time])))"
     )
   )
   untouched.click(css("dialog footer .primary"))
-  expect untouched.stored(:unsent, "bank") != saved and not labels.is_empty()
+  expect saved_text(untouched) != saved and not labels.is_empty()
 
   for label in labels {
     tab = fill_in(form, label)
@@ -111,7 +111,7 @@ test "whatever is typed in a form's field is saved with it, or else nothing is a
     tab.type(field, text)
     tab.click(css("dialog h2"))
     tab.click(css("dialog footer .primary"))
-    after = tab.stored(:unsent, "bank") else panic("nothing was saved")
+    after = saved_text(tab)
     expect after.contains(text) or (after == saved and tab.value(field) == text)
     tab.close()
   }

@@ -1,6 +1,5 @@
-import json
 import test_tabs { BrowserTab, css, open_tab, role }
-import ../rules/bank { Bank }
+import ../page_helpers { saved_bank, saved_text }
 
 with test_tabs
 
@@ -18,10 +17,7 @@ fn shown(tab: BrowserTab) -> List<Text> { tab.texts(css(".look-alikes :is(b, sma
 
 fn answer(tab: BrowserTab, button: Str) { tab.click(css(".look-alikes button", text: button)) }
 
-fn count_candidates(tab: BrowserTab) -> Int {
-  saved = tab.stored(:unsent, "bank") else panic("nothing was saved")
-  json.decode<Bank>(saved).directory.candidates.size
-}
+fn count_candidates(tab: BrowserTab) -> Int { saved_bank(tab).directory.candidates.size }
 
 const amara: List<Text> = ["Amara Okafor", "okafor@example.com · 2 sessions held"]
 
@@ -99,7 +95,7 @@ test "Escape closes the question, and leaves the form that asked it" {
 
 test "a look-alike that another tab has just added is shown before anyone else is added" {
   tab = add_candidate("Amara Okafor", "amara@new.example")
-  saved = tab.stored(:unsent, "bank") else panic("nothing was saved")
+  saved = saved_text(tab)
   with_another =
     saved.replace(`"Noah Fischer","email":"fischer@example.com"`, `"Okafor, Amara","email":""`)
   tab.store(:unsent, "bank", with_another, is_heard: false)

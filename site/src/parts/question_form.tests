@@ -1,5 +1,5 @@
 import test_tabs { BrowserTab, css, open_tab, role, wait }
-import ./helpers { not_picked, rename_family }
+import ../page_helpers { not_picked, rename_family, saved_text }
 
 with test_tabs
 
@@ -91,7 +91,7 @@ test "Escape asks before it throws away a half-written question" {
 
 test "a variant stays with its source, even if an earlier family has the same name" {
   tab = open_tab("/questions/3")
-  saved = tab.stored(:unsent, "bank") else panic("nothing was saved")
+  saved = saved_text(tab)
   tab.store(:unsent, "bank", saved.replace(`"Pair sums"`, `"Matching pairs"`))
   variants = tab.texts(css(".variants div"))
   tab.click("Add a variant")
@@ -191,14 +191,14 @@ test "an emptied family stays gone after a reload and a restore, and its name is
   move_to(tab, " deadlocks ")
   expect yuki.is_visible("26 unseen families") and families_offered("skew").is_empty()
 
-  saved = tab.stored(:unsent, "bank")
+  saved = saved_text(tab)
   tab.reload()
   tab.visit("/backup")
   tab.click("Download a backup")
   tab.add_file("backup.json", "application/json", tab.downloads()[0].body)
   tab.drop_files(css(".drop-zone"), ["backup.json"])
   tab.click("Replace it")
-  expect tab.is_visible("The bank was replaced.") and tab.stored(:unsent, "bank") == saved
+  expect tab.is_visible("The bank was replaced.") and saved_text(tab) == saved
   yuki.reload()
   expect yuki.is_visible("26 unseen families") and families_offered("skew").is_empty()
 
@@ -221,19 +221,19 @@ test "an emptied family stays gone after a reload and a restore, and its name is
 test "a move and a rewording are refused, saved and undone together" {
   set_time_limit(120s)
   tab = open_tab(first_bad_build)
-  saved = tab.stored(:unsent, "bank")
+  saved = saved_text(tab)
   tab.click("Edit")
   tab.type("Wording", "Find the build.")
   tab.type(family_field, each("", "  "))
   tab.press_in("Title", "enter")
   expect tab.is_visible("Choose a family, or name a new one.")
-  expect tab.stored(:unsent, "bank") == saved
+  expect saved_text(tab) == saved
   tab.type(family_field, "Bisecting")
   tab.click("Save")
   expect family_shown(tab) == ["Family: Bisecting", "First bad build"]
   expect tab.count(css(".rewordings > div")) == 1
   tab.click("Undo")
-  expect tab.stored(:unsent, "bank") == saved
+  expect saved_text(tab) == saved
 
   move_to(tab, "BINARY SEARCH")
   expect family_shown(tab) == ["Family: Binary search", "First bad build", "Log line at a time"]
@@ -281,11 +281,10 @@ test "an edit isn't saved if another tab has moved the question" {
   (tab, other) = (open_tab(autocomplete), open_tab(autocomplete))
   tab.click("Edit")
   move_to(other, "Tries")
-  saved = other.stored(:unsent, "bank")
+  saved = saved_text(other)
   tab.type("Title", "Suggestions")
   tab.click("Save")
-  expect tab.has_text(role(:alert), "changed in another tab")
-    and tab.stored(:unsent, "bank") == saved
+  expect tab.has_text(role(:alert), "changed in another tab") and saved_text(tab) == saved
 }
 
 test "a variant's family is locked, and follows its source if another tab moves that" {
@@ -316,12 +315,12 @@ test "a move that would spoil a booking names the question to swap, and then goe
   // Sofia has seen this, and is booked for a question of that family.
   tab = open_tab("/sessions/7")
   tab.click(role(:link, "The nightly restart"))
-  saved = tab.stored(:unsent, "bank")
+  saved = saved_text(tab)
   move_to(tab, "Dependency order")
   expect tab.texts(css("dialog [role=alert]")) == [
     "That would spoil Sofia Rossi's session on Mar 8, 2027, since they'd meet this family twice. Swap “Build order” there first.",
   ]
-  expect tab.stored(:unsent, "bank") == saved
+  expect saved_text(tab) == saved
 
   booking = open_tab("/sessions/13")
   booking.click("Swap Build order")
@@ -346,22 +345,22 @@ test "a correction that's open when one of its questions moves has to be opened 
   tab.click(role(:checkbox, "Total downtime"))
   other.click(role(:link, "LRU cache"))
   move_to(other, "Caches")
-  saved = other.stored(:unsent, "bank")
+  saved = saved_text(other)
   tab.click("Save")
   expect tab.has_text(role(:alert), "changed in another tab")
-  expect tab.stored(:unsent, "bank") == saved
+  expect saved_text(tab) == saved
 }
 
 test "a skill or an interviewer that's typed but not picked stops an edit, and spaces don't" {
   tab = open_tab("/sessions/8")
-  saved = tab.stored(:unsent, "bank")
+  saved = saved_text(tab)
   tab.click(role(:link, "API rate limiter"))
   tab.click("Edit")
   tab.type("Wording", "Limit it.")
   for (field, text) in [("Skills that it tests", "SQL"), ("Trained interviewers", "Theo Park")] {
     tab.type(field, text)
     tab.press_in("Title", "enter")
-    expect tab.stored(:unsent, "bank") == saved and tab.texts(role(:alert)) == [not_picked(text)]
+    expect saved_text(tab) == saved and tab.texts(role(:alert)) == [not_picked(text)]
     tab.type(field, "  ")
   }
 
@@ -412,7 +411,7 @@ test "a new question needs a family, and an emptied one's name starts another" {
 
 test "a variant whose source has gone unnoticed goes to the family whose name it shows" {
   tab = open_tab(autocomplete)
-  first = tab.stored(:unsent, "bank")
+  first = saved_text(tab)
   tab.click("Add a variant")
   tab.type("Title", "Suggestions")
   tab.click("Save")

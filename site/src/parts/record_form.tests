@@ -1,6 +1,7 @@
 import test_tabs { BrowserTab, css, open_tab, role }
-import ./helpers {
+import ../page_helpers {
   add_question, asked, asked_in, choose, chosen, not_picked, offer_for_yuki, offered_for,
+  saved_text,
 }
 
 with test_tabs
@@ -34,19 +35,19 @@ test "a record needs a known candidate and a past time" {
 }
 
 test "a record that spoils a booking is saved only from its preview" {
-  saved = open_tab("/").stored(:unsent, "bank")
+  saved = saved_text(open_tab("/"))
   tab = record_downtime("Omar Haddad", "2027-02-01")
-  expect tab.is_visible("Loses “Total downtime”") and tab.stored(:unsent, "bank") == saved
+  expect tab.is_visible("Loses “Total downtime”") and saved_text(tab) == saved
   tab.click("Save it all")
   expect tab.address() == "/sessions/14" and asked(tab) == ["Total downtime"]
   expect asked(open_tab("/sessions/11")) == ["Warehouse robot", "Price alerts"]
   tab.click("Undo")
-  expect tab.stored(:unsent, "bank") == saved
+  expect saved_text(tab) == saved
 }
 
 test "a preview closes if another tab gives its candidate's id to someone else" {
   tab = record_downtime("Omar Haddad", "2027-02-01")
-  saved = tab.stored(:unsent, "bank") else panic("nothing was saved")
+  saved = saved_text(tab)
   tab.store(:unsent, "bank", saved.replace("Omar Haddad", "Zoe Adams"))
   expect not tab.is_visible("Save it all") and tab.has_text(role(:alert), "Choose a candidate")
 }
@@ -132,7 +133,7 @@ test "a preview's buttons stay in sight while the rest scrolls, and so does a re
   expect is_within(tab, last_choice, bookings) and buttons.all(it => is_within(tab, it, preview))
 
   tab.scroll_by(bookings, 0.0, -2000.0)
-  saved = tab.stored(:unsent, "bank") else panic("nothing was saved")
+  saved = saved_text(tab)
   tab.store(:unsent, "bank", saved.replace("Warehouse robot", "Robot"), is_heard: false)
   tab.click("Save it all")
   expect tab.has_text(role(:alert), "nothing was saved") and is_within(tab, role(:alert), preview)
@@ -151,16 +152,16 @@ fn start_recording(candidate: Str) -> BrowserTab {
 
 test "Enter picks a title that matches, and records nothing while one doesn't" {
   tab = start_recording("Yuki Tanaka")
-  saved = tab.stored(:unsent, "bank")
+  saved = saved_text(tab)
   add_question(tab, "Autocomplete")
   tab.type(css("#asked"), "Prise alerts")
   tab.press("enter")
-  expect tab.stored(:unsent, "bank") == saved
+  expect saved_text(tab) == saved
   expect tab.texts(role(:alert)) == [not_picked("Prise alerts")]
 
   tab.type(css("#asked"), "Price alerts")
   tab.press("enter")
-  expect tab.stored(:unsent, "bank") == saved and tab.value(css("#asked")) == ""
+  expect saved_text(tab) == saved and tab.value(css("#asked")) == ""
   tab.click("Record it")
   expect asked(tab) == ["Autocomplete", "Price alerts"]
   expect offer_for_yuki(tab, "Medium", ["System design"]) == ["API rate limiter"]

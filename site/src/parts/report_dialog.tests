@@ -1,16 +1,11 @@
 import json
 import test_tabs { BrowserTab, css, open_tab, role, wait }
-import ../rules/bank { Bank }
-import ./helpers {
-  add_question, asked, asked_in, choose, chosen, corrections, not_asked, offered_for,
-  start_correcting,
+import ../page_helpers {
+  add_question, asked, asked_in, choose, chosen, corrections, not_asked, offered_for, saved_bank,
+  saved_text, start_correcting,
 }
 
 with test_tabs
-
-fn saved_text(tab: BrowserTab) -> Text {
-  tab.stored(:unsent, "bank") else panic("nothing was saved")
-}
 
 // Sofia turns out to have seen the family of a question in her booking, which is session 13.
 fn preview_for_sofia(frees_a_family: Bool = true) -> BrowserTab {
@@ -91,7 +86,7 @@ test "a start that the timer hasn't noticed is shown before anything is saved" {
 
 test "another tab's change to the replacements is shown before anything is saved" {
   tab = preview_for_sofia()
-  var bank = json.decode<Bank>(saved_text(tab))
+  var bank = saved_bank(tab)
   best = bank.schedule.sessions[6].questions.filter(it => it.title == "Producer and consumer")
   bank.set_training([best[0].id], bank.schedule.sessions[12].brief.interviewer, false)
   is_heard = each(true, false)

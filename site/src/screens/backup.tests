@@ -1,7 +1,8 @@
 import json
 import test_tabs { BrowserTab, css, open_tab, role, wait }
-import ../parts/helpers {
-  add_question, asked, corrections, not_asked, rename_family, start_correcting,
+import ../page_helpers {
+  add_question, asked, corrections, not_asked, rename_family, saved_bank, saved_text,
+  start_correcting,
 }
 
 with test_tabs
@@ -26,7 +27,7 @@ test "a backup brings back a bank that was erased" {
   tab.visit("/backup")
   drop_backup(tab, backup)
   tab.click("Replace it")
-  expect tab.count(css(".sessions li")) == 6 and tab.stored(:unsent, "bank") == backup
+  expect tab.count(css(".sessions li")) == 6 and saved_text(tab) == backup
 }
 
 test "a file that isn't a backup, or that books a family twice, is turned down" {
@@ -134,7 +135,7 @@ test "a half-written form still asks at Back while storage is full" {
 
 test "a bank that can't be read isn't backed up as an empty one" {
   tab = open_tab("/backup")
-  damaged = (tab.stored(:unsent, "bank") else "").replace(`"last_id":18`, `"last_id":10`)
+  damaged = saved_text(tab).replace(`"last_id":18`, `"last_id":10`)
   tab.store(:unsent, "bank", damaged)
   tab.reload()
   expect tab.is_disabled("Download a backup")
@@ -145,7 +146,7 @@ test "a bank that can't be read isn't backed up as an empty one" {
 test "a bank that can't be read can still be downloaded, whatever is saved after it" {
   set_time_limit(120s)
   tab = open_tab("/backup")
-  backup = tab.stored(:unsent, "bank") else panic("nothing was saved")
+  backup = saved_text(tab)
   expect not tab.is_visible("Download it as it is")
   damaged = each(Text("nonsense"), backup.first_bytes(5000))
   tab.store(:unsent, "bank", damaged)
@@ -167,7 +168,7 @@ test "a bank that can't be read can still be downloaded, whatever is saved after
 
 test "a tab that still shows the bank from before it was damaged can back that up" {
   tab = open_tab("/backup")
-  backup = tab.stored(:unsent, "bank")
+  backup = saved_text(tab)
   tab.store(:unsent, "bank", "nonsense")
   expect download_backup(tab) == backup
 }
@@ -175,9 +176,7 @@ test "a tab that still shows the bank from before it was damaged can back that u
 // Returns what the question says about sessions, and then each one that it lists.
 fn losses(tab: BrowserTab) -> List<Text> { tab.texts(css(".losses :is(p, li)")) }
 
-fn count_sessions(text: Str?) -> Int {
-  json.decode<Bank>(text else panic("nothing was saved")).schedule.sessions.size
-}
+fn count_sessions(text: Str) -> Int { json.decode<Bank>(text).schedule.sessions.size }
 
 const no_loss = "No held or booked session would be lost."
 const one_loss = "1 session would be lost, and its questions may be offered again."
@@ -199,10 +198,10 @@ test "restoring says which session would be lost, and offers a copy that has it"
   drop_backup(tab, backup)
   expect losses(tab) == [one_loss, "Yuki Tanaka, Feb 1, 2027, 9:30 AM"]
   tab.click("Download this bank first")
-  expect count_sessions(tab.downloads().last()?.text()) == 14
+  expect count_sessions(tab.downloads()[1].text()) == 14
   (button, count) = each(("Cancel", 14), ("Replace it", 13))
   tab.click(button)
-  expect count_sessions(tab.stored(:unsent, "bank")) == count and losses(tab).is_empty()
+  expect count_sessions(saved_text(tab)) == count and losses(tab).is_empty()
 }
 
 test "a backup from before a correction would lose it, and one from after brings it back" {
@@ -240,7 +239,7 @@ test "a restore question that's declined or left restores nothing, and can be as
   set_time_limit(120s)
   tab = open_tab("/")
   tab.click(role(:link, "Backup"))
-  saved = tab.stored(:unsent, "bank")
+  saved = saved_text(tab)
   drop_backup(tab, json.encode(Bank()))
   expect tab.is_visible("Replace it")
   match each("Cancel", "Escape", "Back") {
@@ -250,10 +249,10 @@ test "a restore question that's declined or left restores nothing, and can be as
   }
 
   tab.click(role(:link, "Backup"))
-  expect not tab.is_visible("Replace it") and tab.stored(:unsent, "bank") == saved
+  expect not tab.is_visible("Replace it") and saved_text(tab) == saved
   drop_backup(tab, json.encode(Bank()))
   tab.click("Replace it")
-  expect tab.stored(:unsent, "bank") == json.encode(Bank())
+  expect saved_text(tab) == json.encode(Bank())
 }
 
 test "a booking that has started since the backup isn't said to be lost" {
@@ -261,7 +260,7 @@ test "a booking that has started since the backup isn't said to be lost" {
   tab = open_tab("/backup")
   backup = download_backup(tab)
   wait(35h)
-  saved = json.decode<Bank>(tab.stored(:unsent, "bank") else panic("nothing was saved"))
+  saved = saved_bank(tab)
   expect saved.schedule.sessions[7].status == :held
   drop_backup(tab, backup)
   expect losses(tab) == [no_loss] and not tab.is_visible("Download this bank first")
@@ -326,10 +325,10 @@ test "a session that another tab saves while the question is open isn't lost una
   is_heard = each(true, false)
   tab.store(:unsent, "bank", newer, is_heard: is_heard)
   if not is_heard { tab.click("Replace it") }
-  expect tab.stored(:unsent, "bank") == newer
+  expect saved_text(tab) == newer
   expect losses(tab) == [one_loss, "Amara Okafor, Jan 9, 2027, 10:00 AM"]
   tab.click("Replace it")
-  expect tab.stored(:unsent, "bank") == backup
+  expect saved_text(tab) == backup
 }
 
 test "a backup takes the place of a bank that can't be read, and Undo takes back a restore" {
@@ -341,12 +340,12 @@ test "a backup takes the place of a bank that can't be read, and Undo takes back
   for backup in [copy example, json.encode(Bank())] {
     drop_backup(tab, backup)
     tab.click("Replace it")
-    expect tab.stored(:unsent, "bank") == backup
+    expect saved_text(tab) == backup
     tab.click(role(:link, "Backup"))
   }
 
   tab.click("Undo")
-  expect tab.stored(:unsent, "bank") == example
+  expect saved_text(tab) == example
 }
 
 test "a restore that can't be saved says so, and shows the backup" {
@@ -372,7 +371,7 @@ test "a backup with the largest last_id, a skill twice or an unknown skill is tu
   (middle, some(end)) = rest.cut_text(was) else panic("no {was}")
   drop_backup(tab, "{start}{after}{middle}{edited}{end}")
   expect tab.is_visible("That file isn't a backup, or it breaks the bank's rules.")
-  expect not tab.is_visible("Replace it") and tab.stored(:unsent, "bank") == backup
+  expect not tab.is_visible("Replace it") and saved_text(tab) == backup
 }
 
 test "a bank that was saved from a damaged backup still opens, and adding to it doesn't crash" {
@@ -390,7 +389,7 @@ test "a bank that was saved from a damaged backup still opens, and adding to it 
   tab.visit("/sessions/new")
   tab.type("Candidate", "Zoe Adams")
   tab.click("Add “Zoe Adams” as a new candidate")
-  expect tab.has_text(css(".toast"), "no ids left") and tab.stored(:unsent, "bank") == damaged
+  expect tab.has_text(css(".toast"), "no ids left") and saved_text(tab) == damaged
 }
 
 fn with_unreadable_bank() -> BrowserTab {
@@ -419,7 +418,7 @@ test "an unreadable bank that was set aside can be discarded, after asking" {
   set_time_limit(120s)
   tab = with_unreadable_bank()
   load_example(tab)
-  example = tab.stored(:unsent, "bank")
+  example = saved_text(tab)
   tab.click("Discard it")
   tab.click("Cancel")
   expect holds(tab, "nonsense") and tab.is_visible("Rescue a bank")
@@ -427,7 +426,7 @@ test "an unreadable bank that was set aside can be discarded, after asking" {
   expect not tab.is_visible("Rescue a bank")
   tab.reload()
   expect not holds(tab, "nonsense") and not tab.is_visible("Rescue a bank")
-  expect tab.stored(:unsent, "bank") == example
+  expect saved_text(tab) == example
 }
 
 // What may have happened since the saved bank became unreadable, and the sessions that then show.
@@ -473,10 +472,10 @@ test "discarding removes nothing that staff weren't asked about" {
   (tab, other) = (with_unreadable_bank(), open_tab("/backup"))
   tab.click("Discard it")
   load_example(other)
-  example = other.stored(:unsent, "bank")
+  example = saved_text(other)
   other.store(:unsent, "bank.unread", "other nonsense")
   tab.click("Discard")
-  expect tab.stored(:unsent, "bank") == example and holds(tab, "other nonsense")
+  expect saved_text(tab) == example and holds(tab, "other nonsense")
   discard(tab)
   expect not holds(tab, "other nonsense") and not other.is_visible("Rescue a bank")
 }
@@ -492,7 +491,7 @@ test "discarding a large unreadable bank makes room for its mended copy" {
   tab.click(role(:link, "Backup"))
   expect tab.has_text(css("main"), "couldn't save")
   discard(tab)
-  expect tab.stored(:unsent, "bank") == mended and tab.stored(:unsent, "bank.unread") is none
+  expect saved_text(tab) == mended and tab.stored(:unsent, "bank.unread") is none
   expect tab.count(css("main > .alert")) == 0
 }
 
@@ -527,17 +526,17 @@ test "whichever bank is said to have been saved over an unreadable one, is saved
   }
 
   tab.click("Replace it")
-  expect tab.is_visible("The bank was replaced.") and tab.stored(:unsent, "bank") == wanted
+  expect tab.is_visible("The bank was replaced.") and saved_text(tab) == wanted
   expect tab.count(css("main > .alert")) == 0 and tab.stored(:unsent, "bank.unread") == "garbage"
 }
 
 test "a form that's saved as it was also takes the place of an unreadable bank" {
   tab = open_tab("/candidates/12")
-  shown = tab.stored(:unsent, "bank")
+  shown = saved_text(tab)
   tab.store(:unsent, "bank", "garbage", is_heard: each(true, false))
   tab.click("Edit")
   tab.click("Save")
-  expect tab.is_visible("Luis Herrera was saved.") and tab.stored(:unsent, "bank") == shown
+  expect tab.is_visible("Luis Herrera was saved.") and saved_text(tab) == shown
   expect tab.stored(:unsent, "bank.unread") == "garbage"
 }
 
@@ -547,7 +546,7 @@ test "an empty bank that there's no room for isn't said to have replaced an unre
   tab.click("Start an empty bank")
   tab.click("Replace it")
   expect tab.attribute(css(".toast"), "data-kind") == "error"
-  expect tab.stored(:unsent, "bank") == "nonsense"
+  expect saved_text(tab) == "nonsense"
 }
 
 // Returns what the question says besides the lost sessions.
@@ -591,7 +590,7 @@ test "restoring says which held session would have its wording changed" {
   expect taken_back(tab) == [one_reworded, "Noah Fischer, Mar 2, 2027, 2:00 PM"]
   expect losses(tab) == [no_loss]
   tab.click("Download this bank first")
-  expect tab.downloads().last()?.text() == tab.stored(:unsent, "bank")
+  expect tab.downloads().last()?.text() == saved_text(tab)
   (button, wording) = each(("Cancel", "Find the shelf."), ("Replace it", "A robot moves"))
   tab.click(button)
   tab.visit("/sessions/9")
@@ -604,9 +603,9 @@ test "restoring says which retirements and moves it would take back, even anothe
   backup = download_backup(tab)
   retire(tab, diff_files)
   edit_question(tab, transfers, "Family of variants", "Exactly once")
-  first = tab.stored(:unsent, "bank")
+  first = saved_text(tab)
   retire(tab, autocomplete)
-  newer = tab.stored(:unsent, "bank")
+  newer = saved_text(tab)
   tab.store(:unsent, "bank", first)
 
   tab.visit("/backup")
@@ -618,11 +617,11 @@ test "restoring says which retirements and moves it would take back, even anothe
   is_heard = each(true, false)
   tab.store(:unsent, "bank", newer, is_heard: is_heard)
   if not is_heard { tab.click("Replace it") }
-  expect tab.stored(:unsent, "bank") == newer
+  expect saved_text(tab) == newer
   expect taken_back(tab)
     == ["2 retired questions would come back into use.", "Autocomplete", "Diff two files"] + move
   tab.click("Replace it")
-  expect tab.stored(:unsent, "bank") == backup
+  expect saved_text(tab) == backup
 }
 
 test "questions that share a title aren't taken for each other" {
@@ -647,7 +646,7 @@ test "each list is counted in full and cut at ten, and the buttons stay in sight
   tab = open_tab("/backup")
   backup = download_backup(tab)
   wait(8 * 24h)
-  newer = (tab.stored(:unsent, "bank") else panic("nothing was saved"))
+  newer = saved_text(tab)
     .replace(`"wording":"`, `"wording":"Now: `)
     .replace(
       `"earlier":[]}`,

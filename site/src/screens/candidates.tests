@@ -1,4 +1,5 @@
 import test_tabs { css, open_tab, role }
+import ../page_helpers { saved_text }
 
 with test_tabs
 
@@ -47,7 +48,7 @@ test "a candidate is added once, and can be renamed and removed" {
 
 test "a saved bank that has an empty family opens, and doesn't show it" {
   tab = open_tab("/candidates/12")
-  saved = tab.stored(:unsent, "bank") else panic("nothing was saved")
+  saved = saved_text(tab)
   edited = saved.replace(`"families":[[`, `"families":[[30,"Empty"],[`)
   tab.store(:unsent, "bank", edited)
   tab.reload()

@@ -1,6 +1,6 @@
 import json
 import test_tabs { BrowserTab, css, open_tab, role }
-import ../rules/bank { Bank }
+import ../page_helpers { saved_bank, saved_text }
 import ../rules/catalog { Retirement }
 import ../rules/helpers { bank_of, graphs, ines, jon, march, variant }
 
@@ -76,7 +76,7 @@ test "no list to pick from has two options that read the same" {
   set_time_limit(120s)
   picker = each(Picker.all)
   tab = open_tab(picker.address)
-  saved = tab.stored(:unsent, "bank") else panic("nothing was saved")
+  saved = saved_text(tab)
   tab.store(
     :unsent,
     "bank",
@@ -124,7 +124,7 @@ test "a family's tick covers the variants in use, and its untick covers them all
     tab.click(role(:checkbox, "Family 1"))
     expected[0] = is_ticking
     if not is_ticking or not is_retired { expected[1] = is_ticking }
-    saved = json.decode<Bank>(tab.stored(:unsent, "bank") else panic("nothing was saved"))
+    saved = saved_bank(tab)
     entries = saved.catalog.entries.values()
     expect entries.map(entry => entry.trained.has(jon)) == expected
     expect entries.all(entry => entry.trained.has(ines))

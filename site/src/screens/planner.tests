@@ -1,5 +1,6 @@
 import json
 import test_tabs { BrowserTab, css, open_tab, role }
+import ../page_helpers { saved_text }
 import ../rules/helpers { bank_of, graphs, sql, variant }
 
 with test_tabs
@@ -111,7 +112,7 @@ test "a returning candidate is known by a name that's pasted with unseen charact
 
 test "the id of a candidate who went with a restored backup doesn't book the next one" {
   other = plan("", [])
-  backup = other.stored(:unsent, "bank") else panic("nothing was saved")
+  backup = saved_text(other)
   tab = plan("", ["SQL"])
   tab.type("Candidate", "Zoe Adams")
   tab.click("Add “Zoe Adams” as a new candidate")
@@ -128,7 +129,7 @@ test "whatever bank comes in, the planner books the person it names or nobody" {
   tab = open_tab("/sessions/new?returning={a}")
   tab.click(role(:checkbox, "Debugging"))
   name = tab.value("Candidate")
-  saved = tab.stored(:unsent, "bank") else panic("nothing was saved")
+  saved = saved_text(tab)
   swaps = [(a, 0), (b, a), (0, b)]
   var swapped = saved
   for (from, to) in swaps {

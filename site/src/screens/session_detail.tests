@@ -1,4 +1,5 @@
 import test_tabs { css, open_tab, wait }
+import ../page_helpers { saved_text }
 
 with test_tabs
 
@@ -78,7 +79,7 @@ test "Undo doesn't erase another tab's work" {
 
 test "a change can't reach a session that started before the page's timer noticed" {
   tab = open_tab("/sessions/8")
-  saved = tab.stored(:unsent, "bank") else panic("nothing was saved")
+  saved = saved_text(tab)
   tab.store(:unsent, "bank", saved.replace("2027-03-02T10:00:00", "2027-03-01T09:00:30"))
   wait(40s)
   tab.click("Remove Balance after each payment")

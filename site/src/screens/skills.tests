@@ -1,6 +1,6 @@
 import json
 import test_tabs { css, open_tab }
-import ../rules/bank { Bank }
+import ../page_helpers { saved_bank }
 import ../rules/helpers { ada, bank_of, brief_for, graphs, march, variant }
 
 with test_tabs
@@ -32,6 +32,6 @@ test "removing a skill leaves a bank's only booking as it was" {
   tab.store(:unsent, "bank", json.encode(bank))
   tab.click("Remove Design")
   expect tab.is_visible("Edit SQL") and not tab.is_visible("Edit Design")
-  saved = json.decode<Bank>(tab.stored(:unsent, "bank") else panic("nothing was saved"))
+  saved = saved_bank(tab)
   expect saved.schedule == bank.schedule
 }

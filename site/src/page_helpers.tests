@@ -1,4 +1,13 @@
+// Steps and readings that the page tests share.
+import json
 import test_tabs { BrowserTab, css, role }
+import ./rules/bank { Bank }
+
+pub fn saved_text(tab: BrowserTab) -> Text {
+  tab.stored(:unsent, "bank") else panic("nothing was saved")
+}
+
+pub fn saved_bank(tab: BrowserTab) -> Bank { json.decode<Bank>(saved_text(tab)) }
 
 pub fn start_correcting(tab: BrowserTab, session: Int) {
   tab.visit("/sessions/{session}")
