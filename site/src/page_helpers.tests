@@ -1,13 +1,60 @@
 // Steps and readings that the page tests share.
 import json
-import test_tabs { BrowserTab, css, role }
+import test_tabs { BrowserTab, css, open_tab, role }
 import ./rules/bank { Bank }
+
+// The ids of some of the example's questions, which are numbered in the order of families.json.
+pub const first_bad_build = 5
+pub const robot = 24
+pub const autocomplete = 25
+pub const phone_call = 26
+pub const diff_two_files = 41
+pub const frozen_transfers = 47
+pub const double_booked = 50
+
+pub fn open_question(id: Int) -> BrowserTab { open_tab("/questions/{id}") }
 
 pub fn saved_text(tab: BrowserTab) -> Text {
   tab.stored(:unsent, "bank") else panic("nothing was saved")
 }
 
 pub fn saved_bank(tab: BrowserTab) -> Bank { json.decode<Bank>(saved_text(tab)) }
+
+// Presses a button that downloads a file, and returns that file's text.
+pub fn download_by(tab: BrowserTab, button: Str) -> Text {
+  earlier = tab.downloads().size
+  tab.click(button)
+  tab.downloads()[earlier].text()
+}
+
+// These two are for the Backup screen.
+pub fn download_backup(tab: BrowserTab) -> Text { download_by(tab, "Download a backup") }
+
+pub fn drop_backup(tab: BrowserTab, text: Str) {
+  tab.add_file("backup.json", "application/json", text.bytes)
+  tab.drop_files(css(".drop-zone"), ["backup.json"])
+}
+
+pub fn start_recording() -> BrowserTab {
+  tab = open_tab("/sessions")
+  tab.click("Record a past session")
+  tab
+}
+
+// Enters a session that Theo led. With no candidate, that field is left as it is.
+pub fn fill_in_record(
+  tab: BrowserTab,
+  candidate: Str?,
+  titles: [Str],
+  day: Str = "2027-02-20",
+  time: Str = "09:30",
+) {
+  if candidate is some(name) { tab.type(css("#candidate"), name) }
+  tab.type(css("dialog select"), "Theo Park")
+  tab.type("Date", day)
+  tab.type("Time", time)
+  for title in titles { add_question(tab, title) }
+}
 
 pub fn start_correcting(tab: BrowserTab, session: Int) {
   tab.visit("/sessions/{session}")

@@ -1,5 +1,7 @@
 import test_tabs { BrowserTab, css, open_tab, role, wait }
-import ./page_helpers { add_question, asked, offer_for_yuki, saved_text }
+import ./page_helpers {
+  add_question, asked, download_backup, drop_backup, offer_for_yuki, saved_text,
+}
 
 with test_tabs
 
@@ -54,8 +56,7 @@ test "a tab that couldn't save is out of date once another has, until it's reloa
   tab.type("Candidate", "Zoe Adams")
   tab.click("Add “Zoe Adams” as a new candidate")
   tab.click(role(:link, "Backup"))
-  tab.click("Download a backup")
-  backup = tab.downloads()[0].text()
+  backup = download_backup(tab)
   expect backup.contains(new_wording) and not backup.contains("Zoe Adams")
   expect saved_text(tab) == newest
 
@@ -156,29 +157,24 @@ table Writing | address: Str  | clicks: [Str] {
   undo        | "/sessions"   | ["Undo"]
 }
 
-fn downloaded(tab: BrowserTab) -> Text? {
+fn own_bank(tab: BrowserTab) -> Text {
   tab.click(role(:link, "Backup"))
-  tab.click("Download a backup")
-  tab.downloads().last()?.text()
+  download_backup(tab)
 }
 
 test "a tab that's out of date changes neither bank, even if it missed the other's save" {
   set_time_limit(120s)
   writing = each(Writing.all)
   tab = with_unsaved_change(writing.address)
-  own = downloaded(tab)
+  own = own_bank(tab)
   if writing.address != "/backup" { tab.back() }
   newest = save_elsewhere(tab, is_heard: false)
-  if writing == :restore {
-    tab.add_file("backup.json", "application/json", newest.bytes)
-    tab.drop_files(css(".drop-zone"), ["backup.json"])
-  }
-
+  if writing == :restore { drop_backup(tab, newest) }
   for button in writing.clicks {
     tab.click(if button == "Running median" { role(:checkbox, button) } else { copy button })
   }
 
-  expect saved_text(tab) == newest and downloaded(tab) == own
+  expect saved_text(tab) == newest and own_bank(tab) == own
   expect says_out_of_date(tab)
 }
 

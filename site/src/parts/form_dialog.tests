@@ -1,5 +1,5 @@
 import test_tabs { BrowserTab, css, open_tab, role }
-import ../page_helpers { add_question, saved_text }
+import ../page_helpers { fill_in_record, saved_text }
 
 with test_tabs
 
@@ -79,13 +79,7 @@ fn fill_in(form: Form, browser: Str) -> BrowserTab {
     :question => tab.type("Title", "Something else")
     :session => tab.type("Minutes", "70")
     :correction => tab.click(role(:checkbox, "Running median"))
-    :record => {
-      tab.type(css("#candidate"), "Yuki Tanaka")
-      tab.type(css("dialog select"), "Theo Park")
-      tab.type("Date", "2027-02-20")
-      tab.type("Time", "09:30")
-      add_question(tab, "Autocomplete")
-    }
+    :record => fill_in_record(tab, "Yuki Tanaka", ["Autocomplete"])
   }
 
   tab

@@ -1,5 +1,5 @@
 import test_tabs { BrowserTab, css, open_tab, role }
-import ../page_helpers { saved_bank, saved_text }
+import ../page_helpers { fill_in_record, saved_bank, saved_text, start_recording }
 
 with test_tabs
 
@@ -58,8 +58,7 @@ test "a returning candidate who's chosen in the planner isn't offered what she h
 
 test "a name that differs by an accent is asked about while a past session is recorded" {
   set_time_limit(120s)
-  tab = open_tab("/sessions")
-  tab.click("Record a past session")
+  tab = start_recording()
   tab.type(css("#candidate"), "Sofía Rossi")
   tab.click("Add “Sofía Rossi” as a new candidate")
   expect shown(tab) == ["Sofia Rossi", "rossi@example.com · 1 session held"]
@@ -70,11 +69,7 @@ test "a name that differs by an accent is asked about while a past session is re
   )
   answer(tab, button)
   expect count_candidates(tab) == count and tab.value(css("#candidate")) == name
-  tab.type(css("dialog select"), "Theo Park")
-  tab.type("Date", "2027-02-01")
-  tab.type("Time", "09:30")
-  tab.type("Questions that were asked", "brackets")
-  tab.click(role(:option, "Balanced brackets"))
+  fill_in_record(tab, none, ["Balanced brackets"], day: "2027-02-01")
   tab.press_in("Time", "enter")
   if button == "Cancel" {
     expect tab.has_text(role(:alert), "Choose a candidate")
@@ -84,8 +79,7 @@ test "a name that differs by an accent is asked about while a past session is re
 }
 
 test "Escape closes the question, and leaves the form that asked it" {
-  tab = open_tab("/sessions")
-  tab.click("Record a past session")
+  tab = start_recording()
   tab.type(css("#candidate"), "Rossi Sofia")
   tab.click("Add “Rossi Sofia” as a new candidate")
   tab.press("escape")

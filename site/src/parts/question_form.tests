@@ -1,5 +1,8 @@
 import test_tabs { BrowserTab, css, open_tab, role, wait }
-import ../page_helpers { not_picked, rename_family, saved_text }
+import ../page_helpers {
+  autocomplete, diff_two_files, double_booked, download_backup, drop_backup, first_bad_build,
+  not_picked, open_question, phone_call, rename_family, saved_text,
+}
 
 with test_tabs
 
@@ -122,13 +125,6 @@ test "Escape asks first when only a chip has changed" {
 
 const family_field = "Family of variants"
 
-// The example bank numbers its questions in the order of families.json.
-const first_bad_build = "/questions/5"
-const autocomplete = "/questions/25"
-const phone_call = "/questions/26"
-const diff_two_files = "/questions/41"
-const double_booked = "/questions/50"
-
 fn move_to(tab: BrowserTab, family: Str) {
   tab.click("Edit")
   tab.type(family_field, family)
@@ -157,12 +153,12 @@ fn stock_of(skill: Str) -> Text {
 
 test "a question moves to a new family at the same address, and Undo takes that away" {
   set_time_limit(120s)
-  tab = open_tab(phone_call)
+  tab = open_question(phone_call)
   expect stock_of("Data structures") == "2 | 5 | 2"
   move_to(tab, "Longest prefix")
-  expect tab.address() == phone_call
+  expect tab.address() == "/questions/{phone_call}"
   expect family_shown(tab) == ["Family: Longest prefix", "Route a phone call"]
-  expect family_shown(open_tab(autocomplete)) == ["Family: Prefix lookup", "Autocomplete"]
+  expect family_shown(open_question(autocomplete)) == ["Family: Prefix lookup", "Autocomplete"]
   expect stock_of("Data structures") == "2 | 6 | 2"
   expect families_offered("prefix") == ["Longest prefix", "Prefix lookup"]
   tab.click("Undo")
@@ -172,7 +168,7 @@ test "a question moves to a new family at the same address, and Undo takes that 
 
 test "a question joins the family that it names, and nobody's training changes" {
   set_time_limit(120s)
-  tab = open_tab(double_booked)
+  tab = open_question(double_booked)
   expect stock_of("Concurrency") == "2 of 3 | 2 of 3 | 3"
   move_to(tab, " deadlocks ")
   expect family_shown(tab) == ["Family: Deadlocks", "Frozen transfers", "The double-booked seat"]
@@ -186,7 +182,7 @@ test "a question joins the family that it names, and nobody's training changes" 
 
 test "an emptied family stays gone after a reload and a restore, and its name is free" {
   set_time_limit(120s)
-  (tab, yuki) = (open_tab(double_booked), open_tab("/candidates/14"))
+  (tab, yuki) = (open_question(double_booked), open_tab("/candidates/14"))
   expect yuki.is_visible("27 unseen families") and families_offered("skew") == ["Write skew"]
   move_to(tab, " deadlocks ")
   expect yuki.is_visible("26 unseen families") and families_offered("skew").is_empty()
@@ -194,15 +190,13 @@ test "an emptied family stays gone after a reload and a restore, and its name is
   saved = saved_text(tab)
   tab.reload()
   tab.visit("/backup")
-  tab.click("Download a backup")
-  tab.add_file("backup.json", "application/json", tab.downloads()[0].body)
-  tab.drop_files(css(".drop-zone"), ["backup.json"])
+  drop_backup(tab, download_backup(tab))
   tab.click("Replace it")
   expect tab.is_visible("The bank was replaced.") and saved_text(tab) == saved
   yuki.reload()
   expect yuki.is_visible("26 unseen families") and families_offered("skew").is_empty()
 
-  tab.visit(autocomplete)
+  tab.visit("/questions/{autocomplete}")
   rename_family(tab, "Write skew")
   expect family_shown(tab) == ["Family: Write skew", "Autocomplete", "Route a phone call"]
   tab.visit("/questions")
@@ -220,7 +214,7 @@ test "an emptied family stays gone after a reload and a restore, and its name is
 
 test "a move and a rewording are refused, saved and undone together" {
   set_time_limit(120s)
-  tab = open_tab(first_bad_build)
+  tab = open_question(first_bad_build)
   saved = saved_text(tab)
   tab.click("Edit")
   tab.type("Wording", "Find the build.")
@@ -242,7 +236,7 @@ test "a move and a rewording are refused, saved and undone together" {
 
 test "a retired question stays retired as it moves, and takes its leak with it" {
   set_time_limit(120s)
-  tab = open_tab("{diff_two_files}/retire")
+  tab = open_tab("/questions/{diff_two_files}/retire")
   tab.click("Retire 1 question")
   planner = open_tab("/sessions/new?returning=11")
   planner.type("Interviewer", "Inés Duarte")
@@ -262,7 +256,7 @@ test "a retired question stays retired as it moves, and takes its leak with it" 
 
 test "a field that's left alone moves nothing, even if its name is now another family's" {
   set_time_limit(120s)
-  (tab, other) = (open_tab(autocomplete), open_tab(autocomplete))
+  (tab, other) = (open_question(autocomplete), open_question(autocomplete))
   tab.click("Edit")
   rename_family(other, "Tries")
   is_name_reused = each(false, true)
@@ -278,7 +272,7 @@ test "a field that's left alone moves nothing, even if its name is now another f
 }
 
 test "an edit isn't saved if another tab has moved the question" {
-  (tab, other) = (open_tab(autocomplete), open_tab(autocomplete))
+  (tab, other) = (open_question(autocomplete), open_question(autocomplete))
   tab.click("Edit")
   move_to(other, "Tries")
   saved = saved_text(other)
@@ -288,7 +282,7 @@ test "an edit isn't saved if another tab has moved the question" {
 }
 
 test "a variant's family is locked, and follows its source if another tab moves that" {
-  (tab, other) = (open_tab(double_booked), open_tab(double_booked))
+  (tab, other) = (open_question(double_booked), open_question(double_booked))
   tab.click("Add a variant")
   expect tab.attribute(family_field, "readonly") is not none
   move_to(other, "Deadlocks")
@@ -330,7 +324,7 @@ test "a move that would spoil a booking names the question to swap, and then goe
 }
 
 test "Escape asks first when a family has only been picked from the list" {
-  tab = open_tab(autocomplete)
+  tab = open_question(autocomplete)
   move_to(tab, "Prefix")
   tab.click("Edit")
   tab.press_in(family_field, "down")
@@ -393,7 +387,7 @@ test "a variant of a retired question joins its family, and starts in use with n
 
 test "a new question needs a family, and an emptied one's name starts another" {
   set_time_limit(120s)
-  tab = open_tab(double_booked)
+  tab = open_question(double_booked)
   move_to(tab, "Deadlocks")
   tab.visit("/questions")
   tab.click("New question")
@@ -410,7 +404,7 @@ test "a new question needs a family, and an emptied one's name starts another" {
 }
 
 test "a variant whose source has gone unnoticed goes to the family whose name it shows" {
-  tab = open_tab(autocomplete)
+  tab = open_question(autocomplete)
   first = saved_text(tab)
   tab.click("Add a variant")
   tab.type("Title", "Suggestions")

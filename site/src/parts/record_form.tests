@@ -1,18 +1,14 @@
 import test_tabs { BrowserTab, css, open_tab, role }
 import ../page_helpers {
-  add_question, asked, asked_in, choose, chosen, not_picked, offer_for_yuki, offered_for,
-  saved_text,
+  add_question, asked, asked_in, choose, chosen, fill_in_record, not_picked, offer_for_yuki,
+  offered_for, saved_text, start_recording,
 }
 
 with test_tabs
 
 fn record_downtime(candidate: Str, day: Str) -> BrowserTab {
-  tab = open_tab("/sessions")
-  tab.click("Record a past session")
-  tab.type(css("#candidate"), candidate)
-  tab.type(css("dialog select"), "Theo Park")
-  tab.type("Date", day)
-  tab.type("Time", "09:30")
+  tab = start_recording()
+  fill_in_record(tab, candidate, [], day: day)
   tab.type("Questions that were asked", "downtime")
   tab.click(role(:option, "Total downtime"))
   tab.press_in("Time", "enter")
@@ -56,14 +52,9 @@ const earners = "Top earners by team"
 const midnight = "Fails only at midnight"
 
 fn preview_for_noah(time: Str = "09:30", window: (Int, Int)? = none) -> BrowserTab {
-  tab = open_tab("/sessions")
+  tab = start_recording()
   if window is some((width, height)) { tab.resize(width, height) }
-  tab.click("Record a past session")
-  tab.type(css("#candidate"), "Noah Fischer")
-  tab.type(css("dialog select"), "Theo Park")
-  tab.type("Date", "2027-02-20")
-  tab.type("Time", time)
-  for title in ["Latest reading per sensor", midnight] { add_question(tab, title) }
+  fill_in_record(tab, "Noah Fischer", ["Latest reading per sensor", midnight], time: time)
   tab.click("Record it")
   tab
 }
@@ -140,20 +131,10 @@ test "a preview's buttons stay in sight while the rest scrolls, and so does a re
   expect buttons.all(it => is_within(tab, it, preview)) and tab.bounding_box(preview) == frame
 }
 
-fn start_recording(candidate: Str) -> BrowserTab {
-  tab = open_tab("/sessions")
-  tab.click("Record a past session")
-  tab.type(css("#candidate"), candidate)
-  tab.type(css("dialog select"), "Theo Park")
-  tab.type("Date", "2027-02-20")
-  tab.type("Time", "09:30")
-  tab
-}
-
 test "Enter picks a title that matches, and records nothing while one doesn't" {
-  tab = start_recording("Yuki Tanaka")
+  tab = start_recording()
   saved = saved_text(tab)
-  add_question(tab, "Autocomplete")
+  fill_in_record(tab, "Yuki Tanaka", ["Autocomplete"])
   tab.type(css("#asked"), "Prise alerts")
   tab.press("enter")
   expect saved_text(tab) == saved
@@ -168,7 +149,8 @@ test "Enter picks a title that matches, and records nothing while one doesn't" {
 }
 
 test "an unpicked title is quoted in place of a preview, or of asking for a question" {
-  tab = start_recording("Omar Haddad")
+  tab = start_recording()
+  fill_in_record(tab, "Omar Haddad", [])
   if each(true, false) { add_question(tab, "Total downtime") }
   tab.type(css("#asked"), "Autocomplete")
   tab.press_in("Time", "enter")

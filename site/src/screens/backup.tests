@@ -1,21 +1,12 @@
 import json
 import test_tabs { BrowserTab, css, open_tab, role, wait }
 import ../page_helpers {
-  add_question, asked, corrections, not_asked, rename_family, saved_bank, saved_text,
-  start_correcting,
+  add_question, asked, autocomplete, corrections, diff_two_files, download_backup, download_by,
+  drop_backup, fill_in_record, frozen_transfers, not_asked, rename_family, robot, saved_bank,
+  saved_text, start_correcting,
 }
 
 with test_tabs
-
-fn download_backup(tab: BrowserTab) -> Text {
-  tab.click("Download a backup")
-  tab.downloads()[0].text()
-}
-
-fn drop_backup(tab: BrowserTab, text: Str) {
-  tab.add_file("backup.json", "application/json", text.bytes)
-  tab.drop_files(css(".drop-zone"), ["backup.json"])
-}
 
 test "a backup brings back a bank that was erased" {
   tab = open_tab("/backup")
@@ -103,7 +94,6 @@ test "a change that can't be saved isn't announced as saved, and a reload asks f
   expect tab.browser_messages().has("Leave site?") == is_full
 }
 
-// Replacing the bank and changing it are saved by different code.
 test "whenever storage is full, no toast tells of a success" {
   set_time_limit(120s)
   (address, button, answer) = each(
@@ -139,8 +129,7 @@ test "a bank that can't be read isn't backed up as an empty one" {
   tab.store(:unsent, "bank", damaged)
   tab.reload()
   expect tab.is_disabled("Download a backup")
-  tab.click("Download it as it is")
-  expect tab.downloads()[0].text() == damaged
+  expect download_by(tab, "Download it as it is") == damaged
 }
 
 test "a bank that can't be read can still be downloaded, whatever is saved after it" {
@@ -162,8 +151,7 @@ test "a bank that can't be read can still be downloaded, whatever is saved after
   }
 
   tab.visit("/backup")
-  tab.click("Download it as it is")
-  expect tab.downloads()[0].text() == damaged
+  expect download_by(tab, "Download it as it is") == damaged
 }
 
 test "a tab that still shows the bank from before it was damaged can back that up" {
@@ -187,18 +175,12 @@ test "restoring says which session would be lost, and offers a copy that has it"
   backup = download_backup(tab)
   tab.visit("/sessions")
   tab.click("Record a past session")
-  tab.type(css("#candidate"), "Yuki Tanaka")
-  tab.type(css("dialog select"), "Theo Park")
-  tab.type("Date", "2027-02-01")
-  tab.type("Time", "09:30")
-  tab.type("Questions that were asked", "Build order")
-  tab.click(role(:option, "Build order"))
+  fill_in_record(tab, "Yuki Tanaka", ["Build order"], day: "2027-02-01")
   tab.press_in("Time", "enter")
   tab.visit("/backup")
   drop_backup(tab, backup)
   expect losses(tab) == [one_loss, "Yuki Tanaka, Feb 1, 2027, 9:30 AM"]
-  tab.click("Download this bank first")
-  expect count_sessions(tab.downloads()[1].text()) == 14
+  expect count_sessions(download_by(tab, "Download this bank first")) == 14
   (button, count) = each(("Cancel", 14), ("Replace it", 13))
   tab.click(button)
   expect count_sessions(saved_text(tab)) == count and losses(tab).is_empty()
@@ -215,8 +197,7 @@ test "a backup from before a correction would lose it, and one from after brings
   tab.click("Save")
   listed = corrections(tab)
   tab.visit("/backup")
-  tab.click("Download a backup")
-  second = tab.downloads().last()?.text() else panic("nothing was downloaded")
+  second = download_backup(tab)
 
   // Without these fields, a backup is as the last release wrote it.
   older = first.replace(`,"not_asked":[],"corrections":[]`, "")
@@ -507,8 +488,7 @@ test "an empty bank takes the place of one that can't be read, which can still b
   tab.visit("/backup")
   expect tab.count(css("main > .alert")) == 0
   expect tab.has_text(css("hgroup"), "0 questions and 0 sessions")
-  tab.click("Download it as it is")
-  expect tab.downloads()[0].text() == "garbage"
+  expect download_by(tab, "Download it as it is") == "garbage"
 }
 
 // The new bank may be the very one that's shown: the empty one after a reload, or else the example.
@@ -569,12 +549,6 @@ fn retire(tab: BrowserTab, id: Int) {
   tab.click("Retire 1 question")
 }
 
-// The ids of some of the example's questions.
-const robot = 24
-const autocomplete = 25
-const diff_files = 41
-const transfers = 47
-
 test "restoring says which held session would have its wording changed" {
   set_time_limit(120s)
   tab = open_tab("/backup")
@@ -589,8 +563,7 @@ test "restoring says which held session would have its wording changed" {
   drop_backup(tab, backup)
   expect taken_back(tab) == [one_reworded, "Noah Fischer, Mar 2, 2027, 2:00 PM"]
   expect losses(tab) == [no_loss]
-  tab.click("Download this bank first")
-  expect tab.downloads().last()?.text() == saved_text(tab)
+  expect download_by(tab, "Download this bank first") == saved_text(tab)
   (button, wording) = each(("Cancel", "Find the shelf."), ("Replace it", "A robot moves"))
   tab.click(button)
   tab.visit("/sessions/9")
@@ -601,8 +574,8 @@ test "restoring says which retirements and moves it would take back, even anothe
   set_time_limit(120s)
   tab = open_tab("/backup")
   backup = download_backup(tab)
-  retire(tab, diff_files)
-  edit_question(tab, transfers, "Family of variants", "Exactly once")
+  retire(tab, diff_two_files)
+  edit_question(tab, frozen_transfers, "Family of variants", "Exactly once")
   first = saved_text(tab)
   retire(tab, autocomplete)
   newer = saved_text(tab)
@@ -627,15 +600,15 @@ test "restoring says which retirements and moves it would take back, even anothe
 test "questions that share a title aren't taken for each other" {
   set_time_limit(120s)
   tab = open_tab("/")
-  retire(tab, diff_files)
-  edit_question(tab, transfers, "Title", "Diff two files")
+  retire(tab, diff_two_files)
+  edit_question(tab, frozen_transfers, "Title", "Diff two files")
   tab.visit("/backup")
   backup = download_backup(tab)
   drop_backup(tab, backup)
   expect losses(tab) == [no_loss] and taken_back(tab).is_empty()
   expect not tab.is_visible("Download this bank first")
 
-  retire(tab, transfers)
+  retire(tab, frozen_transfers)
   tab.visit("/backup")
   drop_backup(tab, backup)
   expect taken_back(tab) == [one_revived, "Diff two files"]
@@ -697,8 +670,8 @@ test "a restore takes back a cancellation, and a retitled question's retirement,
   set_time_limit(120s)
   tab = open_tab("/backup")
   backup = download_backup(tab)
-  retire(tab, diff_files)
-  edit_question(tab, diff_files, "Title", "Compare files")
+  retire(tab, diff_two_files)
+  edit_question(tab, diff_two_files, "Title", "Compare files")
   tab.visit("/sessions/8")
   tab.click("Cancel session")
   tab.click("Cancel it")
@@ -709,6 +682,6 @@ test "a restore takes back a cancellation, and a retitled question's retirement,
   tab.click("Replace it")
   tab.visit("/sessions/8")
   expect tab.texts(css("h1")) == ["Session with Luis Herrera"] and tab.is_visible("Booked")
-  tab.visit("/questions/{diff_files}")
+  tab.visit("/questions/{diff_two_files}")
   expect tab.texts(css("h1")) == ["Diff two files"] and tab.is_visible("Retire…")
 }

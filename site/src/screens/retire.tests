@@ -1,5 +1,6 @@
 import json
 import test_tabs { BrowserTab, css, open_tab, role, wait }
+import ../page_helpers { asked_in, not_asked }
 import ../rules/helpers { tangled_bank }
 
 with test_tabs
@@ -9,11 +10,6 @@ fn preview(session: Int, title: Str) -> BrowserTab {
   tab.click(role(:link, title))
   tab.click("Retire…")
   tab
-}
-
-fn asked_in(tab: BrowserTab, session: Int) -> List<Text> {
-  tab.visit("/sessions/{session}")
-  tab.texts(css("h3"))
 }
 
 test "sessions with no replacement lose the question, and are flagged" {
@@ -31,6 +27,7 @@ test "sessions with no replacement lose the question, and are flagged" {
   expect tab.has_text(css(".alert"), "Retired on Mar 1, 2027: Leaked")
   expect asked_in(tab, 8) == ["Balance after each payment"]
   expect asked_in(tab, 3) == ["Top earners by team", "API rate limiter"]
+  expect not_asked(tab).is_empty()
   tab.visit("/")
   expect tab.is_visible("3 in need of a question")
 }
@@ -74,6 +71,7 @@ test "a session that starts during the preview keeps its question" {
   expect tab.texts(css(".impact h3")) == ["Elena Petrova", "Sofia Rossi"]
   tab.click("Retire 1 question")
   expect asked_in(tab, 8) == ["Balance after each payment", "API rate limiter"]
+  expect not_asked(tab).is_empty()
 }
 
 test "a retired question can be brought back" {
