@@ -1,5 +1,5 @@
 import test_tabs { BrowserTab, css, open_tab, role, wait }
-import ./page_helpers {
+import ../page_helpers {
   add_question, asked, download_backup, drop_backup, offer_for_yuki, saved_text,
 }
 
