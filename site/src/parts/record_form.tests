@@ -157,3 +157,21 @@ test "an unpicked title is quoted in place of a preview, or of asking for a ques
   expect not tab.is_visible("Save it all")
   expect tab.texts(role(:alert)) == [not_picked("Autocomplete")]
 }
+
+test "a record asks about unpicked text first, then its candidate, and then its questions" {
+  tab = start_recording()
+  saved = saved_text(tab)
+  fill_in_record(tab, none, [])
+  tab.type(css("#asked"), "Zzz")
+  tab.press_in("Time", "enter")
+  expect tab.texts(role(:alert)) == [not_picked("Zzz")]
+
+  tab.type(css("#asked"), "")
+  tab.press_in("Time", "enter")
+  expect tab.texts(role(:alert)) == ["Choose a candidate from the list."]
+
+  tab.type(css("#candidate"), "Yuki Tanaka")
+  tab.press_in("Time", "enter")
+  expect tab.texts(role(:alert)) == ["Choose at least one question."]
+  expect saved_text(tab) == saved
+}
