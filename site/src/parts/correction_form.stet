@@ -1,11 +1,10 @@
 import unicode
 import ../rules/ids { QuestionId }
-import ../rules/refusal { Refusal }
 import ../rules/reports { Report }
 import ../rules/session { Session }
-import ../words
-import ./many_field { ManyField, chips_of }
-import ./report_dialog { ReportDialog }
+import ./many_field { chips_of }
+import ./report_dialog { Entered, ReportDialog }
+import ./session_fields { AskedField }
 
 // Says what a past session really asked.
 pub view CorrectionForm(session: Session, on.close) {
@@ -14,10 +13,12 @@ pub view CorrectionForm(session: Session, on.close) {
   var added = chips_of<QuestionId>([])
   var note = ""
 
-  live report = @added.picked().map(others => Report {
+  live entered: Entered = :complete(Report {
     subject: :correction(@opened, unicode.trim(@note)),
-    asked: @ticked + copy others,
-  })
+    asked: @ticked + @added.picked(),
+  }) catch refusal {
+    :incomplete(refusal)
+  }
 
   fn mark(id: QuestionId, is_asked: Bool) {
     @ticked.retain(other => other != id)
@@ -27,9 +28,8 @@ pub view CorrectionForm(session: Session, on.close) {
   <ReportDialog
     title="Correct what was asked"
     accept="Save"
-    report={@report}
-    if_incomplete={@added.unpicked().map(text => Refusal.not_picked([text]))}
-    has_new_chips={@added != chips_of([])}
+    entered={@entered}
+    has_silent_edits={@added != chips_of([])}
     on.save={on.close()}
     on.close={on.close()}
   >
@@ -46,13 +46,11 @@ pub view CorrectionForm(session: Session, on.close) {
         </label>
       }
     </fieldset>
-    <ManyField
-      id="asked"
+    <AskedField
       label="Other questions that were asked"
-      choices={words.questions_to_pick().filter(((id, _)) => not @opened.lists(id))}
+      left_out={@opened.listed().map(it => it.id)}
       chips={edit @added}
     />
-    <small class="muted">"Each is kept in the wording that it had at the time."</small>
     <label>"Note" <input placeholder="Optional" value={edit @note}/></label>
   </ReportDialog>
 }

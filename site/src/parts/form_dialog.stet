@@ -4,19 +4,20 @@ import ../rules/refusal { Refusal }
 import ./notices { Problem }
 
 // A click outside doesn't close this, and Escape, Back and a reload ask first, so a slip can't lose
-// what's been entered. Chips send no input event, so a form that has them passes `has_new_chips`.
+// what's been entered. Picking from a list or removing a chip sends no input event, so a form
+// passes `has_silent_edits` once a field that can be changed in those ways has changed.
 pub view FormDialog(
   title: Str,
   accept: Str,
   problem: Refusal?,
-  has_new_chips: Bool = false,
+  has_silent_edits: Bool = false,
   on.accept,
   on.close,
   children: view(),
 ) {
   var has_typing = false
 
-  live is_touched = @has_typing or has_new_chips
+  live is_touched = @has_typing or has_silent_edits
 
   task guard_work {
     run while @is_touched

@@ -1,21 +1,32 @@
 import text_search
 import unicode
 import widgets/combobox { MultiSelect, Option }
+import ../rules/refusal { Refusal }
 
 // What a ManyField holds. The ids are private, so no form can save them and drop the text.
 pub type Chips<Id> { ids: List<Id>, typed: Text = "" }
 
 pub fn chips_of<Id: Copy + Owned>(ids: [Id]) -> Chips<Id> { Chips { ids } }
 
-// Text that has been typed but not picked. Spaces alone don't count.
-pub fn Chips.unpicked(self) -> Text? {
-  text = unicode.trim(@typed)
-  if text.is_empty() { none } else { text }
+// Returns the ids that were picked. It's refused while the field holds text that wasn't.
+pub fn Chips.picked<Id: Copy + Owned>(self) -> List<Id> fails Refusal {
+  refuse_unpicked([@typed])
+  @ids
 }
 
-// Returns none while there's unpicked text.
-pub fn Chips.picked<Id: Copy + Owned>(self) -> List<Id>? {
-  if @unpicked() is none { copy @ids } else { none }
+// For a form with two such fields, so that one refusal quotes the text in both.
+pub fn both_picked<A: Copy + Owned, B: Copy + Owned>(
+  first: Chips<A>,
+  second: Chips<B>,
+) -> (List<A>, List<B>) fails Refusal {
+  refuse_unpicked([first.typed, second.typed])
+  (first.ids, second.ids)
+}
+
+// Spaces alone don't count.
+fn refuse_unpicked(typed: [Str]) fails Refusal {
+  texts = typed.map(it => Text(unicode.trim(it))).filter(it => not it.is_empty())
+  if not texts.is_empty() { fail Refusal.not_picked(texts) }
 }
 
 // A field for several records, which are shown by their names and kept by their ids.

@@ -10,7 +10,7 @@ import ../rules/refusal { Refusal }
 import ../store
 import ../words
 import ./form_dialog { FormDialog }
-import ./many_field { ManyField, chips_of }
+import ./many_field { ManyField, both_picked, chips_of }
 
 // The entry is as it was when the form was opened.
 pub type Purpose = new_question | new_variant(source: Entry) | revision(opened: Entry)
@@ -48,8 +48,8 @@ pub view QuestionForm(purpose: Purpose, on.close) {
   var problem: Refusal? = none
 
   fn save() {
-    (some(skill_ids), some(trained_ids)) = (@skills.picked(), @trained.picked()) else {
-      @problem = :not_picked([@skills.unpicked(), @trained.unpicked()].filter_map(it => it))
+    (skill_ids, trained_ids) = both_picked(@skills, @trained) catch refusal {
+      @problem = refusal
       return
     }
 
@@ -80,7 +80,7 @@ pub view QuestionForm(purpose: Purpose, on.close) {
     title={purpose.title()}
     accept="Save"
     problem={@problem}
-    has_new_chips={(@skills, @trained) != @first_chips or @family != @first_family}
+    has_silent_edits={(@skills, @trained) != @first_chips or @family != @first_family}
     on.accept={save()}
     on.close={on.close()}
   >

@@ -1,12 +1,12 @@
 import router
 import ../rules/ids { CandidateId, InterviewerId, QuestionId }
+import ../rules/refusal { Refusal }
 import ../rules/reports { Report }
 import ../rules/session { brief_in_hindsight }
 import ../store
-import ../words
-import ./many_field { ManyField, chips_of }
-import ./report_dialog { ReportDialog }
-import ./session_fields { CandidateField, InterviewerField, StartFields }
+import ./many_field { Chips, chips_of }
+import ./report_dialog { Entered, ReportDialog }
+import ./session_fields { AskedField, CandidateField, InterviewerField, StartFields }
 
 // Tells the bank about a session that wasn't booked in it.
 pub view RecordForm(on.close) {
@@ -15,22 +15,17 @@ pub view RecordForm(on.close) {
   var starts: Moment? = none
   var asked = chips_of<QuestionId>([])
 
-  live report = report_of(@candidate, @interviewer, @starts, @asked.picked())
+  live entered: Entered = :complete(
+    report_of(@candidate, @interviewer, @starts, @asked)
+  ) catch refusal {
+    :incomplete(refusal)
+  }
 
   <ReportDialog
     title="Record a session that's been held"
     accept="Record it"
-    report={@report}
-    if_incomplete={
-      if @asked.unpicked() is some(text) {
-        :not_picked([text])
-      } else if @candidate is none {
-        :no_candidate
-      } else {
-        :no_questions
-      }
-    }
-    has_new_chips={@asked != chips_of([])}
+    entered={@entered}
+    has_silent_edits={@asked != chips_of([])}
     on.save={router.push("/sessions/{Int(value)}")}
     on.close={on.close()}
   >
@@ -39,13 +34,7 @@ pub view RecordForm(on.close) {
       <InterviewerField chosen={edit @interviewer}/>
     </div>
     <StartFields starts={edit @starts}/>
-    <ManyField
-      id="asked"
-      label="Questions that were asked"
-      choices={words.questions_to_pick()}
-      chips={edit @asked}
-    />
-    <small class="muted">"Each is kept in the wording that it had at the time."</small>
+    <AskedField label="Questions that were asked" chips={edit @asked}/>
   </ReportDialog>
 }
 
@@ -53,10 +42,14 @@ fn report_of(
   candidate: CandidateId?,
   interviewer: InterviewerId?,
   starts: Moment?,
-  picked: List<QuestionId>?,
-) -> Report? {
-  asked = try picked
+  chips: Chips<QuestionId>,
+) -> Report fails Refusal {
+  asked = chips.picked()
+  guest = candidate else fail Refusal.no_candidate
+
+  // The browser won't submit the form without these two, so only the questions can be missing then.
+  (some(host), some(moment)) = (interviewer, starts) else fail Refusal.no_questions
   questions = asked.filter_map(id => store.bank.catalog.entries.get(id)?.question)
-  brief = try brief_in_hindsight(try candidate, try interviewer, questions)
-  Report { subject: :record(try starts, brief), asked }
+  brief = brief_in_hindsight(guest, host, questions) else fail Refusal.no_questions
+  Report { subject: :record(moment, brief), asked }
 }

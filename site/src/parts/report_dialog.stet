@@ -7,14 +7,15 @@ import ../store
 import ./form_dialog { FormDialog }
 import ./impacts { RebookingCard }
 
+pub type Entered = complete(Report) | incomplete(Refusal)
+
 // A form that says what a past session asked. If saving it would spoil a booking, a preview opens
-// over it. `report` is none while the form is incomplete, and `if_incomplete` then says why.
+// over it.
 pub view ReportDialog(
   title: Str,
   accept: Str,
-  report: Report?,
-  if_incomplete: Refusal? = none,
-  has_new_chips: Bool,
+  entered: Entered,
+  has_silent_edits: Bool,
   on.save: SessionId,
   on.close,
   children: view(),
@@ -24,14 +25,15 @@ pub view ReportDialog(
 
   // The form drops its candidate if another tab removes or replaces them.
   task end_preview {
-    run while @is_previewing and report is none
+    run while @is_previewing and entered is :incomplete(refusal)
 
-    (@problem, @is_previewing) = (if_incomplete, false)
+    (@problem, @is_previewing) = (refusal, false)
   }
 
   fn save() {
-    @problem = if report is none { if_incomplete } else { none }
-    id = store.save_report(report else return, Map(), []) catch refusal {
+    @problem = if entered is :incomplete(refusal) { refusal } else { none }
+    :complete(report) = entered else return
+    id = store.save_report(report, Map(), []) catch refusal {
       if refusal == :not_previewed { @is_previewing = true } else { @problem = refusal }
       return
     }
@@ -43,14 +45,14 @@ pub view ReportDialog(
     title={title}
     accept={accept}
     problem={@problem}
-    has_new_chips={has_new_chips}
+    has_silent_edits={has_silent_edits}
     on.accept={save()}
     on.close={on.close()}
   >
     children()
   </FormDialog>
-  if @is_previewing and report is some(complete) {
-    <Preview report={complete} on.save={on.save(value)} on.close={@is_previewing = false}/>
+  if @is_previewing and entered is :complete(report) {
+    <Preview report={report} on.save={on.save(value)} on.close={@is_previewing = false}/>
   }
 }
 

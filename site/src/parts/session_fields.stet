@@ -1,4 +1,4 @@
-// The fields that say who a session is with, and when.
+// The fields that say who a session is with, when, and what it asked.
 import locale
 import text_search
 import time { Date, TimeOfDay }
@@ -6,11 +6,12 @@ import unicode
 import widgets/combobox
 import ../dates
 import ../rules/directory { Person, is_same_name, name_key }
-import ../rules/ids { CandidateId, InterviewerId, SessionId }
+import ../rules/ids { CandidateId, InterviewerId, QuestionId, SessionId }
 import ../rules/session { Brief }
 import ../store
 import ../words
 import ./look_alikes { LookAlikes }
+import ./many_field { Chips, ManyField }
 import ./notices { show_refusal }
 
 type Choice = known(CandidateId, Person) | newcomer(Text)
@@ -139,6 +140,16 @@ pub view StartFields(edit starts: Moment?) {
     <label>"Date" <input type="date" required value={edit @day} on.input={combine()}/></label>
     <label>"Time" <input type="time" required value={edit @clock} on.input={combine()}/></label>
   </div>
+}
+
+pub view AskedField(label: Str, left_out: [QuestionId] = [], edit chips: Chips<QuestionId>) {
+  <ManyField
+    id="asked"
+    label={label}
+    choices={words.questions_to_pick().filter(((id, _)) => not left_out.has(id))}
+    chips={edit @chips}
+  />
+  <small class="muted">"Each is kept in the wording that it had at the time."</small>
 }
 
 pub view ClashWarning(starts: Moment, brief: Brief, moving: SessionId? = none) {
