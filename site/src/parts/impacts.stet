@@ -14,33 +14,18 @@ import ./set_editor { LeakWarning }
 const options_shown = 4
 
 pub view ImpactCard(impact: Impact, chosen: List<Question>, on.pick: List<Question>) {
-  live session = impact.session
-
-  <article class="card stack impact">
-    <div>
-      <h3>{words.candidate_of(@session)}</h3>
-      <small class="muted">
-        "{locale.date_time(@session.starts)} with {words.interviewer_of(@session)} · "
-        <del>{impact.outgoing.title}</del>
-      </small>
-    </div>
+  <BookingCard
+    outcome={impact.session.with_swap(impact.outgoing.id, chosen)}
+    struck_out={impact.outgoing.title}
+  >
     <Options impact={impact} chosen={chosen} limit={options_shown} on.pick={on.pick(value)}/>
     <NoReplacement impact={impact} chosen={chosen} on.pick={on.pick([])}/>
-    <Gaps session={@session.with_swap(impact.outgoing.id, chosen)}/>
-  </article>
+  </BookingCard>
 }
 
 // `on.pick` is given a spoiled question, and what's to replace it.
 pub view RebookingCard(rebooking: Rebooking, on.pick: (QuestionId, List<Question>)) {
-  live booking = rebooking.booking
-
-  <article class="card stack impact">
-    <div>
-      <h3>{words.candidate_of(@booking)}</h3>
-      <small class="muted">
-        "{locale.date_time(@booking.starts)} with {words.interviewer_of(@booking)}"
-      </small>
-    </div>
+  <BookingCard outcome={rebooking.outcome()}>
     for swap in rebooking.swaps key swap.impact.outgoing.id {
       (impact, outgoing) = (swap.impact, swap.impact.outgoing)
       <div class="stack swap" role="group" aria-label="Instead of {outgoing.title}">
@@ -51,7 +36,25 @@ pub view RebookingCard(rebooking: Rebooking, on.pick: (QuestionId, List<Question
         <NoReplacement impact={impact} chosen={swap.chosen} on.pick={on.pick((outgoing.id, []))}/>
       </div>
     }
-    <Gaps session={rebooking.outcome()}/>
+  </BookingCard>
+}
+
+// `outcome` is the booking as the choices on the card would leave it.
+view BookingCard(outcome: Session, struck_out: Text? = none, children: view()) {
+  live gaps = outcome.gaps()
+
+  <article class="card stack impact">
+    <div>
+      <h3>{words.candidate_of(outcome)}</h3>
+      <small class="muted">
+        "{locale.date_time(outcome.starts)} with {words.interviewer_of(outcome)}"
+        if struck_out is some(title) { " · " <del>{title}</del> }
+      </small>
+    </div>
+    children()
+    if not @gaps.is_empty() {
+      <p class="alert danger">"{words.skills(@gaps)} won't be covered."</p>
+    }
   </article>
 }
 
@@ -59,13 +62,7 @@ view Options(impact: Impact, chosen: List<Question>, limit: Int? = none, on.pick
   for rank, option in impact.found.options key option.map(it => it.id) {
     if limit is some(most) and rank >= most and option != chosen { continue }
     <label>
-      <input
-        type="radio"
-        name="swap-{Int(impact.session.id)}-{Int(impact.outgoing.id)}"
-        aria-label={words.titles(option)}
-        checked={option == chosen}
-        on.change={on.pick(option)}
-      />
+      <Radio impact={impact} label={words.titles(option)} is_chosen={option == chosen} on.pick={on.pick(option)}/>
       <span class="stack">
         for question in option {
           <span class="row">
@@ -84,21 +81,19 @@ view NoReplacement(impact: Impact, chosen: List<Question>, on.pick) {
     <p>"No replacement fits this session."</p>
   } else {
     <label>
-      <input
-        type="radio"
-        name="swap-{Int(impact.session.id)}-{Int(impact.outgoing.id)}"
-        checked={chosen.is_empty()}
-        on.change={on.pick()}
-      />
+      <Radio impact={impact} is_chosen={chosen.is_empty()} on.pick={on.pick()}/>
       "Don't replace it"
     </label>
   }
 }
 
-view Gaps(session: Session) {
-  gaps = session.gaps()
-
-  if not gaps.is_empty() {
-    <p class="alert danger">"{words.skills(gaps)} won't be covered."</p>
-  }
+// All the choices for one outgoing question are in one group.
+view Radio(impact: Impact, label: Text? = none, is_chosen: Bool, on.pick) {
+  <input
+    type="radio"
+    name="swap-{Int(impact.session.id)}-{Int(impact.outgoing.id)}"
+    aria-label={label}
+    checked={is_chosen}
+    on.change={on.pick()}
+  />
 }
