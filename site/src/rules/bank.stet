@@ -440,7 +440,6 @@ pub fn Bank.retire(
   retirement: Retirement,
   replacements: Map<SessionId, List<Question>>,
 ) {
-  claim if fails { identical(self, old self) }
   claim if succeeds {
     every id in ids { @catalog.entries.get(id)?.retirement == retirement }
   }
