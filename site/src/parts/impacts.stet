@@ -62,7 +62,12 @@ view Options(impact: Impact, chosen: List<Question>, limit: Int? = none, on.pick
   for rank, option in impact.found.options key option.map(it => it.id) {
     if limit is some(most) and rank >= most and option != chosen { continue }
     <label>
-      <Radio impact={impact} label={words.titles(option)} is_chosen={option == chosen} on.pick={on.pick(option)}/>
+      <Radio
+        impact={impact}
+        label={words.titles(option)}
+        is_chosen={option == chosen}
+        on.pick={on.pick(option)}
+      />
       <span class="stack">
         for question in option {
           <span class="row">

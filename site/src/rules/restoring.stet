@@ -174,17 +174,8 @@ fn match_session(session: Session, bank: Bank, backup: Bank, groups: Groups) -> 
   claim result.session == session and is_match(result, bank, backup)
 
   print = fingerprint(session, bank)
-  prove every other in backup.schedule.sessions {
-    (fingerprint(other, backup) == print) == are_the_same(session, bank, other, backup)
-  }
-
+  proof group_has_the_copies(session, bank, backup, groups, print)
   alike = groups.get(print) else return Match { session, copies: [] }
-  prove every other in alike {
-    backup.schedule.sessions.has(other) and other.counts() and fingerprint(other, backup) == print
-  }
-
-  prove every other in alike { are_the_same(session, bank, other, backup) }
-  prove alike.has(alike[0]) and not is_lost(session, bank, backup)
   same = alike.first_where(it => it.id == session.id) else return Match { session, copies: alike }
   Match { session, copies: [same] }
 }

@@ -105,3 +105,26 @@ spec fn keeps_families(before: Catalog, after: Catalog, told: [Move]) -> Bool {
       }
   }
 }
+
+// Two sessions have one fingerprint just if they're the same, so a lookup misses no copy.
+proof fn group_has_the_copies(
+  session: Session,
+  bank: Bank,
+  backup: Bank,
+  groups: Groups,
+  print: Fingerprint,
+) {
+  require bank.schedule.sessions.has(session) and session.counts()
+  require are_groups_of(backup.schedule.sessions, backup, groups)
+  require fingerprint(session, bank) returns _ and fingerprint(session, bank) == print
+  claim is_match(Match { session, copies: groups.get(print) else [] }, bank, backup)
+
+  if groups.get(print) is some(alike) {
+    prove every other in alike {
+      backup.schedule.sessions.has(other) and other.counts() and fingerprint(other, backup) == print
+    }
+
+    prove every other in alike { are_the_same(session, bank, other, backup) }
+    prove alike.has(alike[0]) and not is_lost(session, bank, backup)
+  }
+}
