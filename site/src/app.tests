@@ -1,5 +1,5 @@
-import test_tabs { css, open_tab, role }
-import ./page_helpers { saved_text }
+import test_tabs { BrowserTab, css, open_blank_tab, open_tab, role, wait }
+import ./page_helpers { asked_in, saved_text }
 import ./rules/backups { read_backup }
 
 with test_tabs
@@ -87,4 +87,42 @@ test "a reload asks first just when there's unsaved work" {
 
   tab.reload()
   expect tab.browser_messages().has("Leave site?") == is_begun
+}
+
+fn open_session_for_yuki(tab: BrowserTab) -> List<Text> {
+  tab.click(role(:link, "Overview"))
+  tab.click(role(:link, "Open a session"))
+  tab.type("Candidate", "Yuki Tanaka")
+  tab.click(role(:option, "Yuki Tanaka tanaka@example.com"))
+  tab.click(role(:checkbox, "System design"))
+  tab.texts(css(".question h3"))
+}
+
+// The later days are the night before the clocks go forward, and the last of a year.
+test "the example in README.md runs as it's shown, whatever the day" {
+  set_time_limit(120s)
+  tab = open_blank_tab()
+  tab.set_time_zone("America/New_York")
+  wait(each(0h, 12 * 24h + 19h, 305 * 24h + 12h))
+  tab.visit("/")
+  tab.click(role(:link, "Backup"))
+  tab.click("Load the example")
+  tab.click("Replace it")
+  for title in ["Price alerts", "API rate limiter"] {
+    expect open_session_for_yuki(tab) == [title]
+    tab.click("Book this session")
+  }
+
+  expect open_session_for_yuki(tab).is_empty()
+  expect tab.has_text(css(".no-set"), "No fresh question is left for System design.")
+
+  tab.click(role(:link, "Questions"))
+  tab.type(css("input[type=search]"), "Total downtime")
+  tab.click(role(:link, "Total downtime"))
+  tab.click("Retire…")
+  expect tab.texts(css(".impact h3")) == ["Omar Haddad"]
+  expect tab.is_checked(role(:radio, "Warehouse robot"))
+  tab.click("Retire 1 question")
+  expect asked_in(tab, 11) == ["Warehouse robot", "Price alerts"]
+  expect asked_in(tab, 2) == ["LRU cache", "Total downtime"]
 }
