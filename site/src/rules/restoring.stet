@@ -27,10 +27,8 @@ pub fn Setbacks.includes(self, other: Setbacks) -> Bool {
 }
 
 pub fn setbacks(bank: Bank, now: Moment, backup: Bank) -> Setbacks {
-  matches = match_sessions(bank, backup)
   Setbacks {
-    lost: lost_sessions(matches, bank, backup),
-    reworded: reworded_sessions(matches, bank, now, backup),
+    ..lost_and_reworded(bank, now, backup),
     revived: revived_questions(bank.catalog, backup.catalog),
     moved: moved_questions(bank.catalog, backup.catalog),
   }
@@ -61,24 +59,20 @@ pub fn restore_at(edit bank: Bank, now: Moment, backup: Bank, announced: Setback
   was
 }
 
-fn lost_sessions(matches: [Match], bank: Bank, backup: Bank) -> List<Session> {
-  proved require are_matches(matches, bank, backup)
+fn lost_and_reworded(bank: Bank, now: Moment, backup: Bank) -> Setbacks {
   claim every session: Session {
-    result.has(session) == (bank.schedule.sessions.has(session) and is_lost(session, bank, backup))
+    result.lost.has(session)
+      == (bank.schedule.sessions.has(session) and is_lost(session, bank, backup))
   }
 
-  matches.filter(it => it.copies.is_empty()).map(it => it.session)
-}
-
-fn reworded_sessions(matches: [Match], bank: Bank, now: Moment, backup: Bank) -> List<Session> {
-  proved require are_matches(matches, bank, backup)
-  claim keeps_asked_wordings(bank, backup, now, result)
-  claim every session in result {
+  claim keeps_asked_wordings(bank, backup, now, result.reworded)
+  claim every session in result.reworded {
     bank.schedule.sessions.has(session)
       and (session.status == :held or (session.status == :booked and session.starts <= now))
       and has_other_wording(session, bank, backup)
   }
 
+  matches = match_sessions(bank, backup)
   prove every found in matches {
     if found.is_reworded() {
       has_other_wording(found.session, bank, backup)
@@ -89,9 +83,11 @@ fn reworded_sessions(matches: [Match], bank: Bank, now: Moment, backup: Bank) ->
     }
   }
 
-  matches
-    .filter(it => (it.session.status == :held or it.session.is_due(now)) and it.is_reworded())
-    .map(it => it.session)
+  lost = matches.filter(it => it.copies.is_empty())
+  reworded = matches.filter(
+    it => (it.session.status == :held or it.session.is_due(now)) and it.is_reworded()
+  )
+  Setbacks { lost: lost.map(it => it.session), reworded: reworded.map(it => it.session) }
 }
 
 fn Match.is_reworded(self) -> Bool {
