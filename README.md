@@ -1,315 +1,374 @@
 # Unseen
 
-A bank of interview questions that remembers who has seen what, and finds fresh, equally hard
-questions for each interview. It's a web page with no server, written in Stet, whose pages are
-experimental.
+Unseen is for an interview service that reuses its questions. It keeps a bank of them, remembers
+which candidate has seen what, and finds fresh, equally hard questions for each interview. It's a
+web page with no server, written in Stet, whose pages are experimental.
 
-    stet run --watch    # serves it at http://127.0.0.1:8080 (needs Node 22.15 or later)
+- A **family** is a group of questions so alike that seeing one gives the others away. Its questions
+  are called **variants**. "API rate limiter" and "Login throttle" are both in "Rate limiting".
+- A **band** is a range of difficulty: Easy is 1 to 3, Medium is 4 to 6, and Hard is 7 to 9.
+- A **session** is one interview, with a candidate, an interviewer, a band, a length and the skills
+  that it has to test. Its questions are its **set**. Until it starts, it's a **booking**.
+- A question is **retired** when it has leaked or is no longer wanted.
+
+## Running it
+
+You need Stet, and Node 22.15 or later.
+
+    stet run --watch    # serves it at http://127.0.0.1:8080
     stet test           # some of the page tests need Chromium
     stet prove
     stet release        # writes site/dist, whose host has to answer every path with index.html
 
-The first visit opens an example bank.
+### An example
 
-- **Open a session.** Choose a candidate, an interviewer, a band, a length and some skills. The page
-  offers a set, or says why there's none. Swap what you like, and book it.
-- **Retire a question** from its own screen. A preview has replacements for each upcoming session,
-  and the skills that will run short.
-- **Correct a past session** from its own screen, to what was really asked. If that spoils a booking,
-  a preview has replacements, as it does when a session is recorded.
-- **Move a question** to its right family, in "Edit this question".
-- **Maintain** questions, variants, skills, candidates and training from their screens, and record
-  sessions that were held without a booking. Ctrl+K finds any question or person.
-- **Backup** downloads the bank, restores one, or starts an empty one. The bank lives only in this
-  browser, which has room for about 5 MB. One with 600 questions and 2,000 sessions took 3 MB. A
-  saved bank that can't be read can be downloaded there as it is, or discarded after a question. It
-  stays there when another bank, even an empty one, takes its place.
+The first visit opens an example bank, whose sessions are dated from that day. If you've been here
+before, go to **Backup**, and press **Load the example** and **Replace it**. That erases your bank.
 
-## Rules that the owner has settled
+1. On the **Overview**, press **Open a session**. Choose Yuki Tanaka as the candidate, and tick
+   **System design**. The page offers "Price alerts". Press **Book this session**.
+2. Do the same again. Yuki is booked for that family now, so the page offers "API rate limiter".
+   Book that too.
+3. Do it a third time. The page says "No fresh question is left for System design." It doesn't offer
+   "Login throttle", because that's a variant of "API rate limiter".
+4. Now say that a question has leaked. In **Questions**, search for "Total downtime", open it, and
+   press **Retire…**. The preview shows that Omar Haddad is booked for it, and chooses "Warehouse
+   robot" in its place. Press **Retire 1 question**. His booking changes, and Luis Herrera's past
+   session still shows the question as it was asked.
 
-- **No candidate is added beside a look-alike unless staff have said that it's someone else.** Two
-  names look alike if they have the same words in any order, ignoring capitals, accents and
-  punctuation. Staff are shown each look-alike first, and can choose one, add someone else, or
-  cancel. Names can't settle who someone is: a nickname, a misspelling, an initial, a middle name
-  or a changed surname isn't noticed, and all is then new to that person. Renaming asks nothing.
-- **Restoring a backup never loses a held or booked session without saying so first.** It replaces
-  the bank, with no merging. A session is lost unless the backup has a held or booked one with the
-  same candidate's name, start time and titles of asked or booked questions, in any order. The
-  question counts those, lists the ten latest, and offers a download of the present bank. A candidate
-  who has been renamed since has their sessions listed too.
-- **A restore never changes a held session's wording, or takes back a retirement or a move, without
-  saying so first,** within the matching below. The question also counts these, and lists up to ten of
-  each: held sessions that the backup has with another wording for a question that was asked, retired
-  questions that it has in use, and questions that it has in a family of another name. It offers the
-  download if any list has something, and asks again if another tab or the clock adds to one.
-- **A restore matches sessions as above, and questions by their exact titles.** That has limits:
-  - A question that has been retitled since, or that the backup lacks, isn't listed, even if it was
-    retired or moved. A lost session isn't also listed for its wording.
-  - Families are compared by name, ignoring capitals and spaces. So each question of a renamed family
-    is listed, and a move isn't if the new family has since taken the old one's name.
-  - If several questions or sessions match, the one with the same address is taken. If none has it, as
-    in an unrelated bank, a difference from any of them is listed.
-- **No form is saved without something that it shows as entered.** While a field for questions,
-  skills or trained interviewers holds text that hasn't been picked, even a whole title, nothing is
-  saved or previewed. The form keeps its entries, quotes the text, and says to pick it or clear it.
-  Spaces alone don't count, and Enter picks a match.
-- **No tab offers a candidate a family that the saved bank says they've seen or are booked for,**
-  unless its own unsaved change has freed that family and no other tab has saved since. A
-  tab with changes that it couldn't save stops following the others. Once another has saved, it says
-  on every screen that it's out of date. Until it's reloaded, it offers no question and accepts no
-  change, but its backup can still be downloaded. If no other tab has saved, it carries on from its
-  own bank, and its next save includes those changes.
-- **A set with no leaked family is offered whenever one fits.** If none does, or the search for one
-  gives up, the set may have one, with a warning.
-- **Training is on a question.** Ticking a family trains someone on its variants that are in use,
-  and a variant's own checkbox changes just that one.
-- **Unticking a family ends the training on all its variants,** retired ones too.
-- **A question is never replaced by a variant of its own family,** since the candidate is booked for
-  that family. If it goes with no replacement, they no longer are, and a variant can be added by hand.
-- **A session counts as held from its start time,** by the device's clock. So if that's set ahead,
-  the bookings that it passes are held for good, and have to be called off and booked again.
-- **A correction states facts.** Any question can be added, in the wording that it had at the
-  session's start. At least one must end up asked, and something besides the note must change. The
-  people, start, band, length and required skills stay. A session that didn't take place begins with
-  nothing asked, and becomes held. A booked or canceled one can't be corrected.
-- **A past session never loses a question or a word of its wording.** What wasn't asked stays under
-  "Not asked". Only a correction that it lists, or "It didn't take place", changes what counts as
-  asked, apart from Undo and replacing the bank.
-- **Only what was asked counts as seen.** A past session may leave a skill uncovered, but never
-  "Needs a question".
-- **After a correction or a record, nobody is booked for a family that they've seen, or for one
-  twice,** and every booking is within its band, its time and its interviewer's training. Spoiled
-  questions are taken soonest booking first, in each booking's order. Each is offered what a swap
-  would offer, in the bank as corrected, once the choices above it are made.
-- **A correction or a record changes bookings only as its preview showed,** and no other past
-  session. All of it is saved or none, and one Undo takes it back. If another tab or the clock changes
-  what saving would do, that's shown first. A booking that has started is left as it is.
-- **A question that's moved counts as always having been in its new family,** in past sessions too.
-  Any question can move, even a retired one. Its family is chosen or named as a new question's is. It
-  keeps its address, its earlier wordings, its training and any retirement. The move is saved with
-  the form's other changes or not at all, and one Undo takes it all back.
-- **A move changes no other question's family, and nobody's training.** After any move, the saved
-  bank opens and its backup restores.
-- **Leaving the family's field as it was never moves a question,** even if another tab has renamed
-  the family meanwhile.
-- **Every question is in exactly one family, and no family that's shown is empty.** One that has no
-  question left, not even a retired one, is gone from every list and count, and its name is free.
+Questions, candidates, interviewers and skills each have a screen, and Ctrl+K finds any question or
+person. To keep a bank of your own, press **Start an empty bank** on the Backup screen, and the
+overview will say what to add first.
 
-## The rules, and how they're checked
+## Rules that must always hold
 
-The claims are in site/src/rules, apart from those on what the page calls, which are in app.stet and
-store.stet. They cover what the rules work out and save. What a screen shows, and that a form hands
-the rules what was entered, is only tested. Only the claim on new ids is about panics.
+1. A candidate is never offered a question from a family that they've seen or are booked to see.
+2. A replacement stays within the same band and the interviewer's training.
+3. A past session keeps the wording that was actually asked, and never loses a question.
+4. No change leaves anyone booked for a family that they've seen, or for one twice. Every booking
+   stays within its band, its length and its interviewer's training.
+5. A correction or a record of a past session changes bookings only as its preview showed, and
+   changes no other past session.
+6. Every question is in exactly one family, and no family that's shown is empty. Moving a question
+   changes no other question's family and nobody's training, and leaves a bank that opens and
+   restores.
+7. No candidate is added beside one with a look-alike name, unless staff have said that it's someone
+   else.
+8. No form is saved without something that it shows as entered.
+9. No tab offers a candidate a family that the saved bank says they've seen or are booked for. The
+   one exception is a family that only the tab's own unsaved change has freed, which it may offer
+   while no other tab has saved.
+10. Restoring a backup never loses a held or booked session, changes a held session's wording, or
+    takes back a retirement or a move, without saying so first. That's so within the matching that
+    [Backups](#backups) describes.
 
-### Proved of what's offered
+## What's proved, and what's only tested
 
-- A candidate is never offered a question from a family that they've seen or are booked to see,
-  whether in a set, as an addition or as a replacement. Each one that's offered is also in the band,
-  unretired and within the interviewer's training.
-- The planner's set fits the time, and has no two variants of one family. It covers the required
-  skills unless someone has changed it by hand. It can be booked just when it does cover them, given
-  known people and skills, and a time that hasn't passed.
-- The planner says that there's no set only if there's none, or else it says that it gave up.
-- If a set with no leaked family fits, the planner's own set has none, unless a search gave up.
-- The additions are all the questions that may be offered, are of another family, and fit the time.
-- A replacement is of another family, fits the time, shares a skill with the old question, and leaves
-  covered each required skill that it tested. Each question that would do by itself is found. If it
-  takes several, one such group is found, or else the search says that it gave up.
-- A retirement's preview has just the booked sessions that ask a retiring question, and finds those
-  replacements for each. Its screen shows only the best four.
-- A correction's or a record's preview finds those replacements for each spoiled question, and one or
-  none is chosen. It's only tested that it lists the right questions in order, that its offers allow
-  for the correction and the choices above, and that the choices make up the previewed booking.
+Rules 1 to 7 and 10 are proved, as far as the topics below say. Rules 8 and 9 are only tested, and
+so is that a bank opens and restores after a move. Each topic gives its **proved** rules, and then
+those that are **only tested**. The proofs stop in these places.
 
-### Proved of what's stored
-
-- Booking a session adds just that session, and its families then count as met. So do a record's.
-- A booked or held session stays on the schedule unless it's called off, apart from Undo and replacing
-  the bank.
-- No edit takes a question, a word of its wording or a correction from a past session. Only calling
-  it off, or a correction, changes what counts as asked. That correction is added to its list, and
-  names just the questions that changed.
-- A correction leaves the session held, having asked just the questions that staff gave, and at least
-  one. Its people, start, band, length and required skills stay.
-- A correction or a record leaves each booking as it was, or else as it is in the preview. It changes
-  no other session that has started, even if the page's timer hasn't noticed yet. If it's refused,
-  none of it is saved.
-- Calling a session off changes just its status, and the page asks first. A booking's candidate, band
-  and required skills never change.
-- Whatever is edited later, a booked question stays new to its candidate, in its band, in its latest
-  wording, unretired and within its interviewer's training, and its session stays within its time.
-  This holds because each change that could break it is checked at run time, and refused if it would.
-- A retirement retires just the chosen questions, puts the chosen replacements in their places, and
-  changes nothing else. Any edit that's refused changes nothing.
-- Once a session's start time has come, no edit on the page changes its wording, its people or its
-  time, even if the page's timer hasn't noticed yet.
-- A question that's recorded afterward, or added by a correction, gets the wording that the bank had
-  at the session's start time. Its title, skills and difficulty are the present ones.
-- A question joins the family that it's given, and a name starts a new family only if none in use has
-  that name. It's only tested that a variant is given its source's family, and that an untouched field
-  moves nothing.
-- Moving a question changes no other question, and no family's name. It keeps its address, its earlier
-  wordings and its retirement. Whoever has seen it, or is booked to, has then met its new family. A
-  past session changes in nothing but that question's family. That it keeps its own trained
-  interviewers is only tested, since the form saves those again.
-- Every question is in one family, and the list of families has just those that have a question. It's
-  only tested that the screens use that list, and that a renaming can take an emptied family's name.
-- A candidate is added beside a look-alike only from the dialog about look-alikes, and only if it has
-  ruled out each one. That the dialog shows them and waits for an answer is only tested.
-- A restore waits for a yes from the dialog about that very backup. The rules then refuse it just if
-  one of the four lists has something that the dialog hadn't counted. It's only tested that the dialog
-  shows those lists, that only "Replace it" gives the yes, and that the bank then matches the backup.
-- Unless it was counted, a restore loses no held or booked session, and the backup has each held one
-  in the words that were asked. A question whose title is still there stays retired, and in a family of
-  the same name. Where several share a title or match a session, this is proved of one of them, and
-  taking the right one is only tested. So is that the dialog counts nothing without cause, though
-  that's proved of the search for each list.
-- Unticking a family ends that interviewer's training on all its variants, and ticking it adds just
-  those in use. Neither touches their training on another family.
-- A new person or skill gets an id that's free, and the next id of a question or a family is free too.
-  Every person and required skill of a session is in the directory, and each question that it lists,
-  asked or not, is in the catalog, in the same family.
-
-### Where those proofs stop
-
+- They cover what one tab works out and saves. What a screen shows, that a form hands over what was
+  entered, and that a valid change is accepted, are only tested.
+- They trust the device's clock, which starts sessions and dates rewordings.
 - Undo and the Backup screen put a whole other bank in place. So they can remove a session or a
-  correction, or take back a move, a rewording or a retirement. A restore lists only the four kinds
-  above, and doesn't ask about look-alikes. Starting again lists nothing.
-- Undo is proved to be refused if a session has been added, has started or has had its questions
-  changed since. Starting again, and discarding an unreadable bank, are proved to ask first. That
-  discarding spares the bank that's shown is only tested.
-- The proofs are about the bank that one tab holds. The compiler checks that screens get their
-  offers only from offering.stet. That a tab notices when it's out of date, and then offers and
-  changes nothing, is only tested.
-- Which names count as the same, or look alike, is only tested. So is how a restore compares titles.
-- The device's clock is trusted. If it's wrong, sessions start and rewordings are dated at the wrong
-  time.
-- A search gives up after 20,000 steps, and if nothing was found, the screen says so. That it doesn't
-  give up on an ordinary bank is only tested.
+  correction, or take back a move, a rewording or a retirement.
+- Only the claim on new ids is about panics.
 
-### Checked at run time
+## The other rules, by topic
 
-A backup, or the bank that's saved in the browser, is checked as it's read. It's turned down whole if
-a booking breaks the rules above, if the next id isn't free, or if it lacks a person, a question or
-a skill that a session requires or the catalog mentions, or if a booked or canceled session has been
-corrected.
+### Offers
 
-A backup is also turned down if it lists an id twice, if a past question has an unknown skill, if a
-correction names a question that its session lacks, or if an id is outside 1 to 10^15. A saved bank
-with such damage still opens, and the Backup screen warns that its copies need mending. The page
-refuses to give out a larger id, and giving one out is proved not to panic. That its own backups pass
-these checks is only tested. A backup can still be edited in ways that keep the rules, such as a past
-session's wording.
+Proved:
 
-### Only tested
+- Whatever is offered is new to the candidate, in the band, unretired and within the interviewer's
+  training. Every such question of another family that fits the time can be added to a set.
+- The planner's set fits the time, has no two variants of one family, and covers the required skills
+  unless it was changed by hand. Given known people and skills, and a time that hasn't passed, it
+  can be booked just when it covers them.
+- Unless a search gives up, a set is offered whenever one fits, and it has no leaked family if such
+  a set fits.
 
-- A valid record, correction, edit, move or removal is accepted, and so is a retirement as it was
-  previewed. A note alone is refused. Booking, recording, correcting, rewording, moving and calling off
-  are compared with a plain diary, on generated steps, and the preview of spoiled bookings with swaps
-  made by hand.
-- After a move, the saved bank opens and its backup restores.
-- Editing a question can't take a required skill from a booked session.
-- The order of the offers, and the reason that's given when there's no set. A replacement of several
-  questions avoids leaked families, and if one of the two searches gives up, the other's set is used.
-- Counting the stock, spotting a person who's entered twice, what Undo brings back, and saving.
-- What's typed in any text field of a dialog's form is saved with it, or else nothing is saved.
-- A bank that's said to have replaced an unreadable one is saved, and the unreadable one is kept.
-- A form doesn't save over what another tab has changed since it was opened, and the planner books
-  the candidate whose name it shows.
+Only tested:
 
-## Choices that the spec left open
-
-- Difficulty runs from 1 to 9, in the bands Easy (1–3), Medium (4–6) and Hard (7–9).
-- Offers prefer the least used families, and replacements the nearest difficulty. A family with a
-  leaked variant comes last, with a warning. A replacement of several questions avoids one as a set
-  does, but it's looked for only if no single question would do, even from a leaked family.
-- Canceling a session, or saying that it didn't take place, makes its families new to the candidate
-  again.
-- A question can be retired, or spoiled, with no replacement. If that leaves a skill uncovered, the
-  booking is marked "Needs a question".
-- The preview of spoiled bookings lists every replacement, best first, and Cancel returns to the form.
-  A choice that has returned to the best stays there, even if it would suit again.
-- A correction isn't saved if another tab has changed that session since its form was opened, or has
-  moved one of its questions. A question that's added, or marked as asked again, goes after those that
-  were already asked.
-- If a corrected session is then said not to have taken place, all its questions are "Not asked".
-- A restore doesn't count a session as lost if the backup lacks only its corrections' history.
-- A skill is short when a band has fewer families than the skill's target. A family counts if it has
-  an unretired question there that someone is trained on.
-- Two people can share a name only if their email addresses differ, and pickers then show those.
-  Capitals, kinds of space and invisible marks don't make a different name.
-- Leaving a changed form, a set that was picked by hand, or a retirement's note or choices asks
-  first. So does closing a tab that couldn't save. The planner's other fields go without a question.
+- Offers prefer the least used families. A leaked family comes last, with a warning.
+- If there's no set, the page says why. A search gives up after 20,000 steps, which an ordinary bank
+  doesn't need, and the page says so if nothing was found.
+- The planner books the candidate whose name it shows.
 - A hand-picked set stays as skills are ticked or unticked, and shows any that it leaves uncovered.
   "Start afresh" returns to the bank's own offer, which also stands in while the set doesn't suit
   the candidate, the interviewer, the band or the length.
-- A move is refused if someone would then be booked for a family that they've seen, or for one twice.
-  The form names the booking and the question to swap there first. Past sessions may repeat a family.
-- Retyping a family's name with other capitals or spaces counts as leaving the field as it was.
-- An emptied family's id and last name stay in the saved bank and its backups, but aren't shown.
-- A new variant joins the family that its source is in when it's saved, even if that has just moved.
-- A question can't be deleted, and nothing that a session refers to can be removed.
+
+Known limit: a set can have a question that it doesn't need, which uses up a family.
+
+### Replacing and retiring
+
+Proved:
+
+- A replacement is of another family, fits the time, shares a skill with the old question, and
+  leaves covered each required skill that it tested. Each question that would do by itself is found.
+  If it takes several, one such group is found, or the search says that it gave up.
+- A retirement's preview has just the bookings that ask a retiring question, with those
+  replacements. Saving it retires just the chosen questions, makes the chosen swaps, and changes
+  nothing else.
+
+Only tested:
+
+- The nearest difficulty comes first. A group is looked for only if no single question would do,
+  even from a leaked family. It avoids leaked families as a set does, and if one of the two searches
+  gives up, the other's group is used.
+- A question can go with no replacement, and a variant of it can then be added by hand. If a skill
+  is left uncovered, the booking is marked "Needs a question".
+- The preview shows which skills run short, which is when a band has fewer families than the skill's
+  target. A family counts if it has an unretired question there that someone is trained on.
+
+Known limits:
+
+- The preview shows the best four replacements, and doesn't say that there are more. A swap on the
+  session's screen lists them all.
+- Retiring a leaked question doesn't mention the bookings of its variants. Each gets a warning only
+  on its own screen.
+- "Bring it back" erases a leak and its note, with no question.
+
+### Sessions
+
+Proved:
+
+- Booking or recording adds just that session, and its families then count as met.
+- A session stays unless it's called off, which asks first and changes just its status. A booking's
+  candidate, band and required skills never change.
+- A booked question stays unretired and in its latest wording. That and rule 4 hold because each
+  change is checked as it's made. A change that's refused changes nothing.
+- Once a session's start time has come, no edit changes its wording, its people or its time, even if
+  the page's timer hasn't noticed yet.
+- A session's people, required skills and questions are all in the bank, each question in its
+  family.
+
+Only tested:
+
+- A session counts as held from its start time. Canceling it, or saying that it didn't take place,
+  makes its families new to the candidate again.
 - Sessions that overlap get a warning, and can still be booked.
-- Tabs follow each other's changes. Any save by another tab puts one with unsaved changes out of date,
-  even if it only marks a session as held, or is then undone.
+- Editing a question can't take a required skill from a booking. A question can't be deleted, and
+  nothing that a session refers to can be removed.
 
-## Known limits
+Known limit: one visit with the clock set ahead leaves the bookings that it passes held for good.
+They have to be called off and booked again.
 
-The reviews found these, and the owner has left them as they are. REVIEWS.md has the steps.
+### Recording and correcting the past
 
-**Tabs**
+A session that was held without a booking is recorded from Sessions, and a past one is corrected
+from its own screen. A booking is **spoiled** if the candidate turns out to have seen one of its
+families.
 
-- If two tabs save within a few milliseconds, one change may be lost, though both say that it's saved.
-- If another tab edits a question that was picked by hand, the pick gives way to the bank's own offer,
-  with no message. That's so in the planner and in both previews, and an Undo there can bring it back.
-- If another tab removes a skill that's ticked in the planner, it can't be unticked, and no set is
-  found until the planner is opened again.
+Proved:
+
+- Only calling a past session off, or a correction, changes what counts as asked. It keeps every
+  correction, and each names just the questions that changed.
+- A correction leaves the session held, having asked just the questions that staff gave, and at
+  least one. Its people, start, band, length and required skills stay.
+- A question that's recorded or added gets the wording that it had at the session's start, with its
+  present title, skills and difficulty.
+- A preview finds the replacements for each spoiled question, and one or none is chosen. All of it
+  is saved or none, and a booking that has started is left as it is.
+
+Only tested:
+
+- Any question can be added, but a note alone isn't a correction, and a booked or canceled session
+  can't have one. A question that's added, or marked as asked again, goes after those already asked.
+- Only what was asked counts as seen, and the rest stays under "Not asked". A past session may leave
+  a skill uncovered, but never "Needs a question".
+- A session that didn't take place begins its correction with nothing asked. If a corrected session
+  is said not to have taken place, all its questions are "Not asked".
+- The preview takes spoiled questions soonest booking first, in each booking's order. Each is
+  offered all that a swap would offer, best first, in the bank as corrected and after the choices
+  above it, and those choices make up the booking. One that has returned to the best stays there,
+  even if it would suit again. Cancel returns to the form, and one Undo takes back everything.
+- If another tab or the clock changes what saving would do, that's shown first. A correction isn't
+  saved if another tab has changed that session, or moved one of its questions, since its form
+  opened.
+
+Known limit: the same session can be recorded twice, with no warning.
+
+### Families and moving
+
+Proved:
+
+- A question joins the family that it's given, and a name starts a new family only if none in use
+  has it.
+- A moved question counts as always having been in its new family, and past sessions change in
+  nothing else. It keeps its address, its earlier wordings and any retirement, and no family is
+  renamed.
+- The list of families has just those that have a question, even a retired one.
+
+Only tested:
+
+- Any question, even a retired one, can be moved in "Edit this question", and keeps its training.
+  The move is saved with the form's other changes or not at all, and one Undo takes it all back.
+- A move that would break rule 4 is refused, and the form names the booking and the question to swap
+  there first. Past sessions may repeat a family.
+- Leaving the family's field as it was never moves a question, even if another tab has renamed the
+  family. Retyping the name with other capitals or spaces counts as leaving it.
+- A new variant joins the family that its source is in when it's saved, even if that has just moved.
+- An emptied family is gone from every screen and count, and its name is free. Its id and last name
+  stay in the saved bank and its backups.
+
+Known limits:
+
+- A move that would spoil a booking has no preview. The booking keeps the variant until staff swap
+  it and move again.
 - A family that's picked from the list is saved by its name. If another tab renames it first, the
   question starts a family of its own, and looks new to those who have seen the real one.
 
-**Names**
+### People, names and training
 
+Proved:
+
+- A candidate is added beside a look-alike only from the dialog about them, once it has ruled out
+  each.
+- Training is on a question. Ticking a family trains someone on its variants that are in use, and
+  unticking it ends the training on them all, retired ones too. Neither touches another family.
+- A new person, skill, question or family gets an id that's free.
+
+Only tested:
+
+- Capitals, kinds of space and invisible marks don't make a different name. Two people can share a
+  name only if their email addresses differ, and pickers then show those.
+- Two names look alike if they have the same words in any order, ignoring capitals, accents and
+  punctuation. Staff are shown each look-alike, and can choose one, add someone else, or cancel.
+- A variant's own checkbox changes just that one's training.
+
+Known limits:
+
+- A nickname, a misspelling, an initial, a middle name or a changed surname isn't noticed, and all
+  is then new to that person. Nor are some names that differ only in punctuation, such as "J.R.
+  Smith-Jones" and "JR Smith Jones". Renaming a candidate asks nothing.
 - A name that's only an invisible mark isn't refused as blank.
-- Some names that differ only in punctuation aren't noticed as look-alikes, such as "J.R. Smith-Jones"
-  and "JR Smith Jones". Nor is an added initial, and renaming a candidate asks nothing.
 - People who share a name can't be told apart in Sessions, its Interviewer filter, a retirement's
   preview or a question's list of trained interviewers.
 
-**Questions and sessions**
+### Forms and Undo
 
-- A retirement's preview shows the best four replacements, and doesn't say that there are more. A swap
-  on the session's screen lists all.
-- Retiring a leaked question doesn't mention the bookings of its variants. Each gets a warning only on
-  its own screen.
-- "Bring it back" erases a leak and its note, with no question.
-- A move that would spoil a booking is refused with no preview. The booking keeps the variant until
-  staff swap it and move again.
-- A set can have a question that it doesn't need, which uses up a family.
-- The same session can be recorded twice, with no warning.
-- One visit with the device's clock set ahead leaves the bookings that it passes held.
+Proved:
 
-**Backups and storage**
+- Undo is refused if a session has been added, has started or has had its questions changed since.
 
+Only tested:
+
+- There's one step of Undo, in a toast, while the bank is otherwise unchanged.
+- While a field for questions, skills or trained interviewers holds text that hasn't been picked,
+  even a whole title, nothing is saved or previewed. The form keeps its entries, quotes the text,
+  and says to pick it or clear it. Spaces alone don't count, and Enter picks a match.
+- Leaving a changed form, a hand-picked set, or a retirement's note or choices asks first. The
+  planner's other fields go without a question.
+- A form doesn't save over what another tab has changed since it was opened.
+
+### Tabs and storage
+
+The bank lives only in this browser, which has room for about 5 MB. One with 600 questions and 2,000
+sessions took 3 MB.
+
+Proved:
+
+- Discarding an unreadable bank asks first.
+
+Only tested:
+
+- Tabs follow each other's changes, except one with changes that it couldn't save, and closing that
+  asks first. While no other tab has saved, it carries on from its own bank, so it may offer a
+  family that only its own unsaved change has freed. Its next save includes those changes.
+- Once another tab has saved, even just to mark a session as held or to make a change that it then
+  undoes, that tab says on every screen that it's out of date. Until it's reloaded, it offers no
+  question and accepts no change, but its backup can still be downloaded.
+- A saved bank that can't be read can be downloaded as it is from the Backup screen, or discarded,
+  which spares the bank that's shown. It's kept when another bank, even an empty one, is saved in
+  its place.
+
+Known limits:
+
+- If two tabs save within a few milliseconds, one change may be lost, though both say that it's
+  saved.
+- If another tab edits a question that was picked by hand, the pick gives way to the bank's own
+  offer, with no message. That's so in the planner and in both previews, and an Undo there can bring
+  it back.
+- If another tab removes a skill that's ticked in the planner, it can't be unticked, and no set is
+  found until the planner is opened again.
+- If the saved bank is unreadable a second time, "Rescue a bank" gives the earlier one. Once the
+  later one has been set aside, it takes up room, and can't be downloaded or discarded.
+- Long wordings fill the browser sooner. With 1,500 characters in each question and three in a
+  session, about 1,000 sessions fit, and old ones can't be removed to make room.
+
+### Backups
+
+A restore first asks a question, with four lists: held or booked sessions that would be lost, held
+sessions whose asked wording would change, retired questions that would come back, and questions
+that would go to a family of another name. A session is lost unless the backup has a held or booked
+one with the same candidate's name, start and titles of asked or booked questions, in any order.
+Questions are matched by their exact titles, and families by name, ignoring capitals and spaces.
+
+Proved:
+
+- A restore waits for a yes about that very backup. It's then refused just if a list has something
+  that the question hadn't counted. Starting again asks first too.
+- Unless it was counted, no held or booked session is lost, and the backup has each held one in the
+  words that were asked. A question whose title is still there stays retired, and in a family of the
+  same name. Where several match, this is proved of one of them.
+- The search for each list finds nothing without cause.
+
+Only tested:
+
+- Names and titles are compared as described above. If several questions or sessions match, the one
+  with the same address is taken. If none has it, as in an unrelated bank, a difference from any of
+  them is listed.
+- The question counts each list and shows up to ten of it, the latest sessions first. A lost session
+  isn't also listed for its wording, and one that lacks only its corrections isn't lost. If any list
+  has something, a download of the present bank is offered. If another tab or the clock adds to one,
+  it asks again.
+- Only "Replace it" gives the yes, and the bank then matches the backup, with no merging and no
+  question about look-alikes. Starting again lists nothing.
+- The page's own backups pass the checks below.
+
+Checked whenever one is read:
+
+- A backup or a saved bank is turned down whole if a booking breaks the rules, if the next id isn't
+  free, if it lacks a person, a question or a skill that a session requires or a question mentions,
+  or if a booked or canceled session has been corrected.
+- A backup is also turned down if it lists an id twice, if a past question has an unknown skill, if
+  a correction names a question that its session lacks, or if an id is outside 1 to 10^15, the most
+  that the page gives out. A saved bank with such damage still opens, with a warning on the Backup
+  screen.
+
+Known limits:
+
+- A question that has been retitled since, or that the backup lacks, isn't listed, even if it was
+  retired or moved.
+- A renamed candidate's sessions are all listed, and so are a renamed family's questions. A move
+  isn't if the new family has since taken the old one's name.
 - A restore brings back a booking that has been canceled since, without saying so. If its time has
   passed, it then counts as held.
-- If the saved bank is unreadable a second time, "Rescue a bank" gives the earlier one. Once the later
-  one has been set aside, it takes up room, and can't be downloaded or discarded.
-- Long wordings fill the browser sooner. With 1,500 characters in each question and three in a session,
-  about 1,000 sessions fit, and old ones can't be removed to make room.
+- A backup can be edited in ways that keep the rules, such as a past session's wording.
 
 ## The code
 
-In site/src, rules/ has the rules, with no vars or views, and store.stet saves the bank. screens/ has
-a file for each address, parts/ has what they share, offering.stet gives them their offers, and
-example/ builds the first visit's bank.
+The code is in site/src, with each file's tests beside it.
 
-The page uses Stet's look, data_table, diff_view, uploads, icons, avatar, dialog, toasts, shortcuts and
-combobox. It leaves these, which might have fitted:
+- rules/ has the rules and their claims, with no vars or views. The claims on what the page calls
+  are in app.stet and store/changes.stet.
+- store.stet saves the bank. Its parts in store/ make changes with their Undo, notice that the tab
+  is out of date, and keep an unreadable bank.
+- screens/ has a file for each address, and parts/ has their forms, dialogs and cards. The compiler
+  checks that they get their offers only from offering.stet.
+- example/ builds the first visit's bank, and tour.stet remembers whether to introduce it.
+- page_helpers.tests has what the page tests share, and rules/helpers.tests builds small banks.
+  rules/bank.tests compares the bank with a plain diary, on generated steps.
+
+The page uses Stet's look, data_table, diff_view, uploads, icons, avatar, dialog, toasts, shortcuts
+and combobox. It leaves these parts, which might have fitted.
 
 - **extra/undo** keeps a history, but going back past a session's start would change what it asked.
-  So there's one step of Undo, in a toast, while the bank is otherwise unchanged.
 - **tree_view** selects one row, and the training list needs a checkbox on every row.
-- **sortable:** the order of a session's few questions is left to its interviewer.
-- **code_view:** wordings are prose, with their line breaks kept.
-- **tabs, panes, menus and tooltips:** each screen has its own address, and its few buttons are all
-  in sight and labeled.
+- **sortable** isn't needed, since the order of a session's few questions is left to its
+  interviewer.
+- **code_view** is for code, and wordings are prose, with their line breaks kept.
+- **tabs, panes, menus and tooltips** aren't needed, since each screen has its own address, and its
+  few buttons are all in sight and labeled.
